@@ -1,0 +1,58 @@
+// Absolute paths in a single spelling, so that they can be compared and saved.
+
+// One name in a folder. Bytes that aren't UTF-8 are escaped as by `system.decode_file_name`.
+pub type Name = Text where is_name(it)
+
+fn is_name(text: Str) -> Bool {
+  not text.is_empty() and text != "." and text != ".." and not text.has('/') and not text.has(0)
+}
+
+// The names that lead from the root to a file or folder.
+pub data Location { names: List<Name> }
+
+pub Location is Shown, FromText {
+  fn text(self) -> Text { "/{@names.join("/")}" }
+
+  fn read(text: Str) -> Location? {
+    relative = try text.strip_prefix("/")
+    var names = List<Name>()
+    if not relative.is_empty() {
+      for name in relative.split('/') { names.push(try Name.of(name)) }
+    }
+
+    Location { names }
+  }
+}
+
+// The root has a depth of 0.
+pub fn Location.depth(self) -> Size { @names.size }
+
+// Returns the folder at that depth on the way here, or this location at its own depth.
+pub fn Location.ancestor(self, depth: Size) -> Location { Location { names: @names[..depth] } }
+
+pub fn Location.child(self, name: Name) -> Location { Location { names: @names + [name] } }
+
+// Returns the folder that this is in and its name there, or none for the root.
+pub fn Location.split(self) -> (Location, Name)? {
+  name = try @names.last()
+  (@ancestor(@depth() - 1), name)
+}
+
+// Returns true if `other` is this location or is anywhere below it.
+pub fn Location.covers(self, other: Location) -> Bool {
+  @depth() <= other.depth() and other.names[..@depth()] == @names
+}
+
+// Returns the way down from `folder`, such as a/b.
+pub fn Location.relative_to(self, folder: Location) -> Text {
+  require folder.covers(self)
+
+  @names[folder.depth()..].join("/")
+}
+
+// Returns where this would be if `from` were moved to `to`.
+pub fn Location.moved(self, from: Location, to: Location) -> Location {
+  require from.covers(self)
+
+  Location { names: to.names + @names[from.depth()..] }
+}
