@@ -1,0 +1,52 @@
+// What the basket knows about each thing that was thrown away.
+import json { Json }
+import ./location { Location }
+
+pub const id_digits = 16
+
+// An item's name in the basket. It's random, and has nothing to do with the file's name.
+pub type Id = Text where is_id(it), "has to be an item's id, as `wastebasket list` shows it"
+
+fn is_id(text: Str) -> Bool {
+  text.size == id_digits and text.bytes.all(digit => digit is '0'..='9' | 'a'..='f')
+}
+
+pub type Session = Text
+  where is_session(it),
+    "has to be 1 to 255 letters, digits, '.', '_', ':', '@' or '-', and start with a letter or digit"
+
+// A session's name has to do as a file's name too.
+fn is_session(text: Str) -> Bool {
+  first = text.get(0) else return false
+  text.size <= 255
+    and (first.is_letter() or first.is_digit())
+    and text.bytes.all(c => c.is_letter() or c.is_digit() or c is '.' | '_' | ':' | '@' | '-')
+}
+
+pub type AccountId = Int where 0 <= it < 0xffff_ffff
+pub type Mode = Int where 0 <= it <= 0o7777
+
+pub data Account { user: AccountId, group: AccountId }
+
+// A folder above an item, as it was when the item was thrown away. The inode tells it from another
+// folder that had the same name, and the rest is enough to make it again.
+pub data Parent { inode: Int, mode: Mode, owner: Account }
+
+// What was seen of the file or folder itself.
+pub data Traits {
+  inode: Int,
+  is_folder: Bool,
+  bytes: Size,       // the disk space that purging it would free
+  created: Moment?,  // none if the disk didn't say
+}
+
+pub data Record {
+  origin: Location,
+  parents: List<Parent>,  // from the top down, without the root
+  traits: Traits,
+  session: Session?,
+  discarded: Moment,
+  keep_until: Moment,  // the promise that was printed
+} where parents.size + 1 == origin.names.size
+
+pub Record is Json { is_saved = true }
