@@ -1,29 +1,69 @@
-// These tests run the real main on a simulated machine, whose working folder is /here.
-import file_details
-import server/scenarios { CommandResult, main_host, run_command }
+import json
+import sim
+import server/scenarios { CommandResult, read_file, run_command, write_file }
+import ./item { Record }
+import ./scene { entry_names, expect_refusal, metadata, on_disk, throw_away, with_basket }
 
-// Runs a scene on a machine that has these files and an empty basket.
-fn with_basket(files: [(Str, [u8])], scene: fn()) {
-  scenarios.run(main, autostart: false, settings: ["WASTEBASKET=/basket"], files: files, () => {
-    expect run_command("init") == CommandResult {}
-    scene()
-  })
-}
-
-fn mode_of(path: Path) -> Int? {
-  main_host().run_function(() => file_details.metadata(path, false)?.mode catch e { panic("{e}") })
+fn record_of(id: Str) -> Record {
+  saved = read_file("/basket/items/{id}/record.json") else panic("{id} has no record")
+  json.try_decode<Record>(saved) else panic("{id} has a damaged record")
 }
 
 test "init makes a folder that everyone can add to, and can be repeated" with scenarios {
-  with_basket([], () => {
+  with_basket(main, [], () => {
     expect run_command("init") == CommandResult {}
-    expect mode_of("/basket/items") == 0o1777
+    expect metadata("/basket/items")?.mode == 0o1777
   })
 }
 
-test "the basket has to be named" with scenarios {
+test "the basket has to be named, and to exist" with scenarios {
   scenarios.run(main, autostart: false, () => {
-    expect run_command("init").exit_code == 2
+    expect_refusal("init", "name the basket", 2)
+    expect_refusal("--basket here put a", "isn't a wastebasket")
     expect run_command("--basket here init").exit_code == 0
+  })
+}
+
+test "put moves a file into a private entry, and prints its promise" with scenarios {
+  with_basket(main, [("ann/essay", "mine")], () => {
+    result = run_command("put ann/essay --session pc3-17 --grace 2h")
+    id = entry_names()[0]
+    expect result
+      == CommandResult { stdout: "{id}\tkept until 2027-03-01T11:00:01+00:00\t/here/ann/essay\n" }
+    expect read_file("ann/essay") is none and read_file("/basket/items/{id}/item") == "mine"
+    expect record_of(id).session == "pc3-17"
+    expect metadata("/basket/items/{id}")?.mode == 0o700
+  })
+}
+
+test "put refuses what it can't move, leaves no entry for it, and goes on" with scenarios {
+  with_basket(main, [("a", "1"), ("/tmp/other-disk", "2")], () => {
+    expect_refusal("put .", "its own name")
+    expect_refusal("put /basket", "part of the basket")
+    expect_refusal("put /basket/items", "part of the basket")
+    expect_refusal("put /tmp/other-disk", "same file system")
+    expect_refusal("put a --grace 9000y", "9999")
+    expect_refusal("put a --grace=-1s", "length of time", 2)
+    expect_refusal("put a --session ../x", "letters", 2)
+    expect entry_names().is_empty()
+    expect_refusal("put missing a", "no such file")
+    expect entry_names().size == 1 and read_file("a") is none
+  })
+}
+
+test "a file that's replaced during a put is described as the one that was moved" with scenarios {
+  with_basket(main, [("essay", "short"), ("next", "long".repeat(4096))], () => {
+    operation = each(1..=60)
+    (id, swapped) = sim.pause_at_file_operation(
+      operation,
+      1m,
+      () => throw_away("essay"),
+      _ => on_disk(() => io.rename("next", "essay")),
+    )
+
+    if operation == 60 { expect swapped is none }  // So no operation was left out.
+    moved = metadata("/basket/items/{id}/item") else panic("nothing was moved")
+    expect record_of(id).traits.inode == moved.inode
+    expect record_of(id).traits.bytes == moved.blocks * 512
   })
 }

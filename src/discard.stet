@@ -1,0 +1,76 @@
+// Throwing things away.
+import time
+import ./basket { Basket, Entry }
+import ./inspect
+import ./item { Id, Record, Session }
+import ./places
+
+pub type Grace = Duration where it >= 0s, "can't be negative"
+
+pub data Terms { session: Session?, grace: Grace }
+
+pub table Refusal | message: LogLine {
+  no_name         | "name it by its own name, and not as /, . or .."
+  part_of_basket  | "it's part of the basket, or has the basket in it"
+  other_disk      | "it isn't on the same file system as the basket"
+  endless_grace   | "the grace period would end after the year 9999"
+}
+
+pub Refusal is Shown {
+  fn text(self) -> LogLine { @message }
+}
+
+// Moves what's at `path` into the basket, and returns its id and its record.
+pub fn discard(basket: Basket, path: Path, terms: Terms) -> (Id, Record) {
+  if path.name() is none { fail Refusal.no_name }
+  origin = places.locate(path)
+  if basket.location.covers(origin) or origin.covers(basket.location) {
+    fail Refusal.part_of_basket
+  }
+
+  (folder, name) = origin.split() else fail Refusal.no_name
+  parent = places.open_folder(folder)
+  parents = inspect.parents(folder, parent)
+  traits = inspect.traits(parent, name)
+
+  // Measuring a large folder takes a while, so the grace period starts after it.
+  discarded = Clock.now()
+  record = Record {
+    origin,
+    parents,
+    traits,
+    session: terms.session,
+    discarded,
+    keep_until: promise(discarded, terms.grace),
+  }
+
+  entry = basket.new_entry()
+  entry.receive(record, parent, name) catch e {
+    basket.remove_if_vacant(entry)
+    if e.reason is :cross_device { fail Refusal.other_disk }
+    fail e
+  }
+
+  (entry.id, correct_if_replaced(entry, record, terms.grace))
+}
+
+// Returns the end of the grace period. It's a whole second, so that it can be printed exactly.
+fn promise(discarded: Moment, grace: Grace) -> Moment {
+  claim if succeeds { result.micros() >= discarded.micros() + grace.micros() }
+
+  keep_until = (discarded + grace).round_up(1s)
+  if keep_until.ms() > time.max_millis { fail Refusal.endless_grace }
+  keep_until
+}
+
+// Another file may have taken the name between the look and the rename. The origin is right for it
+// too, but the rest of the record is about the earlier one.
+fn correct_if_replaced(entry: Entry, take record: Record, grace: Grace) -> Record {
+  arrived = entry.folder.stat(basket.item_name) else return record
+  if arrived.inode == record.traits.inode { return record }
+  traits = inspect.traits(entry.folder, basket.item_name)
+  discarded = Clock.now()
+  corrected = Record { ..record, traits, discarded, keep_until: promise(discarded, grace) }
+  entry.save_record(corrected)
+  corrected
+}

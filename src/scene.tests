@@ -1,0 +1,36 @@
+// Helpers for tests that run the real main on a simulated machine. Its working folder is /here.
+import file_details
+import io
+import unix { Metadata }
+import server/scenarios { CommandResult, main_host, run_command }
+
+// Runs a scene on a machine that has these files and an empty basket.
+pub fn with_basket(main: concurrent fn() -> u8, files: [(Str, [u8])], scene: fn()) {
+  scenarios.run(main, autostart: false, settings: ["WASTEBASKET=/basket"], files: files, () => {
+    expect run_command("init") == CommandResult {}
+    scene()
+  })
+}
+
+// Runs file calls of the test's own on the machine's disk.
+pub fn on_disk<R>(f: fn() -> R fails io.Error) -> R {
+  main_host().run_function(() => f() catch e { panic("{e}") })
+}
+
+pub fn metadata(path: Path) -> Metadata? { on_disk(() => file_details.metadata(path, false)) }
+
+pub fn entry_names() -> List<Text> { on_disk(() => io.list_names("/basket/items")) }
+
+// Throws one thing away, and returns its id.
+pub fn throw_away(arguments: Str) -> Text {
+  result = run_command("put {arguments}")
+  expect result.exit_code == 0 and result.stderr == ""
+  result.stdout.cut('\t').0
+}
+
+// Runs a command that has to fail with a message that says `why`.
+pub fn expect_refusal(arguments: Str, why: Str, exit_code: Int = 1) {
+  result = run_command(arguments)
+  expect result.stderr.contains(why)
+  expect result.exit_code == exit_code
+}
