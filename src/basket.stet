@@ -8,7 +8,9 @@ import codec
 import file_details
 import io
 import json
-import ./item { Id, Record }
+import unix { Process }
+import ./inspect
+import ./item { Id, Item, Record, State }
 import ./location { Location }
 import ./places
 
@@ -17,6 +19,9 @@ pub const item_name = "item"
 
 // Everyone may add a name, and only its owner may move or remove it, as in /tmp.
 const shared_mode = 0o1777
+
+// A path has at most 4,095 bytes, so no record comes near this. Anyone can plant one that does.
+const max_record_bytes = 1 << 20
 
 pub type Basket { path: Path, pub readonly location: Location, items: io.Folder }
 
@@ -74,4 +79,54 @@ pub fn Entry.receive(self, record: Record, parent: io.Folder, name: Str) {
 
   @save_record(record)
   parent.rename_new(name, item_name, into: @folder)
+}
+
+// Returns none if the entry has no item, as when one is still on its way in.
+pub fn Entry.read(self) -> Item? {
+  if not @folder.exists(item_name) { return none }
+  record = json.decode_saved<Record>(@folder.read(record_name, max_record_bytes))
+  keeper = inspect.owner_of(file_details.metadata_of(@folder))
+  Item { id: @id, record, state: State.held, keeper }
+}
+
+// Root may use every item, and anyone else just their own.
+pub fn is_mine(owner: Int) -> Bool { Process.user() == 0 or Process.user() == owner }
+
+// The ids of the entries that this user may use.
+pub fn Basket.ids(self) -> List<Id> {
+  var ids = List<Id>()
+  for name in @items.list_names() {
+    id = Id.of(name) else continue
+    found = file_details.metadata_in(@items, id) else continue
+    if found.kind is :folder and is_mine(found.user) { ids.push(id) }
+  }
+
+  ids
+}
+
+// Returns none if there's no such item, or its entry was removed just now.
+pub fn Basket.find(self, id: Id) -> Item? {
+  @entry(id).read() catch e {
+    if not @items.exists(id) { return none }
+    fail e
+  }
+}
+
+pub data Damage { id: Id, reason: Text }
+
+pub data Contents { items: List<Item>, damaged: List<Damage> }
+
+// Reads this user's items, in time order. A damaged entry mustn't put the others out of reach.
+pub fn Basket.contents(self) -> Contents {
+  var items = List<Item>(), damaged = List<Damage>()
+  for id in @ids() {
+    found = @find(id) catch e {
+      damaged.push(Damage { id, reason: "{e}" })
+      continue
+    }
+
+    if found is some(present) { items.push(present) }
+  }
+
+  Contents { items: item.in_time_order(items), damaged }
 }

@@ -24,9 +24,7 @@ pub Refusal is Shown {
 pub fn discard(basket: Basket, path: Path, terms: Terms) -> (Id, Record) {
   if path.name() is none { fail Refusal.no_name }
   origin = places.locate(path)
-  if basket.location.covers(origin) or origin.covers(basket.location) {
-    fail Refusal.part_of_basket
-  }
+  if origin.overlaps(basket.location) { fail Refusal.part_of_basket }
 
   (folder, name) = origin.split() else fail Refusal.no_name
   parent = places.open_folder(folder)

@@ -50,3 +50,18 @@ pub data Record {
 } where parents.size + 1 == origin.names.size
 
 pub Record is Json { is_saved = true }
+
+pub type State = held
+
+pub data Item {
+  id: Id,
+  record: Record,
+  state: State,
+  keeper: Account,  // who threw it away, as the disk has it, since a record can say anything
+}
+
+// Sorts items from the first that was thrown away to the last. Ids settle a tie.
+pub fn in_time_order(take items: List<Item>) -> List<Item> {
+  items.sort_by(each_item => (each_item.record.discarded, each_item.id[..]))
+  items
+}

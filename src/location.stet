@@ -43,6 +43,9 @@ pub fn Location.covers(self, other: Location) -> Bool {
   @depth() <= other.depth() and other.names[..@depth()] == @names
 }
 
+// Returns true if either covers the other.
+pub fn Location.overlaps(self, other: Location) -> Bool { @covers(other) or other.covers(self) }
+
 // Returns the way down from `folder`, such as a/b.
 pub fn Location.relative_to(self, folder: Location) -> Text {
   require folder.covers(self)

@@ -2,11 +2,9 @@
 import cli
 import io
 import settings
-import system
-import zone { Zone }
 import ./basket { Basket }
+import ./commands { Run }
 import ./discard { Grace, Terms }
-import ./display
 import ./item { Session }
 
 // A trash folder that cleanup scripts, patrons and a purger can use at the same time.
@@ -18,6 +16,7 @@ data Options {
 type Command =
   | init                    // make the shared folder
   | put(paths: Paths, Put)  // throw files or folders away
+  | list(path: cli.File?)   // show what was thrown away, oldest first
 
 type Paths = List<cli.File> where it.size > 0
 
@@ -29,37 +28,20 @@ data Put {
 Options is cli.Cli { basket as "-b --basket DIR", command as "COMMAND" }
 Put is cli.Cli { session as "-s --session NAME" }
 
-// One path that can't be thrown away doesn't stop the others.
-fn put(basket: Basket, local: Zone, paths: Paths, terms: Terms) -> u8 {
-  var exit_code: u8 = 0
-  for path in paths {
-    (id, record) = discard.discard(basket, path.path(), terms) catch e {
-      exit_code = io.report(1, "wastebasket: can't throw away {path}: {e}")
-      continue
-    }
-
-    Console.print(
-      "{id}\tkept until {display.moment(local, record.keep_until)}\t{display.path(record.origin)}"
-    )
-  }
-
-  exit_code
-}
-
 fn run(options: Options) -> u8 {
   path = options.basket?.path()
     else settings.path("WASTEBASKET")
     else return io.report(2, "wastebasket: name the basket with --basket or WASTEBASKET")
 
-  local = zone.local(system.time_zone())
+  if options.command is :init { basket.create(path) }
+  var this_run = Run(Basket.open(path))
   match options.command {
-    :init => {
-      basket.create(path)
-      0
-    }
-    :put(paths, how) =>
-      put(Basket.open(path), local, paths, Terms { session: how.session, grace: how.grace })
+    :init => {}
+    :put(paths, how) => this_run.put(paths, Terms { session: how.session, grace: how.grace })
+    :list(folder) => this_run.list(folder?.path() else "/")
   }
+
+  this_run.exit_code
 }
 
 fn main() -> u8 {

@@ -1,8 +1,11 @@
 import json
 import sim
-import server/scenarios { CommandResult, read_file, run_command, write_file }
+import unix { FakeProcess, Process }
+import server/scenarios { CommandResult, main_host, read_file, run_command, write_file }
 import ./item { Record }
-import ./scene { entry_names, expect_refusal, metadata, on_disk, throw_away, with_basket }
+import ./scene {
+  entry_names, expect_refusal, give, metadata, on_disk, rows, throw_away, with_basket,
+}
 
 fn record_of(id: Str) -> Record {
   saved = read_file("/basket/items/{id}/record.json") else panic("{id} has no record")
@@ -65,5 +68,42 @@ test "a file that's replaced during a put is described as the one that was moved
     moved = metadata("/basket/items/{id}/item") else panic("nothing was moved")
     expect record_of(id).traits.inode == moved.inode
     expect record_of(id).traits.bytes == moved.blocks * 512
+  })
+}
+
+test "list shows each item with its own origin, oldest first, in local time" with scenarios {
+  with_basket(main, [("ann/essay", "1"), ("bo/essay", "2"), ("bo/two\nlines", "3")], () => {
+    id = throw_away("bo/essay -s pc1 --grace 1h")
+    _ = throw_away("ann/essay 'bo/two\nlines' bo")
+    expect rows(run_command("list")) == [
+      "kept /here/bo/essay",
+      "kept /here/ann/essay",
+      "kept /here/bo/two\u{fffd}lines",
+      "kept /here/bo/",
+    ]
+    expect rows(run_command("list bo/essay")) == ["kept /here/bo/essay", "kept /here/bo/"]
+    ms = (record_of(id).discarded.ms() % 1000).zero_pad(3)
+    expect run_command("TZ=JST-9 list").stdout.lines()[0]
+      == "{id}\tkept until 2027-03-01T19:00:01+09:00\t2027-03-01T18:00:00.{ms}+09:00\t512 B\tpc1\t/here/bo/essay"
+  })
+}
+
+test "a damaged record is reported, and hides nothing else" with scenarios {
+  with_basket(main, [("a", "1"), ("b", "2"), ("/basket/items/litter", "")], () => {
+    id = throw_away("a b")
+    write_file("/basket/items/{id}/record.json", each("", "\{}", " ".repeat(2 << 20)))
+    expect_refusal("list", "can't read item {id}")
+    expect rows(run_command("list")) == ["kept /here/b"]
+  })
+}
+
+test "a patron sees only their own items, and root sees them all"
+    with scenarios, Process = FakeProcess.new() {
+  with_basket(main, [("a", "1"), ("b", "2")], () => {
+    give("/basket/items/{throw_away("a")}", 1001)
+    give("/basket/items/{throw_away("b")}", 1002)
+    expect rows(run_command("list")) == ["kept /here/a", "kept /here/b"]
+    Process.own_user = 1002
+    expect rows(run_command("list")) == ["kept /here/b"]
   })
 }

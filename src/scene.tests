@@ -19,6 +19,8 @@ pub fn on_disk<R>(f: fn() -> R fails io.Error) -> R {
 
 pub fn metadata(path: Path) -> Metadata? { on_disk(() => file_details.metadata(path, false)) }
 
+pub fn give(path: Path, user: Int) { on_disk(() => file_details.chown(path, user, user)) }
+
 pub fn entry_names() -> List<Text> { on_disk(() => io.list_names("/basket/items")) }
 
 // Throws one thing away, and returns its id.
@@ -26,6 +28,17 @@ pub fn throw_away(arguments: Str) -> Text {
   result = run_command("put {arguments}")
   expect result.exit_code == 0 and result.stderr == ""
   result.stdout.cut('\t').0
+}
+
+// Returns the status and the origin from each row that a command printed, as in "kept /here/a".
+pub fn rows(result: CommandResult) -> List<Text> {
+  var found = List<Text>()
+  for line in result.stdout.lines() {
+    [_, status, _, _, _, origin] = line.split('\t').list() else continue
+    found.push("{status.cut(' ').0} {origin}")
+  }
+
+  found
 }
 
 // Runs a command that has to fail with a message that says `why`.
