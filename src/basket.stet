@@ -2,6 +2,7 @@
 //
 //     items/ID/record.json   where it came from, saved before the item arrives
 //     items/ID/item          the file or folder itself
+//     items/ID/restoring     empty, and made before a restore, to say where a missing item went
 //
 // An item arrives and leaves by one rename, so it's always whole and in one place.
 import codec
@@ -16,6 +17,7 @@ import ./places
 
 const record_name = "record.json"
 pub const item_name = "item"
+const restoring_name = "restoring"
 
 // Everyone may add a name, and only its owner may move or remove it, as in /tmp.
 const shared_mode = 0o1777
@@ -81,12 +83,29 @@ pub fn Entry.receive(self, record: Record, parent: io.Folder, name: Str) {
   parent.rename_new(name, item_name, into: @folder)
 }
 
-// Returns none if the entry has no item, as when one is still on its way in.
+// Moves the item into `parent`. Returns false if another run has claimed it first.
+pub fn Entry.release(self, parent: io.Folder, name: Str) -> Bool {
+  @folder.create_new(restoring_name, none).close() catch io.Error { reason: :exists, .. } {}
+  @folder.rename_new(item_name, name, into: parent) catch e {
+    if e.reason is :missing | :exists and not @folder.exists(item_name) { return false }
+    fail e
+  }
+
+  true
+}
+
+// Returns none if the item hasn't arrived.
+fn Entry.state(self) -> State? {
+  names = @folder.list_names()
+  if names.has(item_name) { return :held }
+  if names.has(restoring_name) { :restored } else { none }
+}
+
 pub fn Entry.read(self) -> Item? {
-  if not @folder.exists(item_name) { return none }
+  state = try @state()
   record = json.decode_saved<Record>(@folder.read(record_name, max_record_bytes))
   keeper = inspect.owner_of(file_details.metadata_of(@folder))
-  Item { id: @id, record, state: State.held, keeper }
+  Item { id: @id, record, state, keeper }
 }
 
 // Root may use every item, and anyone else just their own.

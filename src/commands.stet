@@ -6,8 +6,9 @@ import zone { Zone }
 import ./basket { Basket }
 import ./discard { Terms }
 import ./display
-import ./item { Item }
+import ./item { Id, Item }
 import ./places
+import ./restore { Route }
 
 // One run of the program. A failure that concerns one item is reported, and the run goes on.
 pub type Run { basket: Basket, local: Zone, pub readonly exit_code: u8 = 0 }
@@ -40,9 +41,39 @@ pub fn Run.put(edit self, paths: [cli.File], terms: Terms) {
 }
 
 // Lists what came from `path` or below it, and the folders that were thrown away around it.
-pub fn Run.list(edit self, path: Path) {
+pub fn Run.list(edit self, path: Path, with_history: Bool) {
   location = places.locate(path)
   for found in @items() {
-    if found.record.origin.overlaps(location) { @print(found, display.status(@local, found)) }
+    if (with_history or found.state is :held) and found.record.origin.overlaps(location) {
+      @print(found, display.status(@local, found))
+    }
   }
+}
+
+pub fn Run.restore_item(edit self, id: Id, to: Path?) {
+  found = @basket.find(id) else return @complain("there's no item {id}")
+  route = if to is some(path) {
+    Route { from: found.record.origin, to: places.locate(path) }
+  } else {
+    Route.back_to_origin()
+  }
+
+  _ = @restore_piece(found, route)
+}
+
+// Returns false if the piece is still in the basket.
+fn Run.restore_piece(edit self, piece: Item, route: Route) -> Bool {
+  destination = display.path(route.destination(piece))
+  was_moved = (piece.state is :held and restore.restore(@basket, piece, route)) catch e {
+    @complain("can't restore item {piece.id} to {destination}: {e}")
+    return false
+  }
+
+  if was_moved {
+    @print(piece, "restored to {destination}")
+  } else {
+    @complain("item {piece.id} has already been restored")
+  }
+
+  true
 }

@@ -51,7 +51,7 @@ pub data Record {
 
 pub Record is Json { is_saved = true }
 
-pub type State = held
+pub type State = held | restored
 
 pub data Item {
   id: Id,

@@ -5,7 +5,7 @@ import settings
 import ./basket { Basket }
 import ./commands { Run }
 import ./discard { Grace, Terms }
-import ./item { Session }
+import ./item { Id, Session }
 
 // A trash folder that cleanup scripts, patrons and a purger can use at the same time.
 data Options {
@@ -14,15 +14,24 @@ data Options {
 }
 
 type Command =
-  | init                    // make the shared folder
-  | put(paths: Paths, Put)  // throw files or folders away
-  | list(path: cli.File?)   // show what was thrown away, oldest first
+  | init                               // make the shared folder
+  | put(paths: Paths, Put)             // throw files or folders away
+  | list(path: cli.File?, Listing)     // show what was thrown away, oldest first
+  | restore_item(id: Id, RestoreItem)  // bring back one item, by its id
 
 type Paths = List<cli.File> where it.size > 0
 
 data Put {
   session: Session?,    // the computer session that they belong to
   grace: Grace = 168h,  // how long they're safe from the purger, such as 2h or 30d
+}
+
+data Listing {
+  history: Bool,  // also show what has left the basket
+}
+
+data RestoreItem {
+  to: cli.File?,  // a new path for it, in place of its origin
 }
 
 Options is cli.Cli { basket as "-b --basket DIR", command as "COMMAND" }
@@ -38,7 +47,8 @@ fn run(options: Options) -> u8 {
   match options.command {
     :init => {}
     :put(paths, how) => this_run.put(paths, Terms { session: how.session, grace: how.grace })
-    :list(folder) => this_run.list(folder?.path() else "/")
+    :list(folder, how) => this_run.list(folder?.path() else "/", how.history)
+    :restore_item(id, how) => this_run.restore_item(id, how.to?.path())
   }
 
   this_run.exit_code

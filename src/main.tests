@@ -1,3 +1,4 @@
+import file_details
 import json
 import sim
 import unix { FakeProcess, Process }
@@ -105,5 +106,89 @@ test "a patron sees only their own items, and root sees them all"
     expect rows(run_command("list")) == ["kept /here/a", "kept /here/b"]
     Process.own_user = 1002
     expect rows(run_command("list")) == ["kept /here/b"]
+  })
+}
+
+test "identical names each go back to their own origin, once" with scenarios {
+  with_basket(main, [("ann/essay", "Ann's"), ("bo/essay", "Bo's")], () => {
+    anns = throw_away("ann/essay")
+    bos = throw_away("bo/essay")
+    expect rows(run_command("restore-item {bos}")) == ["restored /here/bo/essay"]
+    expect read_file("bo/essay") == "Bo's" and read_file("ann/essay") is none
+    expect rows(run_command("list")) == ["kept /here/ann/essay"]
+    expect rows(run_command("list --history"))
+      == ["kept /here/ann/essay", "restored /here/bo/essay"]
+    expect_refusal("restore-item {bos}", "already been restored")
+    expect run_command("restore-item {anns}").exit_code == 0
+    expect read_file("ann/essay") == "Ann's"
+    expect_refusal("restore-item 0123456789abcdef", "no item")
+    expect_refusal("restore-item ../x", "id", 2)
+  })
+}
+
+type Obstacle = file | empty_folder | broken_link
+
+test "a restore replaces nothing, and the item can go elsewhere" with scenarios {
+  with_basket(main, [("file", "old"), ("folder/inside", "old")], () => {
+    name = each("file", "folder")
+    id = throw_away(name)
+    match each(Obstacle.all) {
+      :file => write_file(name, "new")
+      :empty_folder => on_disk(() => io.make_folders("./{name}"))
+      :broken_link => on_disk(() => file_details.make_symlink("nowhere", "./{name}"))
+    }
+
+    obstacle = metadata("./{name}")
+    expect_refusal("restore-item {id}", "something has that name")
+    expect_refusal("restore-item {id} --to /", "something has that name")
+    expect_refusal("restore-item {id} --to /basket/items/x", "inside the basket")
+    expect_refusal("restore-item {id} --to /tmp/x", "same file system")
+    expect metadata("./{name}")?.inode == obstacle?.inode
+    expect run_command("restore-item {id} --to found").exit_code == 0
+    expect read_file(if name == "file" { "found" } else { "found/inside" }) == "old"
+  })
+}
+
+test "a file that's saved during a restore is never overwritten" with scenarios {
+  with_basket(main, [("essay", "old")], () => {
+    id = throw_away("essay")
+    operation = each(1..=60)
+    (result, saved) = sim.pause_at_file_operation(
+      operation,
+      1m,
+      () => run_command("restore-item {id}"),
+      _ => write_file("essay", "new"),
+    )
+
+    if operation == 60 { expect saved is none }  // So no operation was left out.
+    expect read_file("essay") == if saved is none { "old" } else { "new" }
+    expect (result.exit_code == 1) == (read_file("/basket/items/{id}/item") == "old")
+  })
+}
+
+test "a link that's planted at an item's folder isn't followed" with scenarios {
+  with_basket(main, [("ann/hw/profile", "evil"), ("/etc/passwd", "")], () => {
+    id = throw_away("ann/hw/profile")
+    on_disk(() => {
+      io.remove("ann/hw")
+      file_details.make_symlink("/etc", "ann/hw")
+    })
+
+    expect_refusal("restore-item {id}", "link")
+    expect read_file("/etc/profile") is none
+  })
+}
+
+test "a patron's record can only choose a folder of that patron's" with scenarios {
+  with_basket(main, [("ann/profile", "forged"), ("bo/essay", "Bo's")], () => {
+    give("ann", 1001)
+    give("bo", 1002)
+    forged = throw_away("ann/profile")
+    honest = throw_away("bo/essay")
+    for id in [forged, honest] { give("/basket/items/{id}", 1002) }
+    expect_refusal("restore-item {forged}", "doesn't own that folder")
+    expect read_file("ann/profile") is none
+    expect run_command("restore-item {honest}").exit_code == 0
+    expect run_command("restore-item {forged} --to evidence").exit_code == 0
   })
 }
