@@ -11,13 +11,14 @@ import io
 import json
 import unix { Process }
 import ./inspect
-import ./item { Id, Item, Record, State }
+import ./item { Id, Item, Parent, Record, State }
 import ./location { Location }
 import ./places
 
 const record_name = "record.json"
 pub const item_name = "item"
 const restoring_name = "restoring"
+const draft_name = "draft"
 
 // Everyone may add a name, and only its owner may move or remove it, as in /tmp.
 const shared_mode = 0o1777
@@ -70,6 +71,32 @@ pub fn Basket.entry(self, id: Id) -> Entry { Entry { id, folder: @items.subfolde
 // Removes an entry that its item never reached, or has left.
 pub fn Basket.remove_if_vacant(self, entry: Entry) {
   if not entry.folder.exists(item_name) { @items.remove_tree(entry.id) }
+}
+
+// Makes a folder like one that has gone, unless the name is taken. It's prepared in a spare entry
+// and then moved, so that a crash can't leave it with the wrong owner or mode.
+pub fn Basket.make_folder(self, parent: io.Folder, name: Str, like: Parent) {
+  spare = @new_entry()
+  spare.move_new_folder(parent, name, like) catch e {
+    @remove_if_vacant(spare)
+    if e.reason is :exists { return }
+    fail e
+  }
+
+  @remove_if_vacant(spare)
+}
+
+fn Entry.move_new_folder(self, parent: io.Folder, name: Str, like: Parent) {
+  @folder.make_folders(draft_name, durable: false)
+  draft = @folder.subfolder(draft_name)
+  if Process.user() == 0 {
+    file_details.set_metadata(draft, user: like.owner.user, group: like.owner.group)
+  }
+
+  // Its owner has to be able to put the pieces in it.
+  file_details.set_metadata(draft, mode: like.mode | 0o700)
+  draft.sync()
+  @folder.rename_new(draft_name, name, into: parent)
 }
 
 pub fn Entry.save_record(self, record: Record) { @folder.save(record_name, json.encode(record)) }

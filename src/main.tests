@@ -186,9 +186,55 @@ test "a patron's record can only choose a folder of that patron's" with scenario
     forged = throw_away("ann/profile")
     honest = throw_away("bo/essay")
     for id in [forged, honest] { give("/basket/items/{id}", 1002) }
-    expect_refusal("restore-item {forged}", "doesn't own that folder")
+    expect_refusal("restore-item {forged}", "belongs to someone else")
     expect read_file("ann/profile") is none
     expect run_command("restore-item {honest}").exit_code == 0
     expect run_command("restore-item {forged} --to evidence").exit_code == 0
+  })
+}
+
+test "a piece doesn't go into a folder that someone else has taken over" with scenarios {
+  with_basket(main, [("seat/essay", "Ann's")], () => {
+    give("seat", 1001)
+    id = throw_away("seat/essay")
+    give("seat", 1002)
+    expect_refusal("restore-item {id}", "belongs to someone else")
+    give("seat", 1001)
+    expect run_command("restore-item {id}").exit_code == 0
+  })
+}
+
+test "folders that have gone are made again, with their owners and modes" with scenarios {
+  with_basket(main, [("ann/hw/essay", "Ann's")], () => {
+    give("ann", 1001)
+    give("ann/hw", 1001)
+    on_disk(() => file_details.chmod("ann/hw", 0o750))
+    id = throw_away("ann/hw/essay")
+    on_disk(() => io.remove_tree("ann"))
+    expect_refusal("restore-item {id} --to typo/essay", "no such file")
+    expect run_command("restore-item {id}").exit_code == 0
+    expect read_file("ann/hw/essay") == "Ann's"
+    expect metadata("ann")?.user == 1001
+    expect metadata("ann/hw") is some(made) and made.user == 1001 and made.mode == 0o750
+    expect entry_names() == [id]
+  })
+}
+
+test "a patron's record can't have a folder made for someone else, or outside their own"
+    with scenarios {
+  with_basket(main, [("bo/a/essay", "1"), ("etc/cron/job", "2")], () => {
+    inside = throw_away("bo/a/essay")
+    outside = throw_away("etc/cron/job")
+    for id in [inside, outside] { give("/basket/items/{id}", 1002) }
+    give("bo", 1002)
+    on_disk(() => {
+      io.remove("bo/a")
+      io.remove("etc/cron")
+    })
+
+    expect run_command("restore-item {inside}").exit_code == 0
+    expect metadata("bo/a")?.user == 1002
+    expect_refusal("restore-item {outside}", "belongs to someone else")
+    expect metadata("etc/cron") is none
   })
 }

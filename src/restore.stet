@@ -3,7 +3,7 @@ import file_details
 import io
 import unix { Process }
 import ./basket { Basket }
-import ./item { Item }
+import ./item { Item, Parent }
 import ./location { Location }
 import ./places
 
@@ -16,12 +16,19 @@ pub fn Route.back_to_origin() -> Route {
 
 pub fn Route.destination(self, piece: Item) -> Location { piece.record.origin.moved(@from, @to) }
 
-pub table Refusal | message: LogLine {
-  taken           | "something has that name now. Choose another with --to"
-  into_basket     | "it would end up inside the basket"
-  other_disk      | "that isn't on the same file system as the basket"
-  not_their_folder
-    | "whoever threw it away doesn't own that folder. If you trust it, use restore-item with --to"
+// Returns the folder above the piece's origin that `folder` stands in for. Returns none for the
+// root, and above a place that the user chose, since the record says nothing about those.
+fn Route.recorded_parent(self, piece: Item, folder: Location) -> Parent? {
+  if not @to.covers(folder) { return none }
+  depth = folder.moved(@to, @from).depth()
+  if depth == 0 { none } else { piece.record.parents[depth - 1] }
+}
+
+pub table Refusal  | message: LogLine {
+  taken            | "something has that name now. Choose another with --to"
+  into_basket      | "it would end up inside the basket"
+  other_disk       | "that isn't on the same file system as the basket"
+  not_their_folder | "that folder belongs to someone else. If that's right, use restore-item with --to"
 }
 
 pub Refusal is Shown {
@@ -33,30 +40,55 @@ pub fn restore(basket: Basket, piece: Item, route: Route) -> Bool {
   destination = route.destination(piece)
   if basket.location.covers(destination) { fail Refusal.into_basket }
   (folder, name) = destination.split() else fail Refusal.taken
-  basket.entry(piece.id)
-      .release(open_parent(piece, folder, destination == route.to), name) catch e {
-    if e is io.Error(failure) {
-      if failure.reason is :exists { fail Refusal.taken }
-      if failure.reason is :cross_device { fail Refusal.other_disk }
-    }
-
+  basket.entry(piece.id).release(prepare(basket, piece, route, folder), name) catch io.Error(e) {
+    if e.reason is :exists { fail Refusal.taken }
+    if e.reason is :cross_device { fail Refusal.other_disk }
     fail e
   }
 }
 
-fn open_parent(piece: Item, folder: Location, is_chosen: Bool) -> io.Folder {
-  parent = places.open_folder(folder)
-  owner = file_details.metadata_of(parent).user
-  if not is_chosen and not may_place(piece, Process.user(), owner) { fail Refusal.not_their_folder }
-  parent
+// Opens a folder on the way to the piece's destination, to put the next name in it. One that has
+// gone is made again first.
+fn prepare(basket: Basket, piece: Item, route: Route, folder: Location) -> io.Folder {
+  recorded = route.recorded_parent(piece, folder)
+  opened = places.open_folder(folder) catch e {
+    if e.reason is not :missing { fail e }
+    like = as_believed(piece, recorded else fail e, Process.user())
+    (above, name) = folder.split() else fail e
+    basket.make_folder(prepare(basket, piece, route, above), name, like)
+    places.open_folder(folder)
+  }
+
+  is_chosen_by_record = route.to.covers(folder)
+  owner = file_details.metadata_of(opened).user
+  if is_chosen_by_record and not may_place(piece, recorded, Process.user(), owner) {
+    fail Refusal.not_their_folder
+  }
+
+  opened
 }
 
-// A patron can write any origin in their own record. So when staff restore it for them, the record
-// may only choose a folder that's the patron's.
-fn may_place(piece: Item, restorer: Int, folder_owner: Int) -> Bool {
-  is_trusted(piece, restorer) or folder_owner == piece.keeper.user
-}
-
+// A patron can write anything in their own records, so staff don't take their word.
 fn is_trusted(piece: Item, restorer: Int) -> Bool {
   piece.keeper.user == 0 or piece.keeper.user == restorer
+}
+
+// A patron's record may only choose a folder of that patron's. And no piece goes into a folder that
+// a third person has taken over since it was thrown away.
+fn may_place(piece: Item, recorded: Parent?, restorer: Int, folder_owner: Int) -> Bool {
+  // Restoring one patron's item for them never adds to anybody else's folder.
+  claim if result and piece.keeper.user != 0 and piece.keeper.user != restorer {
+    folder_owner == piece.keeper.user
+  }
+
+  // It can always go to a folder of theirs.
+  claim if folder_owner == piece.keeper.user { result }
+
+  if folder_owner == piece.keeper.user { return true }
+  is_trusted(piece, restorer) and (folder_owner == 0 or recorded?.owner.user == folder_owner)
+}
+
+// A folder that's made for a patron's record is that patron's, whatever the record says.
+fn as_believed(piece: Item, recorded: Parent, restorer: Int) -> Parent {
+  if is_trusted(piece, restorer) { recorded } else { Parent { ..recorded, owner: piece.keeper } }
 }
