@@ -26,7 +26,7 @@ const shared_mode = 0o1777
 // A path has at most 4,095 bytes, so no record comes near this. Anyone can plant one that does.
 const max_record_bytes = 1 << 20
 
-pub type Basket { path: Path, pub readonly location: Location, items: io.Folder }
+pub type Basket { pub readonly path: Path, pub readonly location: Location, items: io.Folder }
 
 // An item's open folder. Its record and its contents are both reached through this one handle.
 pub type Entry { pub readonly id: Id, pub readonly folder: io.Folder }
@@ -41,9 +41,14 @@ pub NotABasket is Shown {
 
 // The top folder follows the umask. Whoever may enter it may use the basket.
 pub fn create(path: Path) {
-  io.make_folders("{path}/items")
-  file_details.chmod("{path}/items", shared_mode)
-  io.sync("{path}/items")
+  make_shared_folder("{path}/ended")
+  make_shared_folder("{path}/items")
+}
+
+fn make_shared_folder(path: Path) {
+  io.make_folders(path)
+  file_details.chmod(path, shared_mode)
+  io.sync(path)
 }
 
 pub fn Basket.open(path: Path) -> Basket {

@@ -6,6 +6,7 @@ import ./basket { Basket }
 import ./commands { Run }
 import ./discard { Grace, Terms }
 import ./item { Id, Session }
+import ./sessions
 
 // A trash folder that cleanup scripts, patrons and a purger can use at the same time.
 data Options {
@@ -14,10 +15,11 @@ data Options {
 }
 
 type Command =
-  | init                               // make the shared folder
-  | put(paths: Paths, Put)             // throw files or folders away
-  | list(path: cli.File?, Listing)     // show what was thrown away, oldest first
+  | init  // make the shared folder
+  | put(paths: Paths, Put)  // throw files or folders away
+  | list(path: cli.File?, Listing)  // show what was thrown away, oldest first
   | restore_item(id: Id, RestoreItem)  // bring back one item, by its id
+  | end_session(name: Session)  // say that a session is over, so that its items are purged first
 
 type Paths = List<cli.File> where it.size > 0
 
@@ -49,6 +51,7 @@ fn run(options: Options) -> u8 {
     :put(paths, how) => this_run.put(paths, Terms { session: how.session, grace: how.grace })
     :list(folder, how) => this_run.list(folder?.path() else "/", how.history)
     :restore_item(id, how) => this_run.restore_item(id, how.to?.path())
+    :end_session(name) => sessions.end(path, name)
   }
 
   this_run.exit_code

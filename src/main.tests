@@ -238,3 +238,10 @@ test "a patron's record can't have a folder made for someone else, or outside th
     expect metadata("etc/cron") is none
   })
 }
+
+test "a session can be ended more than once" with scenarios {
+  with_basket(main, [], () => {
+    for _ in 0..2 { expect run_command("end-session pc3-17") == CommandResult {} }
+    expect on_disk(() => sessions.ended("/basket")).keys() == ["pc3-17"]
+  })
+}
