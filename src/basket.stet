@@ -3,21 +3,31 @@
 //     items/ID/record.json   where it came from, saved before the item arrives
 //     items/ID/item          the file or folder itself
 //     items/ID/restoring     empty, and made before a restore, to say where a missing item went
+//     items/ID/doomed        the item, from when the purger claims it until it's deleted
+//     items/ID/purged.json   the record, once the purger has claimed the item
 //
-// An item arrives and leaves by one rename, so it's always whole and in one place.
+// An item arrives and leaves by one rename, so it's always whole and in one place. A restore and a
+// purge both rename `item`, and the kernel lets only one of them find it. A purge creates nothing,
+// so it works on a full disk.
+//
+// A run that fills or destroys an entry holds its lock, which keeps the purger away meanwhile.
 import codec
 import file_details
+import file_trees
 import io
 import json
-import unix { Process }
+import unix { FileControl, Process }
 import ./inspect
 import ./item { Id, Item, Parent, Record, State }
 import ./location { Location }
 import ./places
+import ./policy
 
 const record_name = "record.json"
 pub const item_name = "item"
 const restoring_name = "restoring"
+const doomed_name = "doomed"
+const purged_record_name = "purged.json"
 const draft_name = "draft"
 
 // Everyone may add a name, and only its owner may move or remove it, as in /tmp.
@@ -82,6 +92,7 @@ pub fn Basket.remove_if_vacant(self, entry: Entry) {
 // and then moved, so that a crash can't leave it with the wrong owner or mode.
 pub fn Basket.make_folder(self, parent: io.Folder, name: Str, like: Parent) {
   spare = @new_entry()
+  _lock = spare.folder.lock()
   spare.move_new_folder(parent, name, like) catch e {
     @remove_if_vacant(spare)
     if e.reason is :exists { return }
@@ -130,14 +141,79 @@ pub fn Entry.release(self, parent: io.Folder, name: Str) -> Bool {
 fn Entry.state(self) -> State? {
   names = @folder.list_names()
   if names.has(item_name) { return :held }
+  if names.has(doomed_name) { return :purging }
+  if names.has(purged_record_name) { return :purged }
   if names.has(restoring_name) { :restored } else { none }
+}
+
+// The purger may rename the record at any moment, so its old name is tried first.
+fn Entry.record(self) -> Record {
+  saved = @folder.read(record_name, max_record_bytes) catch io.Error { reason: :missing, .. } {
+    @folder.read(purged_record_name, max_record_bytes)
+  }
+
+  json.decode_saved<Record>(saved)
 }
 
 pub fn Entry.read(self) -> Item? {
   state = try @state()
-  record = json.decode_saved<Record>(@folder.read(record_name, max_record_bytes))
+  record = @record()
   keeper = inspect.owner_of(file_details.metadata_of(@folder))
   Item { id: @id, record, state, keeper }
+}
+
+// Returns none if another run is working on this entry.
+fn Entry.try_lock(self) -> io.Lock? {
+  @folder.lock(0s) catch io.Error { reason: :busy, .. } { none }
+}
+
+// Purges an item, or finishes a purge that was cut off. Calls `report` once the item is beyond
+// recovery, which is before it has been deleted. Returns false if there was nothing to do.
+pub fn Entry.purge(self, report: fn(Item)) -> Bool {
+  _lock = @try_lock() else return false
+  found = @read() else return false
+  if found.state is not :purging and not @condemn(found) { return false }
+  report(found)
+  @destroy()
+  true
+}
+
+// Claims the item for the purger. Returns false if it has to be kept, or a restore has it.
+fn Entry.condemn(self, found: Item) -> Bool {
+  if not policy.may_purge(found, Clock.now()) { return false }
+  @folder.rename_new(
+    item_name,
+    doomed_name,
+    durable: false,
+  ) catch io.Error { reason: :missing, .. } {
+    return false
+  }
+
+  true
+}
+
+fn Entry.destroy(self) {
+  if @folder.exists(record_name) {
+    @folder.rename_new(record_name, purged_record_name, durable: false)
+  }
+
+  // Without this, a power failure could undo the claim and leave a half-deleted item on offer.
+  @folder.sync()
+  @folder.remove_tree(doomed_name) catch io.Error { reason: :denied, .. } {
+    @make_folders_writable()
+    @folder.remove_tree(doomed_name)
+  }
+}
+
+// Only root can empty a read-only folder as it is.
+fn Entry.make_folders_writable(self) {
+  device = file_details.metadata_of(@folder).device
+  file_trees.walk_in(@folder, below => {
+    if below.event is not :found(:folder) { return :skip }
+    if file_trees.metadata_of(below)?.device != device { return :skip }
+    if FileControl.chmod_in(below.folder, below.name, 0o700) is :failed(reason) { fail reason }
+    :enter
+  })
 }
 
 // Root may use every item, and anyone else just their own.

@@ -6,9 +6,12 @@ import zone { Zone }
 import ./basket { Basket }
 import ./discard { Terms }
 import ./display
-import ./item { Id, Item }
+import ./item { Id, Item, State }
 import ./places
+import ./policy
+import ./purge { Goal }
 import ./restore { Route }
+import ./sessions
 
 // One run of the program. A failure that concerns one item is reported, and the run goes on.
 pub type Run { basket: Basket, local: Zone, pub readonly exit_code: u8 = 0 }
@@ -71,9 +74,33 @@ fn Run.restore_piece(edit self, piece: Item, route: Route) -> Bool {
 
   if was_moved {
     @print(piece, "restored to {destination}")
-  } else {
+  } else if @basket.find(piece.id)?.state == State.restored {
     @complain("item {piece.id} has already been restored")
+  } else {
+    @complain("item {piece.id} has been purged, so {display.path(piece.record.origin)} is lost")
   }
 
   true
+}
+
+// Finishes the purges that were cut off, and then follows the policy until the goal is met.
+pub fn Run.purge(edit self, goal: Goal) {
+  wanted = goal.bytes(@basket)
+  items = @items()
+  unfinished = items.filter(found => found.state is :purging)
+  var freed = 0
+  for next in unfinished + policy.queue(items, sessions.ended(@basket.path), Clock.now()) {
+    if next.state is :held and wanted is some(bytes) and freed >= bytes { break }
+    was_purged = @basket.entry(next.id).purge(lost => @print(lost, "purged")) catch e {
+      @complain("can't purge item {next.id}: {e}")
+      continue
+    }
+
+    if was_purged { freed += next.record.traits.bytes }
+  }
+
+  Console.print("freed {display.size(freed)}")
+  if wanted is some(bytes) and freed < bytes {
+    @complain("{display.size(bytes - freed)} short, since nothing else can be purged yet")
+  }
 }

@@ -43,6 +43,7 @@ pub fn discard(basket: Basket, path: Path, terms: Terms) -> (Id, Record) {
   }
 
   entry = basket.new_entry()
+  _lock = entry.folder.lock()
   entry.receive(record, parent, name) catch e {
     basket.remove_if_vacant(entry)
     if e.reason is :cross_device { fail Refusal.other_disk }

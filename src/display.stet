@@ -30,5 +30,6 @@ pub fn status(local: Zone, shown: Item) -> Text {
   match shown.state {
     :held => "kept until {moment(local, shown.record.keep_until)}"
     :restored => "restored"
+    :purging | :purged => "purged"
   }
 }

@@ -51,7 +51,13 @@ pub data Record {
 
 pub Record is Json { is_saved = true }
 
-pub type State = held | restored
+pub type State =
+  | held
+  | restored
+  | purging  // The purger has claimed it, and some of it is still on the disk.
+  | purged
+
+pub fn State.is_lost(self) -> Bool { self is :purging | :purged }
 
 pub data Item {
   id: Id,

@@ -6,6 +6,7 @@ import ./basket { Basket }
 import ./commands { Run }
 import ./discard { Grace, Terms }
 import ./item { Id, Session }
+import ./purge { Amount, Goal }
 import ./sessions
 
 // A trash folder that cleanup scripts, patrons and a purger can use at the same time.
@@ -20,6 +21,7 @@ type Command =
   | list(path: cli.File?, Listing)  // show what was thrown away, oldest first
   | restore_item(id: Id, RestoreItem)  // bring back one item, by its id
   | end_session(name: Session)  // say that a session is over, so that its items are purged first
+  | purge(Purge)  // delete items whose grace period is over, and report them
 
 type Paths = List<cli.File> where it.size > 0
 
@@ -36,8 +38,25 @@ data RestoreItem {
   to: cli.File?,  // a new path for it, in place of its origin
 }
 
+data Purge {
+  free: Amount?,             // stop once this much has been freed, such as 500M
+  until_available: Amount?,  // free enough for the disk to have this much room
+  all: Bool,                 // purge everything that may be purged
+}
+  where [free is not none, until_available is not none, all].count(is_given => is_given) == 1,
+    "give one of --free, --until-available and --all"
+
+fn Purge.goal(self) -> Goal {
+  if @free is some(amount) { return :free(amount) }
+  if @until_available is some(amount) { :available(amount) } else { :everything }
+}
+
 Options is cli.Cli { basket as "-b --basket DIR", command as "COMMAND" }
 Put is cli.Cli { session as "-s --session NAME" }
+
+Purge is cli.Cli {
+  free as "--free SIZE", until_available as "--until-available SIZE"
+}
 
 fn run(options: Options) -> u8 {
   path = options.basket?.path()
@@ -52,6 +71,7 @@ fn run(options: Options) -> u8 {
     :list(folder, how) => this_run.list(folder?.path() else "/", how.history)
     :restore_item(id, how) => this_run.restore_item(id, how.to?.path())
     :end_session(name) => sessions.end(path, name)
+    :purge(how) => this_run.purge(how.goal())
   }
 
   this_run.exit_code

@@ -1,0 +1,34 @@
+// Freeing space.
+import io
+import settings
+import unix { FileInfo }
+import ./basket { Basket }
+
+// A number of bytes, written as 4096, 500M or 2G.
+pub data Amount { bytes: Int }
+
+pub Amount is Shown, FromText {
+  misfit = "has to be a size, such as 500M or 2G"
+  fn text(self) -> Text { "{@bytes}" }
+  fn read(text: Str) -> Amount? {
+    Amount { bytes: try settings.SizeBase.binary.parse_size(text) }
+  }
+}
+
+pub type Goal = free(Amount) | available(Amount) | everything
+
+// Returns how many bytes have to be freed, or none if the goal is everything.
+pub fn Goal.bytes(self, basket: Basket) -> Int? {
+  match self {
+    :free(amount) => amount.bytes
+    :available(amount) => max(amount.bytes - available_bytes(basket.path), 0)
+    :everything => none
+  }
+}
+
+fn available_bytes(path: Path) -> Int {
+  match FileInfo.disk_space(path) {
+    :ok(space) => space.available
+    :failed(reason) => fail io.error(path, reason)
+  }
+}
