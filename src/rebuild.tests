@@ -1,0 +1,94 @@
+import ./samples { sample, second }
+
+fn verdicts(at: Int, pieces: [Item]) -> List<Verdict> {
+  judge(pieces, second(at)).map(judged => judged.verdict)
+}
+
+test "a piece belongs from when it was made until it was thrown away" {
+  essay = sample("/hw/essay", [1, 2], 20, created: 10)
+  expect verdicts(9, [essay]) == [:came_later]
+  expect verdicts(each(10, 20), [essay]) == [:belongs]
+  expect verdicts(21, [essay]) == [:gone_before]
+  expect verdicts(0, []).is_empty()
+}
+
+test "of two versions, the one that was thrown away next belongs, even if it's been purged" {
+  var first = sample("/hw/essay", [1, 2], 10)
+  first.state = each(:held, :purged, :restored)
+  versions = [first, sample("/hw/essay", [1, 3], 20)]
+  expect verdicts(5, versions) == [:belongs, :came_later]
+  expect verdicts(15, versions) == [:gone_before, :belongs]
+}
+
+test "an old file in the next patron's folder doesn't belong in the first patron's" {
+  pieces = [
+    sample("/hw/anns", [1, 2], 10),
+    sample("/hw", [1], 11),
+    sample("/hw/bos", [3, 4], 20, created: 0),
+    sample("/hw", [3], 21),
+  ]
+
+  expect verdicts(5, pieces) == [:belongs, :belongs, :came_later, :came_later]
+  expect verdicts(15, pieces) == [:gone_before, :gone_before, :belongs, :belongs]
+}
+
+test "a piece that raced with its own folder still belongs in it" {
+  expect verdicts(5, [sample("/hw", [1], 10), sample("/hw/essay", [1, 2], 11)])
+    == [:belongs, :belongs]
+}
+
+test "a folder that was restored and thrown away again still belongs" {
+  restored = Item { ..sample("/hw", [1], 10), state: :restored }
+  expect verdicts(5, [restored, sample("/hw/essay", [1, 2], 20), sample("/hw", [1], 21)])
+    == [:belongs, :belongs, :belongs]
+}
+
+test "a name that only begins like another isn't displaced by it" {
+  expect verdicts(5, [sample("/hw", [1], 10), sample("/hw2/a", [2, 3], 20)]) == [:belongs, :belongs]
+}
+
+// The model is a small disk that really goes through a history, and remembers what it held at each
+// second. So it knows what belonged where without any of the rules above.
+table Spot | path: Str        | above: List<Text> {
+  hw       | "/hw"            | []
+  essay    | "/hw/essay"      | ["/hw"]
+  art      | "/hw/art"        | ["/hw"]
+  sketch   | "/hw/art/sketch" | ["/hw", "/hw/art"]
+}
+
+type Event = make(Spot) | throw_away(Spot)
+
+test "the pieces that belong are those that were really there" (
+  events: List<Event>,
+  knows_creation: Bool,
+) {
+  var inodes = Map<Text, Int>()  // A file's inode is also the second when it was made.
+  var snapshots = List<Map<Text, Int>>(), pieces = List<Item>()
+  for index, event in events {
+    now = 2 * index + 1
+    snapshots.push(inodes)
+    match event {
+      :make(spot) => for path in spot.above + [Text(spot.path)] {
+        _ = inodes.get_or_insert(path, now)
+      }
+      :throw_away(spot) => if inodes.get(spot.path) is some(inode) {
+        chain = spot.above.map(path => inodes.get(path) else panic("no folder")) + [inode]
+        pieces.push(sample(spot.path, chain, now, if knows_creation { inode } else { none }))
+        inodes.retain((path, _) => not "{path}/".starts_with("{spot.path}/"))
+      }
+    }
+  }
+
+  for index, snapshot in snapshots {
+    judged = judge(pieces, second(2 * index))
+    for one in judged {
+      was_there = snapshot.get("{one.piece.record.origin}") == one.piece.record.traits.inode
+      if was_there { expect one.verdict is :belongs }
+      if knows_creation and not was_there { expect one.verdict is not :belongs }
+    }
+
+    // Even on a disk that keeps no creation times, no path gets two pieces.
+    chosen = judged.filter(one => one.verdict is :belongs).map(one => one.piece.record.origin)
+    expect Set.of(chosen).size == chosen.size
+  }
+}
