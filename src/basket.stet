@@ -162,6 +162,11 @@ pub fn Entry.read(self) -> Item? {
   Item { id: @id, record, state, keeper }
 }
 
+// Returns true if the item is a folder that has something at `path` below it.
+pub fn Entry.has_inside(self, path: Str) -> Bool {
+  @folder.exists("{item_name}/{path}") catch io.Error { reason: :link | :not_folder, .. } { false }
+}
+
 // Returns none if another run is working on this entry.
 fn Entry.try_lock(self) -> io.Lock? {
   @folder.lock(0s) catch io.Error { reason: :busy, .. } { none }

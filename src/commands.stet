@@ -1,32 +1,35 @@
 // The commands, which print what happened and return an exit code.
 import cli
 import io
-import system
+import printf
 import zone { Zone }
 import ./basket { Basket }
 import ./discard { Terms }
 import ./display
 import ./item { Id, Item, State }
+import ./location { Location }
 import ./places
 import ./policy
 import ./purge { Goal }
+import ./rebuild { Subject }
 import ./restore { Route }
 import ./sessions
 
 // One run of the program. A failure that concerns one item is reported, and the run goes on.
 pub type Run { basket: Basket, local: Zone, pub readonly exit_code: u8 = 0 }
 
-pub fn Run.new(take basket: Basket) -> Run { Run { basket, local: zone.local(system.time_zone()) } }
+pub fn Run.new(take basket: Basket, take local: Zone) -> Run { Run { basket, local } }
 
-fn Run.complain(edit self, message: LogLine) { @exit_code = io.report(1, "wastebasket: {message}") }
+fn Run.complain(edit self, message: Str) {
+  io.print_error("wastebasket: {printf.replace_control_chars(message)}")
+  @exit_code = 1
+}
 
 fn Run.print(self, shown: Item, status: Str) { Console.print(display.row(@local, shown, status)) }
 
 fn Run.items(edit self) -> List<Item> {
   contents = @basket.contents()
-  for damage in contents.damaged {
-    @complain("can't read item {damage.id}: {system.unquoted_line(damage.reason)}")
-  }
+  for damage in contents.damaged { @complain("can't read item {damage.id}: {damage.reason}") }
 
   contents.items
 }
@@ -53,34 +56,100 @@ pub fn Run.list(edit self, path: Path, with_history: Bool) {
   }
 }
 
-pub fn Run.restore_item(edit self, id: Id, to: Path?) {
-  found = @basket.find(id) else return @complain("there's no item {id}")
-  route = if to is some(path) {
-    Route { from: found.record.origin, to: places.locate(path) }
-  } else {
-    Route.back_to_origin()
-  }
-
-  _ = @restore_piece(found, route)
+fn route(from: Location, to: Path?) -> Route {
+  if to is some(path) { Route { from, to: places.locate(path) } } else { Route.back_to_origin() }
 }
 
-// Returns false if the piece is still in the basket.
-fn Run.restore_piece(edit self, piece: Item, route: Route) -> Bool {
-  destination = display.path(route.destination(piece))
-  was_moved = (piece.state is :held and restore.restore(@basket, piece, route)) catch e {
+pub fn Run.restore_item(edit self, id: Id, to: Path?) {
+  found = @basket.find(id) else return @complain("there's no item {id}")
+  if @restore_piece(found, route(found.record.origin, to)) is :restored_before {
+    @complain("item {id} has already been restored")
+  }
+}
+
+type Outcome = moved | refused | restored_before | lost
+
+fn Run.restore_piece(edit self, piece: Item, way: Route) -> Outcome {
+  destination = display.path(way.destination(piece))
+  was_moved = (piece.state is :held and restore.restore(@basket, piece, way)) catch e {
     @complain("can't restore item {piece.id} to {destination}: {e}")
-    return false
+    return :refused
   }
 
   if was_moved {
     @print(piece, "restored to {destination}")
-  } else if @basket.find(piece.id)?.state == State.restored {
-    @complain("item {piece.id} has already been restored")
-  } else {
-    @complain("item {piece.id} has been purged, so {display.path(piece.record.origin)} is lost")
+    return :moved
   }
 
-  true
+  if @basket.find(piece.id)?.state == State.restored {
+    @print(piece, "already restored")
+    return :restored_before
+  }
+
+  @print(piece, "purged")
+  @complain("item {piece.id} has been purged, so {display.path(piece.record.origin)} is lost")
+  :lost
+}
+
+fn Run.subject(edit self, target: Location) -> Subject {
+  pieces = @items().filter(found => found.record.origin.overlaps(target))
+  var holders = Set<Id>()
+  for piece in pieces {
+    if piece.state is not :held or target.covers(piece.record.origin) { continue }
+    if @basket.entry(piece.id).has_inside(target.relative_to(piece.record.origin)) {
+      holders.add(piece.id)
+    }
+  }
+
+  Subject { target, pieces, holders }
+}
+
+// Rebuilds what was at `path` at the chosen time. If it's cut off, running it again finishes it.
+pub fn Run.restore(edit self, path: Path, chosen: Moment?, to: Path?) {
+  subject = @subject(places.locate(path))
+  target = display.path(subject.target)
+  at = chosen
+    else subject.latest_time()
+    else return @complain("nothing from {target} is in the basket")
+  when = display.exact_moment(@local, at)
+  plan = subject.plan(at)
+  if plan.wrappers.last_where(wrapper => wrapper.state is :held) is some(holder) {
+    folder = display.path(holder.record.origin)
+    return @complain(
+      "{target} was thrown away inside {folder}, which comes back whole. Restore that"
+    )
+  }
+
+  Console.print("{target} as of {when}")
+  @restore_pieces(plan.pieces, route(subject.target, to))
+  if plan.gone_before + plan.came_later > 0 {
+    Console.print(
+      "left out: {plan.gone_before} thrown away before then, {plan.came_later} not there yet"
+    )
+  }
+
+  for lost in plan.wrappers {
+    @complain(
+      "{display.path(lost.record.origin)} has been purged, with whatever it had of {target}"
+    )
+  }
+
+  if plan.pieces.is_empty() {
+    @complain("nothing that was in {target} at that time is in the basket")
+  }
+}
+
+// If a folder is refused, its pieces stay with it. They don't belong in whatever has its name now.
+fn Run.restore_pieces(edit self, pieces: [Item], way: Route) {
+  var refused = Set<Location>()
+  for piece in pieces {
+    origin = piece.record.origin
+    if piece.state is :held and origin.parents().any(folder => refused.has(folder)) {
+      @print(piece, "left with its folder")
+    } else if @restore_piece(piece, way) is :refused {
+      refused.add(origin)
+    }
+  }
 }
 
 // Finishes the purges that were cut off, and then follows the policy until the goal is met.

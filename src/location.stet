@@ -30,6 +30,13 @@ pub fn Location.depth(self) -> Size { @names.size }
 // Returns the folder at that depth on the way here, or this location at its own depth.
 pub fn Location.ancestor(self, depth: Size) -> Location { Location { names: @names[..depth] } }
 
+// The folders above this one, from the top down, without the root.
+pub fn Location.parents(self) -> List<Location> {
+  var folders = List<Location>()
+  for depth in 1..@depth() { folders.push(@ancestor(depth)) }
+  folders
+}
+
 pub fn Location.child(self, name: Name) -> Location { Location { names: @names + [name] } }
 
 // Returns the folder that this is in and its name there, or none for the root.

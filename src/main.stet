@@ -2,6 +2,8 @@
 import cli
 import io
 import settings
+import system
+import zone { Zone }
 import ./basket { Basket }
 import ./commands { Run }
 import ./discard { Grace, Terms }
@@ -19,6 +21,7 @@ type Command =
   | init  // make the shared folder
   | put(paths: Paths, Put)  // throw files or folders away
   | list(path: cli.File?, Listing)  // show what was thrown away, oldest first
+  | restore(path: cli.File, Restore)  // bring back a file, or rebuild a folder from its pieces
   | restore_item(id: Id, RestoreItem)  // bring back one item, by its id
   | end_session(name: Session)  // say that a session is over, so that its items are purged first
   | purge(Purge)  // delete items whose grace period is over, and report them
@@ -32,6 +35,12 @@ data Put {
 
 data Listing {
   history: Bool,  // also show what has left the basket
+}
+
+data Restore {
+  // when it was as you want it, such as "2027-01-09 14:30". Without this, the last throw is undone
+  at: Text?,
+  to: cli.File?,  // a new path for it, in place of its origin
 }
 
 data RestoreItem {
@@ -54,8 +63,20 @@ fn Purge.goal(self) -> Goal {
 Options is cli.Cli { basket as "-b --basket DIR", command as "COMMAND" }
 Put is cli.Cli { session as "-s --session NAME" }
 
+Restore is cli.Cli { at as "--at TIME" }
+
 Purge is cli.Cli {
   free as "--free SIZE", until_available as "--until-available SIZE"
+}
+
+fn parse_time(text: Str, local: Zone) -> Moment {
+  parsed = zone.parse_iso8601(text)
+    else fail cli.invalid("wastebasket", "--at has to be a time, such as 2027-01-09T14:30")
+  :unique(moment) = parsed.moment_in(local) else fail cli.invalid(
+    "wastebasket",
+    "the clocks changed then, so --at needs an offset, such as +01:00",
+  )
+  moment
 }
 
 fn run(options: Options) -> u8 {
@@ -64,11 +85,16 @@ fn run(options: Options) -> u8 {
     else return io.report(2, "wastebasket: name the basket with --basket or WASTEBASKET")
 
   if options.command is :init { basket.create(path) }
-  var this_run = Run(Basket.open(path))
+  local = zone.local(system.time_zone())
+  var this_run = Run(Basket.open(path), local)
   match options.command {
     :init => {}
     :put(paths, how) => this_run.put(paths, Terms { session: how.session, grace: how.grace })
     :list(folder, how) => this_run.list(folder?.path() else "/", how.history)
+    :restore(target, how) => {
+      at = how.at.map(text => parse_time(text, local)) catch e { return cli.report(e) }
+      this_run.restore(target.path(), at, how.to?.path())
+    }
     :restore_item(id, how) => this_run.restore_item(id, how.to?.path())
     :end_session(name) => sessions.end(path, name)
     :purge(how) => this_run.purge(how.goal())

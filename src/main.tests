@@ -5,7 +5,7 @@ import unix { FakeProcess, Process }
 import server/scenarios { CommandResult, main_host, read_file, run_command, wait, write_file }
 import ./item { Record }
 import ./scene {
-  entry_names, expect_refusal, give, metadata, on_disk, rows, throw_away, with_basket,
+  entry_names, expect_refusal, give, metadata, on_disk, rows, throw_away, tree, with_basket,
 }
 
 fn record_of(id: Str) -> Record {
@@ -316,5 +316,107 @@ test "an item whose promise can't be read isn't purged, but the others are" with
     result = run_command("purge --all")
     expect rows(result) == ["purged /here/b"] and result.exit_code == 1
     expect read_file("/basket/items/{id}/item") == "1"
+  })
+}
+
+// Ann's folder goes in pieces, from 10:00 to 13:00. Then Bo has one of the same name.
+fn throw_away_two_folders() {
+  for path in ["hw/draft", "hw/art/sketch", "hw/essay", "hw"] {
+    wait(1h)
+    _ = throw_away(path)
+  }
+
+  write_file("hw/essay", "Bo's")
+  wait(1h)
+  _ = throw_away("hw/essay hw")
+}
+
+const homework: [(Str, [u8])] = [
+  ("hw/draft", "draft"),
+  ("hw/art/sketch", "sketch"),
+  ("hw/essay", "Ann's"),
+  ("hw/notes", "notes"),
+]
+
+test "a folder is rebuilt from the pieces that it had at the chosen time" with scenarios {
+  with_basket(main, homework, () => {
+    throw_away_two_folders()
+    result = run_command("TZ=JST-9 restore hw --at '2027-03-01 19:30'")
+    expect rows(result)
+      == ["restored /here/hw/", "restored /here/hw/essay", "restored /here/hw/art/sketch"]
+    expect result.stdout.starts_with("/here/hw as of 2027-03-01T19:30:00.000+09:00\n")
+    expect result.stdout.ends_with("left out: 1 thrown away before then, 2 not there yet\n")
+    expect result.exit_code == 0
+    expect tree("hw") == ["art/sketch=sketch", "essay=Ann's", "notes=notes"]
+
+    expect run_command("restore hw --at 2027-03-01T13:30Z --to bo").exit_code == 0
+    expect tree("bo") == ["essay=Bo's"]
+  })
+}
+
+test "with no time, the last throw is undone, and asking again brings nothing older"
+    with scenarios {
+  with_basket(main, homework, () => {
+    throw_away_two_folders()
+    expect rows(run_command("restore hw/essay")) == ["restored /here/hw/essay"]
+    expect rows(run_command("restore hw/essay --to again")) == ["already /here/hw/essay"]
+    expect tree(".") == ["hw/essay=Bo's"]
+  })
+}
+
+test "pieces go into a folder that was never thrown away, or into a new one" with scenarios {
+  with_basket(main, homework, () => {
+    _ = throw_away("hw/essay hw/art/sketch hw/draft")
+    write_file("hw/draft", "newer")
+    expect_refusal("restore hw --at 2027-03-01", "something has that name")
+    expect tree("hw") == ["art/sketch=sketch", "draft=newer", "essay=Ann's", "notes=notes"]
+    expect run_command("restore hw --at 2027-03-01 --to found").exit_code == 0
+    expect tree("found") == ["draft=draft"]
+  })
+}
+
+test "pieces stay with their folder if its name has been taken" with scenarios {
+  with_basket(main, homework, () => {
+    _ = throw_away("hw/essay hw")
+    write_file("hw/other", "Bo's")
+    result = run_command("restore hw --at 2027-03-01")
+    expect rows(result) == ["left /here/hw/essay"] and result.exit_code == 1
+    expect tree("hw") == ["other=Bo's"]
+    expect run_command("restore hw --at 2027-03-01 --to ann").exit_code == 0
+    expect tree("ann").size == 4
+  })
+}
+
+test "what's left of a folder is rebuilt, and its purged pieces are named" with scenarios {
+  with_basket(main, homework, () => {
+    _ = throw_away("hw/art/sketch")
+    _ = throw_away("hw/essay hw --grace 0s")
+    wait(1s)
+    expect run_command("purge --all").exit_code == 0
+    expect_refusal("restore hw/notes", "/here/hw has been purged")
+    result = run_command("restore hw --at 2027-03-01")
+    expect rows(result)
+      == ["purged /here/hw/", "purged /here/hw/essay", "restored /here/hw/art/sketch"]
+    expect result.exit_code == 1
+    expect tree("hw") == ["art/sketch=sketch"]
+  })
+}
+
+test "nothing is taken out of a folder that was thrown away whole" with scenarios {
+  with_basket(main, homework, () => {
+    _ = throw_away("hw/art/sketch hw")
+    expect_refusal(each("restore hw/notes", "restore hw/art --at 2027-03-01"), "inside /here/hw,")
+    expect_refusal("restore hw/never", "nothing from")
+    expect tree(".").is_empty()
+  })
+}
+
+test "a time that's unclear, or after everything, restores nothing" with scenarios {
+  with_basket(main, homework, () => {
+    _ = throw_away("hw")
+    expect_refusal("restore hw --at noon", "has to be a time", 2)
+    expect_refusal("TZ=CET-1CEST,M3.5.0,M10.5.0/3 restore hw --at 2026-10-25T02:30", "offset", 2)
+    expect_refusal("restore hw --at 9999-12-31", "at that time")
+    expect tree(".").is_empty()
   })
 }

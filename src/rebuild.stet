@@ -1,5 +1,5 @@
 // Works out which pieces belonged in a folder at a chosen time.
-import ./item { Item, Record }
+import ./item { Id, Item, Record }
 import ./location { Location }
 
 pub type Verdict =
@@ -61,4 +61,51 @@ fn is_displaced(piece: Item, pieces: [Item], occupants: Map<Location, List<Int>>
   }
 
   false
+}
+
+// A path to restore, and what the basket knows about it.
+pub data Subject {
+  target: Location,
+  // all that came from the target, from below it or from above it, in time order
+  pieces: List<Item>,
+  holders: Set<Id>,  // those from above it that have the target inside them
+}
+
+fn Subject.is_part(self, piece: Item) -> Bool { @target.covers(piece.record.origin) }
+
+// A purged folder can't be looked into, so it may have had the target in it.
+fn Subject.is_lost_wrapper(self, piece: Item) -> Bool {
+  not @is_part(piece) and piece.record.traits.is_folder and piece.state.is_lost()
+}
+
+// The last moment before any of the target was last thrown away. A piece that has left the basket
+// counts too. Otherwise asking twice would bring back an older file, perhaps someone else's.
+pub fn Subject.latest_time(self) -> Moment? {
+  position = @pieces.find_last_where(piece => @is_part(piece) or @holders.has(piece.id))
+    else @pieces.find_last_where(piece => @is_lost_wrapper(piece))
+  @pieces[try position].record.discarded
+}
+
+pub data Plan {
+  pieces: List<Item>,    // those that belong, with each folder before what goes in it
+  wrappers: List<Item>,  // folders that were thrown away with the target in them, or may have been
+  gone_before: Size,     // how many others in the basket had been thrown away by then
+  came_later: Size,      // and how many weren't there yet
+}
+
+pub fn Subject.plan(self, at: Moment) -> Plan {
+  judged = judge(@pieces, at)
+  belonging = judged.filter(one => one.verdict is :belongs).map(one => one.piece)
+  on_offer = judged.filter(one => one.piece.state is :held and @is_part(one.piece))
+  went_alone = belonging.any(piece => piece.record.origin == @target)
+  Plan {
+    pieces: belonging
+      .filter(piece => @is_part(piece))
+      .sorted_by(piece => piece.record.origin.depth()),
+    wrappers: belonging.filter(
+      piece => not went_alone and (@holders.has(piece.id) or @is_lost_wrapper(piece))
+    ),
+    gone_before: on_offer.count(one => one.verdict is :gone_before),
+    came_later: on_offer.count(one => one.verdict is :came_later),
+  }
 }

@@ -23,6 +23,14 @@ pub fn give(path: Path, user: Int) { on_disk(() => file_details.chown(path, user
 
 pub fn entry_names() -> List<Text> { on_disk(() => io.list_names("/basket/items")) }
 
+// Returns each file below a folder with its contents, as in "art/sketch=a cat".
+pub fn tree(folder: Path) -> List<Text> {
+  on_disk(() => {
+    files = io.walk(folder, _ => true).filter(found => found.stat.kind is :file)
+    files.map(file => "{file.name}={io.read_text(file.path)}")
+  })
+}
+
 // Throws one thing away, and returns its id.
 pub fn throw_away(arguments: Str) -> Text {
   result = run_command("put {arguments}")
