@@ -153,23 +153,34 @@ fn Run.restore_pieces(edit self, pieces: [Item], way: Route) {
 }
 
 // Finishes the purges that were cut off, and then follows the policy until the goal is met.
-pub fn Run.purge(edit self, goal: Goal) {
+pub fn Run.purge(edit self, goal: Goal, is_dry_run: Bool) {
+  claim if is_dry_run { basket.Entry.purge never called }
+
   wanted = goal.bytes(@basket)
   items = @items()
   unfinished = items.filter(found => found.state is :purging)
-  var freed = 0
+  var lost = List<Item>(), freed = 0
   for next in unfinished + policy.queue(items, sessions.ended(@basket.path), Clock.now()) {
     if next.state is :held and wanted is some(bytes) and freed >= bytes { break }
-    was_purged = @basket.entry(next.id).purge(lost => @print(lost, "purged")) catch e {
-      @complain("can't purge item {next.id}: {e}")
-      continue
-    }
+    if is_dry_run { @print(next, "would be purged") } else if not @purge_item(next.id) { continue }
+    lost.push(next)
 
-    if was_purged { freed += next.record.traits.bytes }
+    // Only forged sizes can reach the limit, and they mustn't stop the purger.
+    freed = freed.saturating_add(next.record.traits.bytes)
   }
 
-  Console.print("freed {display.size(freed)}")
+  for folder in purge.incomplete_folders(items, lost) { @print(folder, "incomplete without those") }
+
+  Console.print("{if is_dry_run { "would free" } else { "freed" }} {display.size(freed)}")
   if wanted is some(bytes) and freed < bytes {
     @complain("{display.size(bytes - freed)} short, since nothing else can be purged yet")
+  }
+}
+
+// Returns true if its space has been freed.
+fn Run.purge_item(edit self, id: Id) -> Bool {
+  @basket.entry(id).purge(lost => @print(lost, "purged")) catch e {
+    @complain("can't purge item {id}: {e}")
+    false
   }
 }

@@ -420,3 +420,20 @@ test "a time that's unclear, or after everything, restores nothing" with scenari
     expect tree(".").is_empty()
   })
 }
+
+test "the purger names the folders that have lost a piece, and a dry run only says so"
+    with scenarios {
+  with_basket(main, homework, () => {
+    _ = throw_away("hw/art/sketch --grace 0s")
+    _ = throw_away("hw")
+    write_file("hw/essay", "Bo's folder has lost nothing")
+    _ = throw_away("hw")
+    wait(1s)
+    before = tree("/basket")
+    expect rows(run_command("purge --all --dry-run"))
+      == ["would /here/hw/art/sketch", "incomplete /here/hw/"]
+    expect tree("/basket") == before
+    expect rows(run_command("purge --all"))
+      == ["purged /here/hw/art/sketch", "incomplete /here/hw/"]
+  })
+}

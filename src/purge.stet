@@ -3,6 +3,8 @@ import io
 import settings
 import unix { FileInfo }
 import ./basket { Basket }
+import ./item { Item }
+import ./location { Location }
 
 // A number of bytes, written as 4096, 500M or 2G.
 pub data Amount { bytes: Int }
@@ -31,4 +33,21 @@ fn available_bytes(path: Path) -> Int {
     :ok(space) => space.available
     :failed(reason) => fail io.error(path, reason)
   }
+}
+
+// Returns the folders in the basket that lose a piece with `lost`, and so can't be rebuilt in full.
+pub fn incomplete_folders(items: [Item], lost: [Item]) -> List<Item> {
+  var homes = Set<(Location, Int)>()
+  for piece in lost {
+    for depth, folder in piece.record.origin.parents() {
+      homes.add((folder, piece.record.parents[depth].inode))
+    }
+  }
+
+  lost_ids = Set.of(lost.map(piece => piece.id))
+  items.filter(other => {
+    other.state is :held
+      and not lost_ids.has(other.id)
+      and homes.has((other.record.origin, other.record.traits.inode))
+  })
 }
