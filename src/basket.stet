@@ -83,9 +83,34 @@ pub fn Basket.new_entry(self) -> Entry {
 
 pub fn Basket.entry(self, id: Id) -> Entry { Entry { id, folder: @items.subfolder(id) } }
 
-// Removes an entry that its item never reached, or has left.
+// Returns none if the entry isn't there, as when another run removes it during `work`.
+pub fn Basket.with_entry<T: Owned>(
+  self,
+  id: Id,
+  work: fn(Entry) -> T fails io.Error | json.Error,
+) -> T? {
+  some(work(@entry(id))) catch e {
+    if not @items.exists(id) { return none }
+    fail e
+  }
+}
+
+// Removes an entry that its item never reached, or has left. The caller holds its lock.
 pub fn Basket.remove_if_vacant(self, entry: Entry) {
-  if not entry.folder.exists(item_name) { @items.remove_tree(entry.id) }
+  if entry.folder.exists(item_name) or entry.folder.exists(doomed_name) { return }
+  @items.remove_tree(entry.id)
+}
+
+// A put makes its entry just before it locks it, so a new, empty one may be in use.
+const arrival_time = 1h
+
+// Removes the entry if its item left before `cutoff`, or if a put gave up on it before then.
+pub fn Basket.forget(self, entry: Entry, cutoff: Moment) {
+  changed = file_details.metadata_of(entry.folder).modified.moment()
+  if changed > cutoff { return }
+  _lock = entry.try_lock() else return
+  if entry.state() is none and changed > Clock.now() - arrival_time { return }
+  @remove_if_vacant(entry)
 }
 
 // Makes a folder like one that has gone, unless the name is taken. It's prepared in a spare entry
@@ -157,7 +182,12 @@ fn Entry.record(self) -> Record {
 
 pub fn Entry.read(self) -> Item? {
   state = try @state()
-  record = @record()
+  record = @record() catch io.Error(e) {
+    // An entry that's being forgotten loses its files one at a time.
+    if e.reason is :missing and @state() is none | some(:restored) { return none }
+    fail e
+  }
+
   keeper = inspect.owner_of(file_details.metadata_of(@folder))
   Item { id: @id, record, state, keeper }
 }
@@ -236,13 +266,7 @@ pub fn Basket.ids(self) -> List<Id> {
   ids
 }
 
-// Returns none if there's no such item, or its entry was removed just now.
-pub fn Basket.find(self, id: Id) -> Item? {
-  @entry(id).read() catch e {
-    if not @items.exists(id) { return none }
-    fail e
-  }
-}
+pub fn Basket.find(self, id: Id) -> Item? { try @with_entry(id, entry => entry.read()) }
 
 pub data Damage { id: Id, reason: Text }
 

@@ -179,8 +179,22 @@ pub fn Run.purge(edit self, goal: Goal, is_dry_run: Bool) {
 
 // Returns true if its space has been freed.
 fn Run.purge_item(edit self, id: Id) -> Bool {
-  @basket.entry(id).purge(lost => @print(lost, "purged")) catch e {
+  (@basket.with_entry(id, entry => entry.purge(lost => @print(lost, "purged")))
+      else false) catch e {
     @complain("can't purge item {id}: {e}")
     false
   }
+}
+
+// Removes the records of what left the basket over `age` ago, since they take space too.
+pub fn Run.forget(edit self, age: Duration) {
+  cutoff = Clock.now() - age
+  for id in @basket.ids() {
+    _ = @basket.with_entry(id, entry => @basket.forget(entry, cutoff)) catch e {
+      @complain("can't forget item {id}: {e}")
+    }
+  }
+
+  held = @basket.contents().items.filter(found => found.state is :held)
+  sessions.forget(@basket.path, cutoff, Set.of(held.filter_map(found => found.record.session)))
 }

@@ -48,10 +48,11 @@ data RestoreItem {
 }
 
 data Purge {
-  free: Amount?,             // stop once this much has been freed, such as 500M
-  until_available: Amount?,  // free enough for the disk to have this much room
-  all: Bool,                 // purge everything that may be purged
-  dry_run: Bool,             // only say what would be lost
+  free: Amount?,                   // stop once this much has been freed, such as 500M
+  until_available: Amount?,        // free enough for the disk to have this much room
+  all: Bool,                       // purge everything that may be purged
+  forget_after: Duration = 2160h,  // how long to remember what was restored or purged, such as 90d
+  dry_run: Bool,                   // only say what would be lost
 }
   where [free is not none, until_available is not none, all].count(is_given => is_given) == 1,
     "give one of --free, --until-available and --all"
@@ -98,7 +99,10 @@ fn run(options: Options) -> u8 {
     }
     :restore_item(id, how) => this_run.restore_item(id, how.to?.path())
     :end_session(name) => sessions.end(path, name)
-    :purge(how) => this_run.purge(how.goal(), how.dry_run)
+    :purge(how) => {
+      this_run.purge(how.goal(), how.dry_run)
+      if not how.dry_run { this_run.forget(how.forget_after) }
+    }
   }
 
   this_run.exit_code

@@ -437,3 +437,27 @@ test "the purger names the folders that have lost a piece, and a dry run only sa
       == ["purged /here/hw/art/sketch", "incomplete /here/hw/"]
   })
 }
+
+test "old history is forgotten, but not an item that's kept, nor the end of its session"
+    with scenarios {
+  with_basket(main, [("a", "1"), ("b", "2"), ("c", "3")], () => {
+    kept = throw_away("a --grace 1y -s pc1")
+    _ = throw_away("b c --grace 0s -s pc2")
+    write_file("/basket/items/0123456789abcdef/record.json", "left by a put that was killed")
+    for command in ["end-session pc1", "end-session pc2", "restore b"] {
+      expect run_command(command).exit_code == 0
+    }
+
+    wait(1s)
+    expect run_command("purge --all").exit_code == 0
+    wait(89 * 24h)
+    expect run_command("purge --all").exit_code == 0
+    expect entry_names().size == 4
+    wait(2 * 24h)
+    expect run_command("purge --all --dry-run").exit_code == 0
+    expect entry_names().size == 4
+    expect run_command("purge --all").exit_code == 0
+    expect entry_names() == [kept]
+    expect on_disk(() => io.list_names("/basket/ended")) == ["pc1"]
+  })
+}

@@ -1,5 +1,7 @@
 // The sessions that have ended. Each has an empty file in the basket's folder ended/.
+import file_details
 import io
+import ./basket
 import ./item { Session }
 
 pub fn end(basket_path: Path, session: Session) {
@@ -10,4 +12,15 @@ pub fn end(basket_path: Path, session: Session) {
 
 pub fn ended(basket_path: Path) -> Set<Session> {
   Set.of(io.list_names("{basket_path}/ended").filter_map(name => Session.of(name)))
+}
+
+// Forgets the sessions that ended before `cutoff`, apart from those that still have items.
+pub fn forget(basket_path: Path, cutoff: Moment, with_items: Set<Session>) {
+  for session in ended(basket_path).difference(with_items) {
+    marker: Path = "{basket_path}/ended/{session}"
+    found = file_details.metadata(marker, false) else continue
+    if found.kind is :file and basket.is_mine(found.user) and found.modified.moment() <= cutoff {
+      io.remove(marker)
+    }
+  }
 }
