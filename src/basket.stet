@@ -156,10 +156,17 @@ pub fn Entry.release(self, parent: io.Folder, name: Str) -> Bool {
   @folder.create_new(restoring_name, none).close() catch io.Error { reason: :exists, .. } {}
   @folder.rename_new(item_name, name, into: parent) catch e {
     if e.reason is :missing | :exists and not @folder.exists(item_name) { return false }
-    fail e
+    if e.reason is not :exists or not @is_also_at(parent, name) { fail e }
+    @folder.remove(item_name)
   }
 
   true
+}
+
+// On a disk with no journal, a rename that's cut off can leave a file with both of its names.
+fn Entry.is_also_at(self, parent: io.Folder, name: Str) -> Bool {
+  here = @folder.stat(item_name) else return false
+  here.kind is not :folder and parent.stat(name) is some(there) and here.is_same_file(there)
 }
 
 // Returns none if the item hasn't arrived.
@@ -208,6 +215,7 @@ pub fn Entry.purge(self, report: fn(Item)) -> Bool {
   _lock = @try_lock() else return false
   found = @read() else return false
   if found.state is not :purging and not @condemn(found) { return false }
+  @make_claim_final()
   report(found)
   @destroy()
   true
@@ -227,13 +235,16 @@ fn Entry.condemn(self, found: Item) -> Bool {
   true
 }
 
-fn Entry.destroy(self) {
+fn Entry.make_claim_final(self) {
   if @folder.exists(record_name) {
     @folder.rename_new(record_name, purged_record_name, durable: false)
   }
 
   // Without this, a power failure could undo the claim and leave a half-deleted item on offer.
   @folder.sync()
+}
+
+fn Entry.destroy(self) {
   @folder.remove_tree(doomed_name) catch io.Error { reason: :denied, .. } {
     @make_folders_writable()
     @folder.remove_tree(doomed_name)
@@ -268,7 +279,11 @@ pub fn Basket.ids(self) -> List<Id> {
 
 pub fn Basket.find(self, id: Id) -> Item? { try @with_entry(id, entry => entry.read()) }
 
-pub data Damage { id: Id, reason: Text }
+pub data Damage {
+  id: Id,
+  reason: Text,
+  may_pass: Bool,  // The system failed, and the entry itself may be fine.
+}
 
 pub data Contents { items: List<Item>, damaged: List<Damage> }
 
@@ -277,7 +292,8 @@ pub fn Basket.contents(self) -> Contents {
   var items = List<Item>(), damaged = List<Damage>()
   for id in @ids() {
     found = @find(id) catch e {
-      damaged.push(Damage { id, reason: "{e}" })
+      may_pass = e is io.Error(failure) and failure.reason is :other | :too_many | :busy
+      damaged.push(Damage { id, reason: "{e}", may_pass })
       continue
     }
 

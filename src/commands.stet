@@ -3,7 +3,7 @@ import cli
 import io
 import printf
 import zone { Zone }
-import ./basket { Basket }
+import ./basket { Basket, Contents }
 import ./discard { Terms }
 import ./display
 import ./item { Id, Item, State }
@@ -27,11 +27,11 @@ fn Run.complain(edit self, message: Str) {
 
 fn Run.print(self, shown: Item, status: Str) { Console.print(display.row(@local, shown, status)) }
 
-fn Run.items(edit self) -> List<Item> {
+fn Run.contents(edit self) -> Contents {
   contents = @basket.contents()
   for damage in contents.damaged { @complain("can't read item {damage.id}: {damage.reason}") }
 
-  contents.items
+  contents
 }
 
 pub fn Run.put(edit self, paths: [cli.File], terms: Terms) {
@@ -49,7 +49,7 @@ pub fn Run.put(edit self, paths: [cli.File], terms: Terms) {
 // Lists what came from `path` or below it, and the folders that were thrown away around it.
 pub fn Run.list(edit self, path: Path, with_history: Bool) {
   location = places.locate(path)
-  for found in @items() {
+  for found in @contents().items {
     if (with_history or found.state is :held) and found.record.origin.overlaps(location) {
       @print(found, display.status(@local, found))
     }
@@ -82,6 +82,7 @@ fn Run.restore_piece(edit self, piece: Item, way: Route) -> Outcome {
   }
 
   if @basket.find(piece.id)?.state == State.restored {
+    restore.sync_earlier_move(@basket, piece, way)
     @print(piece, "already restored")
     return :restored_before
   }
@@ -91,8 +92,8 @@ fn Run.restore_piece(edit self, piece: Item, way: Route) -> Outcome {
   :lost
 }
 
-fn Run.subject(edit self, target: Location) -> Subject {
-  pieces = @items().filter(found => found.record.origin.overlaps(target))
+fn Run.subject(self, items: [Item], target: Location) -> Subject {
+  pieces = items.filter(found => found.record.origin.overlaps(target))
   var holders = Set<Id>()
   for piece in pieces {
     if piece.state is not :held or target.covers(piece.record.origin) { continue }
@@ -106,7 +107,14 @@ fn Run.subject(edit self, target: Location) -> Subject {
 
 // Rebuilds what was at `path` at the chosen time. If it's cut off, running it again finishes it.
 pub fn Run.restore(edit self, path: Path, chosen: Moment?, to: Path?) {
-  subject = @subject(places.locate(path))
+  contents = @contents()
+
+  // Going on without a folder would make a new one in its place, and then it couldn't come back.
+  if contents.damaged.any(damage => damage.may_pass) {
+    return @complain("nothing was restored, since a piece may have been missed. Try again")
+  }
+
+  subject = @subject(contents.items, places.locate(path))
   target = display.path(subject.target)
   at = chosen
     else subject.latest_time()
@@ -157,7 +165,7 @@ pub fn Run.purge(edit self, goal: Goal, is_dry_run: Bool) {
   claim if is_dry_run { basket.Entry.purge never called }
 
   wanted = goal.bytes(@basket)
-  items = @items()
+  items = @contents().items
   unfinished = items.filter(found => found.state is :purging)
   var lost = List<Item>(), freed = 0
   for next in unfinished + policy.queue(items, sessions.ended(@basket.path), Clock.now()) {

@@ -108,7 +108,7 @@ fn run(options: Options) -> u8 {
   this_run.exit_code
 }
 
-fn main() -> u8 {
+pub fn main() -> u8 {
   options = cli.read<Options>("wastebasket") catch e { return cli.report(e) }
   run(options) catch e { io.report(1, "wastebasket: {e}") }
 }

@@ -14,7 +14,7 @@ fn record_of(id: Str) -> Record {
 }
 
 test "init makes a folder that everyone can add to, and can be repeated" with scenarios {
-  with_basket(main, [], () => {
+  with_basket([], () => {
     expect run_command("init") == CommandResult {}
     expect metadata("/basket/items")?.mode == 0o1777
   })
@@ -29,7 +29,7 @@ test "the basket has to be named, and to exist" with scenarios {
 }
 
 test "put moves a file into a private entry, and prints its promise" with scenarios {
-  with_basket(main, [("ann/essay", "mine")], () => {
+  with_basket([("ann/essay", "mine")], () => {
     result = run_command("put ann/essay --session pc3-17 --grace 2h")
     id = entry_names()[0]
     expect result
@@ -41,7 +41,7 @@ test "put moves a file into a private entry, and prints its promise" with scenar
 }
 
 test "put refuses what it can't move, leaves no entry for it, and goes on" with scenarios {
-  with_basket(main, [("a", "1"), ("/tmp/other-disk", "2")], () => {
+  with_basket([("a", "1"), ("/tmp/other-disk", "2")], () => {
     expect_refusal("put .", "its own name")
     expect_refusal("put /basket", "part of the basket")
     expect_refusal("put /basket/items", "part of the basket")
@@ -56,7 +56,7 @@ test "put refuses what it can't move, leaves no entry for it, and goes on" with 
 }
 
 test "a file that's replaced during a put is described as the one that was moved" with scenarios {
-  with_basket(main, [("essay", "short"), ("next", "long".repeat(4096))], () => {
+  with_basket([("essay", "short"), ("next", "long".repeat(4096))], () => {
     operation = each(1..=60)
     (id, swapped) = sim.pause_at_file_operation(
       operation,
@@ -73,7 +73,7 @@ test "a file that's replaced during a put is described as the one that was moved
 }
 
 test "list shows each item with its own origin, oldest first, in local time" with scenarios {
-  with_basket(main, [("ann/essay", "1"), ("bo/essay", "2"), ("bo/two\nlines", "3")], () => {
+  with_basket([("ann/essay", "1"), ("bo/essay", "2"), ("bo/two\nlines", "3")], () => {
     id = throw_away("bo/essay -s pc1 --grace 1h")
     _ = throw_away("ann/essay 'bo/two\nlines' bo")
     expect rows(run_command("list")) == [
@@ -90,7 +90,7 @@ test "list shows each item with its own origin, oldest first, in local time" wit
 }
 
 test "a damaged record is reported, and hides nothing else" with scenarios {
-  with_basket(main, [("a", "1"), ("b", "2"), ("/basket/items/litter", "")], () => {
+  with_basket([("a", "1"), ("b", "2"), ("/basket/items/litter", "")], () => {
     id = throw_away("a b")
     write_file("/basket/items/{id}/record.json", each("", "\{}", " ".repeat(2 << 20)))
     expect_refusal("list", "can't read item {id}")
@@ -100,7 +100,7 @@ test "a damaged record is reported, and hides nothing else" with scenarios {
 
 test "a patron sees only their own items, and root sees them all"
     with scenarios, Process = FakeProcess.new() {
-  with_basket(main, [("a", "1"), ("b", "2")], () => {
+  with_basket([("a", "1"), ("b", "2")], () => {
     give("/basket/items/{throw_away("a")}", 1001)
     give("/basket/items/{throw_away("b")}", 1002)
     expect rows(run_command("list")) == ["kept /here/a", "kept /here/b"]
@@ -110,7 +110,7 @@ test "a patron sees only their own items, and root sees them all"
 }
 
 test "identical names each go back to their own origin, once" with scenarios {
-  with_basket(main, [("ann/essay", "Ann's"), ("bo/essay", "Bo's")], () => {
+  with_basket([("ann/essay", "Ann's"), ("bo/essay", "Bo's")], () => {
     anns = throw_away("ann/essay")
     bos = throw_away("bo/essay")
     expect rows(run_command("restore-item {bos}")) == ["restored /here/bo/essay"]
@@ -129,7 +129,7 @@ test "identical names each go back to their own origin, once" with scenarios {
 type Obstacle = file | empty_folder | broken_link
 
 test "a restore replaces nothing, and the item can go elsewhere" with scenarios {
-  with_basket(main, [("file", "old"), ("folder/inside", "old")], () => {
+  with_basket([("file", "old"), ("folder/inside", "old")], () => {
     name = each("file", "folder")
     id = throw_away(name)
     match each(Obstacle.all) {
@@ -150,7 +150,7 @@ test "a restore replaces nothing, and the item can go elsewhere" with scenarios 
 }
 
 test "a file that's saved during a restore is never overwritten" with scenarios {
-  with_basket(main, [("essay", "old")], () => {
+  with_basket([("essay", "old")], () => {
     id = throw_away("essay")
     operation = each(1..=60)
     (result, saved) = sim.pause_at_file_operation(
@@ -167,7 +167,7 @@ test "a file that's saved during a restore is never overwritten" with scenarios 
 }
 
 test "a link that's planted at an item's folder isn't followed" with scenarios {
-  with_basket(main, [("ann/hw/profile", "evil"), ("/etc/passwd", "")], () => {
+  with_basket([("ann/hw/profile", "evil"), ("/etc/passwd", "")], () => {
     id = throw_away("ann/hw/profile")
     on_disk(() => {
       io.remove("ann/hw")
@@ -180,7 +180,7 @@ test "a link that's planted at an item's folder isn't followed" with scenarios {
 }
 
 test "a patron's record can only choose a folder of that patron's" with scenarios {
-  with_basket(main, [("ann/profile", "forged"), ("bo/essay", "Bo's")], () => {
+  with_basket([("ann/profile", "forged"), ("bo/essay", "Bo's")], () => {
     give("ann", 1001)
     give("bo", 1002)
     forged = throw_away("ann/profile")
@@ -194,7 +194,7 @@ test "a patron's record can only choose a folder of that patron's" with scenario
 }
 
 test "a piece doesn't go into a folder that someone else has taken over" with scenarios {
-  with_basket(main, [("seat/essay", "Ann's")], () => {
+  with_basket([("seat/essay", "Ann's")], () => {
     give("seat", 1001)
     id = throw_away("seat/essay")
     give("seat", 1002)
@@ -205,7 +205,7 @@ test "a piece doesn't go into a folder that someone else has taken over" with sc
 }
 
 test "folders that have gone are made again, with their owners and modes" with scenarios {
-  with_basket(main, [("ann/hw/essay", "Ann's")], () => {
+  with_basket([("ann/hw/essay", "Ann's")], () => {
     give("ann", 1001)
     give("ann/hw", 1001)
     on_disk(() => file_details.chmod("ann/hw", 0o750))
@@ -222,7 +222,7 @@ test "folders that have gone are made again, with their owners and modes" with s
 
 test "a patron's record can't have a folder made for someone else, or outside their own"
     with scenarios {
-  with_basket(main, [("bo/a/essay", "1"), ("etc/cron/job", "2")], () => {
+  with_basket([("bo/a/essay", "1"), ("etc/cron/job", "2")], () => {
     inside = throw_away("bo/a/essay")
     outside = throw_away("etc/cron/job")
     for id in [inside, outside] { give("/basket/items/{id}", 1002) }
@@ -240,14 +240,14 @@ test "a patron's record can't have a folder made for someone else, or outside th
 }
 
 test "a session can be ended more than once" with scenarios {
-  with_basket(main, [], () => {
+  with_basket([], () => {
     for _ in 0..2 { expect run_command("end-session pc3-17") == CommandResult {} }
     expect on_disk(() => sessions.ended("/basket")).keys() == ["pc3-17"]
   })
 }
 
 test "nothing is purged within its own grace period, however much room is needed" with scenarios {
-  with_basket(main, [("short", "1"), ("usual", "2")], () => {
+  with_basket([("short", "1"), ("usual", "2")], () => {
     short = throw_away("short --grace 1h -s pc1")
     _ = throw_away("usual -s pc1")
     expect run_command("end-session pc1").exit_code == 0
@@ -269,7 +269,7 @@ test "nothing is purged within its own grace period, however much room is needed
 test "the purger takes old, large items from ended sessions first, and stops at its goal"
     with scenarios {
   large = "x".repeat(64 << 10)
-  with_basket(main, [("live", large), ("small", "x"), ("old", large), ("new", large)], () => {
+  with_basket([("live", large), ("small", "x"), ("old", large), ("new", large)], () => {
     _ = throw_away("live -s on --grace 0s")
     _ = throw_away("small old -s over --grace 0s")
     wait(1h)
@@ -286,14 +286,14 @@ test "the purger takes old, large items from ended sessions first, and stops at 
 }
 
 test "the purger needs exactly one goal" with scenarios {
-  with_basket(main, [], () => {
+  with_basket([], () => {
     expect_refusal(each("purge", "purge --all --free 1M"), "give one of", 2)
     expect_refusal("purge --free lots", "a size", 2)
   })
 }
 
 test "the purger empties read-only folders, and follows no link" with scenarios {
-  with_basket(main, [("cache/a/b/file", "1"), ("safe/file", "2")], () => {
+  with_basket([("cache/a/b/file", "1"), ("safe/file", "2")], () => {
     on_disk(() => {
       file_details.make_symlink("/here/safe", "cache/a/link")
       file_details.chmod("cache/a/b", each(0o555, 0))
@@ -309,7 +309,7 @@ test "the purger empties read-only folders, and follows no link" with scenarios 
 }
 
 test "an item whose promise can't be read isn't purged, but the others are" with scenarios {
-  with_basket(main, [("a", "1"), ("b", "2")], () => {
+  with_basket([("a", "1"), ("b", "2")], () => {
     id = throw_away("a b --grace 0s")
     write_file("/basket/items/{id}/record.json", "")
     wait(1s)
@@ -339,7 +339,7 @@ const homework: [(Str, [u8])] = [
 ]
 
 test "a folder is rebuilt from the pieces that it had at the chosen time" with scenarios {
-  with_basket(main, homework, () => {
+  with_basket(homework, () => {
     throw_away_two_folders()
     result = run_command("TZ=JST-9 restore hw --at '2027-03-01 19:30'")
     expect rows(result)
@@ -356,7 +356,7 @@ test "a folder is rebuilt from the pieces that it had at the chosen time" with s
 
 test "with no time, the last throw is undone, and asking again brings nothing older"
     with scenarios {
-  with_basket(main, homework, () => {
+  with_basket(homework, () => {
     throw_away_two_folders()
     expect rows(run_command("restore hw/essay")) == ["restored /here/hw/essay"]
     expect rows(run_command("restore hw/essay --to again")) == ["already /here/hw/essay"]
@@ -365,7 +365,7 @@ test "with no time, the last throw is undone, and asking again brings nothing ol
 }
 
 test "pieces go into a folder that was never thrown away, or into a new one" with scenarios {
-  with_basket(main, homework, () => {
+  with_basket(homework, () => {
     _ = throw_away("hw/essay hw/art/sketch hw/draft")
     write_file("hw/draft", "newer")
     expect_refusal("restore hw --at 2027-03-01", "something has that name")
@@ -376,7 +376,7 @@ test "pieces go into a folder that was never thrown away, or into a new one" wit
 }
 
 test "pieces stay with their folder if its name has been taken" with scenarios {
-  with_basket(main, homework, () => {
+  with_basket(homework, () => {
     _ = throw_away("hw/essay hw")
     write_file("hw/other", "Bo's")
     result = run_command("restore hw --at 2027-03-01")
@@ -388,7 +388,7 @@ test "pieces stay with their folder if its name has been taken" with scenarios {
 }
 
 test "what's left of a folder is rebuilt, and its purged pieces are named" with scenarios {
-  with_basket(main, homework, () => {
+  with_basket(homework, () => {
     _ = throw_away("hw/art/sketch")
     _ = throw_away("hw/essay hw --grace 0s")
     wait(1s)
@@ -403,7 +403,7 @@ test "what's left of a folder is rebuilt, and its purged pieces are named" with 
 }
 
 test "nothing is taken out of a folder that was thrown away whole" with scenarios {
-  with_basket(main, homework, () => {
+  with_basket(homework, () => {
     _ = throw_away("hw/art/sketch hw")
     expect_refusal(each("restore hw/notes", "restore hw/art --at 2027-03-01"), "inside /here/hw,")
     expect_refusal("restore hw/never", "nothing from")
@@ -412,7 +412,7 @@ test "nothing is taken out of a folder that was thrown away whole" with scenario
 }
 
 test "a time that's unclear, or after everything, restores nothing" with scenarios {
-  with_basket(main, homework, () => {
+  with_basket(homework, () => {
     _ = throw_away("hw")
     expect_refusal("restore hw --at noon", "has to be a time", 2)
     expect_refusal("TZ=CET-1CEST,M3.5.0,M10.5.0/3 restore hw --at 2026-10-25T02:30", "offset", 2)
@@ -423,7 +423,7 @@ test "a time that's unclear, or after everything, restores nothing" with scenari
 
 test "the purger names the folders that have lost a piece, and a dry run only says so"
     with scenarios {
-  with_basket(main, homework, () => {
+  with_basket(homework, () => {
     _ = throw_away("hw/art/sketch --grace 0s")
     _ = throw_away("hw")
     write_file("hw/essay", "Bo's folder has lost nothing")
@@ -440,7 +440,7 @@ test "the purger names the folders that have lost a piece, and a dry run only sa
 
 test "old history is forgotten, but not an item that's kept, nor the end of its session"
     with scenarios {
-  with_basket(main, [("a", "1"), ("b", "2"), ("c", "3")], () => {
+  with_basket([("a", "1"), ("b", "2"), ("c", "3")], () => {
     kept = throw_away("a --grace 1y -s pc1")
     _ = throw_away("b c --grace 0s -s pc2")
     write_file("/basket/items/0123456789abcdef/record.json", "left by a put that was killed")

@@ -47,6 +47,21 @@ pub fn restore(basket: Basket, piece: Item, route: Route) -> Bool {
   }
 }
 
+// The run that restored this piece may have been cut off before it made the move durable.
+pub fn sync_earlier_move(basket: Basket, piece: Item, route: Route) {
+  (folder, name) = route.destination(piece).split() else return
+  parent = places.open_folder(folder) catch io.Error {
+    reason: :missing | :not_folder | :link,
+    ..,
+  } {
+    return
+  }
+
+  if parent.stat(name)?.inode != piece.record.traits.inode { return }
+  parent.sync()
+  _ = basket.with_entry(piece.id, entry => entry.folder.sync())
+}
+
 // Opens a folder on the way to the piece's destination, to put the next name in it. One that has
 // gone is made again first.
 fn prepare(basket: Basket, piece: Item, route: Route, folder: Location) -> io.Folder {

@@ -3,13 +3,20 @@ import file_details
 import io
 import unix { Metadata }
 import server/scenarios { CommandResult, main_host, run_command }
+import ./main
 
 // Runs a scene on a machine that has these files and an empty basket.
-pub fn with_basket(main: concurrent fn() -> u8, files: [(Str, [u8])], scene: fn()) {
-  scenarios.run(main, autostart: false, settings: ["WASTEBASKET=/basket"], files: files, () => {
-    expect run_command("init") == CommandResult {}
-    scene()
-  })
+pub fn with_basket(files: [(Str, [u8])], scene: fn()) {
+  scenarios.run(
+    main.main,
+    autostart: false,
+    settings: ["WASTEBASKET=/basket"],
+    files: files,
+    () => {
+      expect run_command("init") == CommandResult {}
+      scene()
+    },
+  )
 }
 
 // Runs file calls of the test's own on the machine's disk.

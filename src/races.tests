@@ -1,0 +1,200 @@
+// Commands that run at the same time, or are cut off.
+import sim
+import tasks
+import server/scenarios { CommandResult, power_loss, read_file, run_command, wait, write_file }
+import ./scene { entry_names, rows, throw_away, tree, with_basket }
+
+const homework: [(Str, [u8])] = [("hw/essay", "1"), ("hw/art/cat", "2"), ("hw/art/dog", "3")]
+const whole: List<Text> = ["hw/art/cat=2", "hw/art/dog=3", "hw/essay=1"]
+
+// More than the file operations of any command below.
+const operation_count = 130
+
+// Runs `second` while `first` is paused before one of its file operations. The test is run for
+// each.
+fn interleave(first: Str, second: Str) -> (CommandResult, CommandResult) {
+  operation = each(1..=operation_count)
+  (paused, during) =
+    sim.pause_at_file_operation(operation, 1m, () => run_command(first), _ => run_command(second))
+
+  if operation == operation_count { expect during is none }
+  (paused, during else run_command(second))
+}
+
+// The contents of every file that's still in the basket, other than its own records.
+fn left_in_basket() -> List<Text> {
+  tree("/basket/items").filter(file => file.contains("/item") or file.contains("/doomed"))
+}
+
+test "an item that's restored and purged at once comes back whole, or is reported lost"
+    with scenarios {
+  with_basket(homework, () => {
+    _ = throw_away("hw --grace 0s")
+    wait(1s)
+    (restore, purge) = if each(true, false) {
+      interleave("restore hw", "purge --all")
+    } else {
+      (paused, during) = interleave("purge --all", "restore hw")
+      (during, paused)
+    }
+
+    expect purge.exit_code == 0 and left_in_basket().is_empty()
+    if restore.exit_code == 0 {
+      expect tree(".") == whole and rows(purge).is_empty()
+      expect rows(run_command("list --history")) == ["restored /here/hw/"]
+    } else {
+      expect tree(".").is_empty()
+      for result in [restore, purge, run_command("list --history")] {
+        expect rows(result) == ["purged /here/hw/"]
+      }
+    }
+  })
+}
+
+test "of two restores of one item, exactly one gets it" with scenarios {
+  with_basket(homework, () => {
+    id = throw_away("hw")
+    (first, second) = interleave("restore-item {id} --to a", "restore-item {id} --to b")
+    expect first.exit_code + second.exit_code == 1
+    winner = if first.exit_code == 0 { "a" } else { "b" }
+    expect tree(".") == whole.map(file => file.replace("hw/", "{winner}/"))
+  })
+}
+
+test "two purgers report an item once between them" with scenarios {
+  with_basket(homework, () => {
+    _ = throw_away("hw --grace 0s")
+    wait(1s)
+    (first, second) = interleave("purge --all", "purge --all --forget-after 0s")
+    expect first.exit_code == 0 and second.exit_code == 0
+    expect rows(first) + rows(second) == ["purged /here/hw/"]
+    expect left_in_basket().is_empty()
+  })
+}
+
+test "identical names that are thrown away at once keep their own origins" with scenarios {
+  with_basket([("ann/essay", "Ann's"), ("bo/essay", "Bo's")], () => {
+    (first, second) = interleave("put ann/essay", "put bo/essay")
+    expect run_command("restore-item {first.stdout.cut('\t').0}").exit_code == 0
+    expect tree(".") == ["ann/essay=Ann's"]
+    expect run_command("restore-item {second.stdout.cut('\t').0}").exit_code == 0
+    expect tree(".") == ["ann/essay=Ann's", "bo/essay=Bo's"]
+  })
+}
+
+test "of two puts of one file, exactly one gets it" with scenarios {
+  with_basket(homework, () => {
+    (first, second) = interleave("put hw", "put hw")
+    expect first.exit_code + second.exit_code == 1 and entry_names().size == 1
+    expect run_command("restore hw").exit_code == 0 and tree(".") == whole
+  })
+}
+
+test "a folder and its piece that are thrown away at once are rebuilt together" with scenarios {
+  with_basket(homework, () => {
+    _ = if each(true, false) {
+      interleave("put hw", "put hw/art")
+    } else {
+      interleave("put hw/art", "put hw")
+    }
+
+    expect run_command("restore hw --at 2027-03-01").exit_code == 0
+    expect tree(".") == whole
+  })
+}
+
+test "the purger leaves alone an item that's on its way in" with scenarios {
+  with_basket(homework, () => {
+    (put, purge) = interleave("put hw", "purge --all --forget-after 0s")
+    expect put.exit_code == 0 and purge == CommandResult { stdout: "freed 0 B\n" }
+    expect run_command("restore hw").exit_code == 0 and tree(".") == whole
+  })
+}
+
+test "a put that's stalled for hours never loses its file to the purger" with scenarios {
+  with_basket(homework, () => {
+    (put, _) = sim.pause_at_file_operation(
+      each(1..=operation_count),
+      3h,
+      () => run_command("put hw"),
+      _ => {
+        wait(2h)
+        run_command("purge --all --forget-after 0s")
+      },
+    )
+
+    if put.exit_code == 0 { expect run_command("restore hw").exit_code == 0 }
+    expect tree(".") == whole
+  })
+}
+
+test "among a cleanup, two restores and a purger, each piece is back or is reported lost"
+    with scenarios {
+  with_basket(homework, () => {
+    write_file("other/essay", "4")
+    _ = throw_away("hw/art/cat hw/essay hw --grace 0s")
+    wait(1s)
+    restore = "restore hw --at 2027-03-01"
+    commands: List<Text> = [restore, restore, "purge --all", "put other/essay"]
+    results = simulate(only: [], () => tasks.map(commands, command => run_command(command)))
+    lost = rows(results[2])
+    for (piece, file, contents) in [
+      ("art/cat", "art/cat", "2"),
+      ("essay", "essay", "1"),
+      ("", "art/dog", "3"),
+    ] {
+      expect read_file("hw/{file}")
+        == if lost.has("purged /here/hw/{piece}") { none } else { Text(contents) }
+    }
+
+    expect rows(run_command("list")) == ["kept /here/other/essay"]
+  })
+}
+
+test "whatever fails during a put, the folder is whole, in its place or in the basket"
+    with scenarios {
+  with_basket(homework, () => {
+    result = simulate(() => run_command("put hw"))
+    if result.exit_code == 0 {
+      power_loss()
+      expect tree(".").is_empty()
+    }
+
+    if tree(".").is_empty() { expect run_command("restore hw").exit_code == 0 }
+    expect tree(".") == whole
+    expect run_command("list") == CommandResult {}
+  })
+}
+
+test "whatever fails during a rebuild, running it again finishes it" with scenarios {
+  with_basket(homework, () => {
+    _ = throw_away("hw/art/cat hw/essay hw")
+    result = simulate(() => run_command("restore hw --at 2027-03-01"))
+    if result.exit_code == 0 {
+      power_loss()
+    } else {
+      expect run_command("restore hw --at 2027-03-01").exit_code == 0
+    }
+
+    expect tree(".") == whole and left_in_basket().is_empty()
+  })
+}
+
+test "whatever fails during a purge, the item is whole or lost, and the next purge finishes"
+    with scenarios {
+  with_basket(homework, () => {
+    _ = throw_away("hw --grace 0s")
+    wait(1s)
+    purge = simulate(() => run_command("purge --all"))
+    power_loss()
+    restore = run_command("restore hw")
+    if not rows(purge).is_empty() { expect restore.exit_code == 1 }
+    if restore.exit_code == 0 {
+      expect tree(".") == whole
+    } else {
+      expect tree(".").is_empty() and rows(restore) == ["purged /here/hw/"]
+    }
+
+    expect run_command("purge --free 0").exit_code == 0 and left_in_basket().is_empty()
+  })
+}
