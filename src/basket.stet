@@ -97,6 +97,8 @@ pub fn Basket.with_entry<T: Owned>(
 
 // Removes an entry that its item never reached, or has left. The caller holds its lock.
 pub fn Basket.remove_if_vacant(self, entry: Entry) {
+  claim before io.Folder.remove_tree(_, _, _) { io.Folder.exists(path: item_name) returned false }
+
   if entry.folder.exists(item_name) or entry.folder.exists(doomed_name) { return }
   @items.remove_tree(entry.id)
 }
@@ -145,7 +147,9 @@ pub fn Entry.save_record(self, record: Record) { @folder.save(record_name, json.
 // Moves the item that `record` describes out of `parent`, which is the folder at its origin.
 pub fn Entry.receive(self, record: Record, parent: io.Folder, name: Str) {
   // Nothing enters the basket until its record is safely on the disk.
-  claim before io.Folder.rename_new(_, _, _, _, _) { io.Folder.save returned _ }
+  claim before io.Folder.rename_new(_, _, _, _, _) {
+    io.Folder.save(path: record_name, durable: true) returned _
+  }
 
   @save_record(record)
   parent.rename_new(name, item_name, into: @folder)
@@ -153,6 +157,18 @@ pub fn Entry.receive(self, record: Record, parent: io.Folder, name: Str) {
 
 // Moves the item into `parent`. Returns false if another run has claimed it first.
 pub fn Entry.release(self, parent: io.Folder, name: Str) -> Bool {
+  // Outside its own entry, all that it does is a rename that can't replace anything.
+  claim never uses files except [
+    files.read,
+    io.Folder.create_new,
+    io.File.close,
+    io.Folder.rename_new,
+    io.Folder.remove,
+  ]
+  claim before io.Folder.remove(folder, _, _) {
+    identical(folder, @folder) and last Entry.is_also_at returned true
+  }
+
   @folder.create_new(restoring_name, none).close() catch io.Error { reason: :exists, .. } {}
   @folder.rename_new(item_name, name, into: parent) catch e {
     if e.reason is :missing | :exists and not @folder.exists(item_name) { return false }
@@ -212,6 +228,29 @@ fn Entry.try_lock(self) -> io.Lock? {
 // Purges an item, or finishes a purge that was cut off. Calls `report` once the item is beyond
 // recovery, which is before it has been deleted. Returns false if there was nothing to do.
 pub fn Entry.purge(self, report: fn(Item)) -> Bool {
+  // An item is only claimed once the clock has reached the promise in its own record.
+  claim before io.Folder.rename_new(_, from, _, _, _) {
+    if from == item_name {
+      last Entry.read returned some(seen)
+        and last Clock.now returned now
+        and seen.record.keep_until <= now
+    }
+  }
+
+  // Only what the purger has claimed is deleted, and only once the claim is on the disk.
+  claim before io.Folder.remove_tree(_, path, _) {
+    path == doomed_name and io.Folder.sync returned _
+  }
+
+  claim never uses files except [
+    files.read,
+    io.Folder.lock,
+    io.Folder.rename_new,
+    io.Folder.sync,
+    io.Folder.remove_tree,
+    Entry.make_folders_writable,
+  ]
+
   _lock = @try_lock() else return false
   found = @read() else return false
   if found.state is not :purging and not @condemn(found) { return false }

@@ -11,6 +11,26 @@ import ./item { Id, Session }
 import ./purge { Amount, Goal }
 import ./sessions
 
+// Only these can change a file. None of them is a rename that replaces, or a copy.
+claim never uses files except [
+  files.read,
+  io.Folder.open_to_edit,
+  io.Folder.lock,
+  io.Folder.sync,
+  io.Folder.rename_new,
+  io.Folder.create_new,
+  io.File.close,
+  basket.create,
+  basket.Basket.new_entry,
+  basket.Basket.remove_if_vacant,
+  basket.Entry.save_record,
+  basket.Entry.move_new_folder,
+  basket.Entry.release,
+  basket.Entry.purge,
+  sessions.end,
+  sessions.forget,
+]
+
 // A trash folder that cleanup scripts, patrons and a purger can use at the same time.
 data Options {
   basket: cli.File?,  // the shared folder, if it isn't $WASTEBASKET

@@ -23,6 +23,13 @@ pub fn queue(items: [Item], ended: Set<Session>, now: Moment) -> List<Item> {
     if offered.state is :held and offered.record.keep_until <= now { result.has(offered) }
   }
 
+  // No item from a session that's still going comes before one from a session that's over.
+  claim every later in 0..result.size {
+    every earlier in 0..later {
+      if has_ended(result[later], ended) { has_ended(result[earlier], ended) }
+    }
+  }
+
   items
     .filter(offered => may_purge(offered, now))
     .sorted_by(offered => (not has_ended(offered, ended), -weight(offered, now)))

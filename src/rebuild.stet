@@ -32,6 +32,14 @@ fn displaces(earlier: Item, piece: Item) -> Bool {
 // exactly that time was. The pieces have to be in time order, and include those that have been
 // restored or purged, since they still show what was where.
 pub fn judge(pieces: [Item], at: Moment) -> List<Judged> {
+  claim result.size == pieces.size
+  claim every one in result {
+    if one.verdict is :belongs {
+      at <= one.piece.record.discarded
+        and if one.piece.record.traits.created is some(made) { made <= at }
+    }
+  }
+
   var judged = List<Judged>()
   var occupants = Map<Location, List<Int>>()  // The positions of the pieces that belong, by origin.
   for position, piece in pieces {
