@@ -7,7 +7,7 @@ import ./places
 
 pub type Grace = Duration where it >= 0s, "can't be negative"
 
-pub data Terms { session: Session?, grace: Grace }
+pub data Terms { session: Session?, grace: Grace, began: Moment }
 
 pub table Refusal | message: LogLine {
   no_name         | "name it by its own name, and not as /, . or .."
@@ -38,6 +38,7 @@ pub fn discard(basket: Basket, path: Path, terms: Terms) -> (Id, Record) {
     parents,
     traits,
     session: terms.session,
+    began: terms.began,
     discarded,
     keep_until: promise(discarded, terms.grace),
   }

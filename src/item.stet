@@ -45,6 +45,7 @@ pub data Record {
   parents: List<Parent>,  // from the top down, without the root
   traits: Traits,
   session: Session?,
+  began: Moment,  // when the put command started, which may have thrown away many things
   discarded: Moment,
   keep_until: Moment,  // the promise that was printed
 } where parents.size + 1 == origin.names.size

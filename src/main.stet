@@ -58,7 +58,7 @@ data Listing {
 }
 
 data Restore {
-  // when it was as you want it, such as "2027-01-09 14:30". Without this, the last throw is undone
+  // when it was as you want it, such as "2027-01-09 14:30". Without this, the last put is undone
   at: Text?,
   to: cli.File?,  // a new path for it, in place of its origin
 }
@@ -111,7 +111,8 @@ fn run(options: Options) -> u8 {
   var this_run = Run(Basket.open(path), local)
   match options.command {
     :init => {}
-    :put(paths, how) => this_run.put(paths, Terms { session: how.session, grace: how.grace })
+    :put(paths, how) =>
+      this_run.put(paths, Terms { session: how.session, grace: how.grace, began: Clock.now() })
     :list(folder, how) => this_run.list(folder?.path() else "/", how.history)
     :restore(target, how) => {
       at = how.at.map(text => parse_time(text, local)) catch e { return cli.report(e) }

@@ -354,8 +354,7 @@ test "a folder is rebuilt from the pieces that it had at the chosen time" with s
   })
 }
 
-test "with no time, the last throw is undone, and asking again brings nothing older"
-    with scenarios {
+test "with no time, the last put is undone, and asking again brings nothing older" with scenarios {
   with_basket(homework, () => {
     throw_away_two_folders()
     expect rows(run_command("restore hw/essay")) == ["restored /here/hw/essay"]
@@ -459,5 +458,14 @@ test "old history is forgotten, but not an item that's kept, nor the end of its 
     expect run_command("purge --all").exit_code == 0
     expect entry_names() == [kept]
     expect on_disk(() => io.list_names("/basket/ended")) == ["pc1"]
+  })
+}
+
+test "with no time, all that one put threw away comes back together" with scenarios {
+  with_basket(homework, () => {
+    _ = throw_away("hw/draft")
+    _ = throw_away("hw/essay hw/art hw/notes")
+    expect run_command("restore hw").exit_code == 0
+    expect tree("hw") == ["art/sketch=sketch", "essay=Ann's", "notes=notes"]
   })
 }

@@ -36,7 +36,9 @@ pub fn judge(pieces: [Item], at: Moment) -> List<Judged> {
   claim every one in result {
     if one.verdict is :belongs {
       at <= one.piece.record.discarded
-        and if one.piece.record.traits.created is some(made) { made <= at }
+        and if one.piece.record.traits.created is some(made) {
+          made <= at or made > one.piece.record.discarded
+        }
     }
   }
 
@@ -46,7 +48,7 @@ pub fn judge(pieces: [Item], at: Moment) -> List<Judged> {
     origin = piece.record.origin
     verdict: Verdict = if piece.record.discarded < at {
       :gone_before
-    } else if piece.record.traits.created is some(created) and created > at {
+    } else if creation_time(piece.record) is some(created) and created > at {
       :came_later
     } else if is_displaced(piece, pieces, occupants) {
       :came_later
@@ -86,12 +88,29 @@ fn Subject.is_lost_wrapper(self, piece: Item) -> Bool {
   not @is_part(piece) and piece.record.traits.is_folder and piece.state.is_lost()
 }
 
-// The last moment before any of the target was last thrown away. A piece that has left the basket
-// counts too. Otherwise asking twice would bring back an older file, perhaps someone else's.
+// The time that undoes the last put of any of the target. A piece that has left the basket counts
+// too. Otherwise asking twice would bring back an older file, perhaps someone else's.
 pub fn Subject.latest_time(self) -> Moment? {
   position = @pieces.find_last_where(piece => @is_part(piece) or @holders.has(piece.id))
     else @pieces.find_last_where(piece => @is_lost_wrapper(piece))
-  @pieces[try position].record.discarded
+  before_put(@pieces[try position].record)
+}
+
+// When the put began, unless the piece wasn't there yet or the clock has been set back since.
+fn before_put(record: Record) -> Moment {
+  // So the piece that was thrown away last is never ruled out by its own times.
+  claim result <= record.discarded
+  claim if creation_time(record) is some(created) { created <= result }
+
+  began = min(record.began, record.discarded)
+  if creation_time(record) is some(created) { max(began, created) } else { began }
+}
+
+// If the clock was set back, a file may seem to be made after it was thrown away. That says
+// nothing.
+fn creation_time(record: Record) -> Moment? {
+  created = try record.traits.created
+  if created <= record.discarded { created } else { none }
 }
 
 pub data Plan {

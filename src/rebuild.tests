@@ -43,6 +43,13 @@ test "a folder that was restored and thrown away again still belongs" {
     == [:belongs, :belongs, :belongs]
 }
 
+test "with no time, the last piece comes back even if the clock was set back" {
+  var essay = sample("/essay", [1], 20, created: each(10, 15, 30))
+  essay.record.began = second(each(12, 25))
+  subject = Subject { target: essay.record.origin, pieces: [essay], holders: Set() }
+  expect subject.plan(subject.latest_time() else panic("no time")).pieces == [essay]
+}
+
 test "a name that only begins like another isn't displaced by it" {
   expect verdicts(5, [sample("/hw", [1], 10), sample("/hw2/a", [2, 3], 20)]) == [:belongs, :belongs]
 }

@@ -19,6 +19,7 @@ pub fn sample(path: Str, inodes: [Int], discarded: Int, created: Int? = none) ->
       created: created.map(count => second(count)),
     },
     session: none,
+    began: second(discarded),
     discarded: second(discarded),
     keep_until: second(discarded),
   }
