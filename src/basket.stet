@@ -18,7 +18,7 @@ import io
 import json
 import unix { FileControl, Process }
 import ./inspect
-import ./item { Id, Item, Parent, Record, State }
+import ./item { Account, Id, Item, Parent, Record, State }
 import ./location { Location }
 import ./places
 import ./policy
@@ -35,6 +35,8 @@ const shared_mode = 0o1777
 
 // A path has at most 4,095 bytes, so no record comes near this. Anyone can plant one that does.
 const max_record_bytes = 1 << 20
+
+const nobody = Account { user: 65534, group: 65534 }
 
 pub type Basket { pub readonly path: Path, pub readonly location: Location, items: io.Folder }
 
@@ -211,13 +213,26 @@ pub fn Entry.read(self) -> Item? {
     fail e
   }
 
-  keeper = inspect.owner_of(file_details.metadata_of(@folder))
-  Item { id: @id, record, state, keeper }
+  Item { id: @id, record, state, keeper: @keeper() }
 }
 
-// Returns true if the item is a folder that has something at `path` below it.
+// A folder that others can write in isn't its owner's word. A patron could have moved such a folder
+// of root's into the basket, and filled it.
+fn Entry.keeper(self) -> Account {
+  found = file_details.metadata_of(@folder)
+  if (found.mode & 0o022) == 0 { inspect.owner_of(found) } else { nobody }
+}
+
+// Returns true if the item has something at `path` below it, or may have, in a part that this user
+// can't look into.
 pub fn Entry.has_inside(self, path: Str) -> Bool {
-  @folder.exists("{item_name}/{path}") catch io.Error { reason: :link | :not_folder, .. } { false }
+  @folder.exists("{item_name}/{path}") catch e {
+    match e.reason {
+      :link | :not_folder => false
+      :denied => true
+      else => fail e
+    }
+  }
 }
 
 // Returns none if another run is working on this entry.

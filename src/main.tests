@@ -469,3 +469,24 @@ test "with no time, all that one put threw away comes back together" with scenar
     expect tree("hw") == ["art/sketch=sketch", "essay=Ann's", "notes=notes"]
   })
 }
+
+test "an entry that others could have filled isn't trusted as root's" with scenarios {
+  with_basket([("etc/job", "forged")], () => {
+    id = throw_away("etc/job")
+    on_disk(() => file_details.chmod("/basket/items/{id}", 0o777))
+    expect_refusal("restore etc/job", "belongs to someone else")
+  })
+}
+
+test "folders that a patron can't list don't get in their way" with scenarios {
+  with_basket([("home/ann/hw/closed/essay", "1")], () => {
+    on_disk(() => {
+      file_details.chmod("home/ann/hw/closed", 0)
+      file_details.chmod("home", 0o100)
+    })
+
+    _ = throw_away("home/ann/hw")
+    expect_refusal("restore home/ann/hw/closed/essay", "inside /here/home/ann/hw,")
+    expect run_command("restore home/ann/hw").exit_code == 0
+  })
+}

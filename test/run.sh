@@ -3,5 +3,53 @@
 set -eu
 export WASTEBASKET="$PWD/basket"
 
+fail() { echo "failed: $*"; exit 1; }
+now() { date +%Y-%m-%dT%H:%M:%S.%3N%:z; }
+
 "$PROGRAM" init
-[ "$(stat -c %a basket/items)" = 1777 ]
+[ "$(stat -c %a basket/items)" = 1777 ] || fail "the basket isn't shared"
+
+# Every kind of file, under awkward names, comes back as the same inode with the same metadata.
+mkdir odd
+echo text > "odd/$(printf 'bad \377 byte')"
+echo text > "odd/$(printf 'two\nlines')"
+echo text > "odd/$(printf 'x%.0s' $(seq 255))"
+mkfifo odd/pipe
+python3 -c 'import socket; socket.socket(socket.AF_UNIX).bind("odd/socket")'
+ln -s /nowhere odd/broken
+ln -s .. odd/up
+mkdir odd/empty
+before=$(ls -lAi --full-time odd)
+"$PROGRAM" put odd/* > out
+[ "$(wc -l < out)" = 8 ] && [ -z "$(ls -A odd)" ] || fail "something wasn't thrown away"
+"$PROGRAM" restore odd > out
+[ "$(ls -lAi --full-time odd)" = "$before" ] || fail "something came back changed"
+
+# Only a real disk knows when a file was made.
+mkdir hw
+echo first > hw/essay
+sleep 0.1
+chosen=$(now)
+sleep 0.1
+echo later > hw/later
+"$PROGRAM" put hw/essay > out
+"$PROGRAM" put hw/later > out
+"$PROGRAM" put hw > out
+"$PROGRAM" restore hw --at "$chosen" > out
+[ "$(cat hw/essay)" = first ] || fail "the essay wasn't restored"
+if [ "$(stat -c %W hw)" != 0 ]; then
+  [ ! -e hw/later ] || fail "a file was restored to a time before it was made"
+fi
+
+# A tree that's deeper than any path can be is measured and purged.
+python3 -c '
+import os
+for _ in range(3000):
+    os.mkdir("deep")
+    os.chdir("deep")
+'
+"$PROGRAM" put deep --grace 0s > out
+sleep 1.1
+"$PROGRAM" purge --all > out
+grep -q "purged.*/deep/$" out || fail "the deep tree wasn't reported"
+[ -z "$(ls -d basket/items/*/doomed 2> /dev/null)" ] || fail "the deep tree wasn't deleted"
