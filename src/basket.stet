@@ -74,6 +74,7 @@ pub fn Basket.open(path: Path) -> Basket {
 // Making the folder is what claims the id, so two runs can never share an entry.
 pub fn Basket.new_entry(self) -> Entry {
   loop {
+    // allow(slow-guard): it checks 16 digits.
     id = Id(codec.hex(Random.bytes(item.id_digits / 2)))
     file_details.make_folder("{@path}/items/{id}", 0o700) catch io.Error { reason: :exists, .. } {
       continue
@@ -102,7 +103,9 @@ pub fn Basket.remove_if_vacant(self, entry: Entry) {
   claim before io.Folder.remove_tree(_, _, _) { io.Folder.exists(path: item_name) returned false }
 
   if entry.folder.exists(item_name) or entry.folder.exists(doomed_name) { return }
-  @items.remove_tree(entry.id)
+
+  // If a power failure undoes this, a later purge forgets the entry.
+  @items.remove_tree(entry.id, durable: false)
 }
 
 // A put makes its entry just before it locks it, so a new, empty one may be in use.

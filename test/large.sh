@@ -1,0 +1,24 @@
+#!/bin/sh
+# Takes a folder of a thousand pieces through every command of the built program, $PROGRAM.
+set -eu
+export WASTEBASKET="$PWD/basket"
+
+fail() { echo "failed: $*"; exit 1; }
+
+for folder in $(seq 20); do
+  mkdir -p "home/$folder"
+  for file in $(seq 50); do echo "$folder $file" > "home/$folder/$file"; done
+done
+cp -R home expected
+
+"$PROGRAM" init
+"$PROGRAM" put home/*/* home/* home > out
+[ "$("$PROGRAM" list | wc -l)" = 1021 ] || fail "some pieces aren't listed"
+"$PROGRAM" restore home > out
+diff -r expected home
+
+"$PROGRAM" put home/*/* --grace 0s > out
+sleep 1.1
+[ "$("$PROGRAM" purge --all | cut -f 2 | grep -c '^purged$')" = 1000 ] || fail "some losses aren't reported"
+"$PROGRAM" purge --all --forget-after 0s > out
+[ -z "$(ls basket/items)" ] || fail "some history wasn't forgotten"
