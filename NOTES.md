@@ -21,3 +21,31 @@
 5. A rebuilt folder gets the pieces that were in it at the time I chose, and no others.
 6. I'm told about everything that can no longer be recovered.
 7. Another patron can't use the basket to put files in my folders.
+
+## Other rules
+- A piece belongs at a time if it had been made by then, hadn't been thrown away before then, and no
+  other piece was thrown away from its place, or with the folder above it, in between.
+- The basket only sees a file when it's thrown away. So a piece has its last contents, one that was
+  moved in from elsewhere counts from when it was made, and one that an editor replaced after the
+  chosen time is left out as "not there yet". `restore-item` still brings it back.
+- A folder comes back with all that it held when it was thrown away. If that has a newer file under a
+  piece's name, the piece stays in the basket.
+- A restore that's refused leaves the item in the basket, and a refused folder keeps its pieces there
+  too. An empty folder or a broken link counts as a name that's taken.
+- Missing folders above a piece are made again with their old modes, but always open to their owner.
+  Root also gives them their old owners. Folders above a `--to` path have to exist.
+- A link is thrown away as a link, and a restore follows none on the way to an origin.
+- When root restores a patron's item, it only goes into a folder that the patron owns. Nothing goes
+  into a folder that a third account has taken over. `restore-item --to` overrides both.
+- `--at` is in local time unless it has an offset. A time that the clocks skip or repeat needs one.
+- A grace period goes by the machine's clock, and is rounded up to a whole second.
+- A session's name is for one session only: once it has ended, it stays ended. An item with no
+  session is purged as late as one from a session that's still going.
+- An item's size is the disk space that it took when it was thrown away, without what couldn't be
+  read. A file with several hard links counts for its share.
+- `purge` exits with 1 if it can't free as much as was asked.
+- The record of a restored or purged item takes about 8 KiB until a purge forgets it, 90 days later.
+  After that, a rebuild no longer reports that piece as lost.
+- An item whose record is damaged is never purged. `list`, `restore` and `purge` name it and exit with
+  1 until someone removes its folder from the basket's items/.
+- A path with control characters or bytes that aren't UTF-8 is printed with U+FFFD in their place.
