@@ -23,14 +23,41 @@ pub fn queue(items: [Item], ended: Set<Session>, now: Moment) -> List<Item> {
     if offered.state is :held and offered.record.keep_until <= now { result.has(offered) }
   }
 
+  // Nothing is queued that wasn't offered, or more often than it was.
+  claim is_permutation(
+    result,
+    items.filter(offered => offered.state is :held and offered.record.keep_until <= now),
+  )
+
   // No item from a session that's still going comes before one from a session that's over.
   claim every later in 0..result.size {
     every earlier in 0..later {
-      if has_ended(result[later], ended) { has_ended(result[earlier], ended) }
+      if is_over(result[later].record.session, ended) {
+        is_over(result[earlier].record.session, ended)
+      }
+    }
+  }
+
+  // Within each of those two groups, the larger and older come first.
+  claim every later in 0..result.size {
+    every earlier in 0..later {
+      if is_over(result[earlier].record.session, ended)
+          == is_over(result[later].record.session, ended) {
+        size_times_age(result[earlier], now) >= size_times_age(result[later], now)
+      }
     }
   }
 
   items
     .filter(offered => may_purge(offered, now))
     .sorted_by(offered => (not has_ended(offered, ended), -weight(offered, now)))
+}
+
+// The claims' own terms. They mustn't call the code above, or one slip would change both.
+spec fn is_over(session: Session?, ended: Set<Session>) -> Bool {
+  any name in ended { session == name }
+}
+
+spec fn size_times_age(queued: Item, now: Moment) -> Int {
+  queued.record.traits.bytes * (now.micros() - queued.record.discarded.micros())
 }
