@@ -66,8 +66,7 @@ fn promise(discarded: Moment, grace: Grace) -> Moment {
 // Another file may have taken the name between the look and the rename. The origin is right for it
 // too, but the rest of the record is about the earlier one.
 fn correct_if_replaced(entry: Entry, take record: Record, grace: Grace) -> Record {
-  arrived = entry.folder.stat(basket.item_name) else return record
-  if arrived.inode == record.traits.inode { return record }
+  if not inspect.is_another(entry.folder, basket.item_name, record.traits) { return record }
   traits = inspect.traits(entry.folder, basket.item_name)
   discarded = Clock.now()
   corrected = Record { ..record, traits, discarded, keep_until: promise(discarded, grace) }

@@ -2,6 +2,7 @@
 import file_details
 import file_trees
 import io
+import system
 import unix { FileInfo, Metadata }
 import ./item { Account, Parent, Traits }
 import ./location { Location }
@@ -26,16 +27,31 @@ pub fn parents(location: Location, opened: io.Folder) -> List<Parent> {
   var chain = List<Parent>()
   for depth in 1..=location.depth() {
     path = location.names[..depth].join("/")
-    found = if depth == location.depth() {
-      file_details.metadata_of(opened)
-    } else {
-      file_details.metadata_in(root, path) else fail root.error(path, :missing)
-    }
-
-    chain.push(Parent { inode: found.inode, mode: found.mode, owner: owner_of(found) })
+    chain.push(
+      if depth == location.depth() {
+        as_parent(file_details.metadata_of(opened), creation_time_of(opened.handle, opened, ""))
+      } else {
+        found = file_details.metadata_in(root, path) else fail root.error(path, :missing)
+        as_parent(found, creation_time(root, path, found))
+      }
+    )
   }
 
   chain
+}
+
+fn as_parent(found: Metadata, created: Moment?) -> Parent {
+  Parent { inode: found.inode, mode: found.mode, owner: owner_of(found), created }
+}
+
+// Returns true if `name` is there, and isn't the file that `seen` describes.
+pub fn is_another(folder: io.Folder, name: Str, seen: Traits) -> Bool {
+  found = file_details.metadata_in(folder, name) else return false
+  created = creation_time(folder, name, found) catch io.Error { reason: :missing, .. } {
+    return false
+  }
+
+  not seen.matches(found.inode, created)
 }
 
 pub fn owner_of(found: Metadata) -> Account { Account { user: found.user, group: found.group } }
@@ -63,15 +79,18 @@ fn bytes_below(folder: io.Folder, name: Str, device: Int) -> Int {
 
 // Only an open file can be asked when it was made, so a link or an unreadable file has no answer.
 fn creation_time(folder: io.Folder, name: Str, found: Metadata) -> Moment? {
-  answer = match found.kind {
-    :file => FileInfo.id_of(folder.open(name).handle)
-    :folder => FileInfo.id_of(folder.subfolder(name).handle)
-    else => return none
+  match found.kind {
+    :file => creation_time_of(folder.open(name).handle, folder, name)
+    :folder => creation_time_of(folder.subfolder(name).handle, folder, name)
+    else => none
   } catch io.Error { reason: :denied, .. } {
-    return none
+    none
   }
+}
 
-  match answer {
+// `folder` and `name` are only for the message if it fails.
+fn creation_time_of(file: system.OpenFile, folder: io.Folder, name: Str) -> Moment? {
+  match FileInfo.id_of(file) {
     :ok(identity) => Moment.from_ms((try identity.created).floor_div(1_000_000))
     :unsupported => none
     :failed(reason) => fail folder.error(name, reason)

@@ -1,4 +1,5 @@
 import system { FakeDisk }
+import unix { FileIdentity }
 
 with Fs, Disk, FileInfo, FileControl = FakeDisk.new()
 
@@ -33,4 +34,28 @@ test "each folder above an item is described, from the top down" {
   chain = parents(location, places.open_folder(location))
   expect chain.size == 3 and chain[1].mode == 0o750 and chain[2].mode == 0o700
   expect chain[1].inode == io.stat("a")?.inode
+}
+
+// The fake disk keeps no creation times, so this gives the answer to the next question about one.
+fn say_created(second: Int) {
+  FileInfo.id_of.answer_next(:ok(FileIdentity { mount: 1, created: second * 1_000_000_000 }))
+}
+
+test "each folder above an item has its own creation time" {
+  io.make_folders("/here/a")
+  location = places.locate("a")
+  for second in [10, 20] { say_created(second) }
+  expect parents(location, places.open_folder(location)).map(parent => parent.created?.seconds())
+    == [10, 20]
+}
+
+test "a file that got the inode of the one that it replaced is still another file" {
+  Fs.files["essay"] = []
+  here = io.Folder.open_to_edit(".")
+  say_created(10)
+  seen = traits(here, "essay")
+  second = each(10, 11)
+  say_created(second)
+  expect is_another(here, "essay", seen) == (second == 11)
+  expect not is_another(here, "missing", seen)
 }

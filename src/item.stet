@@ -28,9 +28,14 @@ pub type Mode = Int where 0 <= it <= 0o7777
 
 pub data Account { user: AccountId, group: AccountId }
 
-// A folder above an item, as it was when the item was thrown away. The inode tells it from another
-// folder that had the same name, and the rest is enough to make it again.
-pub data Parent { inode: Int, mode: Mode, owner: Account }
+// A folder above an item, as it was when the item was thrown away. The inode and the time tell it
+// from another folder that had the same name, and the rest is enough to make it again.
+pub data Parent {
+  inode: Int,
+  mode: Mode,
+  owner: Account,
+  created: Moment?,  // none if the disk didn't say, or the record is older than this field
+}
 
 // What was seen of the file or folder itself.
 pub data Traits {
@@ -38,6 +43,12 @@ pub data Traits {
   is_folder: Bool,
   bytes: Size,       // the disk space that purging it would free
   created: Moment?,  // none if the disk didn't say
+}
+
+// A disk hands out an inode again as soon as it's free, so that alone doesn't identify a file. It's
+// all that there is to go by if either time is unknown.
+pub fn Traits.matches(self, inode: Int, created: Moment?) -> Bool {
+  @inode == inode and (@created is none or created is none or @created == created)
 }
 
 pub data Record {
@@ -51,6 +62,25 @@ pub data Record {
 } where parents.size + 1 == origin.names.size
 
 pub Record is Json { is_saved = true }
+
+// Returns true if this was taken out of that very folder, and not just one with the same name.
+pub fn Record.was_inside(self, folder: Record) -> Bool {
+  depth = folder.origin.depth()
+  if not (0 < depth < @origin.depth() and folder.origin.covers(@origin)) { return false }
+  parent = @parents[depth - 1]
+  if parent.created is none and folder.creation_time() is some(made) and made > @discarded {
+    return false
+  }
+
+  folder.traits.is_folder and folder.traits.matches(parent.inode, parent.created)
+}
+
+// If the clock was set back, a file may seem to be made after it was thrown away. That says
+// nothing.
+pub fn Record.creation_time(self) -> Moment? {
+  created = try @traits.created
+  if created <= @discarded { created } else { none }
+}
 
 pub type State =
   | held

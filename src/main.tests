@@ -98,6 +98,18 @@ test "a damaged record is reported, and hides nothing else" with scenarios {
   })
 }
 
+test "a record from before folders had creation times is still read" with scenarios {
+  with_basket([("a", "1")], () => {
+    write_file("/basket/items/{throw_away("a")}/record.json", concat([
+      `{"origin":"/here/b","parents":[{"inode":7,"mode":493,"owner":{"user":0,"group":0}}],`,
+      `"traits":{"inode":8,"is_folder":false,"bytes":512},"began":"2027-03-01T09:00:00Z",`,
+      `"discarded":"2027-03-01T09:00:00Z","keep_until":"2027-03-08T09:00:00Z"}`,
+    ]))
+
+    expect run_command("restore b").exit_code == 0 and tree(".") == ["b=1"]
+  })
+}
+
 test "a patron sees only their own items, and root sees them all"
     with scenarios, Process = FakeProcess.new() {
   with_basket([("a", "1"), ("b", "2")], () => {

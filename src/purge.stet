@@ -37,10 +37,10 @@ fn available_bytes(path: Path) -> Int {
 
 // Returns the folders in the basket that lose a piece with `lost`, and so can't be rebuilt in full.
 pub fn incomplete_folders(items: [Item], lost: [Item]) -> List<Item> {
-  var homes = Set<(Location, Int)>()
-  for piece in lost {
+  var losses = Map<(Location, Int), List<Int>>()  // Positions in `lost`, by a folder above them.
+  for position, piece in lost {
     for depth, folder in piece.record.origin.parents() {
-      homes.add((folder, piece.record.parents[depth].inode))
+      losses.get_or_insert((folder, piece.record.parents[depth].inode), []).push(position)
     }
   }
 
@@ -48,6 +48,7 @@ pub fn incomplete_folders(items: [Item], lost: [Item]) -> List<Item> {
   items.filter(other => {
     other.state is :held
       and not lost_ids.has(other.id)
-      and homes.has((other.record.origin, other.record.traits.inode))
+      and losses.get((other.record.origin, other.record.traits.inode)) is some(positions)
+      and positions.any(position => lost[position].record.was_inside(other.record))
   })
 }

@@ -9,23 +9,16 @@ pub type Verdict =
 
 pub data Judged { piece: Item, verdict: Verdict }
 
-// Returns true if this was taken out of that very folder, and not just one with the same name.
-pub fn was_inside(piece: Record, folder: Record) -> Bool {
-  depth = folder.origin.depth()
-  0 < depth < piece.origin.depth()
-    and folder.origin.covers(piece.origin)
-    and piece.parents[depth - 1].inode == folder.traits.inode
-}
-
 // `earlier` was thrown away from the same path as `piece` or from one above it. If `piece` had been
 // there, it would have gone too, so it has come since. The exceptions are a piece of that very
 // folder, which was restored or was thrown away at the same moment, and the same file once again.
 fn displaces(earlier: Item, piece: Item) -> Bool {
   if earlier.record.origin != piece.record.origin {
-    return not was_inside(piece.record, earlier.record)
+    return not piece.record.was_inside(earlier.record)
   }
 
-  earlier.state is not :restored or earlier.record.traits.inode != piece.record.traits.inode
+  traits = piece.record.traits
+  earlier.state is not :restored or not earlier.record.traits.matches(traits.inode, traits.created)
 }
 
 // Says of each piece whether it was at its origin at the time `at`. One that was thrown away at
@@ -48,7 +41,7 @@ pub fn judge(pieces: [Item], at: Moment) -> List<Judged> {
     origin = piece.record.origin
     verdict: Verdict = if piece.record.discarded < at {
       :gone_before
-    } else if creation_time(piece.record) is some(created) and created > at {
+    } else if piece.record.creation_time() is some(created) and created > at {
       :came_later
     } else if is_displaced(piece, pieces, occupants) {
       :came_later
@@ -100,17 +93,10 @@ pub fn Subject.latest_time(self) -> Moment? {
 fn before_put(record: Record) -> Moment {
   // So the piece that was thrown away last is never ruled out by its own times.
   claim result <= record.discarded
-  claim if creation_time(record) is some(created) { created <= result }
+  claim if record.traits.created is some(made) and made <= record.discarded { made <= result }
 
   began = min(record.began, record.discarded)
-  if creation_time(record) is some(created) { max(began, created) } else { began }
-}
-
-// If the clock was set back, a file may seem to be made after it was thrown away. That says
-// nothing.
-fn creation_time(record: Record) -> Moment? {
-  created = try record.traits.created
-  if created <= record.discarded { created } else { none }
+  if record.creation_time() is some(created) { max(began, created) } else { began }
 }
 
 pub data Plan {

@@ -32,6 +32,13 @@ test "an old file in the next patron's folder doesn't belong in the first patron
   expect verdicts(15, pieces) == [:gone_before, :gone_before, :belongs, :belongs]
 }
 
+test "an old file in a new folder doesn't belong in a purged one that had the same inode" {
+  purged = Item { ..sample("/hw", [1], 10, created: 1), state: :purged }
+  var moved_in = sample("/hw/essay", [1, 2], 20, created: 0)
+  moved_in.record.parents[0].created = second(15)
+  expect verdicts(5, [purged, moved_in]) == [:belongs, :came_later]
+}
+
 test "a piece that raced with its own folder still belongs in it" {
   expect verdicts(5, [sample("/hw", [1], 10), sample("/hw/essay", [1, 2], 11)])
     == [:belongs, :belongs]

@@ -11,7 +11,12 @@ pub fn sample(path: Str, inodes: [Int], discarded: Int, created: Int? = none) ->
   root = Account { user: 0, group: 0 }
   record = Record {
     origin: at(path),
-    parents: inodes[..inodes.size - 1].map(inode => Parent { inode, mode: 0o755, owner: root }),
+    parents: inodes[..inodes.size - 1].map(inode => Parent {
+      inode,
+      mode: 0o755,
+      owner: root,
+      created: none,
+    }),
     traits: Traits {
       inode: inodes[inodes.size - 1],
       is_folder: true,

@@ -41,6 +41,22 @@ if [ "$(stat -c %W hw)" != 0 ]; then
   [ ! -e hw/later ] || fail "a file was restored to a time before it was made"
 fi
 
+# ext4 gives a new folder the inode of one that has just gone. Only the real one loses a piece.
+mkdir seat desk
+echo old | tee seat/old > desk/old
+sleep 0.1
+"$PROGRAM" put seat/old desk/old --grace 0s > out
+rmdir seat
+mkdir seat
+born=$(stat -c %W seat)
+"$PROGRAM" put seat desk > out
+sleep 1.1
+"$PROGRAM" purge --all > out
+grep -q "incomplete.*/desk/$" out || fail "a folder that lost a piece wasn't reported"
+if [ "$born" != 0 ]; then
+  ! grep -q "incomplete.*/seat/$" out || fail "a new folder was taken for an old one"
+fi
+
 # A tree that's deeper than any path can be is measured and purged.
 python3 -c '
 import os
