@@ -8,7 +8,8 @@
 //
 // An item arrives and leaves by one rename, so it's always whole and in one place. A restore and a
 // purge both rename `item`, and the kernel lets only one of them find it. A purge creates nothing,
-// so it works on a full disk.
+// so it works on a full disk. Nothing changes an entry after a restore, so its modification time
+// says when that was, and no crash can part the two.
 //
 // A run that fills or destroys an entry holds its lock, which keeps the purger away meanwhile.
 import codec
@@ -196,7 +197,8 @@ fn Entry.state(self) -> State? {
   if names.has(item_name) { return :held }
   if names.has(doomed_name) { return :purging }
   if names.has(purged_record_name) { return :purged }
-  if names.has(restoring_name) { :restored } else { none }
+  if not names.has(restoring_name) { return none }
+  :restored(file_details.metadata_of(@folder).modified.moment())
 }
 
 // The purger may rename the record at any moment, so its old name is tried first.
@@ -212,7 +214,7 @@ pub fn Entry.read(self) -> Item? {
   state = try @state()
   record = @record() catch io.Error(e) {
     // An entry that's being forgotten loses its files one at a time.
-    if e.reason is :missing and @state() is none | some(:restored) { return none }
+    if e.reason is :missing and @state() is none | some(:restored(_)) { return none }
     fail e
   }
 

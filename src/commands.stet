@@ -81,7 +81,7 @@ fn Run.restore_piece(edit self, piece: Item, way: Route) -> Outcome {
     return :moved
   }
 
-  if @basket.find(piece.id)?.state == State.restored {
+  if @basket.find(piece.id)?.state is some(:restored(_)) {
     restore.sync_earlier_move(@basket, piece, way)
     @print(piece, "already restored")
     return :restored_before

@@ -29,7 +29,7 @@ pub fn row(local: Zone, shown: Item, status: Str) -> Text {
 pub fn status(local: Zone, shown: Item) -> Text {
   match shown.state {
     :held => "kept until {moment(local, shown.record.keep_until)}"
-    :restored => "restored"
+    :restored(_) => "restored"
     :purging | :purged => "purged"
   }
 }

@@ -84,7 +84,7 @@ pub fn Record.creation_time(self) -> Moment? {
 
 pub type State =
   | held
-  | restored
+  | restored(at: Moment)
   | purging  // The purger has claimed it, and some of it is still on the disk.
   | purged
 
@@ -95,6 +95,14 @@ pub data Item {
   record: Record,
   state: State,
   keeper: Account,  // who threw it away, as the disk has it, since a record can say anything
+}
+
+// Returns true if this item was restored, and `later` is the same file, thrown away again from the
+// same path. One that wasn't restored can only be another name of that file.
+pub fn Item.came_back_as(self, later: Record) -> Bool {
+  @state is :restored(_)
+    and @record.origin == later.origin
+    and @record.traits.matches(later.traits.inode, later.traits.created)
 }
 
 // Sorts items from the first that was thrown away to the last. Ids settle a tie.

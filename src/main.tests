@@ -375,6 +375,21 @@ test "with no time, the last put is undone, and asking again brings nothing olde
   })
 }
 
+test "a piece that was in the basket at the chosen time isn't brought back" with scenarios {
+  with_basket([("k/a", "1")], () => {
+    first = each("k/a", "k")
+    for command in ["put {first}", "restore {first}", "put k/a"] {
+      wait(1h)
+      expect run_command(command).exit_code == 0
+    }
+
+    expect_refusal("restore k --at 2027-03-01T10:30Z", "at that time")
+    expect tree("k").is_empty()
+    expect run_command("restore k --at 2027-03-01T11:30Z").exit_code == 0
+    expect tree("k") == ["a=1"]
+  })
+}
+
 test "pieces go into a folder that was never thrown away, or into a new one" with scenarios {
   with_basket(homework, () => {
     _ = throw_away("hw/essay hw/art/sketch hw/draft")

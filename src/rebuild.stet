@@ -5,21 +5,9 @@ import ./location { Location }
 pub type Verdict =
   | belongs
   | gone_before  // It had been thrown away by then.
-  | came_later   // It was made or moved there afterwards.
+  | came_later   // It was made, moved or restored there afterwards.
 
 pub data Judged { piece: Item, verdict: Verdict }
-
-// `earlier` was thrown away from the same path as `piece` or from one above it. If `piece` had been
-// there, it would have gone too, so it has come since. The exceptions are a piece of that very
-// folder, which was restored or was thrown away at the same moment, and the same file once again.
-fn displaces(earlier: Item, piece: Item) -> Bool {
-  if earlier.record.origin != piece.record.origin {
-    return not piece.record.was_inside(earlier.record)
-  }
-
-  traits = piece.record.traits
-  earlier.state is not :restored or not earlier.record.traits.matches(traits.inode, traits.created)
-}
 
 // Says of each piece whether it was at its origin at the time `at`. One that was thrown away at
 // exactly that time was. The pieces have to be in time order, and include those that have been
@@ -36,34 +24,49 @@ pub fn judge(pieces: [Item], at: Moment) -> List<Judged> {
   }
 
   var judged = List<Judged>()
-  var occupants = Map<Location, List<Int>>()  // The positions of the pieces that belong, by origin.
+  var witnesses = Map<Location, List<Int>>()  // Their positions in `judged`, by origin.
   for position, piece in pieces {
-    origin = piece.record.origin
     verdict: Verdict = if piece.record.discarded < at {
       :gone_before
     } else if piece.record.creation_time() is some(created) and created > at {
       :came_later
-    } else if is_displaced(piece, pieces, occupants) {
+    } else if is_ruled_out(piece.record, judged, witnesses) {
       :came_later
     } else {
       :belongs
     }
 
-    if verdict is :belongs { occupants.get_or_insert(origin, []).push(position) }
+    if verdict is :belongs or piece.state is :restored(back) and back > at {
+      witnesses.get_or_insert(piece.record.origin, []).push(position)
+    }
+
     judged.push(Judged { piece, verdict })
   }
 
   judged
 }
 
-fn is_displaced(piece: Item, pieces: [Item], occupants: Map<Location, List<Int>>) -> Bool {
-  origin = piece.record.origin
-  for depth in 1..=origin.depth() {
-    positions = occupants.get(origin.ancestor(depth)) else continue
-    if positions.any(position => displaces(pieces[position], piece)) { return true }
+// A witness is an earlier piece that says something about its path at the chosen time. Either it
+// was there then, or it wasn't and has been restored since. The witnesses nearest to the piece
+// decide, since it may have been restored into another folder than the one that it came from.
+fn is_ruled_out(piece: Record, judged: [Judged], witnesses: Map<Location, List<Int>>) -> Bool {
+  for depth in reverse 1..=piece.origin.depth() {
+    positions = witnesses.get(piece.origin.ancestor(depth)) else continue
+    if positions.any(position => judged[position].rules_out(piece)) { return true }
+    if positions.any(position => judged[position].verdict is :belongs) { return false }
   }
 
   false
+}
+
+// If something else had the path, the piece has come since, or it would have gone too. If the piece
+// or its folder was only restored later, then it wasn't there yet.
+fn Judged.rules_out(self, piece: Record) -> Bool {
+  is_its_own = @piece.came_back_as(piece) or piece.was_inside(@piece.record)
+  if @verdict is :belongs { return not is_its_own }
+
+  // A restore that seems to follow the piece's put was before the clock was set back.
+  is_its_own and @piece.state is :restored(back) and back <= piece.discarded
 }
 
 // A path to restore, and what the basket knows about it.
@@ -86,7 +89,19 @@ fn Subject.is_lost_wrapper(self, piece: Item) -> Bool {
 pub fn Subject.latest_time(self) -> Moment? {
   position = @pieces.find_last_where(piece => @is_part(piece) or @holders.has(piece.id))
     else @pieces.find_last_where(piece => @is_lost_wrapper(piece))
-  before_put(@pieces[try position].record)
+  last = @pieces[try position].record
+
+  // A put may wait so long that one of its paths is restored after it has begun.
+  var at = before_put(last)
+  for earlier in @pieces {
+    if earlier.state is :restored(back)
+        and at < back <= last.discarded
+        and (earlier.came_back_as(last) or last.was_inside(earlier.record)) {
+      at = back
+    }
+  }
+
+  at
 }
 
 // When the put began, unless the piece wasn't there yet or the clock has been set back since.

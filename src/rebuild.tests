@@ -14,7 +14,7 @@ test "a piece belongs from when it was made until it was thrown away" {
 
 test "of two versions, the one that was thrown away next belongs, even if it's been purged" {
   var first = sample("/hw/essay", [1, 2], 10)
-  first.state = each(:held, :purged, :restored)
+  first.state = each(:held, :purged, :restored(second(30)))
   versions = [first, sample("/hw/essay", [1, 3], 20)]
   expect verdicts(5, versions) == [:belongs, :came_later]
   expect verdicts(15, versions) == [:gone_before, :belongs]
@@ -45,9 +45,45 @@ test "a piece that raced with its own folder still belongs in it" {
 }
 
 test "a folder that was restored and thrown away again still belongs" {
-  restored = Item { ..sample("/hw", [1], 10), state: :restored }
+  restored = restored_at(15, sample("/hw", [1], 10))
   expect verdicts(5, [restored, sample("/hw/essay", [1, 2], 20), sample("/hw", [1], 21)])
     == [:belongs, :belongs, :belongs]
+}
+
+fn restored_at(back: Int, take piece: Item) -> Item {
+  Item { ..piece, state: :restored(second(back)) }
+}
+
+test "a piece doesn't belong while it was in the basket, alone or inside its folder" {
+  first = restored_at(20, each(sample("/k/a", [1, 2], 10), sample("/k", [1], 10)))
+  pieces = [first, sample("/k/a", [1, 2], 30)]
+  expect verdicts(10, pieces) == [:belongs, :belongs]
+  expect verdicts(each(11, 19), pieces) == [:gone_before, :came_later]
+  expect verdicts(each(20, 30), pieces) == [:gone_before, :belongs]
+}
+
+test "a piece that was restored into a new folder still belongs in the old one" {
+  pieces = [
+    restored_at(20, sample("/k/a", [1, 2], 10)),
+    sample("/k", [1], 11),
+    sample("/k/a", [3, 2], 30),
+  ]
+  expect verdicts(5, pieces) == [:belongs, :belongs, :belongs]
+}
+
+test "a new file that got a restored one's inode isn't taken for it" {
+  pieces = [restored_at(20, sample("/a", [1], 10, created: 1)), sample("/a", [1], 30, created: 2)]
+  expect verdicts(5, pieces) == [:belongs, :came_later]
+}
+
+test "with no time, the last piece comes back even if its last restore seems to follow its put" {
+  var again = sample("/a", [1], 30)
+  again.record.began = second(20)
+
+  // It was restored while the put was running, or else the clock has been set back.
+  pieces = [restored_at(each(25, 40), sample("/a", [1], 10)), again]
+  subject = Subject { target: again.record.origin, pieces, holders: Set() }
+  expect subject.plan(subject.latest_time() else panic("no time")).pieces == [again]
 }
 
 test "with no time, the last piece comes back even if the clock was set back" {

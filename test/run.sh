@@ -41,6 +41,21 @@ if [ "$(stat -c %W hw)" != 0 ]; then
   [ ! -e hw/later ] || fail "a file was restored to a time before it was made"
 fi
 
+# The disk says when a piece was restored, and so when it wasn't in its folder.
+mkdir k
+echo text > k/a
+"$PROGRAM" put k/a > out
+sleep 0.1
+away=$(now)
+sleep 0.1
+"$PROGRAM" restore k/a > out
+sleep 0.1
+back=$(now)
+"$PROGRAM" put k/a > out
+! "$PROGRAM" restore k --at "$away" > out 2>&1 && [ ! -e k/a ] || fail "a piece came back too early"
+"$PROGRAM" restore k --at "$back" > out
+[ -e k/a ] || fail "a piece that had been restored by then didn't come back"
+
 # ext4 gives a new folder the inode of one that has just gone. Only the real one loses a piece.
 mkdir seat desk
 echo old | tee seat/old > desk/old
