@@ -1,3 +1,4 @@
+import ./history { Event, History }
 import ./samples { sample, second }
 
 fn verdicts(at: Int, pieces: [Item]) -> List<Verdict> {
@@ -97,48 +98,37 @@ test "a name that only begins like another isn't displaced by it" {
   expect verdicts(5, [sample("/hw", [1], 10), sample("/hw2/a", [2, 3], 20)]) == [:belongs, :belongs]
 }
 
-// The model is a small disk that really goes through a history, and remembers what it held at each
-// second. So it knows what belonged where without any of the rules above.
-table Spot | path: Str        | above: List<Text> {
-  hw       | "/hw"            | []
-  essay    | "/hw/essay"      | ["/hw"]
-  art      | "/hw/art"        | ["/hw"]
-  sketch   | "/hw/art/sketch" | ["/hw", "/hw/art"]
-}
+fn check_verdicts(events: [Event], knows_creation: Bool) {
+  var past = History {}
+  for event in events { _ = past.apply(event) }
+  pieces = past.items(knows_creation)
+  for snapshot in 0..past.snapshots.size {
+    var chosen = Map<Text, Int>()
+    for index, verdict in verdicts(history.snapshot_time(snapshot), pieces) {
+      one = past.thrown[index]
+      was_there = past.was_there(one, snapshot)
+      if was_there { expect verdict is :belongs }
+      if knows_creation and not was_there { expect verdict is not :belongs }
 
-type Event = make(Spot) | throw_away(Spot)
+      // Even on a disk that keeps no creation times, no path gets two files that it can tell apart,
+      // and nothing belongs while it was in the basket.
+      if verdict is not :belongs { continue }
+      expect chosen.get_or_insert(one.spot.path, one.file.inode) == one.file.inode
+      expect not past.was_in_basket(one.file, snapshot)
+    }
+  }
+}
 
 test "the pieces that belong are those that were really there" (
   events: List<Event>,
   knows_creation: Bool,
 ) {
-  var inodes = Map<Text, Int>()  // A file's inode is also the second when it was made.
-  var snapshots = List<Map<Text, Int>>(), pieces = List<Item>()
-  for index, event in events {
-    now = 2 * index + 1
-    snapshots.push(inodes)
-    match event {
-      :make(spot) => for path in spot.above + [Text(spot.path)] {
-        _ = inodes.get_or_insert(path, now)
-      }
-      :throw_away(spot) => if inodes.get(spot.path) is some(inode) {
-        chain = spot.above.map(path => inodes.get(path) else panic("no folder")) + [inode]
-        pieces.push(sample(spot.path, chain, now, if knows_creation { inode } else { none }))
-        inodes.retain((path, _) => not "{path}/".starts_with("{spot.path}/"))
-      }
-    }
-  }
+  check_verdicts(events, knows_creation)
+}
 
-  for index, snapshot in snapshots {
-    judged = judge(pieces, second(2 * index))
-    for one in judged {
-      was_there = snapshot.get("{one.piece.record.origin}") == one.piece.record.traits.inode
-      if was_there { expect one.verdict is :belongs }
-      if knows_creation and not was_there { expect one.verdict is not :belongs }
-    }
-
-    // Even on a disk that keeps no creation times, no path gets two pieces.
-    chosen = judged.filter(one => one.verdict is :belongs).map(one => one.piece.record.origin)
-    expect Set.of(chosen).size == chosen.size
+test "they are in long histories too, where files go round and inodes are used again" (seed: u32) {
+  for round in 0..10 {
+    events = history.busy_events(Int(seed) * 10 + round, 24)
+    for knows_creation in [true, false] { check_verdicts(events, knows_creation) }
   }
 }
