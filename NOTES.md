@@ -47,6 +47,8 @@
   session is purged as late as one from a session that's still going.
 - An item's size is the disk space that it took when it was thrown away, without what couldn't be
   read. A file with several hard links counts for its share.
+- A purge calls a folder in the basket incomplete if a purged item was ever thrown out of that very
+  folder, at any depth.
 - `purge` exits with 1 if it can't free as much as was asked.
 - The record of a restored or purged item takes about 8 KiB until a purge forgets it, 90 days later.
   After that, a rebuild no longer reports that piece as lost, or knows that it was in the basket.

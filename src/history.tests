@@ -16,7 +16,7 @@ pub type Event =
   | delete(Spot)  // without the basket
   | throw_away(Spot, has_grace: Bool)
   | restore(Spot, is_newest: Bool)  // the newest or the oldest item from there
-  | purge  // everything that has no grace period
+  | purge                           // everything that has no grace period
 
 // Only the serial number really identifies a file, and the program never sees it.
 pub data File { serial: Int, inode: Int, made: Int, is_folder: Bool }
@@ -83,7 +83,10 @@ pub fn History.apply(edit self, event: Event) -> Bool {
 pub fn Thrown.is_purgeable(self) -> Bool { @state is :held and not @has_grace }
 
 pub fn History.pick(self, spot: Spot, is_newest: Bool) -> Int? {
-  if is_newest { return @thrown.find_last_where(one => one.spot == spot and one.state is :held) }
+  if is_newest {
+    return @thrown.find_last_where(one => one.spot == spot and one.state is :held)
+  }
+
   @thrown.find_where(one => one.spot == spot and one.state is :held)
 }
 
@@ -126,6 +129,15 @@ pub fn History.was_in_basket(self, file: File, snapshot: Int) -> Bool {
       and one.contents.values().has(file)
       and not (one.state is :restored(back) and back < second(time))
   })
+}
+
+// Returns true if this folder stays in the basket, while a purge takes a file that was ever thrown
+// out of it.
+pub fn History.would_be_incomplete(self, folder: Thrown) -> Bool {
+  lost = @thrown.filter(one => one.is_purgeable()).map(one => one.file)
+  folder.state is :held
+    and folder.has_grace
+    and @thrown.any(one => lost.has(one.file) and one.above.has(folder.file))
 }
 
 // What the basket's records say, on a disk that does or doesn't keep creation times.

@@ -37,8 +37,15 @@ fn available_bytes(path: Path) -> Int {
 
 // Returns the folders in the basket that lose a piece with `lost`, and so can't be rebuilt in full.
 pub fn incomplete_folders(items: [Item], lost: [Item]) -> List<Item> {
-  var losses = Map<(Location, Int), List<Int>>()  // Positions in `lost`, by a folder above them.
-  for position, piece in lost {
+  // A piece may have been in another folder before it was restored and thrown away again.
+  versions = lost.group_by(piece => piece.record.origin)
+  pieces = lost + items.filter(earlier => {
+    versions.get(earlier.record.origin) is some(same_path)
+      and same_path.any(piece => earlier.came_back_as(piece.record))
+  })
+
+  var losses = Map<(Location, Int), List<Int>>()  // Positions in `pieces`, by a folder above them.
+  for position, piece in pieces {
     for depth, folder in piece.record.origin.parents() {
       losses.get_or_insert((folder, piece.record.parents[depth].inode), []).push(position)
     }
@@ -49,6 +56,6 @@ pub fn incomplete_folders(items: [Item], lost: [Item]) -> List<Item> {
     other.state is :held
       and not lost_ids.has(other.id)
       and losses.get((other.record.origin, other.record.traits.inode)) is some(positions)
-      and positions.any(position => lost[position].record.was_inside(other.record))
+      and positions.any(position => pieces[position].record.was_inside(other.record))
   })
 }
