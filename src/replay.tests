@@ -1,0 +1,154 @@
+// Plays the model's histories through the real commands, and compares what ends up on the disk.
+import io
+import system
+import unix { FileIdentity, FileInfo }
+import server/scenarios { CommandResult, run_command, wait }
+import ./history { Event, History, Spot }
+import ./main
+import ./scene { on_disk, throw_away, tree }
+
+// The fake disk keeps no creation times. It never changes an access time, so that stands in.
+data CreationTimes {}
+
+CreationTimes is FileInfo {
+  forward stat,
+    stat_of,
+    open_parent,
+    read_folder,
+    read_names,
+    read_link_in,
+    disk_space,
+    get_attribute,
+    read_attributes,
+    check_access,
+    has_writer_in,
+    real_path_of,
+    take_cause,
+    forget_causes,
+    are_new_files_private
+
+  fn id_of(self, file: system.OpenFile) -> FileInfo.id_of {
+    match FileInfo.stat_of(file) {
+      :ok(found) => :ok(FileIdentity { mount: 1, created: found.accessed.moment().micros() * 1000 })
+      :failed(reason) => :failed(reason)
+    }
+  }
+}
+
+fn main_with_creation_times() -> u8 {
+  with FileInfo = CreationTimes {} { main.main() }
+}
+
+// The model's /hw is /hw on the machine too.
+data Replay {
+  past: History = History {},
+  ids: List<Text> = [],      // one for each thing that the model has thrown away
+  times: List<Moment> = [],  // one for each of its snapshots
+}
+
+fn Replay.play(edit self, event: Event) {
+  wait(2s)
+  @times.push(Clock.now())
+  wait(2s)
+  before = copy @past
+  _ = @past.apply(event)
+  match event {
+    :make(spot) => on_disk(() => {
+      path = system.any_path(spot.path)
+      io.make_folders(if spot.is_folder { path } else { path.parent() else "/" })
+      if not spot.is_folder { io.save(path, "{@past.disk[spot.path].serial}") }
+    })
+    :delete(spot) => on_disk(() => io.remove_tree(system.any_path(spot.path)))
+    :throw_away(spot, has_grace) =>
+      @ids.push(throw_away("{spot.path} --grace {if has_grace { "1h" } else { "0s" }}"))
+    :restore(spot, is_newest) => {
+      index = before.pick(spot, is_newest) else panic("nothing to restore")
+      expect run_command("restore-item {@ids[index]}").exit_code == 0
+    }
+    :purge => {
+      result = run_command("purge --all")
+      expect ids_in(result, "purged") == @ids_where(before, one => one.is_purgeable())
+      expect ids_in(result, "incomplete")
+        == @ids_where(before, one => before.would_be_incomplete(one))
+    }
+  }
+}
+
+fn Replay.ids_where(self, past: History, test: fn(history.Thrown) -> Bool) -> Set<Text> {
+  var ids = Set<Text>()
+  for index, one in past.thrown {
+    if test(one) { _ = ids.add(@ids[index]) }
+  }
+
+  ids
+}
+
+// The ids in the rows whose status starts with that word.
+fn ids_in(result: CommandResult, status: Str) -> Set<Text> {
+  rows = result.stdout.lines().filter(line => line.contains("\t{status}"))
+  Set.of(rows.map(line => Text(line.cut('\t').0)))
+}
+
+fn files_in(folder: Path) -> List<Text> {
+  if on_disk(() => io.exists(folder)) { tree(folder) } else { [] }
+}
+
+fn History.files(self) -> List<Text> {
+  var files = List<Text>()
+  for path, file in @disk {
+    if not file.is_folder { files.push("{path.trim_prefix("/hw/")}={file.serial}") }
+  }
+
+  files.sorted()
+}
+
+// Puts back each item that was really there then, from the top down. One whose name is taken stays
+// in the basket, with all that's below it.
+fn History.rebuild(edit self, snapshot: Int) {
+  var refused = List<Spot>()
+  for spot in Spot.all {
+    if refused.any(folder => history.is_within(spot.path, folder.path)) { continue }
+    index = @thrown.find_where(one => {
+      one.spot == spot and one.state is :held and @was_there(one, snapshot)
+    }) else continue
+
+    if not @restore(index) { refused.push(spot) }
+  }
+}
+
+const event_count = 16
+
+test "a rebuild leaves on the disk the pieces that were there then, and names those that are lost"
+    with scenarios {
+  seed = each(0..48)
+  snapshot = each(0..event_count)
+  scenarios.run(
+    main_with_creation_times,
+    autostart: false,
+    settings: ["WASTEBASKET=/basket"],
+    () => {
+      expect run_command("init") == CommandResult {}
+      var replay = Replay {}
+      for event in history.busy_events(seed, event_count) { replay.play(event) }
+      expect files_in("/hw") == replay.past.files()
+
+      is_elsewhere = seed % 3 != 0
+      var expected = copy replay.past
+      if is_elsewhere { expected.disk = Map() }
+      expected.rebuild(snapshot)
+      to = if is_elsewhere { "--to /found" } else { "" }
+      result = run_command("restore /hw --at {replay.times[snapshot]} {to}")
+      expect files_in(if is_elsewhere { "/found" } else { "/hw" }) == expected.files()
+      if is_elsewhere { expect files_in("/hw") == replay.past.files() }
+      expect ids_in(run_command("list"), "kept")
+        == replay.ids_where(expected, one => one.state is :held)
+
+      lost = replay.ids_where(expected, one => {
+        one.state is :purged and expected.was_there(one, snapshot)
+      })
+
+      expect ids_in(result, "purged") == lost
+      if not lost.is_empty() { expect result.exit_code == 1 }
+    },
+  )
+}
