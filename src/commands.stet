@@ -107,6 +107,13 @@ fn Run.subject(self, items: [Item], target: Location) -> Subject {
 
 // Rebuilds what was at `path` at the chosen time. If it's cut off, running it again finishes it.
 pub fn Run.restore(edit self, path: Path, chosen: Moment?, to: Path?) {
+  // Nothing is restored but the pieces of the plan for the time that was asked for.
+  claim before restore.restore(_, piece, _) {
+    last Subject.plan(_, planned_at) returned planned
+      and planned.pieces.has(piece)
+      and if chosen is some(asked) { planned_at == asked }
+  }
+
   contents = @contents()
 
   // Going on without a folder would make a new one in its place, and then it couldn't come back.

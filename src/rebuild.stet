@@ -13,19 +13,47 @@ pub data Judged { piece: Item, verdict: Verdict }
 // exactly that time was. The pieces have to be in time order, and include those that have been
 // restored or purged, since they still show what was where.
 pub fn judge(pieces: [Item], at: Moment) -> List<Judged> {
-  claim result.size == pieces.size
+  claim result.map(one => one.piece) == pieces
   claim every one in result {
-    if one.verdict is :belongs {
-      at <= one.piece.record.discarded
-        and if one.piece.record.traits.created is some(made) {
-          made <= at or made > one.piece.record.discarded
-        }
-    }
+    (one.verdict is :gone_before) == (one.piece.record.discarded < at)
+  }
+
+  claim every one in result {
+    if one.verdict is :belongs { is_in_time(one.piece.record, at) }
+  }
+
+  // A piece whose own times fit is only left out because of an earlier one from its path or above.
+  claim every later in 0..result.size { has_reason(result, later, at) }
+
+  // No path gets two different files, and no file belongs while it was in the basket.
+  claim every later in 0..result.size {
+    every earlier in 0..later { can_both_hold(result[earlier], result[later], at) }
   }
 
   var judged = List<Judged>()
   var witnesses = Map<Location, List<Int>>()  // Their positions in `judged`, by origin.
   for position, piece in pieces {
+    invariant judged.size == position
+    invariant every index in 0..position { judged[index].piece == pieces[index] }
+    invariant every origin, positions in witnesses {
+      every index in positions {
+        0 <= index < position
+          and judged[index].piece.record.origin == origin
+          and is_witness(judged[index], at)
+      }
+    }
+
+    invariant every index in 0..position {
+      if is_witness(judged[index], at) {
+        witnesses.get(judged[index].piece.record.origin) is some(positions) and positions.has(index)
+      }
+    }
+
+    invariant every later in 0..position { has_reason(judged, later, at) }
+    invariant every later in 0..position {
+      every earlier in 0..later { can_both_hold(judged[earlier], judged[later], at) }
+    }
+
     verdict: Verdict = if piece.record.discarded < at {
       :gone_before
     } else if piece.record.creation_time() is some(created) and created > at {
@@ -50,7 +78,30 @@ pub fn judge(pieces: [Item], at: Moment) -> List<Judged> {
 // was there then, or it wasn't and has been restored since. The witnesses nearest to the piece
 // decide, since it may have been restored into another folder than the one that it came from.
 fn is_ruled_out(piece: Record, judged: [Judged], witnesses: Map<Location, List<Int>>) -> Bool {
+  proved require every _, positions in witnesses {
+    every index in positions { 0 <= index < judged.size }
+  }
+
+  claim if result {
+    any origin, positions in witnesses {
+      origin.names.is_prefix_of(piece.origin.names)
+        and any index in positions { judged[index].rules_out(piece) }
+    }
+  }
+
+  claim if witnesses.get(piece.origin) is some(positions) {
+    every index in positions {
+      if judged[index].rules_out(piece) { result }
+    }
+  }
+
   for depth in reverse 1..=piece.origin.depth() {
+    invariant depth == piece.origin.depth()
+      or if witnesses.get(piece.origin) is some(own) {
+        every index in own { not judged[index].rules_out(piece) }
+      }
+
+    prove if depth == piece.origin.depth() { piece.origin.ancestor(depth) == piece.origin }
     positions = witnesses.get(piece.origin.ancestor(depth)) else continue
     if positions.any(position => judged[position].rules_out(piece)) { return true }
     if positions.any(position => judged[position].verdict is :belongs) { return false }
@@ -67,6 +118,60 @@ fn Judged.rules_out(self, piece: Record) -> Bool {
 
   // A restore that seems to follow the piece's put was before the clock was set back.
   is_its_own and @piece.state is :restored(back) and back <= piece.discarded
+}
+
+// The claims' own terms. They mustn't call the code above, or one slip would change both.
+
+// It hadn't been thrown away yet, and it had been made, if the disk gave a believable time for
+// that.
+spec fn is_in_time(piece: Record, at: Moment) -> Bool {
+  at <= piece.discarded
+    and if piece.traits.created is some(made) { made <= at or made > piece.discarded }
+}
+
+spec fn is_witness(one: Judged, at: Moment) -> Bool {
+  one.verdict is :belongs or one.piece.state is :restored(back) and at < back
+}
+
+spec fn is_same_file(a: Record, b: Record) -> Bool {
+  a.traits.inode == b.traits.inode
+    and if a.traits.created is some(made) and b.traits.created is some(other) { made == other }
+}
+
+spec fn has_reason(judged: [Judged], later: Int, at: Moment) -> Bool {
+  one = judged.get(later) else return true
+  one.verdict is :belongs
+    or not is_in_time(one.piece.record, at)
+    or any earlier in 0..later { is_reason(judged[earlier], one.piece.record, at) }
+}
+
+// Either something else was at the piece's path or above it, or the piece or its folder was only
+// restored later.
+spec fn is_reason(earlier: Judged, piece: Record, at: Moment) -> Bool {
+  other = earlier.piece.record
+  depth = other.origin.names.size
+  if not other.origin.names.is_prefix_of(piece.origin.names) { return false }
+  (inode, created, can_be_same) = if piece.parents.get(depth - 1) is some(parent) {
+    (parent.inode, parent.created, other.traits.is_folder)
+  } else {
+    (piece.traits.inode, piece.traits.created, earlier.piece.state is :restored(_))
+  }
+
+  if earlier.verdict is :belongs {
+    not (can_be_same and other.traits.inode == inode and other.traits.created == created)
+  } else {
+    other.traits.inode == inode and earlier.piece.state is :restored(back) and at < back
+  }
+}
+
+spec fn can_both_hold(earlier: Judged, later: Judged, at: Moment) -> Bool {
+  first = earlier.piece.record
+  second = later.piece.record
+  if later.verdict is not :belongs or first.origin != second.origin { return true }
+  if earlier.verdict is :belongs { return is_same_file(first, second) }
+  not (is_same_file(first, second)
+    and earlier.piece.state is :restored(back)
+    and first.discarded < at < back <= second.discarded)
 }
 
 // A path to restore, and what the basket knows about it.
@@ -122,6 +227,15 @@ pub data Plan {
 }
 
 pub fn Subject.plan(self, at: Moment) -> Plan {
+  claim is_permutation(
+    result.pieces,
+    judge(@pieces, at)
+      .filter(one => one.verdict is :belongs)
+      .map(one => one.piece)
+      .filter(piece => @target.names.is_prefix_of(piece.record.origin.names)),
+  )
+  claim result.pieces.map(piece => piece.record.origin.names.size).is_sorted()
+
   judged = judge(@pieces, at)
   belonging = judged.filter(one => one.verdict is :belongs).map(one => one.piece)
   on_offer = judged.filter(one => one.piece.state is :held and @is_part(one.piece))
