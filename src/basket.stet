@@ -148,13 +148,33 @@ fn Entry.move_new_folder(self, parent: io.Folder, name: Str, like: Parent) {
   @folder.rename_new(draft_name, name, into: parent)
 }
 
-pub fn Entry.save_record(self, record: Record) { @folder.save(record_name, json.encode(record)) }
+pub fn Entry.save_record(self, record: Record) {
+  claim if succeeds { was_saved(self, record) }
+  claim io.Folder.save.calls.size <= 1
+
+  @folder.save(record_name, json.encode(record))
+}
+
+// This record has been saved in this entry, durably.
+spec fn was_saved(entry: Entry, record: Record) -> Bool {
+  any io.Folder.save(folder, name, contents, _, durable) returned _ {
+    identical(folder, entry.folder)
+      and name == record_name
+      and contents == json.encode(record).bytes
+      and durable
+  }
+}
 
 // Moves the item that `record` describes out of `parent`, which is the folder at its origin.
 pub fn Entry.receive(self, record: Record, parent: io.Folder, name: Str) {
-  // Nothing enters the basket until its record is safely on the disk.
-  claim before io.Folder.rename_new(_, _, _, _, _) {
-    io.Folder.save(path: record_name, durable: true) returned _
+  // Nothing enters an entry until its own record is safely there.
+  claim before io.Folder.rename_new(source, from, to, _, into) {
+    was_saved(self, record)
+      and identical(source, parent)
+      and from == name
+      and to == item_name
+      and into is some(folder)
+      and identical(folder, @folder)
   }
 
   @save_record(record)
@@ -203,6 +223,8 @@ fn Entry.state(self) -> State? {
 
 // The purger may rename the record at any moment, so its old name is tried first.
 fn Entry.record(self) -> Record {
+  claim if succeeds { was_read(self, result) }
+
   saved = @folder.read(record_name, max_record_bytes) catch io.Error { reason: :missing, .. } {
     @folder.read(purged_record_name, max_record_bytes)
   }
@@ -210,7 +232,19 @@ fn Entry.record(self) -> Record {
   json.decode_saved<Record>(saved)
 }
 
+// This record has been read from this entry.
+spec fn was_read(entry: Entry, record: Record) -> Bool {
+  any io.Folder.read(folder, name, _) returned saved {
+    identical(folder, entry.folder)
+      and (name == record_name or name == purged_record_name)
+      and json.decode_saved<Record>(saved) returns found
+      and found == record
+  }
+}
+
 pub fn Entry.read(self) -> Item? {
+  claim if succeeds and result is some(found) { found.id == @id and was_read(self, found.record) }
+
   state = try @state()
   record = @record() catch io.Error(e) {
     // An entry that's being forgotten loses its files one at a time.
@@ -249,12 +283,14 @@ fn Entry.try_lock(self) -> io.Lock? {
 // recovery, which is before it has been deleted. Returns false if there was nothing to do.
 pub fn Entry.purge(self, report: fn(Item)) -> Bool {
   // An item is only claimed once the clock has reached the promise in its own record.
-  claim before io.Folder.rename_new(_, from, _, _, _) {
-    if from == item_name {
-      last Entry.read returned some(seen)
-        and last Clock.now returned now
-        and seen.record.keep_until <= now
-    }
+  claim before io.Folder.rename_new(folder, from, _, _, _) {
+    identical(folder, @folder)
+      and if from == item_name {
+        last Entry.read returned some(seen)
+          and (every Entry.read(entry) returned _ { identical(entry, self) })
+          and last Clock.now returned now
+          and seen.record.keep_until <= now
+      }
   }
 
   // Only what the purger has claimed is deleted, and only once the claim is on the disk.

@@ -35,14 +35,20 @@ fn Run.contents(edit self) -> Contents {
 }
 
 pub fn Run.put(edit self, paths: [cli.File], terms: Terms) {
+  // All that it prints is the promise of the record that it has just saved.
+  claim before Console.print(line) {
+    last discard.discard(_, _, given) returned (id, record)
+      and given == terms
+      and line == display.receipt(old @local, id, record.keep_until, record.origin)
+  }
+
   for path in paths {
     (id, record) = discard.discard(@basket, path.path(), terms) catch e {
       @complain("can't throw away {path}: {e}")
       continue
     }
 
-    until = display.moment(@local, record.keep_until)
-    Console.print("{id}\tkept until {until}\t{display.path(record.origin)}")
+    Console.print(display.receipt(@local, id, record.keep_until, record.origin))
   }
 }
 

@@ -22,6 +22,29 @@ pub Refusal is Shown {
 
 // Moves what's at `path` into the basket, and returns its id and its record.
 pub fn discard(basket: Basket, path: Path, terms: Terms) -> (Id, Record) {
+  // The record that's returned is the one that its entry has.
+  claim if succeeds {
+    last Entry.save_record(_, saved) returned _
+      and saved == result.1
+      and every Entry.save_record(entry, _) returned _ { entry.id == result.0 }
+  }
+
+  // The whole grace period lies between the last look at the clock and the promise.
+  claim if succeeds {
+    last Clock.now returned now
+      and result.1.keep_until.micros() >= now.micros() + terms.grace.micros()
+  }
+
+  // The record names the place that the item is really taken from.
+  claim before Entry.receive(_, record, parent, name) {
+    last places.locate(asked) returned located
+      and identical(asked, path)
+      and record.origin == located
+      and any places.open_folder(folder) returned opened {
+        identical(opened, parent) and folder.names + [name] == record.origin.names
+      }
+  }
+
   if path.name() is none { fail Refusal.no_name }
   origin = places.locate(path)
   if origin.overlaps(basket.location) { fail Refusal.part_of_basket }
@@ -57,6 +80,7 @@ pub fn discard(basket: Basket, path: Path, terms: Terms) -> (Id, Record) {
 // Returns the end of the grace period. It's a whole second, so that it can be printed exactly.
 fn promise(discarded: Moment, grace: Grace) -> Moment {
   claim if succeeds { result.micros() >= discarded.micros() + grace.micros() }
+  claim if succeeds { result.micros() % 1_000_000 == 0 }
 
   keep_until = (discarded + grace).round_up(1s)
   if keep_until.ms() > time.max_millis { fail Refusal.endless_grace }

@@ -1,7 +1,7 @@
 // How paths and times are printed.
 import printf
 import zone { Zone }
-import ./item { Item }
+import ./item { Id, Item }
 import ./location { Location }
 
 // A file's name is anybody's text, so it mustn't add a line or a column, or steer the terminal.
@@ -24,6 +24,11 @@ pub fn row(local: Zone, shown: Item, status: Str) -> Text {
   session = record.session else "-"
   slash = if record.traits.is_folder { "/" } else { "" }
   "{shown.id}\t{status}\t{when}\t{size(record.traits.bytes)}\t{session}\t{path(record.origin)}{slash}"
+}
+
+// What `put` prints for each item.
+pub fn receipt(local: Zone, id: Id, keep_until: Moment, origin: Location) -> Text {
+  "{id}\tkept until {moment(local, keep_until)}\t{path(origin)}"
 }
 
 pub fn status(local: Zone, shown: Item) -> Text {

@@ -14,10 +14,24 @@ pub Location is Shown, FromText {
   fn text(self) -> Text { "/{@names.join("/")}" }
 
   fn read(text: Str) -> Location? {
+    claim if text == "/" { result is some(root) and root.names.is_empty() }
+    claim every location: Location {
+      if location.names.size > 0
+          and text.size > 1
+          and text[0] == '/'
+          and text.bytes[1..].parts('/') == location.names.map(name => name.bytes) {
+        result == location
+      }
+    }
+
     relative = try text.strip_prefix("/")
     var names = List<Name>()
     if not relative.is_empty() {
-      for name in relative.split('/') { names.push(try Name.of(name)) }
+      for name in relative.split('/') {
+        invariant names.map(done => done.bytes) + _rest.remaining() == relative.parts('/')
+
+        names.push(try Name.of(name))
+      }
     }
 
     Location { names }
@@ -65,4 +79,21 @@ pub fn Location.moved(self, from: Location, to: Location) -> Location {
   require from.covers(self)
 
   Location { names: to.names + @names[from.depth()..] }
+}
+
+// An origin is saved as its text.
+pub proof fn location_reads_back(location: Location) {
+  claim Location.read(location.text()) == location
+
+  if location.names.size > 0 { names_split_back(location.names) }
+}
+
+proof fn names_split_back(names: [Name]) {
+  require names.size > 0
+  claim names.join("/").size > 0
+  claim names.join("/").parts('/') == names.map(name => name.bytes)
+
+  front = names[..names.size - 1]
+  parts_join(front.join("/"), '/', names[names.size - 1])
+  if names.size > 1 { names_split_back(front) }
 }

@@ -1,6 +1,7 @@
 import file_details
 import json
 import sim
+import time
 import unix { FakeProcess, Process }
 import server/scenarios { CommandResult, main_host, read_file, run_command, wait, write_file }
 import ./item { Record }
@@ -37,6 +38,23 @@ test "put moves a file into a private entry, and prints its promise" with scenar
     expect read_file("ann/essay") is none and read_file("/basket/items/{id}/item") == "mine"
     expect record_of(id).session == "pc3-17"
     expect metadata("/basket/items/{id}")?.mode == 0o700
+  })
+}
+
+test "each promise that's printed is in its own record, and is kept to the second" with scenarios {
+  with_basket([("a", "1"), ("b", "2")], () => {
+    grace = each(0s, 1ms, 1s, 1500ms, 2h)
+    asked = Clock.now()
+    for line in run_command("TZ=NPT-5:45 put a b --grace {grace}").stdout.lines() {
+      [id, promise, _] = line.split('\t').list() else panic("{line} isn't a promise")
+      until = time.parse(promise.trim_prefix("kept until ")) else panic("{promise} has no time")
+      expect until == record_of(id).keep_until and until >= asked + grace
+    }
+
+    wait(record_of(entry_names()[0]).keep_until - Clock.now() - 200ms)
+    expect rows(run_command("purge --all")).is_empty()
+    wait(1200ms)
+    expect rows(run_command("purge --all")).size == 2
   })
 }
 
