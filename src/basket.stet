@@ -124,6 +124,19 @@ pub fn Basket.forget(self, entry: Entry, cutoff: Moment) {
 // Makes a folder like one that has gone, unless the name is taken. It's prepared in a spare entry
 // and then moved, so that a crash can't leave it with the wrong owner or mode.
 pub fn Basket.make_folder(self, parent: io.Folder, name: Str, like: Parent) {
+  // Outside the spare entry, all that it does is a rename that can't replace anything.
+  claim never uses files except [
+    files.read,
+    io.Folder.lock,
+    io.Folder.make_folders,
+    file_details.set_metadata,
+    io.Folder.sync,
+    io.Folder.rename_new,
+    Basket.new_entry,
+    Basket.remove_if_vacant,
+  ]
+  claim before io.Folder.rename_new(_, _, to, _, into) { to == name and is_folder(into, parent) }
+
   spare = @new_entry()
   _lock = spare.folder.lock()
   spare.move_new_folder(parent, name, like) catch e {
@@ -173,12 +186,15 @@ pub fn Entry.receive(self, record: Record, parent: io.Folder, name: Str) {
       and identical(source, parent)
       and from == name
       and to == item_name
-      and into is some(folder)
-      and identical(folder, @folder)
+      and is_folder(into, @folder)
   }
 
   @save_record(record)
   parent.rename_new(name, item_name, into: @folder)
+}
+
+spec fn is_folder(into: read io.Folder?, expected: io.Folder) -> Bool {
+  into is some(folder) and identical(folder, expected)
 }
 
 // Moves the item into `parent`. Returns false if another run has claimed it first.
@@ -191,6 +207,11 @@ pub fn Entry.release(self, parent: io.Folder, name: Str) -> Bool {
     io.Folder.rename_new,
     io.Folder.remove,
   ]
+  claim before io.Folder.rename_new(source, from, to, _, into) {
+    identical(source, @folder) and from == item_name and to == name and is_folder(into, parent)
+  }
+
+  claim before io.Folder.create_new(folder, _, _, _, _) { identical(folder, @folder) }
   claim before io.Folder.remove(folder, _, _) {
     identical(folder, @folder) and last Entry.is_also_at returned true
   }

@@ -66,7 +66,17 @@ fn route(from: Location, to: Path?) -> Route {
   if to is some(path) { Route { from, to: places.locate(path) } } else { Route.back_to_origin() }
 }
 
+// The user has chosen no folder, so a piece goes to its origin, and each folder on the way is
+// checked.
+spec fn is_checked_throughout(way: Route) -> Bool {
+  way.from.names.is_empty() and way.to.names.is_empty()
+}
+
 pub fn Run.restore_item(edit self, id: Id, to: Path?) {
+  claim before restore.restore(_, _, way) {
+    if to is none { is_checked_throughout(way) }
+  }
+
   found = @basket.find(id) else return @complain("there's no item {id}")
   if @restore_piece(found, route(found.record.origin, to)) is :restored_before {
     @complain("item {id} has already been restored")
@@ -118,6 +128,10 @@ pub fn Run.restore(edit self, path: Path, chosen: Moment?, to: Path?) {
     last Subject.plan(_, planned_at) returned planned
       and planned.pieces.has(piece)
       and if chosen is some(asked) { planned_at == asked }
+  }
+
+  claim before restore.restore(_, _, way) {
+    if to is none { is_checked_throughout(way) }
   }
 
   contents = @contents()

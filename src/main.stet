@@ -9,6 +9,7 @@ import ./commands { Run }
 import ./discard { Grace, Terms }
 import ./item { Id, Session }
 import ./purge { Amount, Goal }
+import ./restore
 import ./sessions
 
 // Only these can change a file. None of them is a rename that replaces, or a copy.
@@ -17,19 +18,25 @@ claim never uses files except [
   io.Folder.open_to_edit,
   io.Folder.lock,
   io.Folder.sync,
-  io.Folder.rename_new,
-  io.Folder.create_new,
-  io.File.close,
   basket.create,
   basket.Basket.new_entry,
   basket.Basket.remove_if_vacant,
   basket.Entry.save_record,
+  basket.Entry.receive,
   basket.Entry.move_new_folder,
   basket.Entry.release,
   basket.Entry.purge,
   sessions.end,
   sessions.forget,
 ]
+
+// The claims on these few callers then cover every name that's added or taken outside the
+// basket.
+claim never uses basket.Entry.release except [restore.restore]
+claim never uses basket.Basket.make_folder except [restore.prepare]
+claim never uses basket.Entry.move_new_folder except [basket.Basket.make_folder]
+claim never uses basket.Entry.receive except [discard.discard]
+claim never uses basket.Entry.save_record except [discard.discard]
 
 // A trash folder that cleanup scripts, patrons and a purger can use at the same time.
 data Options {

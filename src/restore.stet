@@ -2,7 +2,7 @@
 import file_details
 import io
 import unix { Process }
-import ./basket { Basket }
+import ./basket { Basket, Entry }
 import ./item { Item, Parent }
 import ./location { Location }
 import ./places
@@ -37,6 +37,17 @@ pub Refusal is Shown {
 
 // Returns false if another run has claimed the item first. If it's refused, it stays in the basket.
 pub fn restore(basket: Basket, piece: Item, route: Route) -> Bool {
+  // The piece's own entry is emptied into its destination, once that folder has been checked.
+  claim before Entry.release(entry, parent, name) {
+    entry.id == piece.id and any places.open_folder(folder) returned opened {
+      identical(opened, parent)
+        and folder.names + [name]
+          == route.to.names + piece.record.origin.names[route.from.names.size..]
+    }
+  }
+
+  claim before Entry.release(_, parent, _) { was_checked(parent, piece, route) }
+
   destination = route.destination(piece)
   if basket.location.covers(destination) { fail Refusal.into_basket }
   (folder, name) = destination.split() else fail Refusal.taken
@@ -45,6 +56,23 @@ pub fn restore(basket: Basket, piece: Item, route: Route) -> Bool {
     if e.reason is :cross_device { fail Refusal.other_disk }
     fail e
   }
+}
+
+// The open folder is above a place that the user chose, or else its owner has passed `may_place`.
+spec fn was_checked(parent: io.Folder, piece: Item, route: Route) -> Bool {
+  any places.open_folder(folder) returned opened {
+    identical(opened, parent) and is_checked_as(folder, parent, piece, route)
+  }
+}
+
+spec fn is_checked_as(folder: Location, parent: io.Folder, piece: Item, route: Route) -> Bool {
+  not route.to.names.is_prefix_of(folder.names)
+    or any file_details.metadata_of<io.Folder>(seen) returned found {
+      identical(seen, parent)
+        and any Process.user returned restorer {
+          may_place(piece, route.recorded_parent(piece, folder), restorer, found.user)
+        }
+    }
 }
 
 // The run that restored this piece may have been cut off before it made the move durable.
@@ -65,6 +93,20 @@ pub fn sync_earlier_move(basket: Basket, piece: Item, route: Route) {
 // Opens a folder on the way to the piece's destination, to put the next name in it. One that has
 // gone is made again first.
 fn prepare(basket: Basket, piece: Item, route: Route, folder: Location) -> io.Folder {
+  claim if succeeds {
+    (any places.open_folder(asked) returned handle {
+      asked == folder and identical(handle, result)
+    }) and is_checked_as(folder, result, piece, route)
+  }
+
+  // A missing folder is only made in one that has been checked.
+  claim before Basket.make_folder(_, parent, _, _) { was_checked(parent, piece, route) }
+
+  // A folder that's made for somebody else's record is theirs, unless that's root.
+  claim before Basket.make_folder(_, _, _, like) {
+    like.owner == piece.keeper or piece.keeper.user == 0 or Process.user returned piece.keeper.user
+  }
+
   recorded = route.recorded_parent(piece, folder)
   opened = places.open_folder(folder) catch e {
     if e.reason is not :missing { fail e }
@@ -94,6 +136,11 @@ fn may_place(piece: Item, recorded: Parent?, restorer: Int, folder_owner: Int) -
   // Restoring one patron's item for them never adds to anybody else's folder.
   claim if result and piece.keeper.user != 0 and piece.keeper.user != restorer {
     folder_owner == piece.keeper.user
+  }
+
+  // Whoever restores it, it goes into no third person's folder but the one that it came from.
+  claim if result and folder_owner != piece.keeper.user and folder_owner != 0 {
+    recorded is some(parent) and parent.owner.user == folder_owner
   }
 
   // It can always go to a folder of theirs.
