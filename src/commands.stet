@@ -214,11 +214,28 @@ pub fn Run.purge(edit self, goal: Goal, is_dry_run: Bool) {
 
 // Returns true if its space has been freed.
 fn Run.purge_item(edit self, id: Id) -> Bool {
-  (@basket.with_entry(id, entry => entry.purge(lost => @print(lost, "purged")))
-      else false) catch e {
+  // Nothing is deleted until the row that calls it purged has been sent out.
+  claim before io.Folder.remove_tree(_, _, _) {
+    last basket.Entry.read returned some(seen)
+      and seen.id == id
+      and last Run.report_loss(_, reported) returned _
+      and reported == seen
+  }
+
+  (@basket.with_entry(id, entry => entry.purge(lost => @report_loss(lost))) else false) catch e {
     @complain("can't purge item {id}: {e}")
     false
   }
+}
+
+// Output to a pipe or a file is buffered, and a kill would lose it after the item had gone. If it
+// can't be written, as on a full disk, the purge goes on, and `list --history` still has the loss.
+fn Run.report_loss(self, lost: Item) {
+  claim Console.print(display.row(@local, lost, "purged")) called
+  claim after Console.print(_) returned _ { Stdout.flush called }
+
+  @print(lost, "purged")
+  _ = Stdout.flush()
 }
 
 // Removes the records of what left the basket over `age` ago, since they take space too.

@@ -198,3 +198,14 @@ test "whatever fails during a purge, the item is whole or lost, and the next pur
     expect run_command("purge --free 0").exit_code == 0 and left_in_basket().is_empty()
   })
 }
+
+test "whatever cuts a purge off, each loss is reported by that purge or the next" with scenarios {
+  with_basket(homework, () => {
+    _ = throw_away("hw/essay hw/art --grace 0s")
+    wait(1s)
+    first = simulate(() => run_command("purge --all"))
+    second = run_command("purge --all")
+    expect Set.of(rows(first) + rows(second))
+      == Set.of([Text("purged /here/hw/essay"), "purged /here/hw/art/"])
+  })
+}

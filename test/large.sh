@@ -19,6 +19,14 @@ diff -r expected home
 
 "$PROGRAM" put home/*/* --grace 0s > out
 sleep 1.1
-[ "$("$PROGRAM" purge --all | cut -f 2 | grep -c '^purged$')" = 1000 ] || fail "some losses aren't reported"
+
+# Output to a file is buffered. A purger that's killed must have named all that it has deleted.
+"$PROGRAM" purge --all > losses &
+purger=$!
+until ls basket/items/*/purged.json 2> /dev/null | sed -n 3p | grep -q . || ! kill -0 $purger; do :; done
+kill -KILL $purger 2> /dev/null || true
+wait $purger || true
+"$PROGRAM" purge --all >> losses
+[ "$(cut -f 1,2 losses | sort -u | grep -c 'purged$')" = 1000 ] || fail "some losses aren't reported"
 "$PROGRAM" purge --all --forget-after 0s > out
 [ -z "$(ls basket/items)" ] || fail "some history wasn't forgotten"
