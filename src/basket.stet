@@ -101,12 +101,23 @@ pub fn Basket.with_entry<T: Owned>(
 
 // Removes an entry that its item never reached, or has left. The caller holds its lock.
 pub fn Basket.remove_if_vacant(self, entry: Entry) {
-  claim before io.Folder.remove_tree(_, _, _) { io.Folder.exists(path: item_name) returned false }
+  claim before io.Folder.remove_tree(folder, path, _) {
+    identical(folder, @items)
+      and path == entry.id
+      and was_missing(entry, item_name)
+      and was_missing(entry, doomed_name)
+  }
 
   if entry.folder.exists(item_name) or entry.folder.exists(doomed_name) { return }
 
   // If a power failure undoes this, a later purge forgets the entry.
   @items.remove_tree(entry.id, durable: false)
+}
+
+spec fn was_missing(entry: Entry, name: Str) -> Bool {
+  any io.Folder.exists(folder, path) returned false {
+    identical(folder, entry.folder) and path == name
+  }
 }
 
 // A put makes its entry just before it locks it, so a new, empty one may be in use.
@@ -180,6 +191,8 @@ spec fn was_saved(entry: Entry, record: Record) -> Bool {
 
 // Moves the item that `record` describes out of `parent`, which is the folder at its origin.
 pub fn Entry.receive(self, record: Record, parent: io.Folder, name: Str) {
+  claim never uses files except [Entry.save_record, io.Folder.rename_new]
+
   // Nothing enters an entry until its own record is safely there.
   claim before io.Folder.rename_new(source, from, to, _, into) {
     was_saved(self, record)
@@ -212,8 +225,18 @@ pub fn Entry.release(self, parent: io.Folder, name: Str) -> Bool {
   }
 
   claim before io.Folder.create_new(folder, _, _, _, _) { identical(folder, @folder) }
-  claim before io.Folder.remove(folder, _, _) {
-    identical(folder, @folder) and last Entry.is_also_at returned true
+
+  // The entry's name for the item is only removed if the destination is the very same file.
+  claim before io.Folder.remove(folder, path, _) {
+    identical(folder, @folder)
+      and path == item_name
+      and any io.Folder.stat(entry, inside) returned some(here) {
+        identical(entry, @folder)
+          and inside == item_name
+          and any io.Folder.stat(destination, outside) returned some(there) {
+            identical(destination, parent) and outside == name and here.is_same_file(there)
+          }
+      }
   }
 
   @folder.create_new(restoring_name, none).close() catch io.Error { reason: :exists, .. } {}
@@ -315,8 +338,18 @@ pub fn Entry.purge(self, report: fn(Item)) -> Bool {
   }
 
   // Only what the purger has claimed is deleted, and only once the claim is on the disk.
-  claim before io.Folder.remove_tree(_, path, _) {
-    path == doomed_name and io.Folder.sync returned _
+  claim before io.Folder.remove_tree(folder, path, _) {
+    identical(folder, @folder)
+      and path == doomed_name
+      and (any io.Folder.sync(synced, _) returned _ { identical(synced, @folder) })
+      and after io.Folder.rename_new returned _ { io.Folder.sync returned _ }
+  }
+
+  // The item is claimed whole, and nothing leaves the entry.
+  claim before io.Folder.rename_new(_, from, to, _, into) {
+    into is none
+      and ((from == item_name and to == doomed_name)
+        or (from == record_name and to == purged_record_name))
   }
 
   claim never uses files except [

@@ -30,13 +30,13 @@ claim never uses files except [
   sessions.forget,
 ]
 
-// The claims on these few callers then cover every name that's added or taken outside the
-// basket.
+// Each of those steps has one way in, so that caller's claims cover every use of it.
 claim never uses basket.Entry.release except [restore.restore]
 claim never uses basket.Basket.make_folder except [restore.prepare]
 claim never uses basket.Entry.move_new_folder except [basket.Basket.make_folder]
 claim never uses basket.Entry.receive except [discard.discard]
 claim never uses basket.Entry.save_record except [discard.discard]
+claim never uses basket.Entry.purge except [commands.Run.purge_item]
 
 // A trash folder that cleanup scripts, patrons and a purger can use at the same time.
 data Options {
@@ -109,6 +109,10 @@ fn parse_time(text: Str, local: Zone) -> Moment {
 }
 
 fn run(options: Options) -> u8 {
+  claim if options.command is :purge(how) and how.dry_run {
+    basket.Entry.purge never called and Run.forget never called
+  }
+
   path = options.basket?.path()
     else settings.path("WASTEBASKET")
     else return io.report(2, "wastebasket: name the basket with --basket or WASTEBASKET")
