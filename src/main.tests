@@ -455,6 +455,17 @@ test "nothing is taken out of a folder that was thrown away whole" with scenario
   })
 }
 
+test "a file that went alone comes back, though its folder went later with a newer one"
+    with scenarios {
+  with_basket(homework, () => {
+    _ = throw_away("hw/essay")
+    write_file("hw/essay", "newer")
+    _ = throw_away("hw")
+    expect run_command("restore hw/essay --at 2027-03-01").exit_code == 0
+    expect tree(".") == ["hw/essay=Ann's"]
+  })
+}
+
 test "a time that's unclear, or after everything, restores nothing" with scenarios {
   with_basket(homework, () => {
     _ = throw_away("hw")
@@ -518,7 +529,7 @@ test "with no time, all that one put threw away comes back together" with scenar
 test "an entry that others could have filled isn't trusted as root's" with scenarios {
   with_basket([("etc/job", "forged")], () => {
     id = throw_away("etc/job")
-    on_disk(() => file_details.chmod("/basket/items/{id}", 0o777))
+    on_disk(() => file_details.chmod("/basket/items/{id}", each(0o777, 0o770, 0o707)))
     expect_refusal("restore etc/job", "belongs to someone else")
   })
 }

@@ -119,7 +119,12 @@ test "a put that's stalled for hours never loses its file to the purger" with sc
       () => run_command("put hw"),
       _ => {
         wait(2h)
-        run_command("purge --all --forget-after 0s")
+        begun = tree("/basket/items")
+        _ = run_command("purge --all --forget-after 0s")
+
+        // A put that has written anything holds its lock. Without one, its item could arrive just
+        // as the purger removes the entry.
+        expect tree("/basket/items") == begun
       },
     )
 

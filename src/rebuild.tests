@@ -40,6 +40,13 @@ test "an old file in a new folder doesn't belong in a purged one that had the sa
   expect verdicts(5, [purged, moved_in]) == [:belongs, :came_later]
 }
 
+test "with no creation times, a purged file isn't taken for what later got its inode" {
+  var purged = Item { ..sample("/hw", [1], 10), state: :purged }
+  purged.record.traits.is_folder = false
+  later = each(sample("/hw", [1], 20), sample("/hw/essay", [1, 2], 20))
+  expect verdicts(5, [purged, later]) == [:belongs, :came_later]
+}
+
 test "a piece that raced with its own folder still belongs in it" {
   expect verdicts(5, [sample("/hw", [1], 10), sample("/hw/essay", [1, 2], 11)])
     == [:belongs, :belongs]
