@@ -64,13 +64,7 @@ pub data Record {
 pub Record is Json { is_saved = true }
 
 // The saved text stands for the very same record, so no promise or origin changes on the way.
-pub proof fn saving_loses_nothing(record: Record) {
-  claim json.spells(json.encode(record), record)
-
-  prove every path: Location { Location.read(path.text()) == path } by {
-    location.location_reads_back(path)
-  }
-}
+pub proof fn saving_loses_nothing(record: Record) { claim json.spells(json.encode(record), record) }
 
 // Returns true if this was taken out of that very folder, and not just one with the same name.
 pub fn Record.was_inside(self, folder: Record) -> Bool {

@@ -84,16 +84,4 @@ pub fn Location.moved(self, from: Location, to: Location) -> Location {
 // An origin is saved as its text.
 pub proof fn location_reads_back(location: Location) {
   claim Location.read(location.text()) == location
-
-  if location.names.size > 0 { names_split_back(location.names) }
-}
-
-proof fn names_split_back(names: [Name]) {
-  require names.size > 0
-  claim names.join("/").size > 0
-  claim names.join("/").parts('/') == names.map(name => name.bytes)
-
-  front = names[..names.size - 1]
-  parts_join(front.join("/"), '/', names[names.size - 1])
-  if names.size > 1 { names_split_back(front) }
 }

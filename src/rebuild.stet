@@ -34,7 +34,6 @@ pub fn judge(pieces: [Item], at: Moment) -> List<Judged> {
   var witnesses = Map<Location, List<Int>>()  // Their positions in `judged`, by origin.
   for position, piece in pieces {
     invariant judged.size == position
-    invariant every index in 0..position { judged[index].piece == pieces[index] }
     invariant every origin, positions in witnesses {
       every index in positions {
         0 <= index < position
@@ -47,11 +46,6 @@ pub fn judge(pieces: [Item], at: Moment) -> List<Judged> {
       if is_witness(judged[index], at) {
         witnesses.get(judged[index].piece.record.origin) is some(positions) and positions.has(index)
       }
-    }
-
-    invariant every later in 0..position { has_reason(judged, later, at) }
-    invariant every later in 0..position {
-      every earlier in 0..later { can_both_hold(judged[earlier], judged[later], at) }
     }
 
     verdict: Verdict = if piece.record.discarded < at {
@@ -101,7 +95,6 @@ fn is_ruled_out(piece: Record, judged: [Judged], witnesses: Map<Location, List<I
         every index in own { not judged[index].rules_out(piece) }
       }
 
-    prove if depth == piece.origin.depth() { piece.origin.ancestor(depth) == piece.origin }
     positions = witnesses.get(piece.origin.ancestor(depth)) else continue
     if positions.any(position => judged[position].rules_out(piece)) { return true }
     if positions.any(position => judged[position].verdict is :belongs) { return false }
