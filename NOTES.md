@@ -5,7 +5,8 @@
   can't be one rename, so it could leave an item half restored. The item stays in the basket, and
   `--to` rebuilds it under another name.
 - **Should one file be taken out of a discarded folder?** It isn't, since items are restored whole.
-  Asking for it names the folder to restore.
+  Asking for it names the folder to restore. So if a piece was restored into a new folder, and that
+  was then thrown away whole, a rebuild of the old folder only calls the piece "already restored".
 - **May a patron restore what root threw away for them?** No. An item belongs to the account that
   threw it away, and only that account and root can see, restore or purge it.
 - **Should items from a session that's still going be purged at all?** The spec says that the purger
@@ -30,8 +31,10 @@
 - Files and folders are told apart by inode and creation time. Where the disk gives no creation time,
   as for a link, a new file that got an old one's inode is taken for it.
 - The basket only sees a file when it's thrown away. So a piece has its last contents, one that was
-  moved in from elsewhere counts from when it was made, and one that an editor replaced after the
-  chosen time is left out as "not there yet". `restore-item` still brings it back.
+  moved in from elsewhere, even by `--to`, counts from when it was made, and one that an editor
+  replaced after the chosen time is left out as "not there yet". `restore-item` still brings it back.
+- The times when a piece was made and restored are the disk's, which can be a few milliseconds early.
+- A patron's forged record can make a rebuild leave out other pieces. `restore-item` still gets them.
 - A folder comes back with all that it held when it was thrown away. If that has a newer file under a
   piece's name, the piece stays in the basket.
 - A restore that's refused leaves the item in the basket, and a refused folder keeps its pieces there
@@ -49,6 +52,8 @@
   read. A file with several hard links counts for its share.
 - A purge calls a folder in the basket incomplete if a purged item was ever thrown out of that very
   folder, at any depth.
+- A purge that's killed has named every item that it deleted, and the next one may name the last of
+  them again. The folders that it left incomplete may go unnamed, but a rebuild names their losses.
 - `purge` exits with 1 if it can't free as much as was asked.
 - The record of a restored or purged item takes about 8 KiB until a purge forgets it, 90 days later.
   After that, a rebuild no longer reports that piece as lost, or knows that it was in the basket.

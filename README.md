@@ -35,28 +35,67 @@ command line. A rebuild or a purge that was cut off is finished by running it ag
 finer rules.
 
 ## What's proved
-- The purger claims an item only once the clock has reached the time in that item's record, and the
-  time that `put` works out is at least the whole grace period away. That the record then has that
-  time in it is only tested.
-- The purger deletes an item only under the name that it claims items by, and only after a sync.
-- A record is saved durably before its item is moved in.
-- The step that moves an item out uses a rename that can't replace anything. That missing folders are
-  made again without replacing anything is only tested.
-- The purger's queue has every item whose grace is over, and no other, with ended sessions first.
-  The order by size and age is only tested.
+The proofs are about the calls that one run makes. They take the kernel's rename, sync and locks on
+trust, and say nothing about two runs at once.
+
+**Whole or purged, and nothing overwritten**
+- The purger claims an item by one rename. It deletes only what has that name, and only after it has
+  synced the rename. An entry is only removed once it has been seen to have no item.
+- A restore moves an item out, or makes a missing folder, by a rename that can't replace anything.
+  It only removes the basket's name for an item if the destination is that very file.
+- A dry run purges and forgets nothing.
+
+**Origins**
+- An item only enters an entry once its own record has been saved there durably, and that record
+  names the place that it's taken from. The saved text stands for that very record.
+- A restore sends an entry's item to the origin in the record that it was given, or to the same place
+  under `--to`. Turning a typed path into an origin, and opening a folder without following a link,
+  are only tested.
+
+**Grace**
+- Each line that `put` prints has the promise of the record that it last saved for that item. That's
+  a whole second, and at least the grace period after the clock's time. How a time is written out is
+  only tested.
+- The purger claims an item only once the clock has reached the time in the record that it has just
+  read from that item's entry.
+- The purger's queue has every item whose grace is over, once, and no other. Ended sessions come
+  first, and then the greatest size times age. Measuring sizes, finding which sessions have ended,
+  and following the queue until the goal is met are only tested.
+
+**Rebuilding**
 - A piece isn't judged to belong at a time after it was thrown away, or before it was made, if the
-  disk gave a believable time for that.
-- The check on staff restoring a patron's item passes only that patron's folders. Applying it to each
-  folder on the way is only tested.
-- A dry run purges no item.
+  disk gave a believable time for that. Nor is it if an earlier record from its path shows that the
+  same file was in the basket then. No path gets two files with different inodes or creation times.
+- Any other piece belongs, unless something else was at its path or above it, or it or a folder above
+  it was only restored later. That it's always left out when that's so of a folder is only tested.
+- A plan has exactly the pieces at or below the chosen path that belong, from the top down. A
+  rebuild restores no others, and plans for the time that was asked for. Gathering the records,
+  choosing a time when none is given, and that every piece of the plan does come back are only tested.
+
+**Losses**
+- The purger deletes no item until it has printed that item as purged, and flushed its output. It
+  goes on if the output can't be written.
+
+**Other people's folders**
+- A restore checks the owner of each open folder that it adds a name to, except above a `--to` path.
+  When staff restore a patron's item, only that patron's folders pass, and a folder that's made for it
+  is asked to be theirs. Otherwise root's folders pass too, and those of the owner in the record.
+  Finding who threw an item away, and which recorded folder a path stands for, are only tested.
 
 ## What's only tested
-- That an item comes back whole or is purged, and that identical names keep their origins. These rest
-  on the kernel's rename. Pairs of commands are run with one paused at each of its file operations,
-  and `put`, `restore` and `purge` are run under simulated kills, power failures and disk errors.
-  test/crowd.py races real processes on a real disk, and kills some.
-- That a rebuild picks exactly the right pieces, against a model that remembers what was where.
-- What the purger reports.
+- That an item comes back whole or is purged, and that identical names keep their origins, when
+  commands overlap or are cut off. Pairs of commands are run with one paused at each of its file
+  operations, and `put`, `restore` and `purge` are run under simulated kills, power failures and disk
+  errors. test/crowd.py races real processes on a real disk, and test/large.sh kills a real purger.
+- That a rebuild picks exactly the right pieces, and that the purger names exactly the right folders
+  as incomplete. Both are compared with a model (src/history.tests) that makes, deletes, throws away,
+  restores and purges things, and uses inodes again. It has four paths, and never moves a file. With
+  no creation times, it only checks that no piece or folder is missed, that no path gets two files,
+  and that nothing belongs while it was in the basket.
+- What a rebuild leaves on the disk and reports as lost. The model's histories are played through the
+  real commands, on a simulated disk that doesn't use inodes again. test/run.sh has a few real cases.
 - Several Unix accounts, and only on a simulated disk.
+
+A saved record's shape is checked each time it's read.
 
 With 20,000 pieces on ext4, `list` took 0.3 s, a rebuild 3 s, a purge 5 s, and putting them all 9 s.

@@ -14,6 +14,7 @@ pub Location is Shown, FromText {
   fn text(self) -> Text { "/{@names.join("/")}" }
 
   fn read(text: Str) -> Location? {
+    // These two are the halves of `location_reads_back`.
     claim if text == "/" { result is some(root) and root.names.is_empty() }
     claim every location: Location {
       if location.names.size > 0
