@@ -26,8 +26,9 @@
 ## Other rules
 - A piece belongs at a time if it had been made by then, hadn't been thrown away before then, and no
   other piece was thrown away from its place, or with the folder above it, in between.
-- A piece doesn't belong at a time when it was in the basket, alone or inside its folder. One that was
-  restored and thrown away again belongs whenever it did before, even if it went into a new folder.
+- A piece doesn't belong at a time when it was in the basket, alone or inside its folder. One that
+  was restored and thrown away again belongs whenever it did before, even if it went into a new
+  folder.
 - Files and folders are told apart by inode and creation time. Where the disk gives no creation time,
   as for a link, a new file that got an old one's inode is taken for it.
 - The basket only sees a file when it's thrown away. So a piece has its last contents, one that was
@@ -57,6 +58,6 @@
 - `purge` exits with 1 if it can't free as much as was asked.
 - The record of a restored or purged item takes about 8 KiB until a purge forgets it, 90 days later.
   After that, a rebuild no longer reports that piece as lost, or knows that it was in the basket.
-- An item whose record is damaged is never purged. `list`, `restore` and `purge` name it and exit with
-  1 until someone removes its folder from the basket's items/.
+- An item whose record is damaged is never purged. `list`, `restore` and `purge` name it and exit
+  with 1 until someone removes its folder from the basket's items/.
 - A path with control characters or bytes that aren't UTF-8 is printed with U+FFFD in their place.

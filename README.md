@@ -43,7 +43,7 @@ trust, and say nothing about two runs at once.
   synced the rename. An entry is only removed once it has been seen to have no item.
 - A restore moves an item out, or makes a missing folder, by a rename that can't replace anything.
   It only removes the basket's name for an item if the destination is that very file.
-- A dry run purges and forgets nothing.
+- A dry run neither purges nor forgets anything.
 
 **Origins**
 - An item only enters an entry once its own record has been saved there durably, and that record
@@ -66,8 +66,9 @@ trust, and say nothing about two runs at once.
 - A piece isn't judged to belong at a time after it was thrown away, or before it was made, if the
   disk gave a believable time for that. Nor is it if an earlier record from its path shows that the
   same file was in the basket then. No path gets two files with different inodes or creation times.
-- Any other piece belongs, unless something else was at its path or above it, or it or a folder above
-  it was only restored later. That it's always left out when that's so of a folder is only tested.
+- Any other piece belongs, unless one that isn't known to be the same file, or its folder, belongs
+  at its path or above it, or it or its folder was only restored later. That it's always left out
+  when a folder above it gives such a reason is only tested.
 - A plan has exactly the pieces at or below the chosen path that belong, from the top down. A
   rebuild restores no others, and plans for the time that was asked for. Gathering the records,
   choosing a time when none is given, and that every piece of the plan does come back are only tested.
