@@ -546,3 +546,13 @@ test "folders that a patron can't list don't get in their way" with scenarios {
     expect run_command("restore home/ann/hw").exit_code == 0
   })
 }
+
+test "a rebuild under another name doesn't put a patron's forged piece in someone else's folder"
+    with scenarios {
+  with_basket([("ann/essay", "forged")], () => {
+    give("ann", 1001)
+    give("/basket/items/{throw_away("ann/essay")}", 1002)
+    expect_refusal("restore ann/essay --to ann/essay.old", "belongs to someone else")
+    expect tree("ann").is_empty()
+  })
+}
