@@ -1,0 +1,40 @@
+// A patron can write anything in their own entries. Staff then restore things as root.
+import io
+import system
+import server/scenarios { run_command }
+import ./scene { give, on_disk, throw_away, with_basket }
+
+const ann = 1001
+const bo = 1002
+
+fn names_below(folder: Path) -> List<Text> {
+  on_disk(() => io.walk(folder, _ => true).map(found => Text(found.name)))
+}
+
+test "whatever Bo's record says, no rebuild adds a name to Ann's folders" with scenarios {
+  with_basket([("ann/hw/art/cat", "forged"), ("ann/desk/pen", "Ann's")], () => {
+    for folder in ["ann", "ann/hw", "ann/hw/art", "ann/desk"] { give(inside_here(folder), ann) }
+    origin = each("ann/hw", "ann/hw/art", "ann/hw/art/cat")
+    give("/basket/items/{throw_away(origin)}", bo)
+    if each(true, false) { on_disk(() => io.remove_tree("ann/hw")) }
+
+    before = names_below("ann")
+    target = each("ann", "ann/hw", "ann/hw/art", "ann/hw/art/cat")
+    to = each("", "--to ann", "--to ann/new", "--to ann/desk", "--to ann/desk/new")
+    expect run_command("restore {target} {to}").exit_code == 1
+    expect names_below("ann") == before
+  })
+}
+
+// So refusing everything wouldn't do.
+test "Bo's pieces can be rebuilt in a folder of his, or of the staff's" with scenarios {
+  with_basket([("bo/hw/essay", "Bo's"), ("staff/rota", "")], () => {
+    for folder in ["bo", "bo/hw"] { give(inside_here(folder), bo) }
+    give("/basket/items/{throw_away(each("bo/hw", "bo/hw/essay"))}", bo)
+    folder = each("bo", "staff")
+    expect run_command("restore bo/hw --to {folder}/found").exit_code == 0
+    expect names_below("./{folder}/found") == ["essay"]
+  })
+}
+
+fn inside_here(path: Str) -> Path { system.any_path("/here/{path}") }
