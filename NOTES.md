@@ -43,8 +43,9 @@
 - Missing folders above a piece are made again with their old modes, but always open to their owner.
   Root also gives them their old owners. Folders above a `--to` path have to exist.
 - A link is thrown away as a link, and a restore follows none on the way to an origin.
-- When root restores a patron's item, it only goes into a folder that the patron owns. Nothing goes
-  into a folder that a third account has taken over. `restore-item --to` overrides both.
+- When root restores a patron's item, it only goes into a folder that the patron owns, or one of
+  root's that `--to` is in. Nothing goes back into a folder that a third account has taken over.
+  `restore-item --to` overrides both.
 - `--at` is in local time unless it has an offset. A time that the clocks skip or repeat needs one.
 - A grace period goes by the machine's clock, and is rounded up to a whole second.
 - A session's name is for one session only: once it has ended, it stays ended. An item with no

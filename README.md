@@ -78,9 +78,11 @@ trust, and say nothing about two runs at once.
   goes on if the output can't be written.
 
 **Other people's folders**
-- A restore checks the owner of each open folder that it adds a name to, except above a `--to` path.
-  When staff restore a patron's item, only that patron's folders pass, and a folder that's made for it
-  is asked to be theirs. Otherwise root's folders pass too, and those of the owner in the record.
+- A restore checks the owner of each open folder that it adds a name to, except for
+  `restore-item --to`. When staff restore a patron's item, only that patron's folders pass, and the
+  one that `--to` is in if it's the staff's own. A folder that's made for it is asked to be the
+  patron's. For your own items and root's, the folder that `--to` is in always passes, and so do
+  root's folders and those of the owner in the record.
   Finding who threw an item away, and which recorded folder a path stands for, are only tested.
 
 ## What's only tested

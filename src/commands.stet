@@ -62,23 +62,25 @@ pub fn Run.list(edit self, path: Path, with_history: Bool) {
   }
 }
 
-fn route(from: Location, to: Path?) -> Route {
-  if to is some(path) { Route { from, to: places.locate(path) } } else { Route.back_to_origin() }
+fn route(from: Location, to: Path?, is_for_named_item: Bool = false) -> Route {
+  path = to else return Route.back_to_origin()
+  Route { from, to: places.locate(path), is_for_named_item }
 }
 
 // The user has chosen no folder, so a piece goes to its origin, and each folder on the way is
 // checked.
 spec fn is_checked_throughout(way: Route) -> Bool {
-  way.from.names.is_empty() and way.to.names.is_empty()
+  way.from.names.is_empty() and way.to.names.is_empty() and not way.is_for_named_item
 }
 
 pub fn Run.restore_item(edit self, id: Id, to: Path?) {
-  claim before restore.restore(_, _, way) {
-    if to is none { is_checked_throughout(way) }
+  claim before restore.restore(_, _, taken) {
+    if to is none { is_checked_throughout(taken) }
   }
 
   found = @basket.find(id) else return @complain("there's no item {id}")
-  if @restore_piece(found, route(found.record.origin, to)) is :restored_before {
+  way = route(found.record.origin, to, is_for_named_item: true)
+  if @restore_piece(found, way) is :restored_before {
     @complain("item {id} has already been restored")
   }
 }
@@ -131,7 +133,7 @@ pub fn Run.restore(edit self, path: Path, chosen: Moment?, to: Path?) {
   }
 
   claim before restore.restore(_, _, way) {
-    if to is none { is_checked_throughout(way) }
+    not way.is_for_named_item and if to is none { is_checked_throughout(way) }
   }
 
   contents = @contents()

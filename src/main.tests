@@ -551,8 +551,12 @@ test "a rebuild under another name doesn't put a patron's forged piece in someon
     with scenarios {
   with_basket([("ann/essay", "forged")], () => {
     give("ann", 1001)
-    give("/basket/items/{throw_away("ann/essay")}", 1002)
+    id = throw_away("ann/essay")
+    give("/basket/items/{id}", 1002)
     expect_refusal("restore ann/essay --to ann/essay.old", "belongs to someone else")
     expect tree("ann").is_empty()
+
+    // Staff can still give that very item to her.
+    expect run_command("restore-item {id} --to ann/from-bo").exit_code == 0
   })
 }

@@ -8,7 +8,11 @@ import ./location { Location }
 import ./places
 
 // What came from `from` or below it goes to the same place under `to`.
-pub data Route { from: Location, to: Location }
+pub data Route {
+  from: Location,
+  to: Location,
+  is_for_named_item: Bool = false,  // The user chose the item too, so no record had a say.
+}
 
 pub fn Route.back_to_origin() -> Route {
   Route { from: Location { names: [] }, to: Location { names: [] } }
@@ -58,7 +62,7 @@ pub fn restore(basket: Basket, piece: Item, route: Route) -> Bool {
   }
 }
 
-// The open folder is above a place that the user chose, or else its owner has passed `may_place`.
+// The open folder's owner has been checked, unless the user chose both the item and its place.
 spec fn was_checked(parent: io.Folder, piece: Item, route: Route) -> Bool {
   any places.open_folder(folder) returned opened {
     identical(opened, parent) and is_checked_as(folder, parent, piece, route)
@@ -66,13 +70,16 @@ spec fn was_checked(parent: io.Folder, piece: Item, route: Route) -> Bool {
 }
 
 spec fn is_checked_as(folder: Location, parent: io.Folder, piece: Item, route: Route) -> Bool {
-  not route.to.names.is_prefix_of(folder.names)
-    or any file_details.metadata_of<io.Folder>(seen) returned found {
-      identical(seen, parent)
-        and any Process.user returned restorer {
+  route.is_for_named_item or any file_details.metadata_of<io.Folder>(seen) returned found {
+    identical(seen, parent)
+      and any Process.user returned restorer {
+        if route.to.names.is_prefix_of(folder.names) {
           may_place(piece, route.recorded_parent(piece, folder), restorer, found.user)
+        } else {
+          may_place_as_told(piece, restorer, found.user)
         }
-    }
+      }
+  }
 }
 
 // The run that restored this piece may have been cut off before it made the move durable.
@@ -116,12 +123,14 @@ fn prepare(basket: Basket, piece: Item, route: Route, folder: Location) -> io.Fo
     places.open_folder(folder)
   }
 
-  is_chosen_by_record = route.to.covers(folder)
   owner = file_details.metadata_of(opened).user
-  if is_chosen_by_record and not may_place(piece, recorded, Process.user(), owner) {
-    fail Refusal.not_their_folder
+  is_allowed = if route.to.covers(folder) {
+    may_place(piece, recorded, Process.user(), owner)
+  } else {
+    route.is_for_named_item or may_place_as_told(piece, Process.user(), owner)
   }
 
+  if not is_allowed { fail Refusal.not_their_folder }
   opened
 }
 
@@ -148,6 +157,16 @@ fn may_place(piece: Item, recorded: Parent?, restorer: Int, folder_owner: Int) -
 
   if folder_owner == piece.keeper.user { return true }
   is_trusted(piece, restorer) and (folder_owner == 0 or recorded?.owner.user == folder_owner)
+}
+
+// The user chose this folder with --to, but it's still the records that choose what goes in it.
+fn may_place_as_told(piece: Item, restorer: Int, folder_owner: Int) -> Bool {
+  // Staff can take a patron's item for themselves, but can't be made to give it to anybody else.
+  claim if result and piece.keeper.user != 0 and piece.keeper.user != restorer {
+    folder_owner == piece.keeper.user or folder_owner == restorer
+  }
+
+  is_trusted(piece, restorer) or folder_owner == piece.keeper.user or folder_owner == restorer
 }
 
 // A folder that's made for a patron's record is that patron's, whatever the record says.
