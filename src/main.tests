@@ -560,3 +560,14 @@ test "a rebuild under another name doesn't put a patron's forged piece in someon
     expect run_command("restore-item {id} --to ann/from-bo").exit_code == 0
   })
 }
+
+test "a patron who opens up their entry doesn't pass for the account nobody" with scenarios {
+  with_basket([("guest/profile", "forged")], () => {
+    give("guest", 65534)
+    id = throw_away("guest/profile")
+    give("/basket/items/{id}", 1002)
+    on_disk(() => file_details.chmod("/basket/items/{id}", 0o777))
+    expect_refusal("restore guest/profile", "belongs to someone else")
+    expect tree("guest").is_empty()
+  })
+}
