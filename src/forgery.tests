@@ -1,10 +1,10 @@
 // A patron can write anything in their own entries. Staff then restore things as root.
+import file_details
 import io
 import system
 import server/scenarios { run_command }
 import ./scene { give, on_disk, throw_away, with_basket }
 
-const ann = 1001
 const bo = 1002
 
 fn names_below(folder: Path) -> List<Text> {
@@ -13,9 +13,15 @@ fn names_below(folder: Path) -> List<Text> {
 
 test "whatever Bo's record says, no rebuild adds a name to Ann's folders" with scenarios {
   with_basket([("ann/hw/art/cat", "forged"), ("ann/desk/pen", "Ann's")], () => {
+    ann = each(1001, 65534, 0xffff_fffe)
     for folder in ["ann", "ann/hw", "ann/hw/art", "ann/desk"] { give(inside_here(folder), ann) }
     origin = each("ann/hw", "ann/hw/art", "ann/hw/art/cat")
-    give("/basket/items/{throw_away(origin)}", bo)
+    entry: Path = "/basket/items/{throw_away(origin)}"
+
+    // It's his own entry, or somebody else's folder that he could write in and move.
+    (owner, mode) = each((bo, 0o700), (bo, 0o777), (ann, 0o770), (0, 0o707))
+    give(entry, owner)
+    on_disk(() => file_details.chmod(entry, mode))
     if each(true, false) { on_disk(() => io.remove_tree("ann/hw")) }
 
     before = names_below("ann")
