@@ -46,6 +46,7 @@
 - When root restores a patron's item, it only goes into a folder that the patron owns, or one of
   root's that `--to` is in. Nothing goes back into a folder that a third account has taken over.
   `restore-item --to` overrides both.
+- An item whose entry others can write in is no account's, so it only comes back with `--to`.
 - `--at` is in local time unless it has an offset. A time that the clocks skip or repeat needs one.
 - A grace period goes by the machine's clock, and is rounded up to a whole second.
 - A session's name is for one session only: once it has ended, it stays ended. An item with no

@@ -37,8 +37,6 @@ const shared_mode = 0o1777
 // A path has at most 4,095 bytes, so no record comes near this. Anyone can plant one that does.
 const max_record_bytes = 1 << 20
 
-const nobody = Account { user: 65534, group: 65534 }
-
 pub type Basket { pub readonly path: Path, pub readonly location: Location, items: io.Folder }
 
 // An item's open folder. Its record and its contents are both reached through this one handle.
@@ -301,9 +299,15 @@ pub fn Entry.read(self) -> Item? {
 
 // A folder that others can write in isn't its owner's word. A patron could have moved such a folder
 // of root's into the basket, and filled it.
-fn Entry.keeper(self) -> Account {
+fn Entry.keeper(self) -> Account? {
+  claim if succeeds and result is some(account) {
+    any file_details.metadata_of<io.Folder>(folder) returned seen {
+      identical(folder, @folder) and seen.user == account.user and (seen.mode & 0o022) == 0
+    }
+  }
+
   found = file_details.metadata_of(@folder)
-  if (found.mode & 0o022) == 0 { inspect.owner_of(found) } else { nobody }
+  if (found.mode & 0o022) == 0 { inspect.owner_of(found) } else { none }
 }
 
 // Returns true if the item has something at `path` below it, or may have, in a part that this user

@@ -97,7 +97,9 @@ pub data Item {
   id: Id,
   record: Record,
   state: State,
-  keeper: Account,  // who threw it away, as the disk has it, since a record can say anything
+  // Who threw it away, as the disk has it, since a record can say anything. It's none if others
+  // could have filled the entry.
+  keeper: Account?,
 }
 
 // Returns true if this item was restored, and `later` is the same file, thrown away again from the

@@ -111,7 +111,8 @@ fn prepare(basket: Basket, piece: Item, route: Route, folder: Location) -> io.Fo
 
   // A folder that's made for somebody else's record is theirs, unless that's root.
   claim before Basket.make_folder(_, _, _, like) {
-    like.owner == piece.keeper or piece.keeper.user == 0 or Process.user returned piece.keeper.user
+    piece.keeper is some(keeper)
+      and (like.owner == keeper or keeper.user == 0 or Process.user returned keeper.user)
   }
 
   recorded = route.recorded_parent(piece, folder)
@@ -136,40 +137,41 @@ fn prepare(basket: Basket, piece: Item, route: Route, folder: Location) -> io.Fo
 
 // A patron can write anything in their own records, so staff don't take their word.
 fn is_trusted(piece: Item, restorer: Int) -> Bool {
-  piece.keeper.user == 0 or piece.keeper.user == restorer
+  piece.keeper?.user == 0 or piece.keeper?.user == restorer
 }
 
 // A patron's record may only choose a folder of that patron's. And no piece goes into a folder that
 // a third person has taken over since it was thrown away.
 fn may_place(piece: Item, recorded: Parent?, restorer: Int, folder_owner: Int) -> Bool {
   // Restoring one patron's item for them never adds to anybody else's folder.
-  claim if result and piece.keeper.user != 0 and piece.keeper.user != restorer {
-    folder_owner == piece.keeper.user
+  claim if result and piece.keeper?.user != 0 and piece.keeper?.user != restorer {
+    folder_owner == piece.keeper?.user
   }
 
   // Whoever restores it, it goes into no third person's folder but the one that it came from.
-  claim if result and folder_owner != piece.keeper.user and folder_owner != 0 {
+  claim if result and folder_owner != piece.keeper?.user and folder_owner != 0 {
     recorded is some(parent) and parent.owner.user == folder_owner
   }
 
   // It can always go to a folder of theirs.
-  claim if folder_owner == piece.keeper.user { result }
+  claim if folder_owner == piece.keeper?.user { result }
 
-  if folder_owner == piece.keeper.user { return true }
+  if folder_owner == piece.keeper?.user { return true }
   is_trusted(piece, restorer) and (folder_owner == 0 or recorded?.owner.user == folder_owner)
 }
 
 // The user chose this folder with --to, but it's still the records that choose what goes in it.
 fn may_place_as_told(piece: Item, restorer: Int, folder_owner: Int) -> Bool {
   // Staff can take a patron's item for themselves, but can't be made to give it to anybody else.
-  claim if result and piece.keeper.user != 0 and piece.keeper.user != restorer {
-    folder_owner == piece.keeper.user or folder_owner == restorer
+  claim if result and piece.keeper?.user != 0 and piece.keeper?.user != restorer {
+    folder_owner == piece.keeper?.user or folder_owner == restorer
   }
 
-  is_trusted(piece, restorer) or folder_owner == piece.keeper.user or folder_owner == restorer
+  is_trusted(piece, restorer) or folder_owner == piece.keeper?.user or folder_owner == restorer
 }
 
 // A folder that's made for a patron's record is that patron's, whatever the record says.
 fn as_believed(piece: Item, recorded: Parent, restorer: Int) -> Parent {
-  if is_trusted(piece, restorer) { recorded } else { Parent { ..recorded, owner: piece.keeper } }
+  keeper = piece.keeper else fail Refusal.not_their_folder
+  if is_trusted(piece, restorer) { recorded } else { Parent { ..recorded, owner: keeper } }
 }
