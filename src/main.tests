@@ -571,3 +571,30 @@ test "a patron who opens up their entry doesn't pass for the account nobody" wit
     expect tree("guest").is_empty()
   })
 }
+
+test "a rebuild says so if a piece was restored before, and isn't there now" with scenarios {
+  with_basket(homework, () => {
+    essay = throw_away("hw/essay")
+    _ = throw_away("hw")
+
+    // The essay comes back into a new folder, which is thrown away whole and purged.
+    for command in ["restore hw/essay", "put hw --grace 0s", "purge --all"] {
+      wait(2s)
+      expect run_command(command).exit_code == 0
+    }
+
+    expect_refusal("restore hw --at 2027-03-01", "{essay} was restored before")
+    expect tree("hw") == ["art/sketch=sketch", "draft=draft", "notes=notes"]
+  })
+}
+
+test "a piece that was restored before, and can't be looked at, doesn't stop a rebuild"
+    with scenarios {
+  with_basket([("hw/a/essay", "1"), ("hw/b/sketch", "2")], () => {
+    essay = throw_away("hw/a/essay hw/b/sketch")
+    expect run_command("restore-item {essay}").exit_code == 0
+    on_disk(() => file_details.chmod("hw/a", 0))
+    expect_refusal("restore hw", "denied")
+    expect read_file("hw/b/sketch") == "2"
+  })
+}
