@@ -6,7 +6,8 @@
   `--to` rebuilds it under another name.
 - **Should one file be taken out of a discarded folder?** It isn't, since items are restored whole.
   Asking for it names the folder to restore. So if a piece was restored into a new folder, and that
-  was then thrown away whole, a rebuild of the old folder only calls the piece "already restored".
+  was then thrown away whole, a rebuild of the old folder says that the piece is missing, but not
+  where it went. A purge of the new folder doesn't call the old one incomplete.
 - **May a patron restore what root threw away for them?** No. An item belongs to the account that
   threw it away, and only that account and root can see, restore or purge it.
 - **Should items from a session that's still going be purged at all?** The spec says that the purger
@@ -38,6 +39,8 @@
 - A patron's forged record can make a rebuild leave out other pieces. `restore-item` still gets them.
 - A folder comes back with all that it held when it was thrown away. If that has a newer file under a
   piece's name, the piece stays in the basket.
+- A rebuild names each piece that was restored before and is now neither at its origin nor under
+  `--to`, and exits with 1. That includes one that an editor has replaced since.
 - A restore that's refused leaves the item in the basket, and a refused folder keeps its pieces there
   too. An empty folder or a broken link counts as a name that's taken.
 - Missing folders above a piece are made again with their old modes, but always open to their owner.

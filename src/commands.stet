@@ -81,6 +81,7 @@ pub fn Run.restore_item(edit self, id: Id, to: Path?) {
   found = @basket.find(id) else return @complain("there's no item {id}")
   way = route(found.record.origin, to, is_for_named_item: true)
   if @restore_piece(found, way) is :restored_before {
+    _ = restore.confirm_earlier_move(@basket, found, way)
     @complain("item {id} has already been restored")
   }
 }
@@ -100,7 +101,6 @@ fn Run.restore_piece(edit self, piece: Item, way: Route) -> Outcome {
   }
 
   if @basket.find(piece.id)?.state is some(:restored(_)) {
-    restore.sync_earlier_move(@basket, piece, way)
     @print(piece, "already restored")
     return :restored_before
   }
@@ -178,14 +178,35 @@ pub fn Run.restore(edit self, path: Path, chosen: Moment?, to: Path?) {
 
 // If a folder is refused, its pieces stay with it. They don't belong in whatever has its name now.
 fn Run.restore_pieces(edit self, pieces: [Item], way: Route) {
-  var refused = Set<Location>()
+  var refused = Set<Location>(), restored_before = List<Item>()
   for piece in pieces {
     origin = piece.record.origin
     if piece.state is :held and origin.parents().any(folder => refused.has(folder)) {
       @print(piece, "left with its folder")
-    } else if @restore_piece(piece, way) is :refused {
-      refused.add(origin)
+      continue
     }
+
+    match @restore_piece(piece, way) {
+      :refused => refused.add(origin)
+      :restored_before => restored_before.push(piece)
+      :moved | :lost => {}
+    }
+  }
+
+  // These come last, since one that was thrown away again has only now come back.
+  for piece in restored_before { @confirm_in_place(piece, way) }
+}
+
+// Its origin will do too, since --to is how to get the rest of a rebuild that was partly refused.
+fn Run.confirm_in_place(edit self, piece: Item, way: Route) {
+  destination = display.path(way.destination(piece))
+  routes = [way, Route.back_to_origin()]
+  is_there = routes.any(tried => restore.confirm_earlier_move(@basket, piece, tried)) catch e {
+    return @complain("can't tell if item {piece.id} is at {destination}: {e}")
+  }
+
+  if not is_there {
+    @complain("item {piece.id} was restored before, and isn't at {destination}")
   }
 }
 

@@ -149,9 +149,15 @@ test "a rebuild leaves on the disk the pieces that were there then, and names th
 
       expect ids_in(result, "purged") == lost
 
-      // It only reports success if it had something to bring back, and all of that is now there.
+      // It only reports success if it had something to bring back, and all of that is now there,
+      // or was at its origin already.
       wanted = expected.thrown.filter(one => expected.was_there(one, snapshot))
-      is_whole = wanted.all(one => expected.disk.get(one.spot.path)?.serial == one.file.serial)
+      is_whole = wanted.all(one => {
+        [expected.disk, replay.past.disk].any(
+          disk => disk.get(one.spot.path)?.serial == one.file.serial
+        )
+      })
+
       expect result.exit_code == if is_whole and not wanted.is_empty() { 0 } else { 1 }
     },
   )

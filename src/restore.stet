@@ -3,6 +3,7 @@ import file_details
 import io
 import unix { Process }
 import ./basket { Basket, Entry }
+import ./inspect
 import ./item { Item, Parent }
 import ./location { Location }
 import ./places
@@ -82,19 +83,24 @@ spec fn is_checked_as(folder: Location, parent: io.Folder, piece: Item, route: R
   }
 }
 
-// The run that restored this piece may have been cut off before it made the move durable.
-pub fn sync_earlier_move(basket: Basket, piece: Item, route: Route) {
-  (folder, name) = route.destination(piece).split() else return
+// Returns true if a piece that was restored before is at its destination. The run that moved it may
+// have been cut off before it made that durable, so this does.
+pub fn confirm_earlier_move(basket: Basket, piece: Item, route: Route) -> Bool {
+  (folder, name) = route.destination(piece).split() else return false
   parent = places.open_folder(folder) catch io.Error {
     reason: :missing | :not_folder | :link,
     ..,
   } {
-    return
+    return false
   }
 
-  if parent.stat(name)?.inode != piece.record.traits.inode { return }
+  if not parent.exists(name) or inspect.is_another(parent, name, piece.record.traits) {
+    return false
+  }
+
   parent.sync()
   _ = basket.with_entry(piece.id, entry => entry.folder.sync())
+  true
 }
 
 // Opens a folder on the way to the piece's destination, to put the next name in it. One that has
