@@ -598,3 +598,14 @@ test "a piece that was restored before, and can't be looked at, doesn't stop a r
     expect read_file("hw/b/sketch") == "2"
   })
 }
+
+test "the purger goes on until the disk really has the room" with scenarios {
+  with_basket([("linked", "x".repeat(256 << 10)), ("plain", "x".repeat(64 << 10))], () => {
+    on_disk(() => file_details.make_hard_link("linked", "other-name"))
+    _ = throw_away("linked plain --grace 0s")
+    wait(1h)
+    main_host().edit_disk(disk => { disk.free_bytes = 0 })
+    result = run_command("purge --until-available 64K")
+    expect rows(result) == ["purged /here/linked", "purged /here/plain"] and result.exit_code == 0
+  })
+}
