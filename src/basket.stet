@@ -70,6 +70,9 @@ pub fn Basket.open(path: Path) -> Basket {
   Basket { path, location: places.real_location(path), items }
 }
 
+// Some file systems only count deleted files as free after a sync. One that can't sync is let be.
+pub fn Basket.settle(self) { _ = FileControl.sync_filesystem(@items.handle) }
+
 // Making the folder is what claims the id, so two runs can never share an entry.
 pub fn Basket.new_entry(self) -> Entry {
   loop {

@@ -214,24 +214,31 @@ fn Run.confirm_in_place(edit self, piece: Item, way: Route) {
 pub fn Run.purge(edit self, goal: Goal, is_dry_run: Bool) {
   claim if is_dry_run { basket.Entry.purge never called }
 
-  wanted = goal.bytes(@basket)
+  var needed = goal.bytes(@basket)
   items = @contents().items
   unfinished = items.filter(found => found.state is :purging)
   var lost = List<Item>(), freed = 0
   for next in unfinished + policy.queue(items, sessions.ended(@basket.path), Clock.now()) {
-    if next.state is :held and wanted is some(bytes) and freed >= bytes { break }
+    if next.state is :held and needed == 0 { break }
     if is_dry_run { @print(next, "would be purged") } else if not @purge_item(next.id) { continue }
     lost.push(next)
 
     // Only forged sizes can reach the limit, and they mustn't stop the purger.
     freed = freed.saturating_add(next.record.traits.bytes)
+    needed = needed.map(bytes => max(bytes - next.record.traits.bytes, 0))
+    if needed == 0 and not is_dry_run {
+      needed = goal.bytes_still_needed(@basket) catch e {
+        @complain("can't tell how much room there is: {e}")
+        0
+      }
+    }
   }
 
   for folder in purge.incomplete_folders(items, lost) { @print(folder, "incomplete without those") }
 
   Console.print("{if is_dry_run { "would free" } else { "freed" }} {display.size(freed)}")
-  if wanted is some(bytes) and freed < bytes {
-    @complain("{display.size(bytes - freed)} short, since nothing else can be purged yet")
+  if needed is some(bytes) and bytes > 0 {
+    @complain("{display.size(bytes)} short, since nothing else can be purged yet")
   }
 }
 

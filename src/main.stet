@@ -19,6 +19,7 @@ claim never uses files except [
   io.Folder.lock,
   io.Folder.sync,
   basket.create,
+  basket.Basket.settle,
   basket.Basket.new_entry,
   basket.Basket.remove_if_vacant,
   basket.Entry.save_record,

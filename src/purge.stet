@@ -28,6 +28,14 @@ pub fn Goal.bytes(self, basket: Basket) -> Int? {
   }
 }
 
+// Returns how many bytes are still needed, once the sizes in the records add up to the goal. Those
+// can be wrong, as for a file with another hard link, so the disk has the last word on its room.
+pub fn Goal.bytes_still_needed(self, basket: Basket) -> Int? {
+  if self is not :available(_) or @bytes(basket) == 0 { return 0 }
+  basket.settle()
+  @bytes(basket)
+}
+
 fn available_bytes(path: Path) -> Int {
   match FileInfo.disk_space(path) {
     :ok(space) => space.available
