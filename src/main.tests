@@ -609,3 +609,15 @@ test "the purger goes on until the disk really has the room" with scenarios {
     expect rows(result) == ["purged /here/linked", "purged /here/plain"] and result.exit_code == 0
   })
 }
+
+test "a folder is called incomplete even if its purged piece can't all be deleted" with scenarios {
+  with_basket(homework, () => {
+    id = throw_away("hw/art --grace 0s")
+    _ = throw_away("hw")
+    main_host().edit_disk(disk => { disk.denied = ["/basket/items/{id}/doomed/sketch"] })
+    wait(1s)
+    result = run_command("purge --all")
+    expect rows(result) == ["purged /here/hw/art/", "incomplete /here/hw/"]
+    expect result.stdout.ends_with("freed 0 B\n") and result.exit_code == 1
+  })
+}
