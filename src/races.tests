@@ -1,7 +1,9 @@
 // Commands that run at the same time, or are cut off.
 import sim
 import tasks
-import server/scenarios { CommandResult, power_loss, read_file, run_command, wait, write_file }
+import server/scenarios {
+  CommandResult, main_host, power_loss, read_file, run_command, wait, write_file,
+}
 import ./scene { entry_names, rows, throw_away, tree, with_basket }
 
 const homework: [(Str, [u8])] = [("hw/essay", "1"), ("hw/art/cat", "2"), ("hw/art/dog", "3")]
@@ -212,5 +214,19 @@ test "whatever cuts a purge off, each loss is reported by that purge or the next
     second = run_command("purge --all")
     expect Set.of(rows(first) + rows(second))
       == Set.of([Text("purged /here/hw/essay"), "purged /here/hw/art/"])
+  })
+}
+
+test "whichever change fails, a purge that names a lost piece names its folder too" with scenarios {
+  with_basket(homework, () => {
+    _ = throw_away("hw/{each("essay", "art")} --grace 0s")
+    _ = throw_away("hw")
+    wait(1s)
+    change = each(0..=20)
+    main_host().edit_disk(disk => { disk.failing_changes = [change] })
+    result = run_command("purge --all")
+    if change == 20 { expect result.exit_code == 0 }  // So no change was left out.
+    named = rows(result)
+    expect named.any(row => row.starts_with("purged")) == named.has("incomplete /here/hw/")
   })
 }
