@@ -220,8 +220,12 @@ pub fn Run.purge(edit self, goal: Goal, is_dry_run: Bool) {
   var lost = List<Item>(), freed = 0
   for next in unfinished + policy.queue(items, sessions.ended(@basket.path), Clock.now()) {
     if next.state is :held and needed == 0 { break }
-    if is_dry_run { @print(next, "would be purged") } else if not @purge_item(next.id) { continue }
-    lost.push(next)
+    if is_dry_run {
+      @print(next, "would be purged")
+      lost.push(next)
+    } else if not @purge_item(next.id, edit lost) {
+      continue
+    }
 
     // Only forged sizes can reach the limit, and they mustn't stop the purger.
     freed = freed.saturating_add(next.record.traits.bytes)
@@ -242,8 +246,8 @@ pub fn Run.purge(edit self, goal: Goal, is_dry_run: Bool) {
   }
 }
 
-// Returns true if its space has been freed.
-fn Run.purge_item(edit self, id: Id) -> Bool {
+// Returns true if its space has been freed. It's added to `lost` even if it then can't be deleted.
+fn Run.purge_item(edit self, id: Id, edit lost: List<Item>) -> Bool {
   // Nothing is deleted until the row that calls it purged has been sent out.
   claim before io.Folder.remove_tree(_, _, _) {
     last basket.Entry.read returned some(seen)
@@ -252,10 +256,15 @@ fn Run.purge_item(edit self, id: Id) -> Bool {
       and reported == seen
   }
 
-  (@basket.with_entry(id, entry => entry.purge(lost => @report_loss(lost))) else false) catch e {
+  was_freed = @basket.with_entry(id, entry => entry.purge(claimed => {
+    @report_loss(claimed)
+    lost.push(claimed)
+  })) catch e {
     @complain("can't purge item {id}: {e}")
-    false
+    return false
   }
+
+  was_freed else false
 }
 
 // Output to a pipe or a file is buffered, and a kill would lose it after the item had gone. If it
