@@ -621,3 +621,12 @@ test "a folder is called incomplete even if its purged piece can't all be delete
     expect result.stdout.ends_with("freed 0 B\n") and result.exit_code == 1
   })
 }
+
+test "a link that was made after the chosen time is left out" with scenarios {
+  with_basket(homework, () => {
+    wait(2h)
+    on_disk(() => file_details.make_symlink("essay", "hw/shortcut"))
+    _ = throw_away("hw/shortcut hw/essay")
+    expect rows(run_command("restore hw --at 2027-03-01T10:00Z")) == ["restored /here/hw/essay"]
+  })
+}
