@@ -1,4 +1,5 @@
 // Plays the model's histories through the real commands, and compares what ends up on the disk.
+import file_details
 import io
 import system
 import unix { FileIdentity, FileInfo }
@@ -159,6 +160,37 @@ test "a rebuild leaves on the disk the pieces that were there then, and names th
       })
 
       expect result.exit_code == if is_whole and not wanted.is_empty() { 0 } else { 1 }
+    },
+  )
+}
+
+type Kind = file | folder | link_to_old_folder | broken_link
+
+test "a file, a folder or a link belongs from when it was made, and no sooner" with scenarios {
+  scenarios.run(
+    main_with_creation_times,
+    autostart: false,
+    settings: ["WASTEBASKET=/basket"],
+    () => {
+      expect run_command("init") == CommandResult {}
+      on_disk(() => io.make_folders("/hw"))
+      wait(1h)
+      before = Clock.now()
+      wait(2s)
+      kind = each(Kind.all)
+      on_disk(() => match kind {
+        :file => io.save("/hw/new", "")
+        :folder => io.make_folders("/hw/new")
+        :link_to_old_folder => file_details.make_symlink("/hw", "/hw/new")
+        :broken_link => file_details.make_symlink("/nowhere", "/hw/new")
+      })
+
+      wait(2s)
+      after = Clock.now()
+      wait(1h)
+      id = throw_away("/hw/new")
+      expect ids_in(run_command("restore /hw --at {before}"), "restored").is_empty()
+      expect ids_in(run_command("restore /hw --at {after}"), "restored").keys() == [id]
     },
   )
 }
