@@ -30,8 +30,9 @@
 - A piece doesn't belong at a time when it was in the basket, alone or inside its folder. One that
   was restored and thrown away again belongs whenever it did before, even if it went into a new
   folder.
-- Files and folders are told apart by inode and creation time. Where the disk gives no creation time,
-  as for a link, a new file that got an old one's inode is taken for it.
+- Files and folders are told apart by inode and creation time. A link's modification time stands in
+  for that. Where there's none, as for a pipe, a file that you can't read or some file systems, a
+  piece counts as always having been made, and a new one that got an old one's inode is taken for it.
 - The basket only sees a file when it's thrown away. So a piece has its last contents, one that was
   moved in from elsewhere, even by `--to`, counts from when it was made, and one that an editor
   replaced after the chosen time is left out as "not there yet". `restore-item` still brings it back.

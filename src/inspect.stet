@@ -77,11 +77,13 @@ fn bytes_below(folder: io.Folder, name: Str, device: Int) -> Int {
   total
 }
 
-// Only an open file can be asked when it was made, so a link or an unreadable file has no answer.
+// Only an open file can be asked when it was made, so a pipe or an unreadable file has no answer. A
+// link can't be opened, but nor can it be edited, so it was made when it was last modified.
 fn creation_time(folder: io.Folder, name: Str, found: Metadata) -> Moment? {
   match found.kind {
     :file => creation_time_of(folder.open(name).handle, folder, name)
     :folder => creation_time_of(folder.subfolder(name).handle, folder, name)
+    :link => Moment.from_ms(found.modified.moment().ms())
     else => none
   } catch io.Error { reason: :denied, .. } {
     none
