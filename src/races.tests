@@ -230,3 +230,18 @@ test "whichever change fails, a purge that names a lost piece names its folder t
     expect named.any(row => row.starts_with("purged")) == named.has("incomplete /here/hw/")
   })
 }
+
+// There a rename that mustn't replace anything is a hard link and then a removal.
+test "on a disk like NFS too, a purge that's cut off is finished by the next" with scenarios {
+  with_basket(homework, () => {
+    main_host().edit_disk(disk => { disk.supports_new_renames = false })
+    piece = each("hw/essay", "hw/art/")
+    _ = throw_away("{piece} --grace 0s")
+    wait(1s)
+    first = simulate(() => run_command("purge --all"))
+    power_loss()
+    second = run_command("purge --all")
+    expect second.exit_code == 0 and left_in_basket().is_empty()
+    expect Set.of(rows(first) + rows(second)).keys() == ["purged /here/{piece}"]
+  })
+}
