@@ -334,7 +334,7 @@ fn Entry.try_lock(self) -> io.Lock? {
 // recovery, which is before it has been deleted. Returns false if there was nothing to do.
 pub fn Entry.purge(self, report: fn(Item)) -> Bool {
   // An item is only claimed once the clock has reached the promise in its own record.
-  claim before io.Folder.rename_new(folder, from, _, _, _) {
+  claim before io.Folder.rename(folder, from, _, _, _) {
     identical(folder, @folder)
       and if from == item_name {
         last Entry.read returned some(seen)
@@ -349,11 +349,11 @@ pub fn Entry.purge(self, report: fn(Item)) -> Bool {
     identical(folder, @folder)
       and path == doomed_name
       and (any io.Folder.sync(synced, _) returned _ { identical(synced, @folder) })
-      and after io.Folder.rename_new returned _ { io.Folder.sync returned _ }
+      and after io.Folder.rename returned _ { io.Folder.sync returned _ }
   }
 
   // The item is claimed whole, and nothing leaves the entry.
-  claim before io.Folder.rename_new(_, from, to, _, into) {
+  claim before io.Folder.rename(_, from, to, _, into) {
     into is none
       and ((from == item_name and to == doomed_name)
         or (from == record_name and to == purged_record_name))
@@ -362,7 +362,7 @@ pub fn Entry.purge(self, report: fn(Item)) -> Bool {
   claim never uses files except [
     files.read,
     io.Folder.lock,
-    io.Folder.rename_new,
+    io.Folder.rename,
     io.Folder.sync,
     io.Folder.remove_tree,
     Entry.make_folders_writable,
@@ -378,13 +378,10 @@ pub fn Entry.purge(self, report: fn(Item)) -> Bool {
 }
 
 // Claims the item for the purger. Returns false if it has to be kept, or a restore has it.
+// The purger's renames are plain ones, since on NFS `rename_new` takes two steps.
 fn Entry.condemn(self, found: Item) -> Bool {
   if not policy.may_purge(found, Clock.now()) { return false }
-  @folder.rename_new(
-    item_name,
-    doomed_name,
-    durable: false,
-  ) catch io.Error { reason: :missing, .. } {
+  @folder.rename(item_name, doomed_name, durable: false) catch io.Error { reason: :missing, .. } {
     return false
   }
 
@@ -393,7 +390,7 @@ fn Entry.condemn(self, found: Item) -> Bool {
 
 fn Entry.make_claim_final(self) {
   if @folder.exists(record_name) {
-    @folder.rename_new(record_name, purged_record_name, durable: false)
+    @folder.rename(record_name, purged_record_name, durable: false)
   }
 
   // Without this, a power failure could undo the claim and leave a half-deleted item on offer.

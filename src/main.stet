@@ -12,7 +12,7 @@ import ./purge { Amount, Goal }
 import ./restore
 import ./sessions
 
-// Only these can change a file. None of them is a rename that replaces, or a copy.
+// Only these can change a file. None of them copies, or replaces anything outside the basket.
 claim never uses files except [
   files.read,
   io.Folder.open_to_edit,

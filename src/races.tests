@@ -237,7 +237,7 @@ test "on a disk like NFS too, a purge that's cut off is finished by the next" wi
     main_host().edit_disk(disk => { disk.supports_new_renames = false })
     piece = each("hw/essay", "hw/art/")
     _ = throw_away("{piece} --grace 0s")
-    wait(1s)
+    wait(48h)  // So the grace period is over even if the simulation sets the clock back.
     first = simulate(() => run_command("purge --all"))
     power_loss()
     second = run_command("purge --all")
