@@ -1,9 +1,11 @@
 // A patron can write anything in their own entries. Staff then restore things as root.
 import file_details
 import io
+import json
 import system
-import server/scenarios { run_command }
-import ./scene { give, on_disk, throw_away, with_basket }
+import server/scenarios { run_command, write_file }
+import ./samples
+import ./scene { expect_refusal, give, on_disk, throw_away, with_basket }
 
 const bo = 1002
 
@@ -44,3 +46,16 @@ test "Bo's pieces can be rebuilt in a folder of his, or of the staff's" with sce
 }
 
 fn inside_here(path: Str) -> Path { system.any_path("/here/{path}") }
+
+// Returns a record for a path of that many names, each of one byte.
+fn record_at_depth(depth: Int) -> Text {
+  json.encode(samples.sample("/a".repeat(depth), List.filled(depth, 1), 10).record)
+}
+
+test "a record for a path far deeper than any real one is damaged" with scenarios {
+  with_basket([("a", "1")], () => {
+    id = throw_away("a")
+    write_file("/basket/items/{id}/record.json", record_at_depth(3000))
+    expect_refusal("purge --all --dry-run", "can't read item {id}")
+  })
+}
