@@ -270,6 +270,9 @@ fn Entry.state(self) -> State? {
 fn Entry.record(self) -> Record {
   claim if succeeds { was_read(self, result) }
 
+  // No record gets any further that's deeper than a folder of 4,095 bytes and a name in it.
+  claim if succeeds { result.origin.names.size <= 4095 / 2 + 1 }
+
   saved = @folder.read(record_name, max_record_bytes) catch io.Error { reason: :missing, .. } {
     @folder.read(purged_record_name, max_record_bytes)
   }
