@@ -37,6 +37,9 @@ const shared_mode = 0o1777
 // A path has at most 4,095 bytes, so no record comes near this. Anyone can plant one that does.
 const max_record_bytes = 1 << 20
 
+// The folder that an item came from had such a path too, with at least two bytes for each name.
+const max_origin_depth = 2048
+
 pub type Basket { pub readonly path: Path, pub readonly location: Location, items: io.Folder }
 
 // An item's open folder. Its record and its contents are both reached through this one handle.
@@ -277,7 +280,9 @@ fn Entry.record(self) -> Record {
     @folder.read(purged_record_name, max_record_bytes)
   }
 
-  json.decode_saved<Record>(saved)
+  record = json.decode_saved<Record>(saved)
+  if record.origin.depth() > max_origin_depth { fail @folder.error(record_name, :too_large) }
+  record
 }
 
 // This record has been read from this entry.

@@ -52,10 +52,12 @@ fn record_at_depth(depth: Int) -> Text {
   json.encode(samples.sample("/a".repeat(depth), List.filled(depth, 1), 10).record)
 }
 
-test "a record for a path far deeper than any real one is damaged" with scenarios {
+test "a record for a path that's deeper than any real one is damaged" with scenarios {
   with_basket([("a", "1")], () => {
     id = throw_away("a")
-    write_file("/basket/items/{id}/record.json", record_at_depth(3000))
+    write_file("/basket/items/{id}/record.json", record_at_depth(2048))
+    expect run_command("purge --all --dry-run").exit_code == 0
+    write_file("/basket/items/{id}/record.json", record_at_depth(each(2049, 3000)))
     expect_refusal("purge --all --dry-run", "can't read item {id}")
   })
 }

@@ -4,7 +4,6 @@ import settings
 import unix { FileInfo }
 import ./basket { Basket }
 import ./item { Item }
-import ./location { Location }
 
 // A number of bytes, written as 4096, 500M or 2G.
 pub data Amount { bytes: Int }
@@ -52,10 +51,11 @@ pub fn incomplete_folders(items: [Item], lost: [Item]) -> List<Item> {
       and same_path.any(piece => earlier.came_back_as(piece.record))
   })
 
-  var losses = Map<(Location, Int), List<Int>>()  // Positions in `pieces`, by a folder above them.
+  // Positions in `pieces`, by the depth and inode of each folder above them.
+  var losses = Map<(Int, Int), List<Int>>()
   for position, piece in pieces {
-    for depth, folder in piece.record.origin.parents() {
-      losses.get_or_insert((folder, piece.record.parents[depth].inode), []).push(position)
+    for index, folder in piece.record.parents {
+      losses.get_or_insert((index + 1, folder.inode), []).push(position)
     }
   }
 
@@ -63,7 +63,7 @@ pub fn incomplete_folders(items: [Item], lost: [Item]) -> List<Item> {
   items.filter(other => {
     other.state is :held
       and not lost_ids.has(other.id)
-      and losses.get((other.record.origin, other.record.traits.inode)) is some(positions)
+      and losses.get((other.record.origin.depth(), other.record.traits.inode)) is some(positions)
       and positions.any(position => pieces[position].record.was_inside(other.record))
   })
 }
