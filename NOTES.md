@@ -12,6 +12,25 @@
   threw it away, and only that account and root can see, restore or purge it.
 - **Should items from a session that's still going be purged at all?** The spec says that the purger
   "favors" ended sessions, so they are, but last, and only after their grace period.
+- **Should a file that an editor saved after the chosen time come back?** Many editors save by
+  making a new file, so it's left out as "not there yet", counted but not named, and the rebuild
+  exits with 0. The alternative is to bring back every later file, at the cost of rule 5.
+- **Should a folder's pieces follow it when it's renamed?** They don't. After `put hw/essay`,
+  `mv hw hw2` and `put hw2`, a rebuild of hw2 lacks the essay without a word, and a purge of the essay
+  doesn't call hw2 incomplete. The records have enough to match them by inode instead of by path.
+- **If a folder has been purged, should its pieces go into a new folder of that name?** They do,
+  even if it's the next patron's on a shared account. They could stay in the basket until `--to`.
+- **Does the basket have to work on NFS, or on a disk with no journal?** There a restore that's cut
+  off can leave a file both back in its place and in the basket. Running it again mends that, but a
+  purge that comes first calls the file purged, against rule 1. The restored file is unharmed.
+- **How far should the basket defend itself against a hostile patron?** Only as far as rule 7. They
+  can choose any grace period, end anyone's session, forge a size that makes `purge --free` stop
+  early, forge a record that hides a piece from a rebuild, or hold up root's commands for 45 s with a
+  file lease. Stopping that takes limits, or a privileged helper.
+- **Must a purge that's killed still get its incomplete folders named?** They're named at the end of
+  a run, so the next one misses them. It could name each before deleting, among the purged rows.
+- **Should `list docs/` and `restore docs/` follow docs if it's a link to a folder?** They mean the
+  link itself, as `put` does, and so find nothing that was thrown out of it. `docs/.` does.
 
 ## Rules that must always hold
 1. What I threw away comes back whole or is purged. It's never both, and never a part of it, even if
@@ -47,9 +66,9 @@
 - Missing folders above a piece are made again with their old modes, but always open to their owner.
   Root also gives them their old owners. Folders above a `--to` path have to exist.
 - A link is thrown away as a link, and a restore follows none on the way to an origin.
-- When root restores a patron's item, it only goes into a folder that the patron owns, or one of
-  root's that `--to` is in. Nothing goes back into a folder that a third account has taken over.
-  `restore-item --to` overrides both.
+- When root restores a patron's item, it only goes into a folder that the patron owns, or into the
+  folder above `--to` if that's root's. Nothing goes back into a folder that a third account has
+  taken over. `restore-item --to` overrides both.
 - An item whose entry others can write in is no account's, so it only comes back with `--to`.
 - `--at` is in local time unless it has an offset. A time that the clocks skip or repeat needs one.
 - A grace period goes by the machine's clock, and is rounded up to a whole second.
@@ -58,7 +77,7 @@
 - An item's size is the disk space that it took when it was thrown away, without what couldn't be
   read. A file with several hard links counts for its share.
 - A purge calls a folder in the basket incomplete if a purged item was ever thrown out of that very
-  folder, at any depth.
+  folder, under the same path, at any depth.
 - A purge that's killed has named every item that it deleted, and the next one may name the last of
   them again. The folders that it left incomplete may go unnamed, but a rebuild names their losses.
 - `purge` exits with 1 if it can't free as much as was asked. `--until-available` checks the disk

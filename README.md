@@ -36,7 +36,7 @@ finer rules.
 
 ## What's proved
 The proofs are about the calls that one run makes. They take the kernel's rename, sync and locks on
-trust, and say nothing about two runs at once.
+trust, and say nothing about two runs at once. On NFS a restore's rename takes two steps (NOTES.md).
 
 **Whole or purged, and nothing overwritten**
 - The purger claims an item by one rename. It deletes only what has that name, and only after it has
@@ -75,15 +75,16 @@ trust, and say nothing about two runs at once.
 
 **Losses**
 - The purger deletes no item until it has printed that item as purged, and flushed its output. It
-  goes on if the output can't be written.
+  goes on if the output can't be written, though a closed pipe ends it.
 
 **Other people's folders**
-- A restore checks the owner of each open folder that it adds a name to, except for
-  `restore-item --to`. When staff restore a patron's item, only that patron's folders pass, and the
-  one that `--to` is in if it's the staff's own. A folder that's made for it is asked to be the
-  patron's. For your own items and root's, the folder that `--to` is in always passes, and so do
-  root's folders and those of the owner in the record.
-  Finding who threw an item away, and which recorded folder a path stands for, are only tested.
+- When staff restore a patron's item, it only goes into that patron's folders, or into a folder of
+  the staff's own that's just above `--to`. A folder that's made for it is asked to be the patron's.
+- Your own item, or root's, goes only into a folder of whoever threw it away, of root or of the owner
+  in its record, or else where `--to` says.
+- `restore-item --to` is let off both rules.
+- Whose item it is goes by who owns its entry, and only if nobody else can write there. Passing that
+  on to the restore, and finding which recorded folder a path stands for, are only tested.
 
 ## What's only tested
 - That an item comes back whole or is purged, and that identical names keep their origins, when
@@ -95,10 +96,12 @@ trust, and say nothing about two runs at once.
   restores and purges things, and uses inodes again. It has four paths, and never moves a file. With
   no creation times, it only checks that no piece or folder is missed, that no path gets two files,
   and that nothing belongs while it was in the basket.
-- What a rebuild leaves on the disk and reports as lost. The model's histories are played through the
-  real commands, on a simulated disk that doesn't use inodes again. test/run.sh has a few real cases.
-- Several Unix accounts, and only on a simulated disk.
+- What a rebuild leaves on the disk and reports as lost, and its exit code. The model's histories are
+  played through the real commands, on a simulated disk that doesn't use inodes again. test/run.sh
+  has a few real cases.
+- That `purge --until-available` only succeeds if the disk has the room.
+- Several Unix accounts and forged records (src/forgery.tests), and only on a simulated disk.
 
-A saved record's shape is checked each time it's read.
+A saved record's shape and the depth of its path are checked each time it's read.
 
 With 20,000 pieces on ext4, `list` took 0.3 s, a rebuild 3 s, a purge 5 s, and putting them all 9 s.
