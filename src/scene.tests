@@ -56,6 +56,12 @@ pub fn rows(result: CommandResult) -> List<Text> {
   found
 }
 
+// Returns the id from each row that has exactly that status.
+pub fn ids_with(result: CommandResult, status: Str) -> List<Text> {
+  found = result.stdout.lines().filter(line => line.split('\t').get(1) == status)
+  found.map(line => Text(line.cut('\t').0))
+}
+
 // Runs a command that has to fail with a message that says `why`.
 pub fn expect_refusal(arguments: Str, why: Str, exit_code: Int = 1) {
   result = run_command(arguments)
