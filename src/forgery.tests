@@ -2,10 +2,9 @@
 import file_details
 import io
 import json
-import system
 import server/scenarios { run_command, write_file }
 import ./samples
-import ./scene { expect_refusal, give, on_disk, throw_away, with_basket }
+import ./scene { expect_refusal, give, inside_here, on_disk, throw_away, with_basket }
 
 const bo = 1002
 
@@ -44,8 +43,6 @@ test "Bo's pieces can be rebuilt in a folder of his, or of the staff's" with sce
     expect names_below("./{folder}/found") == ["essay"]
   })
 }
-
-fn inside_here(path: Str) -> Path { system.any_path("/here/{path}") }
 
 // Returns a record for a path of that many names, each of one byte.
 fn record_at_depth(depth: Int) -> Text {

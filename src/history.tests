@@ -38,6 +38,7 @@ pub data History {
   thrown: List<Thrown> = [],
   snapshots: List<Files> = [],
   file_count: Int = 0,
+  stand_ins: Map<Int, File> = Map(),  // by serial, the purged folder that each was made again for
 }
 
 // Snapshots are taken at even seconds, and events happen between them.
@@ -68,7 +69,10 @@ pub fn History.apply(edit self, event: Event) -> Bool {
       @thrown.push(Thrown { spot, file, above, contents, time: @now(), has_grace, state: :held })
       @disk.retain((path, _) => not is_within(path, spot.path))
     }
-    :restore(spot, is_newest) => return @pick(spot, is_newest) is some(index) and @restore(index)
+    :restore(spot, is_newest) => {
+      index = @pick(spot, is_newest) else return false
+      return @restore(index, copy @thrown[index].above)
+    }
     :purge => {
       if not @thrown.any(one => one.is_purgeable()) { return false }
       for edit one in @thrown {
@@ -90,11 +94,20 @@ pub fn History.pick(self, spot: Spot, is_newest: Bool) -> Int? {
   @thrown.find_where(one => one.spot == spot and one.state is :held)
 }
 
-// Returns false if the item's name is taken.
-pub fn History.restore(edit self, index: Int) -> Bool {
+pub fn History.is_purged(self, file: File) -> Bool {
+  @thrown.any(one => one.file == file and one.state is :purged)
+}
+
+// Returns false if the item's name is taken. Missing folders are made again for those in `above`.
+pub fn History.restore(edit self, index: Int, above: [File]) -> Bool {
   one = copy @thrown[index]
   if @disk.has(one.spot.path) { return false }
-  @make_folders(one.spot)
+  for depth, path in one.spot.above {
+    if @disk.has(path) { continue }
+    @make(path, true)
+    if @is_purged(above[depth]) { @stand_ins[@disk[path].serial] = above[depth] }
+  }
+
   for path, file in one.contents { @disk[path] = file }
   @thrown[index].state = :restored(second(@now()))
   true

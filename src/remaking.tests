@@ -1,7 +1,9 @@
 // Rebuilding when a folder has gone, and has to be made again.
+import file_details
 import io
-import server/scenarios { run_command, wait }
-import ./scene { ids_with, on_disk, rows, throw_away, tree, with_basket }
+import sim
+import server/scenarios { power_loss, run_command, wait, write_file }
+import ./scene { ids_with, inside_here, metadata, on_disk, rows, throw_away, tree, with_basket }
 
 const homework: [(Str, [u8])] = [("hw/essay", "1"), ("hw/art/cat", "2"), ("hw/notes", "3")]
 
@@ -25,5 +27,135 @@ test "a purged folder's pieces stay out of the next folder of that name" with sc
 
     expect run_command("restore hw --at 2027-03-01 --to found").exit_code == 1
     expect tree(".") == ["found/essay=1"]
+  })
+}
+
+type Newcomer = empty_folder | folder_with_same_layout | closed_folder | file | link
+
+test "whatever has a purged folder's name, a rebuild adds nothing to it" with scenarios {
+  with_basket(homework, () => {
+    cat = throw_away("hw/art/cat")
+    folder = each("hw", "hw/art")
+    place = inside_here(folder)
+    if folder == "hw" and each(false, true) { purge("hw/art") }
+    purge(folder)
+    on_disk(() => {
+      io.make_folders("elsewhere/art")
+      match each(Newcomer.all) {
+        :empty_folder => io.make_folders(place)
+        :folder_with_same_layout => io.make_folders("{place}/art")
+        :closed_folder => file_details.make_folder(place, 0)
+        :file => io.save(place, "")
+        :link => file_details.make_symlink("/here/elsewhere", place)
+      }
+    })
+
+    result = run_command("restore {each(".", folder)} --at 2027-03-01")
+    expect ids_with(result, "left with its folder") == [cat]
+    expect result.stderr.contains("--to") and result.exit_code == 1
+    expect rows(run_command("list")) == ["kept /here/hw/art/cat"]
+  })
+}
+
+test "a part of a purged folder isn't rebuilt in the next one" with scenarios {
+  with_basket(homework, () => {
+    cat = throw_away("hw/art/cat")
+    if each(false, true) { purge("hw/art") }
+    purge("hw")
+    on_disk(() => io.make_folders(inside_here(each("hw", "hw/art"))))
+    result = run_command("restore hw/art --at 2027-03-01")
+    expect ids_with(result, "left with its folder") == [cat] and result.exit_code == 1
+    expect tree("hw").is_empty()
+  })
+}
+
+test "a piece that's asked for by name, or sent there by --to, goes into the new folder"
+    with scenarios {
+  with_basket(homework, () => {
+    essay = throw_away("hw/essay")
+    purge("hw")
+    on_disk(() => io.make_folders("hw"))
+    (command, exit_code) = each(
+      ("restore hw/essay", 0),
+      (Text("restore-item {essay}"), 0),
+      ("restore hw --at 2027-03-01 --to hw", 1),
+    )
+
+    expect run_command(command).exit_code == exit_code and tree("hw") == ["essay=1"]
+  })
+}
+
+test "a folder that was made again for one piece takes the rest, until it's replaced"
+    with scenarios {
+  with_basket(homework, () => {
+    essay = throw_away("hw/essay hw/art/cat")
+    purge("hw")
+    expect run_command(each("restore hw/essay", Text("restore-item {essay}"))).exit_code == 0
+    is_replaced = each(false, true)
+    if is_replaced {
+      on_disk(() => io.rename("hw", "kept"))
+      write_file("hw/essay", "1")
+    }
+
+    expect run_command("restore hw --at 2027-03-01").exit_code == 1
+    expect tree("hw") == if is_replaced { ["essay=1"] } else { ["art/cat=2", "essay=1"] }
+  })
+}
+
+// More than the file operations of the rebuilds below.
+const operation_count = 220
+
+test "a folder that's made during a rebuild gets none of the purged one's pieces" with scenarios {
+  with_basket(homework, () => {
+    _ = throw_away("hw/essay hw/art/cat")
+    purge("hw")
+    operation = each(1..=operation_count)
+    (result, is_theirs) = sim.pause_at_file_operation(
+      operation,
+      1m,
+      () => run_command("restore hw --at 2027-03-01"),
+      _ => {
+        if metadata("hw") is not none { return false }
+        on_disk(() => io.make_folders("hw"))
+        true
+      },
+    )
+
+    if operation == operation_count { expect is_theirs is none }  // So no operation was left out.
+    if is_theirs == true {
+      expect on_disk(() => io.list_names("hw")).is_empty()
+      expect ids_with(result, "left with its folder").size == 2
+    } else {
+      expect tree("hw") == ["art/cat=2", "essay=1"]
+    }
+  })
+}
+
+test "two rebuilds at once share the folder that one of them makes" with scenarios {
+  with_basket(homework, () => {
+    _ = throw_away("hw/essay hw/art/cat")
+    purge("hw")
+    rebuild = "restore hw --at 2027-03-01"
+    (first, second) = sim.pause_at_file_operation(
+      each(1..=operation_count),
+      1m,
+      () => run_command(rebuild),
+      _ => run_command(rebuild),
+    )
+
+    expect tree("hw") == ["art/cat=2", "essay=1"]
+    for result in [first, second else first] { expect not result.stdout.contains("left with") }
+  })
+}
+
+test "whatever cuts off the rebuild of a purged folder, running it again finishes it"
+    with scenarios {
+  with_basket(homework, () => {
+    _ = throw_away("hw/essay hw/art/cat")
+    purge("hw/art hw")
+    _ = simulate(() => run_command("restore hw --at 2027-03-01"))
+    power_loss()
+    expect run_command("restore hw --at 2027-03-01").exit_code == 1
+    expect tree("hw") == ["art/cat=2", "essay=1"]
   })
 }

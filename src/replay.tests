@@ -104,16 +104,22 @@ fn History.files(self) -> List<Text> {
 }
 
 // Puts back each item that was really there then, from the top down. One whose name is taken stays
-// in the basket, with all that's below it.
+// in the basket, with all that's below it. So do a purged folder's pieces, if another has its name.
 fn History.rebuild(edit self, snapshot: Int) {
+  then = copy @snapshots[snapshot]
   var refused = List<Spot>()
   for spot in Spot.all {
     if refused.any(folder => history.is_within(spot.path, folder.path)) { continue }
+    file = then.get(spot.path) else continue
+    if @is_purged(file) and @disk.get(spot.path) is some(now) {
+      if @stand_ins.get(now.serial) != file { refused.push(spot) }
+    }
+
     index = @thrown.find_where(one => {
       one.spot == spot and one.state is :held and @was_there(one, snapshot)
     }) else continue
 
-    if not @restore(index) { refused.push(spot) }
+    if not @restore(index, spot.above.map(path => then[path])) { refused.push(spot) }
   }
 }
 

@@ -1,6 +1,7 @@
 // Helpers for tests that run the real main on a simulated machine. Its working folder is /here.
 import file_details
 import io
+import system
 import unix { Metadata }
 import server/scenarios { CommandResult, main_host, run_command }
 import ./main
@@ -23,6 +24,8 @@ pub fn with_basket(files: [(Str, [u8])], scene: fn()) {
 pub fn on_disk<R>(f: fn() -> R fails io.Error) -> R {
   main_host().run_function(() => f() catch e { panic("{e}") })
 }
+
+pub fn inside_here(path: Str) -> Path { system.any_path("/here/{path}") }
 
 pub fn metadata(path: Path) -> Metadata? { on_disk(() => file_details.metadata(path, false)) }
 
