@@ -5,6 +5,7 @@
 //     items/ID/restoring     empty, and made before a restore, to say where a missing item went
 //     items/ID/doomed        the item, from when the purger claims it until it's deleted
 //     items/ID/purged.json   the record, once the purger has claimed the item
+//     items/ID/stand-in-…    empty, and names a folder that was made in place of this purged one
 //
 // An item arrives and leaves by one rename, so it's always whole and in one place. A restore and a
 // purge both rename `item`, and the kernel lets only one of them find it. A purge creates nothing,
@@ -19,7 +20,7 @@ import io
 import json
 import unix { FileControl, Process }
 import ./inspect
-import ./item { Account, Id, Item, Parent, Record, State }
+import ./item { Account, Id, Identity, Item, Parent, Record, State }
 import ./location { Location }
 import ./places
 import ./policy
@@ -137,9 +138,10 @@ pub fn Basket.forget(self, entry: Entry, cutoff: Moment) {
 }
 
 // Makes a folder like one that has gone, unless the name is taken. It's prepared in a spare entry
-// and then moved, so that a crash can't leave it with the wrong owner or mode.
-pub fn Basket.make_folder(self, parent: io.Folder, name: Str, like: Parent) {
-  // Outside the spare entry, all that it does is a rename that can't replace anything.
+// and then moved, so that a crash can't leave it with the wrong owner or mode, or unknown to the
+// entry of the `purged` folder that it stands in for.
+pub fn Basket.make_folder(self, parent: io.Folder, name: Str, like: Parent, purged: Id?) {
+  // Outside the basket, all that it does is a rename that can't replace anything.
   claim never uses files except [
     files.read,
     io.Folder.lock,
@@ -148,13 +150,19 @@ pub fn Basket.make_folder(self, parent: io.Folder, name: Str, like: Parent) {
     io.Folder.sync,
     io.Folder.rename_new,
     Basket.new_entry,
+    Entry.note_stand_in,
     Basket.remove_if_vacant,
   ]
   claim before io.Folder.rename_new(_, _, to, _, into) { to == name and is_folder(into, parent) }
 
   spare = @new_entry()
   _lock = spare.folder.lock()
-  spare.move_new_folder(parent, name, like) catch e {
+  spare.move_new_folder(parent, name, like, () => {
+    id = purged else return
+    made =
+      inspect.identity(spare.folder, draft_name) else fail spare.folder.error(draft_name, :missing)
+    @entry(id).note_stand_in(made)
+  }) catch e {
     @remove_if_vacant(spare)
     if e.reason is :exists { return }
     fail e
@@ -163,7 +171,13 @@ pub fn Basket.make_folder(self, parent: io.Folder, name: Str, like: Parent) {
   @remove_if_vacant(spare)
 }
 
-fn Entry.move_new_folder(self, parent: io.Folder, name: Str, like: Parent) {
+fn Entry.move_new_folder(
+  self,
+  parent: io.Folder,
+  name: Str,
+  like: Parent,
+  before_move: fn() fails io.Error,
+) {
   @folder.make_folders(draft_name, durable: false)
   draft = @folder.subfolder(draft_name)
   if Process.user() == 0 {
@@ -173,8 +187,21 @@ fn Entry.move_new_folder(self, parent: io.Folder, name: Str, like: Parent) {
   // Its owner has to be able to put the pieces in it.
   file_details.set_metadata(draft, mode: like.mode | 0o700)
   draft.sync()
+  before_move()
   @folder.rename_new(draft_name, name, into: parent)
 }
+
+fn stand_in_name(folder: Identity) -> Text {
+  "stand-in-{folder.inode}{folder.created.map(made => "-{made.ms()}") else ""}"
+}
+
+fn Entry.note_stand_in(self, made: Identity) {
+  @folder.create_new(stand_in_name(made), none).close() catch io.Error { reason: :exists, .. } {}
+  @folder.sync()
+}
+
+// Returns true if that folder was made in place of this entry's purged one.
+pub fn Entry.has_stand_in(self, found: Identity) -> Bool { @folder.exists(stand_in_name(found)) }
 
 pub fn Entry.save_record(self, record: Record) {
   claim if succeeds { was_saved(self, record) }

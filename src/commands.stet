@@ -12,8 +12,9 @@ import ./places
 import ./policy
 import ./purge { Goal }
 import ./rebuild { Subject }
-import ./restore { Route }
+import ./restore { Displaced, Route }
 import ./sessions
+import ./vacancy { Vacancy }
 
 // One run of the program. A failure that concerns one item is reported, and the run goes on.
 pub type Run { basket: Basket, local: Zone, pub readonly exit_code: u8 = 0 }
@@ -74,23 +75,32 @@ spec fn is_checked_throughout(way: Route) -> Bool {
 }
 
 pub fn Run.restore_item(edit self, id: Id, to: Path?) {
-  claim before restore.restore(_, _, taken) {
+  claim before restore.restore(_, _, taken, _) {
     if to is none { is_checked_throughout(taken) }
   }
 
   found = @basket.find(id) else return @complain("there's no item {id}")
   way = route(found.record.origin, to, is_for_named_item: true)
-  if @restore_piece(found, way) is :restored_before {
+
+  // The other records only matter if a folder has to be made again.
+  vacancies: List<Vacancy> = if to is none and places.is_parent_missing(found.record.origin) {
+    vacancy.above_named_item(@basket.contents().items, found)
+  } else {
+    []
+  }
+
+  if @restore_piece(found, way, vacancies) is :restored_before {
     _ = restore.confirm_earlier_move(@basket, found, way)
     @complain("item {id} has already been restored")
   }
 }
 
-type Outcome = moved | refused | restored_before | lost
+type Outcome = moved | refused | displaced(Location) | restored_before | lost
 
-fn Run.restore_piece(edit self, piece: Item, way: Route) -> Outcome {
+fn Run.restore_piece(edit self, piece: Item, way: Route, vacancies: [Vacancy]) -> Outcome {
   destination = display.path(way.destination(piece))
-  was_moved = (piece.state is :held and restore.restore(@basket, piece, way)) catch e {
+  was_moved = (piece.state is :held and restore.restore(@basket, piece, way, vacancies)) catch e {
+    if e is Displaced(by) { return :displaced(by.place) }
     @complain("can't restore item {piece.id} to {destination}: {e}")
     return :refused
   }
@@ -126,13 +136,13 @@ fn Run.subject(self, items: [Item], target: Location) -> Subject {
 // Rebuilds what was at `path` at the chosen time. If it's cut off, running it again finishes it.
 pub fn Run.restore(edit self, path: Path, chosen: Moment?, to: Path?) {
   // Nothing is restored but the pieces of the plan for the time that was asked for.
-  claim before restore.restore(_, piece, _) {
+  claim before restore.restore(_, piece, _, _) {
     last Subject.plan(_, planned_at) returned planned
       and planned.pieces.has(piece)
       and if chosen is some(asked) { planned_at == asked }
   }
 
-  claim before restore.restore(_, _, way) {
+  claim before restore.restore(_, _, way, _) {
     not way.is_for_named_item and if to is none { is_checked_throughout(way) }
   }
 
@@ -158,7 +168,13 @@ pub fn Run.restore(edit self, path: Path, chosen: Moment?, to: Path?) {
   }
 
   Console.print("{target} as of {when}")
-  @restore_pieces(plan.pieces, route(subject.target, to))
+  vacancies = if to is none {
+    vacancy.of_rebuild(contents.items, subject.target, plan.pieces, at)
+  } else {
+    Map()
+  }
+
+  @restore_pieces(plan.pieces, route(subject.target, to), vacancies)
   if plan.gone_before + plan.came_later > 0 {
     Console.print(
       "left out: {plan.gone_before} thrown away before then, {plan.came_later} not there yet"
@@ -176,19 +192,41 @@ pub fn Run.restore(edit self, path: Path, chosen: Moment?, to: Path?) {
   }
 }
 
-// If a folder is refused, its pieces stay with it. They don't belong in whatever has its name now.
-fn Run.restore_pieces(edit self, pieces: [Item], way: Route) {
+// If a folder is refused or purged, its pieces don't belong in whatever has its name now.
+fn Run.restore_pieces(
+  edit self,
+  pieces: [Item],
+  way: Route,
+  take vacancies: Map<Location, Vacancy>,
+) {
   var refused = Set<Location>(), restored_before = List<Item>()
   for piece in pieces {
     origin = piece.record.origin
-    if piece.state is :held and origin.parents().any(folder => refused.has(folder)) {
+    folders = origin.parents()
+    if piece.state is :held and folders.any(folder => refused.has(folder)) {
       @print(piece, "left with its folder")
       continue
     }
 
-    match @restore_piece(piece, way) {
+    match @restore_piece(piece, way, folders.filter_map(folder => copy vacancies.get(folder))) {
       :refused => refused.add(origin)
+      :displaced(place) => {
+        refused.add(place)
+        @print(piece, "left with its folder")
+        @complain(
+          "{display.path(place)} has been purged, and something else has its name. Choose another with --to"
+        )
+      }
       :restored_before => restored_before.push(piece)
+
+      // It may have been purged since the rebuild began.
+      :lost
+        if piece.record.traits.is_folder
+          and way == Route.back_to_origin() => vacancies[origin] = Vacancy {
+            folder: piece.id,
+            place: origin,
+            is_reserved: true,
+          }
       :moved | :lost => {}
     }
   }

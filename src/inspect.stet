@@ -4,7 +4,7 @@ import file_trees
 import io
 import system
 import unix { FileInfo, Metadata }
-import ./item { Account, Parent, Traits }
+import ./item { Account, Identity, Parent, Traits }
 import ./location { Location }
 import ./places
 
@@ -44,14 +44,19 @@ fn as_parent(found: Metadata, created: Moment?) -> Parent {
   Parent { inode: found.inode, mode: found.mode, owner: owner_of(found), created }
 }
 
-// Returns true if `name` is there, and isn't the file that `seen` describes.
-pub fn is_another(folder: io.Folder, name: Str, seen: Traits) -> Bool {
-  found = file_details.metadata_in(folder, name) else return false
+// Returns none if nothing has that name.
+pub fn identity(folder: io.Folder, name: Str) -> Identity? {
+  found = try file_details.metadata_in(folder, name)
   created = creation_time(folder, name, found) catch io.Error { reason: :missing, .. } {
-    return false
+    return none
   }
 
-  not seen.matches(found.inode, created)
+  Identity { inode: found.inode, created }
+}
+
+// Returns true if `name` is there, and isn't the file that `seen` describes.
+pub fn is_another(folder: io.Folder, name: Str, seen: Traits) -> Bool {
+  identity(folder, name) is some(found) and not seen.matches(found.inode, found.created)
 }
 
 pub fn owner_of(found: Metadata) -> Account { Account { user: found.user, group: found.group } }
@@ -93,7 +98,7 @@ fn creation_time(folder: io.Folder, name: Str, found: Metadata) -> Moment? {
 // `folder` and `name` are only for the message if it fails.
 fn creation_time_of(file: system.OpenFile, folder: io.Folder, name: Str) -> Moment? {
   match FileInfo.id_of(file) {
-    :ok(identity) => Moment.from_ms((try identity.created).floor_div(1_000_000))
+    :ok(found) => Moment.from_ms((try found.created).floor_div(1_000_000))
     :unsupported => none
     :failed(reason) => fail folder.error(name, reason)
   }

@@ -28,6 +28,9 @@ pub type Mode = Int where 0 <= it <= 0o7777
 
 pub data Account { user: AccountId, group: AccountId }
 
+// What tells a file or folder from the others on its disk, whatever it's called.
+pub data Identity { inode: Int, created: Moment? }
+
 // A folder above an item, as it was when the item was thrown away. The inode and the time tell it
 // from another folder that had the same name, and the rest is enough to make it again.
 pub data Parent {

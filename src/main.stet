@@ -25,6 +25,7 @@ claim never uses files except [
   basket.Entry.save_record,
   basket.Entry.receive,
   basket.Entry.move_new_folder,
+  basket.Entry.note_stand_in,
   basket.Entry.release,
   basket.Entry.purge,
   sessions.end,
@@ -35,6 +36,7 @@ claim never uses files except [
 claim never uses basket.Entry.release except [restore.restore]
 claim never uses basket.Basket.make_folder except [restore.prepare]
 claim never uses basket.Entry.move_new_folder except [basket.Basket.make_folder]
+claim never uses basket.Entry.note_stand_in except [basket.Basket.make_folder]
 claim never uses basket.Entry.receive except [discard.discard]
 claim never uses basket.Entry.save_record except [discard.discard]
 claim never uses basket.Entry.purge except [commands.Run.purge_item]

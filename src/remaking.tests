@@ -159,3 +159,23 @@ test "whatever cuts off the rebuild of a purged folder, running it again finishe
     expect tree("hw") == ["art/cat=2", "essay=1"]
   })
 }
+
+test "a folder that's purged and replaced during its rebuild keeps its pieces" with scenarios {
+  with_basket(homework, () => {
+    _ = throw_away("hw/essay")
+    _ = throw_away("hw --grace 0s")
+    wait(1s)
+    (_, is_theirs) = sim.pause_at_file_operation(
+      each(1..=operation_count),
+      1m,
+      () => run_command("restore hw --at 2027-03-01"),
+      _ => {
+        if rows(run_command("purge --all")).is_empty() { return false }
+        on_disk(() => io.make_folders("hw"))
+        true
+      },
+    )
+
+    expect tree("hw").size == if is_theirs == true { 0 } else { 3 }
+  })
+}

@@ -7,6 +7,7 @@ import ./inspect
 import ./item { Item, Parent }
 import ./location { Location }
 import ./places
+import ./vacancy { Vacancy }
 
 // What came from `from` or below it goes to the same place under `to`.
 pub data Route {
@@ -40,8 +41,12 @@ pub Refusal is Shown {
   fn text(self) -> LogLine { @message }
 }
 
+// Something else has the name of a purged folder that the piece was in.
+pub data Displaced { place: Location }
+
 // Returns false if another run has claimed the item first. If it's refused, it stays in the basket.
-pub fn restore(basket: Basket, piece: Item, route: Route) -> Bool {
+// `vacancies` are those on the way to its destination, from the top down.
+pub fn restore(basket: Basket, piece: Item, route: Route, vacancies: [Vacancy]) -> Bool {
   // The piece's own entry is emptied into its destination, once that folder has been checked.
   claim before Entry.release(entry, parent, name) {
     entry.id == piece.id and any places.open_folder(folder) returned opened {
@@ -56,11 +61,27 @@ pub fn restore(basket: Basket, piece: Item, route: Route) -> Bool {
   destination = route.destination(piece)
   if basket.location.covers(destination) { fail Refusal.into_basket }
   (folder, name) = destination.split() else fail Refusal.taken
-  basket.entry(piece.id).release(prepare(basket, piece, route, folder), name) catch io.Error(e) {
+  for vacant in vacancies {
+    if vacant.is_reserved and occupant(basket, vacant) is :newcomer {
+      fail Displaced { place: vacant.place }
+    }
+  }
+
+  basket.entry(piece.id)
+      .release(prepare(basket, piece, route, vacancies, folder), name) catch io.Error(e) {
     if e.reason is :exists { fail Refusal.taken }
     if e.reason is :cross_device { fail Refusal.other_disk }
     fail e
   }
+}
+
+type Occupant = nothing | stand_in | newcomer
+
+fn occupant(basket: Basket, vacant: Vacancy) -> Occupant {
+  root = vacant.place.ancestor(0)
+  found =
+    inspect.identity(places.open_folder(root), vacant.place.relative_to(root)) else return :nothing
+  if basket.entry(vacant.folder).has_stand_in(found) { :stand_in } else { :newcomer }
 }
 
 // The open folder's owner has been checked, unless the user chose both the item and its place.
@@ -105,7 +126,13 @@ pub fn confirm_earlier_move(basket: Basket, piece: Item, route: Route) -> Bool {
 
 // Opens a folder on the way to the piece's destination, to put the next name in it. One that has
 // gone is made again first.
-fn prepare(basket: Basket, piece: Item, route: Route, folder: Location) -> io.Folder {
+fn prepare(
+  basket: Basket,
+  piece: Item,
+  route: Route,
+  vacancies: [Vacancy],
+  folder: Location,
+) -> io.Folder {
   claim if succeeds {
     (any places.open_folder(asked) returned handle {
       asked == folder and identical(handle, result)
@@ -113,10 +140,10 @@ fn prepare(basket: Basket, piece: Item, route: Route, folder: Location) -> io.Fo
   }
 
   // A missing folder is only made in one that has been checked.
-  claim before Basket.make_folder(_, parent, _, _) { was_checked(parent, piece, route) }
+  claim before Basket.make_folder(_, parent, _, _, _) { was_checked(parent, piece, route) }
 
   // A folder that's made for somebody else's record is theirs, unless that's root.
-  claim before Basket.make_folder(_, _, _, like) {
+  claim before Basket.make_folder(_, _, _, like, _) {
     piece.keeper is some(keeper)
       and (like.owner == keeper or keeper.user == 0 or Process.user returned keeper.user)
   }
@@ -126,8 +153,15 @@ fn prepare(basket: Basket, piece: Item, route: Route, folder: Location) -> io.Fo
     if e.reason is not :missing { fail e }
     like = as_believed(piece, recorded else fail e, Process.user())
     (above, name) = folder.split() else fail e
-    basket.make_folder(prepare(basket, piece, route, above), name, like)
+    purged = vacancies.last_where(vacant => vacant.place == folder)?.folder
+    basket.make_folder(prepare(basket, piece, route, vacancies, above), name, like, purged)
     places.open_folder(folder)
+  }
+
+  // Somebody may have taken a name that was free a moment ago.
+  nearest = vacancies.last_where(vacant => vacant.is_reserved and vacant.place.covers(folder))
+  if nearest is some(vacant) and occupant(basket, vacant) is not :stand_in {
+    fail Displaced { place: vacant.place }
   }
 
   owner = file_details.metadata_of(opened).user
