@@ -179,3 +179,22 @@ test "a folder that's purged and replaced during its rebuild keeps its pieces" w
     expect tree("hw").size == if is_theirs == true { 0 } else { 3 }
   })
 }
+
+test "a purged folder isn't forgotten while it has a piece to keep out of the next one"
+    with scenarios {
+  with_basket(homework, () => {
+    piece = throw_away("{each("hw/essay", "hw/art/cat")} --grace 1y")
+    purge("hw")
+    (delay, option) = each((91 * 24h, ""), (1s, "--forget-after 0s"))
+    wait(delay)
+    expect run_command("purge --all {option}").exit_code == 0
+    on_disk(() => io.make_folders("hw"))
+    result = run_command("restore hw --at 2027-03-01")
+    expect tree("hw").is_empty() and ids_with(result, "left with its folder") == [piece]
+
+    expect run_command("restore-item {piece} --to found").exit_code == 0
+    wait(delay)
+    expect run_command("purge --all {option}").exit_code == 0
+    expect rows(run_command("list --history")).is_empty()
+  })
+}
