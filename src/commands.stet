@@ -318,12 +318,15 @@ fn Run.report_loss(self, lost: Item) {
 // Removes the records of what left the basket over `age` ago, since they take space too.
 pub fn Run.forget(edit self, age: Duration) {
   cutoff = Clock.now() - age
+  items = @basket.contents().items
+  needed = vacancy.still_needed(items)
   for id in @basket.ids() {
+    if needed.has(id) { continue }
     _ = @basket.with_entry(id, entry => @basket.forget(entry, cutoff)) catch e {
       @complain("can't forget item {id}: {e}")
     }
   }
 
-  held = @basket.contents().items.filter(found => found.state is :held)
+  held = items.filter(found => found.state is :held)
   sessions.forget(@basket.path, cutoff, Set.of(held.filter_map(found => found.record.session)))
 }

@@ -46,3 +46,16 @@ pub fn of_rebuild(
 
   vacancies
 }
+
+// Returns the folders that still have a piece in the basket. If one is purged, its record is all
+// that keeps that piece out of the next folder of its name.
+pub fn still_needed(items: [Item]) -> Set<Id> {
+  unrestored = Folders(items.filter(found => found.state is not :restored(_)))
+  var needed = Set<Id>()
+  for piece in items {
+    if piece.state is not :held { continue }
+    for source in unrestored.above(piece.record) { needed.add(source.id) }
+  }
+
+  needed
+}
