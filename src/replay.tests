@@ -2,43 +2,9 @@
 import file_details
 import io
 import system
-import unix { FileIdentity, FileInfo }
 import server/scenarios { CommandResult, run_command, wait }
 import ./history { Event, History, Spot }
-import ./main
-import ./scene { on_disk, throw_away, tree }
-
-// The fake disk keeps no creation times. It never changes an access time, so that stands in.
-data CreationTimes {}
-
-CreationTimes is FileInfo {
-  forward stat,
-    stat_of,
-    open_parent,
-    read_folder,
-    read_names,
-    read_link_in,
-    disk_space,
-    get_attribute,
-    read_attributes,
-    check_access,
-    has_writer_in,
-    real_path_of,
-    take_cause,
-    forget_causes,
-    are_new_files_private
-
-  fn id_of(self, file: system.OpenFile) -> FileInfo.id_of {
-    match FileInfo.stat_of(file) {
-      :ok(found) => :ok(FileIdentity { mount: 1, created: found.accessed.moment().micros() * 1000 })
-      :failed(reason) => :failed(reason)
-    }
-  }
-}
-
-fn main_with_creation_times() -> u8 {
-  with FileInfo = CreationTimes {} { main.main() }
-}
+import ./scene { on_disk, throw_away, tree, with_dated_basket }
 
 // The model's /hw is /hw on the machine too.
 data Replay {
@@ -129,74 +95,62 @@ test "a rebuild leaves on the disk the pieces that were there then, and names th
     with scenarios {
   seed = each(0..48)
   snapshot = each(0..event_count)
-  scenarios.run(
-    main_with_creation_times,
-    autostart: false,
-    settings: ["WASTEBASKET=/basket"],
-    () => {
-      expect run_command("init") == CommandResult {}
-      var replay = Replay {}
-      for event in history.busy_events(seed, event_count) { replay.play(event) }
-      expect files_in("/hw") == replay.past.files()
+  with_dated_basket([], () => {
+    var replay = Replay {}
+    for event in history.busy_events(seed, event_count) { replay.play(event) }
+    expect files_in("/hw") == replay.past.files()
 
-      is_elsewhere = seed % 3 != 0
-      var expected = copy replay.past
-      if is_elsewhere { expected.disk = Map() }
-      expected.rebuild(snapshot)
-      to = if is_elsewhere { "--to /found" } else { "" }
-      result = run_command("restore /hw --at {replay.times[snapshot]} {to}")
-      expect files_in(if is_elsewhere { "/found" } else { "/hw" }) == expected.files()
-      if is_elsewhere { expect files_in("/hw") == replay.past.files() }
-      expect ids_in(run_command("list"), "kept")
-        == replay.ids_where(expected, one => one.state is :held)
+    is_elsewhere = seed % 3 != 0
+    var expected = copy replay.past
+    if is_elsewhere { expected.disk = Map() }
+    expected.rebuild(snapshot)
+    to = if is_elsewhere { "--to /found" } else { "" }
+    result = run_command("restore /hw --at {replay.times[snapshot]} {to}")
+    expect files_in(if is_elsewhere { "/found" } else { "/hw" }) == expected.files()
+    if is_elsewhere { expect files_in("/hw") == replay.past.files() }
+    expect ids_in(run_command("list"), "kept")
+      == replay.ids_where(expected, one => one.state is :held)
 
-      lost = replay.ids_where(expected, one => {
-        one.state is :purged and expected.was_there(one, snapshot)
-      })
+    lost = replay.ids_where(expected, one => {
+      one.state is :purged and expected.was_there(one, snapshot)
+    })
 
-      expect ids_in(result, "purged") == lost
+    expect ids_in(result, "purged") == lost
 
-      // It only reports success if it had something to bring back, and all of that is now there,
-      // or was at its origin already.
-      wanted = expected.thrown.filter(one => expected.was_there(one, snapshot))
-      is_whole = wanted.all(one => {
-        [expected.disk, replay.past.disk].any(
-          disk => disk.get(one.spot.path)?.serial == one.file.serial
-        )
-      })
+    // It only reports success if it had something to bring back, and all of that is now there,
+    // or was at its origin already.
+    wanted = expected.thrown.filter(one => expected.was_there(one, snapshot))
+    is_whole = wanted.all(one => {
+      [expected.disk, replay.past.disk].any(
+        disk => disk.get(one.spot.path)?.serial == one.file.serial
+      )
+    })
 
-      expect result.exit_code == if is_whole and not wanted.is_empty() { 0 } else { 1 }
-    },
-  )
+    expect result.exit_code == if is_whole and not wanted.is_empty() { 0 } else { 1 }
+  })
 }
 
 type Kind = file | folder | link_to_old_folder | broken_link
 
 test "a file, a folder or a link belongs from when it was made, and no sooner" with scenarios {
-  scenarios.run(
-    main_with_creation_times,
-    autostart: false,
-    settings: ["WASTEBASKET=/basket"],
-    () => {
-      expect run_command("init") == CommandResult {}
-      on_disk(() => io.make_folders("/hw"))
-      wait(1h)
-      before = Clock.now()
-      wait(2s)
-      kind = each(Kind.all)
-      on_disk(() => match kind {
-        :file => io.save("/hw/new", "")
-        :folder => io.make_folders("/hw/new")
-        :link_to_old_folder => file_details.make_symlink("/hw", "/hw/new")
-        :broken_link => file_details.make_symlink("/nowhere", "/hw/new")
-      })
+  with_dated_basket([], () => {
+    on_disk(() => io.make_folders("/hw"))
+    wait(1h)
+    before = Clock.now()
+    wait(2s)
+    kind = each(Kind.all)
+    on_disk(() => match kind {
+      :file => io.save("/hw/new", "")
+      :folder => io.make_folders("/hw/new")
+      :link_to_old_folder => file_details.make_symlink("/hw", "/hw/new")
+      :broken_link => file_details.make_symlink("/nowhere", "/hw/new")
+    })
 
-      wait(2s)
-      after = Clock.now()
-      wait(1h)
-      id = throw_away("/hw/new")
-      expect ids_in(run_command("restore /hw --at {before}"), "restored").is_empty()
-      expect ids_in(run_command("restore /hw --at {after}"), "restored").keys() == [id]
-    },
-  )
+    wait(2s)
+    after = Clock.now()
+    wait(1h)
+    id = throw_away("/hw/new")
+    expect ids_in(run_command("restore /hw --at {before}"), "restored").is_empty()
+    expect ids_in(run_command("restore /hw --at {after}"), "restored").keys() == [id]
+  })
 }

@@ -2,8 +2,8 @@
 import file_details
 import io
 import system
-import unix { Metadata }
-import server/scenarios { CommandResult, main_host, run_command }
+import unix { FileIdentity, FileInfo, Metadata }
+import server/scenarios { CommandResult, main_host, run_command, write_file }
 import ./main
 
 // Runs a scene on a machine that has these files and an empty basket.
@@ -18,6 +18,52 @@ pub fn with_basket(files: [(Str, [u8])], scene: fn()) {
       scene()
     },
   )
+}
+
+// The same, on a disk that knows when each file was made.
+pub fn with_dated_basket(files: [(Str, [u8])], scene: fn()) {
+  scenarios.run(
+    main_with_creation_times,
+    autostart: false,
+    settings: ["WASTEBASKET=/basket"],
+    () => {
+      expect run_command("init") == CommandResult {}
+      for (path, contents) in files { write_file(path, contents) }
+      scene()
+    },
+  )
+}
+
+// The fake disk keeps no creation times. It never changes an access time, so that stands in.
+data CreationTimes {}
+
+CreationTimes is FileInfo {
+  forward stat,
+    stat_of,
+    open_parent,
+    read_folder,
+    read_names,
+    read_link_in,
+    disk_space,
+    get_attribute,
+    read_attributes,
+    check_access,
+    has_writer_in,
+    real_path_of,
+    take_cause,
+    forget_causes,
+    are_new_files_private
+
+  fn id_of(self, file: system.OpenFile) -> FileInfo.id_of {
+    match FileInfo.stat_of(file) {
+      :ok(found) => :ok(FileIdentity { mount: 1, created: found.accessed.moment().micros() * 1000 })
+      :failed(reason) => :failed(reason)
+    }
+  }
+}
+
+fn main_with_creation_times() -> u8 {
+  with FileInfo = CreationTimes {} { main.main() }
 }
 
 // Runs file calls of the test's own on the machine's disk.
