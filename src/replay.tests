@@ -4,7 +4,7 @@ import io
 import system
 import server/scenarios { CommandResult, run_command, wait }
 import ./history { Event, History, Spot }
-import ./scene { on_disk, throw_away, tree, with_dated_basket }
+import ./scene { ids_with, on_disk, throw_away, tree, with_dated_basket }
 
 // The model's /hw is /hw on the machine too.
 data Replay {
@@ -116,6 +116,15 @@ test "a rebuild leaves on the disk the pieces that were there then, and names th
     })
 
     expect ids_in(result, "purged") == lost
+
+    // Whatever is in the basket, and neither was there then nor had gone, is named oldest first.
+    too_new = replay.ids_where(replay.past, one => {
+      one.state is :held
+        and one.time > history.snapshot_time(snapshot)
+        and not replay.past.was_there(one, snapshot)
+    })
+
+    expect ids_with(result, "not there yet") == too_new.keys()
 
     // It only reports success if it had something to bring back, and all of that is now there,
     // or was at its origin already.
