@@ -175,9 +175,10 @@ pub fn Run.restore(edit self, path: Path, chosen: Moment?, to: Path?) {
   }
 
   @restore_pieces(plan.pieces, route(subject.target, to), vacancies)
-  if plan.gone_before + plan.came_later > 0 {
+  for piece in plan.came_later { @print(piece, "not there yet") }
+  if plan.gone_before + plan.came_later.size > 0 {
     Console.print(
-      "left out: {plan.gone_before} thrown away before then, {plan.came_later} not there yet"
+      "left out: {plan.gone_before} thrown away before then, {plan.came_later.size} not there yet"
     )
   }
 

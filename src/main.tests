@@ -372,8 +372,13 @@ test "a folder is rebuilt from the pieces that it had at the chosen time" with s
   with_basket(homework, () => {
     throw_away_two_folders()
     result = run_command("TZ=JST-9 restore hw --at '2027-03-01 19:30'")
-    expect rows(result)
-      == ["restored /here/hw/", "restored /here/hw/essay", "restored /here/hw/art/sketch"]
+    expect rows(result) == [
+      "restored /here/hw/",
+      "restored /here/hw/essay",
+      "restored /here/hw/art/sketch",
+      "not /here/hw/essay",
+      "not /here/hw/",
+    ]
     expect result.stdout.starts_with("/here/hw as of 2027-03-01T19:30:00.000+09:00\n")
     expect result.stdout.ends_with("left out: 1 thrown away before then, 2 not there yet\n")
     expect result.exit_code == 0
@@ -627,6 +632,7 @@ test "a link that was made after the chosen time is left out" with scenarios {
     wait(2h)
     on_disk(() => file_details.make_symlink("essay", "hw/shortcut"))
     _ = throw_away("hw/shortcut hw/essay")
-    expect rows(run_command("restore hw --at 2027-03-01T10:00Z")) == ["restored /here/hw/essay"]
+    expect rows(run_command("restore hw --at 2027-03-01T10:00Z"))
+      == ["restored /here/hw/essay", "not /here/hw/shortcut"]
   })
 }

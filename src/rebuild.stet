@@ -213,10 +213,10 @@ fn before_put(record: Record) -> Moment {
 }
 
 pub data Plan {
-  pieces: List<Item>,    // those that belong, with each folder before what goes in it
+  pieces: List<Item>,  // those that belong, with each folder before what goes in it
   wrappers: List<Item>,  // folders that were thrown away with the target in them, or may have been
-  gone_before: Size,     // how many others in the basket had been thrown away by then
-  came_later: Size,      // and how many weren't there yet
+  gone_before: Size,  // how many others in the basket had been thrown away by then
+  came_later: List<Item>,  // and those that weren't there yet, oldest first
 }
 
 pub fn Subject.plan(self, at: Moment) -> Plan {
@@ -241,6 +241,6 @@ pub fn Subject.plan(self, at: Moment) -> Plan {
       piece => not went_alone and (@holders.has(piece.id) or @is_lost_wrapper(piece))
     ),
     gone_before: on_offer.count(one => one.verdict is :gone_before),
-    came_later: on_offer.count(one => one.verdict is :came_later),
+    came_later: on_offer.filter(one => one.verdict is :came_later).map(one => one.piece),
   }
 }
