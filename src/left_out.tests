@@ -1,7 +1,9 @@
 // What a rebuild says about the pieces that it leaves out.
 import io
 import server/scenarios { run_command, wait, write_file }
-import ./scene { ids_with, inside_here, on_disk, rows, throw_away, tree, with_dated_basket }
+import ./scene {
+  ids_with, inside_here, on_disk, rows, throw_away, tree, with_basket, with_dated_basket,
+}
 
 const homework: [(Str, [u8])] = [("hw/essay", "draft"), ("hw/maths", "sums")]
 
@@ -82,4 +84,67 @@ test "a purge calls a renamed folder incomplete, and its rebuild names the loss"
     expect rows(result) == ["restored /here/hw2/", "purged /here/hw/essay"]
     expect result.stderr.contains("/here/hw/essay is lost") and result.exit_code == 1
   })
+}
+
+type Timing = before_it_was_made | while_it_was_there | after_it_went
+type Fate = held | purged | restored
+
+// `is_dated` says whether the disk keeps creation times.
+fn check_move(is_dated: Bool) {
+  on_disk(() => {
+    for folder in ["hw/art", "hw/maps"] { io.make_folders(inside_here(folder)) }
+  })
+
+  before = pause()
+  write_file("hw/art/cat", "cat")
+  during = pause()
+  cat = throw_away("hw/art/cat --grace 0s")
+  after = pause()
+
+  // The cat was never in hw/maps.
+  moved = each("hw", "hw/art", "hw/maps")
+  (new_name, target) = each(("hw2", "hw2"), ("shelf/old/hw", "shelf/old/hw"), ("shelf/a", "shelf"))
+  rename(moved, new_name)
+  folder = throw_away(new_name)
+  is_known_as_its_folder = is_dated and moved != "hw/maps"
+
+  fate = each(Fate.all)
+  if fate is :restored {
+    expect run_command("restore-item {cat} --to cat").exit_code == 0
+  }
+
+  if fate is :purged {
+    for command in ["purge --all --dry-run", "purge --all"] {
+      expect ids_with(run_command(command), "incomplete without those")
+        == if is_known_as_its_folder { [folder] } else { [] }
+    }
+  }
+
+  timing = each(Timing.all)
+  chosen = match timing {
+    :before_it_was_made => before
+    :while_it_was_there => during
+    :after_it_went => after
+  }
+
+  is_missed = is_known_as_its_folder and timing is :while_it_was_there and fate is not :restored
+  command = "restore {target} --at {chosen} {each("", "--to found")}"
+
+  // It's named again when a rebuild is repeated, as after one that was cut off.
+  for result in [run_command(command), run_command(command)] {
+    expect ids_with(result, renamed) == if is_missed and fate is :held { [cat] } else { [] }
+    expect ids_with(result, "purged") == if is_missed and fate is :purged { [cat] } else { [] }
+    expect result.exit_code == if is_missed { 1 } else { 0 }
+  }
+
+  expect ids_with(run_command("list --history"), "restored").has(folder)
+  expect rows(run_command("list")) == if fate is :held { ["kept /here/hw/art/cat"] } else { [] }
+}
+
+test "wherever a folder is moved, just the pieces that it really lacks are named" with scenarios {
+  with_dated_basket([], () => check_move(true))
+}
+
+test "without creation times, no folder is taken for one that had another name" with scenarios {
+  with_basket([], () => check_move(false))
 }
