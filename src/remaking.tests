@@ -3,7 +3,9 @@ import file_details
 import io
 import sim
 import server/scenarios { power_loss, run_command, wait, write_file }
-import ./scene { ids_with, inside_here, metadata, on_disk, rows, throw_away, tree, with_basket }
+import ./scene {
+  ids_with, inside_here, metadata, on_disk, rows, throw_away, tree, with_basket, with_dated_basket,
+}
 
 const homework: [(Str, [u8])] = [("hw/essay", "1"), ("hw/art/cat", "2"), ("hw/notes", "3")]
 
@@ -196,5 +198,26 @@ test "a purged folder isn't forgotten while it has a piece to keep out of the ne
     wait(delay)
     expect run_command("purge --all {option}").exit_code == 0
     expect rows(run_command("list --history")).is_empty()
+  })
+}
+
+test "a folder that was purged under another name keeps its pieces out of the next one"
+    with scenarios {
+  with_dated_basket(homework, () => {
+    wait(1s)
+    chosen = Clock.now()
+    essay = throw_away("hw/essay")
+    if each(false, true) {
+      on_disk(() => io.rename("hw", "hw2"))
+    } else {
+      expect run_command("restore-item {throw_away("hw")} --to hw2").exit_code == 0
+    }
+
+    purge("hw2")
+    expect run_command("purge --all --forget-after 0s").exit_code == 0
+    on_disk(() => io.make_folders("hw"))
+    result = run_command("restore hw --at {chosen}")
+    expect tree("hw").is_empty() and ids_with(result, "left with its folder") == [essay]
+    expect result.stderr.contains("/here/hw has been purged") and result.exit_code == 1
   })
 }
