@@ -12,6 +12,7 @@ import ./places
 import ./policy
 import ./purge { Goal }
 import ./rebuild { Subject }
+import ./renames
 import ./restore { Displaced, Route }
 import ./sessions
 import ./vacancy { Vacancy }
@@ -115,9 +116,13 @@ fn Run.restore_piece(edit self, piece: Item, way: Route, vacancies: [Vacancy]) -
     return :restored_before
   }
 
+  @name_as_lost(piece)
+  :lost
+}
+
+fn Run.name_as_lost(edit self, piece: Item) {
   @print(piece, "purged")
   @complain("item {piece.id} has been purged, so {display.path(piece.record.origin)} is lost")
-  :lost
 }
 
 fn Run.subject(self, items: [Item], target: Location) -> Subject {
@@ -175,6 +180,11 @@ pub fn Run.restore(edit self, path: Path, chosen: Moment?, to: Path?) {
   }
 
   @restore_pieces(plan.pieces, route(subject.target, to), vacancies)
+  @name_left_behind(
+    renames.outsiders(contents.items, subject.target, at),
+    plan.pieces,
+    subject.target,
+  )
   for piece in plan.came_later { @print(piece, "not there yet") }
   if plan.gone_before + plan.came_later.size > 0 {
     Console.print(
@@ -246,6 +256,20 @@ fn Run.confirm_in_place(edit self, piece: Item, way: Route) {
 
   if not is_there {
     @complain("item {piece.id} was restored before, and isn't at {destination}")
+  }
+}
+
+// Pieces don't follow a folder that's renamed, so the user has to be told of them.
+fn Run.name_left_behind(edit self, outsiders: [Item], pieces: [Item], target: Location) {
+  folders = renames.recorded_folders(pieces, target)
+  for found in renames.thrown_out_of(outsiders, folders) {
+    if found.state.is_lost() {
+      @name_as_lost(found)
+      continue
+    }
+
+    @print(found, "left out: its folder was renamed")
+    @complain("item {found.id} went before its folder was renamed. Use restore-item with --to")
   }
 }
 

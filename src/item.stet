@@ -40,6 +40,8 @@ pub data Parent {
   created: Moment?,  // none if the disk didn't say, or the record is older than this field
 }
 
+pub fn Parent.identity(self) -> Identity { Identity { inode: @inode, created: @created } }
+
 // What was seen of the file or folder itself.
 pub data Traits {
   inode: Int,
@@ -47,6 +49,8 @@ pub data Traits {
   bytes: Size,       // the disk space that purging it would free
   created: Moment?,  // none if the disk didn't say
 }
+
+pub fn Traits.identity(self) -> Identity { Identity { inode: @inode, created: @created } }
 
 // A disk hands out an inode again as soon as it's free, so that alone doesn't identify a file. It's
 // all that there is to go by if either time is unknown.

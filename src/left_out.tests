@@ -1,6 +1,6 @@
 // What a rebuild says about the pieces that it leaves out.
 import io
-import server/scenarios { run_command, wait, write_file }
+import server/scenarios { run_command, wait }
 import ./scene {
   ids_with, inside_here, on_disk, rows, throw_away, tree, with_basket, with_dated_basket,
 }
@@ -96,7 +96,7 @@ fn check_move(is_dated: Bool) {
   })
 
   before = pause()
-  write_file("hw/art/cat", "cat")
+  on_disk(() => io.save("hw/art/cat", "cat"))
   during = pause()
   cat = throw_away("hw/art/cat --grace 0s")
   after = pause()

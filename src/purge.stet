@@ -3,6 +3,7 @@ import io
 import settings
 import unix { FileInfo }
 import ./basket { Basket }
+import ./folders { Folders }
 import ./item { Item }
 
 // A number of bytes, written as 4096, 500M or 2G.
@@ -51,19 +52,8 @@ pub fn incomplete_folders(items: [Item], lost: [Item]) -> List<Item> {
       and same_path.any(piece => earlier.came_back_as(piece.record))
   })
 
-  // Positions in `pieces`, by the depth and inode of each folder above them.
-  var losses = Map<(Int, Int), List<Int>>()
-  for position, piece in pieces {
-    for index, folder in piece.record.parents {
-      losses.get_or_insert((index + 1, folder.inode), []).push(position)
-    }
-  }
-
   lost_ids = Set.of(lost.map(piece => piece.id))
-  items.filter(other => {
-    other.state is :held
-      and not lost_ids.has(other.id)
-      and losses.get((other.record.origin.depth(), other.record.traits.inode)) is some(positions)
-      and positions.any(position => pieces[position].record.was_inside(other.record))
-  })
+  kept = Folders(items.filter(other => other.state is :held and not lost_ids.has(other.id)))
+  incomplete = kept.above_any(pieces)
+  items.filter(other => incomplete.has(other.id))
 }

@@ -20,7 +20,8 @@ pub fn with_basket(files: [(Str, [u8])], scene: fn()) {
   )
 }
 
-// The same, on a disk that knows when each file was made.
+// The same, on a disk that knows when each file was made. One from `write_file` counts as made when
+// the machine started.
 pub fn with_dated_basket(files: [(Str, [u8])], scene: fn()) {
   scenarios.run(
     main_with_creation_times,

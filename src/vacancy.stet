@@ -51,11 +51,5 @@ pub fn of_rebuild(
 // that keeps that piece out of the next folder of its name.
 pub fn still_needed(items: [Item]) -> Set<Id> {
   unrestored = Folders(items.filter(found => found.state is not :restored(_)))
-  var needed = Set<Id>()
-  for piece in items {
-    if piece.state is not :held { continue }
-    for source in unrestored.above(piece.record) { needed.add(source.id) }
-  }
-
-  needed
+  unrestored.above_any(items.filter(found => found.state is :held))
 }

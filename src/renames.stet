@@ -1,0 +1,37 @@
+// Finds the pieces that a rebuild lacks because their folder had another path when they went.
+import ./item { Identity, Item }
+import ./location { Location }
+
+// Returns the items from outside `target` that were still in their folders at the time `at`, and
+// haven't been restored.
+pub fn outsiders(items: [Item], target: Location, at: Moment) -> List<Item> {
+  items.filter(found => {
+    found.state is not :restored(_)
+      and not target.covers(found.record.origin)
+      and at <= found.record.discarded
+      and not (found.record.creation_time() is some(created) and created > at)
+  })
+}
+
+// Returns the folders at or below `target` that these pieces are, or were thrown out of.
+pub fn recorded_folders(pieces: [Item], target: Location) -> Set<Identity> {
+  var folders = Set<Identity>()
+  for piece in pieces {
+    if piece.record.traits.is_folder { folders.add(piece.record.traits.identity()) }
+    for index, parent in piece.record.parents {
+      if index + 1 >= target.depth() { folders.add(parent.identity()) }
+    }
+  }
+
+  folders
+}
+
+// Returns the items that were thrown out of one of those folders, at any depth. An inode alone may
+// since have gone to another folder.
+pub fn thrown_out_of(items: [Item], folders: Set<Identity>) -> List<Item> {
+  items.filter(found => {
+    found.record.parents.any(
+      parent => parent.created is not none and folders.has(parent.identity())
+    )
+  })
+}
