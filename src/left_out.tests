@@ -92,7 +92,7 @@ type Fate = held | purged | restored
 // `is_dated` says whether the disk keeps creation times.
 fn check_move(is_dated: Bool) {
   on_disk(() => {
-    for folder in ["hw/art", "hw/maps"] { io.make_folders(inside_here(folder)) }
+    for folder in ["hw/art", "hw/maps", "shelf/old"] { io.make_folders(inside_here(folder)) }
   })
 
   before = pause()
@@ -103,9 +103,16 @@ fn check_move(is_dated: Bool) {
 
   // The cat was never in hw/maps.
   moved = each("hw", "hw/art", "hw/maps")
-  (new_name, target) = each(("hw2", "hw2"), ("shelf/old/hw", "shelf/old/hw"), ("shelf/a", "shelf"))
+  (new_name, thrown, target) = each(
+    ("hw2", "hw2", "hw2"),
+    ("shelf/old/hw", "shelf/old/hw", "shelf/old/hw"),
+    ("shelf/a", "shelf/a", "shelf"),
+    ("shelf/old/hw", "shelf", "shelf"),
+    ("shelf/old/hw", "shelf/old", "shelf"),
+  )
+
   rename(moved, new_name)
-  folder = throw_away(new_name)
+  folder = throw_away(thrown)
   is_known_as_its_folder = is_dated and moved != "hw/maps"
 
   fate = each(Fate.all)
@@ -116,7 +123,7 @@ fn check_move(is_dated: Bool) {
   if fate is :purged {
     for command in ["purge --all --dry-run", "purge --all"] {
       expect ids_with(run_command(command), "incomplete without those")
-        == if is_known_as_its_folder { [folder] } else { [] }
+        == if is_known_as_its_folder and thrown == new_name { [folder] } else { [] }
     }
   }
 
