@@ -6,7 +6,8 @@ import zone { Zone }
 import ./basket { Basket, Contents }
 import ./discard { Terms }
 import ./display
-import ./item { Id, Item, State }
+import ./inspect
+import ./item { Id, Identity, Item, State }
 import ./location { Location }
 import ./places
 import ./policy
@@ -179,12 +180,13 @@ pub fn Run.restore(edit self, path: Path, chosen: Moment?, to: Path?) {
     Map()
   }
 
-  @restore_pieces(plan.pieces, route(subject.target, to), vacancies)
-  @name_left_behind(
-    renames.outsiders(contents.items, subject.target, at),
-    plan.pieces,
-    subject.target,
-  )
+  taken = route(subject.target, to)
+  @restore_pieces(plan.pieces, taken, vacancies)
+
+  outsiders = renames.outsiders(contents.items, subject.target, at)
+  var folders = renames.recorded_folders(plan.pieces, subject.target)
+  folders.extend(@folders_inside(plan.pieces, taken, renames.dated_inodes(outsiders)))
+  for found in renames.thrown_out_of(outsiders, folders) { @name_as_left_behind(found) }
   for piece in plan.came_later { @print(piece, "not there yet") }
   if plan.gone_before + plan.came_later.size > 0 {
     Console.print(
@@ -259,18 +261,31 @@ fn Run.confirm_in_place(edit self, piece: Item, way: Route) {
   }
 }
 
-// Pieces don't follow a folder that's renamed, so the user has to be told of them.
-fn Run.name_left_behind(edit self, outsiders: [Item], pieces: [Item], target: Location) {
-  folders = renames.recorded_folders(pieces, target)
-  for found in renames.thrown_out_of(outsiders, folders) {
-    if found.state.is_lost() {
-      @name_as_lost(found)
-      continue
+// No record says which folders were moved into a piece, so this looks in those that have come back.
+fn Run.folders_inside(edit self, pieces: [Item], way: Route, inodes: Set<Int>) -> List<Identity> {
+  var folders = List<Identity>(), searched = Set<Location>()
+  if inodes.is_empty() { return folders }
+  for piece in pieces {
+    origin = piece.record.origin
+    if not piece.record.traits.is_folder or searched.has(origin) { continue }
+    if origin.parents().any(folder => searched.has(folder)) { continue }
+    {
+      (parent, name) = restore.find_at_destination(piece, way) else continue
+      searched.add(origin)
+      folders.append(inspect.folders_below(parent, name, inodes))
+    } catch e {
+      @complain("can't look for renamed folders in item {piece.id}: {e}")
     }
-
-    @print(found, "left out: its folder was renamed")
-    @complain("item {found.id} went before its folder was renamed. Use restore-item with --to")
   }
+
+  folders
+}
+
+// Pieces don't follow a folder that's renamed, so the user has to be told of them.
+fn Run.name_as_left_behind(edit self, piece: Item) {
+  if piece.state.is_lost() { return @name_as_lost(piece) }
+  @print(piece, "left out: its folder was renamed")
+  @complain("item {piece.id} is from when its folder had another name. Use restore-item with --to")
 }
 
 // Finishes the purges that were cut off, and then follows the policy until the goal is met.

@@ -103,3 +103,25 @@ fn creation_time_of(file: system.OpenFile, folder: io.Folder, name: Str) -> Mome
     :failed(reason) => fail folder.error(name, reason)
   }
 }
+
+// Returns the folders below this one that have one of these inodes, as far as this user can look.
+pub fn folders_below(folder: io.Folder, name: Str, inodes: Set<Int>) -> List<Identity> {
+  device = file_details.metadata_of(folder).device
+  var folders = List<Identity>()
+  file_trees.walk_in(folder.subfolder(name), entry => {
+    if entry.event is :failed(reason) and reason is not :denied { fail reason }
+    if entry.event is not :found(:folder) { return :skip }
+    found = file_trees.metadata_of(entry) else return :skip
+    if found.device != device { return :skip }
+    if inodes.has(found.inode) {
+      readable = file_trees.open_entry(entry) catch io.Error { reason: :denied, .. } { none }
+      opened = readable else return :skip
+      created = creation_time_of(opened.handle, folder, name)
+      folders.push(Identity { inode: found.inode, created })
+    }
+
+    :enter
+  }) catch io.Error { reason: :denied, .. } {}
+
+  folders
+}

@@ -1,4 +1,5 @@
 // What a rebuild says about the pieces that it leaves out.
+import file_details
 import io
 import server/scenarios { run_command, wait }
 import ./scene {
@@ -154,4 +155,19 @@ test "wherever a folder is moved, just the pieces that it really lacks are named
 
 test "without creation times, no folder is taken for one that had another name" with scenarios {
   with_basket([], () => check_move(false))
+}
+
+test "a folder that can't be looked into doesn't spoil a rebuild" with scenarios {
+  with_dated_basket([("hw/art/closed/deep/cat", "1"), ("other/essay", "2")], () => {
+    chosen = pause()
+    _ = throw_away("hw/art/closed/deep/cat other/essay")
+    rename("hw", "hw2")
+    on_disk(
+      () => file_details.chmod(inside_here(each("hw2/art", "hw2/art/closed")), each(0, 0o400))
+    )
+    _ = throw_away("hw2")
+    result = run_command("restore hw2 --at {chosen}")
+    expect rows(result) == ["restored /here/hw2/", "left /here/hw/art/closed/deep/cat"]
+    expect result.stderr.lines().size == 1
+  })
 }

@@ -35,3 +35,15 @@ pub fn thrown_out_of(items: [Item], folders: Set<Identity>) -> List<Item> {
     )
   })
 }
+
+// Returns the inodes of the folders that `thrown_out_of` could match these items with.
+pub fn dated_inodes(items: [Item]) -> Set<Int> {
+  var inodes = Set<Int>()
+  for found in items {
+    for parent in found.record.parents {
+      if parent.created is not none { inodes.add(parent.inode) }
+    }
+  }
+
+  inodes
+}

@@ -5,7 +5,7 @@ import unix { Process }
 import ./basket { Basket, Entry }
 import ./inspect
 import ./item { Item, Parent }
-import ./location { Location }
+import ./location { Location, Name }
 import ./places
 import ./vacancy { Vacancy }
 
@@ -107,21 +107,25 @@ spec fn is_checked_as(folder: Location, parent: io.Folder, piece: Item, route: R
 // Returns true if a piece that was restored before is at its destination. The run that moved it may
 // have been cut off before it made that durable, so this does.
 pub fn confirm_earlier_move(basket: Basket, piece: Item, route: Route) -> Bool {
-  (folder, name) = route.destination(piece).split() else return false
+  (parent, _) = find_at_destination(piece, route) else return false
+  parent.sync()
+  _ = basket.with_entry(piece.id, entry => entry.folder.sync())
+  true
+}
+
+// Returns the open folder that the piece is in and its name there, if it has reached its
+// destination.
+pub fn find_at_destination(piece: Item, route: Route) -> (io.Folder, Name)? {
+  (folder, name) = try route.destination(piece).split()
   parent = places.open_folder(folder) catch io.Error {
     reason: :missing | :not_folder | :link,
     ..,
   } {
-    return false
+    return none
   }
 
-  if not parent.exists(name) or inspect.is_another(parent, name, piece.record.traits) {
-    return false
-  }
-
-  parent.sync()
-  _ = basket.with_entry(piece.id, entry => entry.folder.sync())
-  true
+  found = try inspect.identity(parent, name)
+  if piece.record.traits.matches(found.inode, found.created) { (parent, name) } else { none }
 }
 
 // Opens a folder on the way to the piece's destination, to put the next name in it. One that has
