@@ -72,6 +72,49 @@ if [ "$born" != 0 ]; then
   ! grep -q "incomplete.*/seat/$" out || fail "a new folder was taken for an old one"
 fi
 
+# Only a real disk gives the next folder the inode of a purged one, or of the one made in its place.
+mkdir class
+echo text | tee class/essay > class/maths
+sleep 0.1
+chosen=$(now)
+"$PROGRAM" put class/essay class/maths > out
+"$PROGRAM" put class --grace 0s > out
+sleep 1.1
+"$PROGRAM" purge --all > out
+"$PROGRAM" restore class/maths > out
+rm -r class
+sleep 0.1
+mkdir class
+if [ "$born" != 0 ]; then
+  ! "$PROGRAM" restore class --at "$chosen" > out 2>&1 || fail "a purged folder wasn't reported"
+  [ -z "$(ls class)" ] || fail "a purged folder's piece went into the next one"
+fi
+rmdir class
+"$PROGRAM" restore class --at "$chosen" > out 2>&1 || true
+[ -e class/essay ] || fail "a purged folder wasn't made again"
+
+# A folder that was moved lacks its piece. A new one that only got an old one's inode doesn't.
+mkdir moved gone shelf
+echo text | tee moved/poem > gone/story
+sleep 0.1
+chosen=$(now)
+"$PROGRAM" put moved/poem > out
+mv moved shelf/renamed
+"$PROGRAM" put shelf > out
+if [ "$born" != 0 ]; then
+  ! "$PROGRAM" restore shelf --at "$chosen" > out 2>&1 || fail "a short folder was a success"
+  grep -q "its folder was renamed.*/moved/poem$" out || fail "a piece that's missing wasn't named"
+fi
+"$PROGRAM" put gone/story --grace 0s > out
+rmdir gone
+mkdir fresh
+"$PROGRAM" put fresh > out
+sleep 1.1
+"$PROGRAM" purge --all > out
+! grep -q "incomplete.*/fresh/$" out || fail "a new folder was taken for a renamed one"
+"$PROGRAM" restore fresh --at "$chosen" > out 2>&1 || true
+! grep -q story out || fail "a new folder was said to lack an old one's piece"
+
 # A tree that's deeper than any path can be is measured and purged.
 python3 -c '
 import os
