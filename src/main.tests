@@ -636,3 +636,14 @@ test "a link that was made after the chosen time is left out" with scenarios {
       == ["restored /here/hw/essay", "not /here/hw/shortcut"]
   })
 }
+
+test "a link to a folder, typed with a final slash, means the folder" with scenarios {
+  with_basket([("real/a", "1")], () => {
+    on_disk(() => file_details.make_symlink("real", "docs"))
+    _ = throw_away("docs/a")
+    expect rows(run_command("list docs/")) == ["kept /here/real/a"]
+    expect run_command("list docs") == CommandResult {}
+    expect_refusal("restore docs", "nothing from")
+    expect run_command("restore docs/").exit_code == 0 and tree("real") == ["a=1"]
+  })
+}
