@@ -1,6 +1,7 @@
 import file_details
 import json
 import sim
+import system
 import time
 import unix { FakeProcess, Process }
 import server/scenarios { CommandResult, main_host, read_file, run_command, wait, write_file }
@@ -645,5 +646,37 @@ test "a link to a folder, typed with a final slash, means the folder" with scena
     expect run_command("list docs") == CommandResult {}
     expect_refusal("restore docs", "nothing from")
     expect run_command("restore docs/").exit_code == 0 and tree("real") == ["a=1"]
+  })
+}
+
+test "a final slash only changes which link is meant if it leads to a folder, and never for put"
+    with scenarios {
+  with_basket([("real/a", "1"), ("file", "2")], () => {
+    (leads_to, is_to_folder) = each(
+      ("real", true),
+      ("/here/real", true),
+      ("hop", true),
+      ("file", false),
+      ("nowhere", false),
+      ("docs", false),
+    )
+
+    on_disk(() => {
+      file_details.make_symlink("real", "hop")
+      file_details.make_symlink(system.any_path(leads_to), "docs")
+    })
+
+    typed = each("docs", "docs/", "docs//", "/here/docs/", "real/../docs/")
+    means_folder = is_to_folder and typed.ends_with("/")
+    _ = throw_away("real/a")
+    expect rows(run_command("list {typed}")).size == if means_folder { 1 } else { 0 }
+    expect run_command(each("restore {typed}", "restore real --to {typed}")).exit_code
+      == if means_folder { 0 } else { 1 }
+    expect tree("real").size == if means_folder { 1 } else { 0 }
+
+    // Once the link has gone, that's all that the name can mean.
+    _ = throw_away(typed)
+    expect rows(run_command("restore {typed}")) == ["restored /here/docs"]
+    expect metadata("docs")?.kind == :link
   })
 }
