@@ -57,7 +57,7 @@ pub fn Run.put(edit self, paths: [cli.File], terms: Terms) {
 
 // Lists what came from `path` or below it, and the folders that were thrown away around it.
 pub fn Run.list(edit self, path: Path, with_history: Bool) {
-  location = places.locate(path)
+  location = places.locate_following_slash(path)
   for found in @contents().items {
     if (with_history or found.state is :held) and found.record.origin.overlaps(location) {
       @print(found, display.status(@local, found))
@@ -65,9 +65,9 @@ pub fn Run.list(edit self, path: Path, with_history: Bool) {
   }
 }
 
-fn route(from: Location, to: Path?, is_for_named_item: Bool = false) -> Route {
-  path = to else return Route.back_to_origin()
-  Route { from, to: places.locate(path), is_for_named_item }
+fn route(from: Location, to: Location?, is_for_named_item: Bool = false) -> Route {
+  chosen = to else return Route.back_to_origin()
+  Route { from, to: chosen, is_for_named_item }
 }
 
 // The user has chosen no folder, so a piece goes to its origin, and each folder on the way is
@@ -82,7 +82,7 @@ pub fn Run.restore_item(edit self, id: Id, to: Path?) {
   }
 
   found = @basket.find(id) else return @complain("there's no item {id}")
-  way = route(found.record.origin, to, is_for_named_item: true)
+  way = route(found.record.origin, to.map(path => places.locate(path)), is_for_named_item: true)
 
   // The other records only matter if a folder has to be made again.
   vacancies: List<Vacancy> = if to is none and places.is_parent_missing(found.record.origin) {
@@ -159,7 +159,7 @@ pub fn Run.restore(edit self, path: Path, chosen: Moment?, to: Path?) {
     return @complain("nothing was restored, since a piece may have been missed. Try again")
   }
 
-  subject = @subject(contents.items, places.locate(path))
+  subject = @subject(contents.items, places.locate_following_slash(path))
   target = display.path(subject.target)
   at = chosen
     else subject.latest_time()
@@ -180,7 +180,7 @@ pub fn Run.restore(edit self, path: Path, chosen: Moment?, to: Path?) {
     Map()
   }
 
-  taken = route(subject.target, to)
+  taken = route(subject.target, to.map(new_path => places.locate_following_slash(new_path)))
   @restore_pieces(plan.pieces, taken, vacancies)
 
   outsiders = renames.outsiders(contents.items, subject.target, at)

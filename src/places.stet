@@ -10,6 +10,19 @@ pub fn locate(path: Path) -> Location {
   locate_folder(folder).child(name)
 }
 
+// The same, but a link to a folder means that folder if it's typed with a final slash.
+pub fn locate_following_slash(path: Path) -> Location {
+  if not path.display().ends_with("/") { return locate(path) }
+
+  // A link that can't be followed, as in a loop, is still a link.
+  leads_to = io.stat(path) catch e {
+    if e.reason is not :link | :invalid | :denied { fail e }
+    none
+  }
+
+  if leads_to?.kind == :folder { real_location(path) } else { locate(path) }
+}
+
 fn locate_folder(path: Path) -> Location {
   if io.stat(path) is not none { return real_location(path) }
   (folder, name) = split(path) else fail io.error(path, :missing)

@@ -115,6 +115,17 @@ sleep 1.1
 "$PROGRAM" restore fresh --at "$chosen" > out 2>&1 || true
 ! grep -q story out || fail "a new folder was said to lack an old one's piece"
 
+# A shell adds a slash to a link to a folder.
+mkdir real
+echo text > real/a
+ln -s real docs
+ln -s loop loop
+"$PROGRAM" put docs/a > out
+[ "$("$PROGRAM" list docs/ | wc -l)" = 1 ] || fail "a link with a slash wasn't followed"
+"$PROGRAM" list loop/ > out
+"$PROGRAM" restore docs/ > out
+[ -e real/a ] || fail "a file wasn't restored through a link with a slash"
+
 # A tree that's deeper than any path can be is measured and purged.
 python3 -c '
 import os
