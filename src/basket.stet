@@ -155,6 +155,19 @@ pub fn Basket.make_folder(self, parent: io.Folder, name: Str, like: Parent, purg
   ]
   claim before io.Folder.rename_new(_, _, to, _, into) { to == name and is_folder(into, parent) }
 
+  // By then it has been told to give everyone but its owner just the rights that they had.
+  claim before io.Folder.rename_new(source, from, _, _, _) {
+    any file_details.set_metadata<io.Folder>(changed, path, mode, _, _, _, _) returned _ {
+      path == "" and mode is not none and any io.Folder.subfolder(above, below) returned opened {
+        identical(above, source) and below == from and identical(opened, changed)
+      }
+    }
+  }
+
+  claim before file_details.set_metadata<io.Folder>(_, _, mode, _, _, _, _) {
+    if mode is some(bits) { (bits & 0o077) == (like.mode & 0o077) }
+  }
+
   spare = @new_entry()
   _lock = spare.folder.lock()
   spare.move_new_folder(parent, name, like, () => {

@@ -4,7 +4,8 @@ import io
 import sim
 import server/scenarios { power_loss, run_command, wait, write_file }
 import ./scene {
-  ids_with, inside_here, metadata, on_disk, rows, throw_away, tree, with_basket, with_dated_basket,
+  give, ids_with, inside_here, metadata, on_disk, rows, throw_away, tree, with_basket,
+  with_dated_basket,
 }
 
 const homework: [(Str, [u8])] = [("hw/essay", "1"), ("hw/art/cat", "2"), ("hw/notes", "3")]
@@ -219,5 +220,36 @@ test "a folder that was purged under another name keeps its pieces out of the ne
     result = run_command("restore hw --at {chosen}")
     expect tree("hw").is_empty() and ids_with(result, "left with its folder") == [essay]
     expect result.stderr.contains("/here/hw has been purged") and result.exit_code == 1
+  })
+}
+
+test "each folder that's made again has its own mode and owner, wherever it's made" with scenarios {
+  with_basket([("home/hw/art/cat", "1"), ("x/y/other", "")], () => {
+    folders = [("", 0o700, 1001), ("/hw", 0o750, 1002), ("/hw/art", 0o755, 1003)]
+    for (below, mode, owner) in folders {
+      give(inside_here("home{below}"), owner)
+      on_disk(() => file_details.chmod(inside_here("home{below}"), mode))
+    }
+
+    cat = throw_away("home/hw/art/cat")
+    is_purged = each(false, true)
+    if is_purged { purge("home") } else { on_disk(() => io.remove_tree("home")) }
+
+    // The new path is as deep as the old one, deeper or less deep.
+    (command, top) = each(
+      ("restore home --at 2027-03-01", "home"),
+      ("restore home --at 2027-03-01 --to found", "found"),
+      ("restore home --at 2027-03-01 --to x/y/found", "x/y/found"),
+      ("restore home --at 2027-03-01 --to /found", "../found"),
+      ("restore home/hw/art/cat", "home"),
+      (Text("restore-item {cat}"), "home"),
+    )
+
+    expect rows(run_command(command)).has("restored /here/home/hw/art/cat")
+    for (below, mode, owner) in folders {
+      made = metadata(inside_here("{top}{below}")) else panic("{top}{below} wasn't made")
+      expect made.mode == mode
+      expect made.user == owner and made.group == owner
+    }
   })
 }

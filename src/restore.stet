@@ -25,9 +25,22 @@ pub fn Route.destination(self, piece: Item) -> Location { piece.record.origin.mo
 // Returns the folder above the piece's origin that `folder` stands in for. Returns none for the
 // root, and above a place that the user chose, since the record says nothing about those.
 fn Route.recorded_parent(self, piece: Item, folder: Location) -> Parent? {
+  claim result
+    == if @to.names.is_prefix_of(folder.names) {
+      recorded_at(self, piece, folder.names.size)
+    } else {
+      none
+    }
+
   if not @to.covers(folder) { return none }
   depth = folder.moved(@to, @from).depth()
   if depth == 0 { none } else { piece.record.parents[depth - 1] }
+}
+
+// The folder that was as far below `from` as this depth is below `to`. It's the claims' own term,
+// and mustn't call the code above, or one slip would change both.
+spec fn recorded_at(route: Route, piece: Item, depth: Int) -> Parent? {
+  piece.record.parents.get(route.from.names.size + (depth - route.to.names.size) - 1)
 }
 
 pub table Refusal  | message: LogLine {
@@ -96,7 +109,7 @@ spec fn is_checked_as(folder: Location, parent: io.Folder, piece: Item, route: R
     identical(seen, parent)
       and any Process.user returned restorer {
         if route.to.names.is_prefix_of(folder.names) {
-          may_place(piece, route.recorded_parent(piece, folder), restorer, found.user)
+          may_place(piece, recorded_at(route, piece, folder.names.size), restorer, found.user)
         } else {
           may_place_as_told(piece, restorer, found.user)
         }
@@ -150,6 +163,16 @@ fn prepare(
   claim before Basket.make_folder(_, _, _, like, _) {
     piece.keeper is some(keeper)
       and (like.owner == keeper or keeper.user == 0 or Process.user returned keeper.user)
+  }
+
+  // It has the mode of the one that it stands for, and its owner too if the record is root's.
+  claim before Basket.make_folder(_, parent, _, like, _) {
+    any places.open_folder(above) returned opened {
+      identical(opened, parent)
+        and recorded_at(route, piece, above.names.size + 1) is some(original)
+        and like.mode == original.mode
+        and if piece.keeper?.user == 0 { like.owner == original.owner }
+    }
   }
 
   recorded = route.recorded_parent(piece, folder)
