@@ -117,7 +117,7 @@ fn Judged.rules_out(self, piece: Record) -> Bool {
 
 // It hadn't been thrown away yet, and it had been made, if the disk gave a believable time for
 // that.
-spec fn is_in_time(piece: Record, at: Moment) -> Bool {
+pub spec fn is_in_time(piece: Record, at: Moment) -> Bool {
   at <= piece.discarded
     and if piece.traits.created is some(made) { made <= at or made > piece.discarded }
 }
@@ -228,6 +228,15 @@ pub fn Subject.plan(self, at: Moment) -> Plan {
       .filter(piece => @target.names.is_prefix_of(piece.record.origin.names)),
   )
   claim result.pieces.map(piece => piece.record.origin.names.size).is_sorted()
+
+  // No piece in the basket is passed over in silence, unless it had been thrown away by then.
+  claim every piece in @pieces {
+    if piece.state is :held
+        and @target.names.is_prefix_of(piece.record.origin.names)
+        and at <= piece.record.discarded {
+      result.pieces.has(piece) or result.came_later.has(piece)
+    }
+  }
 
   judged = judge(@pieces, at)
   belonging = judged.filter(one => one.verdict is :belongs).map(one => one.piece)

@@ -1,10 +1,18 @@
 // Finds the pieces that a rebuild lacks because their folder had another path when they went.
 import ./item { Identity, Item }
 import ./location { Location }
+import ./rebuild
 
 // Returns the items from outside `target` that were still in their folders at the time `at`, and
 // haven't been restored.
 pub fn outsiders(items: [Item], target: Location, at: Moment) -> List<Item> {
+  claim every found in items {
+    result.has(found)
+      == (found.state is :held | :purging | :purged
+        and not target.names.is_prefix_of(found.record.origin.names)
+        and rebuild.is_in_time(found.record, at))
+  }
+
   items.filter(found => {
     found.state is not :restored(_)
       and not target.covers(found.record.origin)
@@ -29,6 +37,13 @@ pub fn recorded_folders(pieces: [Item], target: Location) -> Set<Identity> {
 // Returns the items that were thrown out of one of those folders, at any depth. An inode alone may
 // since have gone to another folder.
 pub fn thrown_out_of(items: [Item], folders: Set<Identity>) -> List<Item> {
+  claim every found in items {
+    result.has(found) == any parent in found.record.parents {
+      parent.created is some(made)
+        and any folder in folders { folder.inode == parent.inode and folder.created == made }
+    }
+  }
+
   items.filter(found => {
     found.record.parents.any(
       parent => parent.created is not none and folders.has(parent.identity())
