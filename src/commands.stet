@@ -182,11 +182,8 @@ pub fn Run.restore(edit self, path: Path, chosen: Moment?, to: Path?) {
 
   taken = route(subject.target, to.map(new_path => places.locate_following_slash(new_path)))
   @restore_pieces(plan.pieces, taken, vacancies)
-
   outsiders = renames.outsiders(contents.items, subject.target, at)
-  var folders = renames.recorded_folders(plan.pieces, subject.target)
-  folders.extend(@folders_inside(plan.pieces, taken, renames.dated_inodes(outsiders)))
-  for found in renames.thrown_out_of(outsiders, folders) { @name_as_left_behind(found) }
+  @name_left_behind(outsiders, plan.pieces, subject.target, taken)
   for piece in plan.came_later { @print(piece, "not there yet") }
   if plan.gone_before + plan.came_later.size > 0 {
     Console.print(
@@ -231,16 +228,11 @@ fn Run.restore_pieces(
         )
       }
       :restored_before => restored_before.push(piece)
-
-      // It may have been purged since the rebuild began.
-      :lost
-        if piece.record.traits.is_folder
-          and way == Route.back_to_origin() => vacancies[origin] = Vacancy {
-            folder: piece.id,
-            place: origin,
-            is_reserved: true,
-          }
-      :moved | :lost => {}
+      :lost => if piece.record.traits.is_folder and way == Route.back_to_origin() {
+        // It may have been purged since the rebuild began.
+        vacancies[origin] = Vacancy { folder: piece.id, place: origin, is_reserved: true }
+      }
+      :moved => {}
     }
   }
 
@@ -258,6 +250,26 @@ fn Run.confirm_in_place(edit self, piece: Item, way: Route) {
 
   if not is_there {
     @complain("item {piece.id} was restored before, and isn't at {destination}")
+  }
+}
+
+// Pieces don't follow a folder that's renamed, so the user has to be told of them.
+fn Run.name_left_behind(
+  edit self,
+  outsiders: [Item],
+  pieces: [Item],
+  target: Location,
+  way: Route,
+) {
+  var folders = renames.recorded_folders(pieces, target)
+  folders.extend(@folders_inside(pieces, way, renames.dated_inodes(outsiders)))
+  for found in renames.thrown_out_of(outsiders, folders) {
+    if found.state.is_lost() {
+      @name_as_lost(found)
+    } else {
+      @print(found, "left out: its folder was renamed")
+      @complain("item {found.id} went before its folder was renamed. Use restore-item with --to")
+    }
   }
 }
 
@@ -279,13 +291,6 @@ fn Run.folders_inside(edit self, pieces: [Item], way: Route, inodes: Set<Int>) -
   }
 
   folders
-}
-
-// Pieces don't follow a folder that's renamed, so the user has to be told of them.
-fn Run.name_as_left_behind(edit self, piece: Item) {
-  if piece.state.is_lost() { return @name_as_lost(piece) }
-  @print(piece, "left out: its folder was renamed")
-  @complain("item {piece.id} is from when its folder had another name. Use restore-item with --to")
 }
 
 // Finishes the purges that were cut off, and then follows the policy until the goal is met.
