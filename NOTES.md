@@ -1,36 +1,16 @@
 # Notes
 
 ## Open questions
-- **Should a discarded folder be merged into a new folder of the same name?** It isn't. A merge
-  can't be one rename, so it could leave an item half restored. The item stays in the basket, and
-  `--to` rebuilds it under another name.
-- **Should one file be taken out of a discarded folder?** It isn't, since items are restored whole.
-  Asking for it names the folder to restore. So if a piece was restored into a new folder, and that
-  was then thrown away whole, a rebuild of the old folder says that the piece is missing, but not
-  where it went. A purge of the new folder doesn't call the old one incomplete.
-- **May a patron restore what root threw away for them?** No. An item belongs to the account that
-  threw it away, and only that account and root can see, restore or purge it.
-- **Should items from a session that's still going be purged at all?** The spec says that the purger
-  "favors" ended sessions, so they are, but last, and only after their grace period.
-- **Should a file that an editor saved after the chosen time come back?** Many editors save by
-  making a new file, so it's left out as "not there yet", counted but not named, and the rebuild
-  exits with 0. The alternative is to bring back every later file, at the cost of rule 5.
-- **Should a folder's pieces follow it when it's renamed?** They don't. After `put hw/essay`,
-  `mv hw hw2` and `put hw2`, a rebuild of hw2 lacks the essay without a word, and a purge of the essay
-  doesn't call hw2 incomplete. The records have enough to match them by inode instead of by path.
-- **If a folder has been purged, should its pieces go into a new folder of that name?** They do,
-  even if it's the next patron's on a shared account. They could stay in the basket until `--to`.
-- **Does the basket have to work on NFS, or on a disk with no journal?** There a restore that's cut
-  off can leave a file both back in its place and in the basket. Running it again mends that, but a
-  purge that comes first calls the file purged, against rule 1. The restored file is unharmed.
-- **How far should the basket defend itself against a hostile patron?** Only as far as rule 7. They
-  can choose any grace period, end anyone's session, forge a size that makes `purge --free` stop
-  early, forge a record that hides a piece from a rebuild, or hold up root's commands for 45 s with a
-  file lease. Stopping that takes limits, or a privileged helper.
-- **Must a purge that's killed still get its incomplete folders named?** They're named at the end of
-  a run, so the next one misses them. It could name each before deleting, among the purged rows.
-- **Should `list docs/` and `restore docs/` follow docs if it's a link to a folder?** They mean the
-  link itself, as `put` does, and so find nothing that was thrown out of it. `docs/.` does.
+- **Is rule 8 meant to hold across accounts?** It can't while a patron has no access to root's
+  items. If root threw hw away and the patron threw the essay, the patron's own rebuild doesn't know
+  that hw was purged, and uses the new one. Staff's rebuild knows. The other way round, a patron's
+  purge can forget their hw while root still has its piece.
+- **Is `restore hw/art` like `restore hw/essay`, if hw has been purged and replaced?** It is if art
+  is in the basket as an item of its own, and so goes into the new hw. If art was purged too, alone
+  or inside hw, its pieces stay in the basket.
+- **Should a purge call a folder incomplete for a renamed one that's inside it?** After `put
+  hw/essay`, `mv hw shelf/hw` and `put shelf`, a purge of the essay doesn't name shelf, since it would
+  have to read every folder in the basket. A rebuild of shelf does name the loss.
 
 ## Rules that must always hold
 1. What I threw away comes back whole or is purged. It's never both, and never a part of it, even if
@@ -42,8 +22,21 @@
 5. A rebuilt folder gets the pieces that were in it at the time I chose, and no others.
 6. I'm told about everything that can no longer be recovered.
 7. Another patron can't use the basket to put files in my folders.
+8. A rebuild never puts a purged folder's pieces in somebody's new folder, unless `--to` says so.
+9. A rebuild names each piece that it leaves out as too new or renamed.
+10. A private folder that's made again is still private.
 
 ## Other rules
+- A discarded folder is never merged into a new one of its name. `--to` rebuilds it under another.
+- No file is taken out of a discarded folder, and asking for it names the folder to restore. So if a
+  piece was restored into a new folder that was then thrown away whole, a rebuild of the old folder
+  says that it's missing but not where it went, and a purge of the new one doesn't name the old.
+- An item belongs to the account that threw it away. Only that account and root can see, restore or
+  purge it.
+- Items from a session that's still going are purged too, but last.
+- There's no defence against a hostile patron beyond rule 7. They can choose any grace period, end
+  anyone's session, forge a size that makes `purge --free` stop early, or hold up root's commands for
+  45 s with a file lease.
 - A piece belongs at a time if it had been made by then, hadn't been thrown away before then, and no
   other piece was thrown away from its place, or with the folder above it, in between.
 - A piece doesn't belong at a time when it was in the basket, alone or inside its folder. One that
@@ -54,7 +47,14 @@
   piece counts as always having been made, and a new one that got an old one's inode is taken for it.
 - The basket only sees a file when it's thrown away. So a piece has its last contents, one that was
   moved in from elsewhere, even by `--to`, counts from when it was made, and one that an editor
-  replaced after the chosen time is left out as "not there yet". `restore-item` still brings it back.
+  replaced after the chosen time is left out.
+- Each piece in the basket that wasn't there yet gets a "not there yet" row, oldest first, just before
+  the count. That doesn't change the exit code, and `restore-item` still brings it back.
+- Pieces don't follow a folder that's renamed or moved. A rebuild names each item from outside its
+  path that was thrown out of one of its folders, at any depth, if it had been made by the chosen time
+  and hadn't been thrown away yet. One that's held stays, as "left out: its folder was renamed", and
+  one that's purged is named as lost. Either makes the exit code 1. Its folders are its pieces, those
+  inside the pieces that have come back, and those at or below its path that a piece was thrown out of.
 - The times when a piece was made and restored are the disk's, which can be a few milliseconds early.
 - A patron's forged record can make a rebuild leave out other pieces. `restore-item` still gets them.
 - A folder comes back with all that it held when it was thrown away. If that has a newer file under a
@@ -63,9 +63,15 @@
   `--to`, and exits with 1. That includes one that an editor has replaced since.
 - A restore that's refused leaves the item in the basket, and a refused folder keeps its pieces there
   too. An empty folder or a broken link counts as a name that's taken.
+- If a folder has been purged, under any name, and something else has its place, a rebuild leaves its
+  pieces in the basket as "left with its folder", suggests `--to` and exits with 1. A folder that any
+  restore made again in place of the purged one isn't something else. `restore-item` and a `restore`
+  of the piece's own path use whatever folder is there, and so does a rebuild if the old one was
+  removed without the basket.
 - Missing folders above a piece are made again with their old modes, but always open to their owner.
   Root also gives them their old owners. Folders above a `--to` path have to exist.
-- A link is thrown away as a link, and a restore follows none on the way to an origin.
+- A link is thrown away as a link, and a restore follows none on the way to an origin. For `list`
+  and `restore`, with its `--to`, a link to a folder means the folder if it's typed with a final slash.
 - When root restores a patron's item, it only goes into a folder that the patron owns, or into the
   folder above `--to` if that's root's. Nothing goes back into a folder that a third account has
   taken over. `restore-item --to` overrides both.
@@ -77,13 +83,15 @@
 - An item's size is the disk space that it took when it was thrown away, without what couldn't be
   read. A file with several hard links counts for its share.
 - A purge calls a folder in the basket incomplete if a purged item was ever thrown out of that very
-  folder, under the same path, at any depth.
+  folder, under any name, at any depth.
 - A purge that's killed has named every item that it deleted, and the next one may name the last of
   them again. The folders that it left incomplete may go unnamed, but a rebuild names their losses.
 - `purge` exits with 1 if it can't free as much as was asked. `--until-available` checks the disk
   before it stops. `--free`, a dry run and the total that's printed go by the sizes in the records.
 - The record of a restored or purged item takes about 8 KiB until a purge forgets it, 90 days later.
-  After that, a rebuild no longer reports that piece as lost, or knows that it was in the basket.
+  After that, a rebuild no longer reports that piece as lost, or knows that it was in the basket. A
+  purged folder isn't forgotten while a piece of it is in the basket, and making it again restarts
+  its 90 days.
 - An item whose record is damaged is never purged. `list`, `restore` and `purge` name it and exit
   with 1 until someone removes its folder from the basket's items/.
 - A path with control characters or bytes that aren't UTF-8 is printed with U+FFFD in their place.

@@ -7,6 +7,14 @@ command is a run of its own, and claims an item by renaming it.
 Build it with `stet build -o wastebasket`, and put that on your PATH. The basket has to be on the
 same file system as the files that go into it.
 
+The guarantees need a local disk with a journal. On NFS, or without one, a restore that's cut off can
+leave a file both in its place and in the basket, and a purge then calls it purged.
+
+A renamed folder is known by its inode and creation time. If the disk keeps no creation times, or a
+record has none, nothing is guessed: a rebuild doesn't name the pieces that went before the rename,
+and a purge doesn't call the folder incomplete. There a new folder can also pass for one that was
+made in place of a purged folder, if it gets that one's inode.
+
     export WASTEBASKET="$PWD/basket"
     wastebasket init
     mkdir hw && echo draft > hw/essay && echo sums > hw/maths
@@ -25,7 +33,7 @@ same file system as the files that go into it.
 | `init` | Makes the basket. Every account that may enter its folder can use it |
 | `put PATH… [--session NAME] [--grace 7d]` | Throws things away, and prints each one's id and how long it's safe |
 | `list [PATH] [--history]` | Prints id, status, time, size, session and origin, with tabs between them. `--history` adds what was restored or purged |
-| `restore PATH [--at TIME] [--to PATH]` | Brings back what was at PATH at that time. With no time, it undoes the last `put` there |
+| `restore PATH [--at TIME] [--to PATH]` | Brings back what was at PATH at that time. With no time, it undoes the last `put` there. It names the pieces that are lost, too new, or from before their folder was renamed |
 | `restore-item ID [--to PATH]` | Brings back one item |
 | `end-session NAME` | Says that a session is over |
 | `purge --free SIZE`, `--until-available SIZE` or `--all` | Deletes items whose grace is over: ended sessions first, and then by size times age. It prints each loss, and each folder that's now incomplete. It also takes `--dry-run` and `--forget-after 90d` |
@@ -36,7 +44,7 @@ finer rules.
 
 ## What's proved
 The proofs are about the calls that one run makes. They take the kernel's rename, sync and locks on
-trust, and say nothing about two runs at once. On NFS a restore's rename takes two steps (NOTES.md).
+trust, and say nothing about two runs at once.
 
 **Whole or purged, and nothing overwritten**
 - The purger claims an item by one rename. It deletes only what has that name, and only after it has
@@ -72,6 +80,16 @@ trust, and say nothing about two runs at once. On NFS a restore's rename takes t
 - A plan has exactly the pieces at or below the chosen path that belong, from the top down. A
   rebuild restores no others, and plans for the time that was asked for. Gathering the records,
   choosing a time when none is given, and that every piece of the plan does come back are only tested.
+- Each piece in the basket at or below that path is in the plan or on its list of those that weren't
+  there yet, unless it had been thrown away by then. Printing that list is only tested.
+- Given the folders of a rebuild, an item is picked as left behind by a rename exactly if it's from
+  outside the path, hasn't been restored, fits the chosen time, and was thrown out of a folder with
+  the inode and creation time of one of them. Finding those folders, joining the steps and printing
+  are only tested.
+- A missing folder is asked for with the mode that the piece's record has for the folder at that
+  level, also under `--to`, and with its owner if root threw the piece away. Its group's and others'
+  rights are set to just those before it's moved into place. Recording the mode and setting the owner
+  are only tested.
 
 **Losses**
 - The purger deletes no item until it has printed that item as purged, and flushed its output. It
@@ -84,7 +102,7 @@ trust, and say nothing about two runs at once. On NFS a restore's rename takes t
   in its record, or else where `--to` says.
 - `restore-item --to` is let off both rules.
 - Whose item it is goes by who owns its entry, and only if nobody else can write there. Passing that
-  on to the restore, and finding which recorded folder a path stands for, are only tested.
+  on to the restore is only tested.
 
 ## What's only tested
 - That an item comes back whole or is purged, and that identical names keep their origins, when
@@ -99,6 +117,9 @@ trust, and say nothing about two runs at once. On NFS a restore's rename takes t
 - What a rebuild leaves on the disk and reports as lost, and its exit code. The model's histories are
   played through the real commands, on a simulated disk that doesn't use inodes again. test/run.sh
   has a few real cases.
+- That a purged folder's pieces stay out of somebody's new folder (src/remaking.tests), also if that's
+  made during the rebuild, and that a rebuild which was cut off knows the folder that it made.
+- What a rebuild and a purge say about a folder that was renamed (src/left_out.tests).
 - That `purge --until-available` only succeeds if the disk has the room.
 - Several Unix accounts and forged records (src/forgery.tests), and only on a simulated disk.
 
