@@ -1,16 +1,9 @@
 # Notes
 
 ## Open questions
-- **Is rule 8 meant to hold across accounts?** It can't while a patron has no access to root's
-  items. If root threw hw away and the patron threw the essay, the patron's own rebuild doesn't know
-  that hw was purged, and uses the new one. Staff's rebuild knows. The other way round, a patron's
-  purge can forget their hw while root still has its piece.
-- **Is `restore hw/art` like `restore hw/essay`, if hw has been purged and replaced?** It is if art
-  is in the basket as an item of its own, and so goes into the new hw. If art was purged too, alone
-  or inside hw, its pieces stay in the basket.
-- **Should a purge call a folder incomplete for a renamed one that's inside it?** After `put
-  hw/essay`, `mv hw shelf/hw` and `put shelf`, a purge of the essay doesn't name shelf, since it would
-  have to read every folder in the basket. A rebuild of shelf does name the loss.
+- **Should root's copy of a patron's item take a file that the patron could only read through a group
+  or an access list?** It's refused as unreadable, since the basket doesn't know a patron's groups, and
+  the copy would be theirs. The patron can still copy it themselves.
 
 ## Rules that must always hold
 1. What I threw away comes back whole or is purged. It's never both, and never a part of it, even if
@@ -22,21 +15,28 @@
 5. A rebuilt folder gets the pieces that were in it at the time I chose, and no others.
 6. I'm told about everything that can no longer be recovered.
 7. Another patron can't use the basket to put files in my folders.
-8. A rebuild never puts a purged folder's pieces in somebody's new folder, unless `--to` says so.
+8. A rebuild never puts a purged folder's pieces in somebody's new folder, unless `--to` says so, or
+   the folder was another account's item and a patron can't see it.
 9. A rebuild names each piece that it leaves out as too new or renamed.
 10. A private folder that's made again is still private.
+11. A copy appears whole or not at all, and overwrites nothing, even if the purger runs or the power
+    fails.
+12. Finding and copying never change an item.
+13. Neither `find` nor `copy` shows or gives me anything from outside my own items, unless I'm root.
+14. A patron never gains a file that they couldn't read.
 
 ## Other rules
 - A discarded folder is never merged into a new one of its name. `--to` rebuilds it under another.
-- No file is taken out of a discarded folder, and asking for it names the folder to restore. So if a
-  piece was restored into a new folder that was then thrown away whole, a rebuild of the old folder
-  says that it's missing but not where it went, and a purge of the new one doesn't name the old.
-- An item belongs to the account that threw it away. Only that account and root can see, restore or
-  purge it.
+- No file is moved out of a discarded folder, and asking `restore` for it names the folder and suggests
+  `copy`. So if a piece was restored into a new folder that was then thrown away whole, a rebuild of
+  the old folder says that it's missing but not where it went, and a purge of the new one doesn't name
+  the old.
+- An item belongs to the account that threw it away. Only that account and root can see, restore,
+  copy or purge it.
 - Items from a session that's still going are purged too, but last.
-- There's no defence against a hostile patron beyond rule 7. They can choose any grace period, end
-  anyone's session, forge a size that makes `purge --free` stop early, or hold up root's commands for
-  45 s with a file lease.
+- There's no defence against a hostile patron beyond rules 7, 13 and 14. They can choose any grace
+  period, end anyone's session, forge a size that makes `purge --free` stop early, or hold up root's
+  commands for 45 s with a file lease.
 - A piece belongs at a time if it had been made by then, hadn't been thrown away before then, and no
   other piece was thrown away from its place, or with the folder above it, in between.
 - A piece doesn't belong at a time when it was in the basket, alone or inside its folder. One that
@@ -68,10 +68,13 @@
   restore made again in place of the purged one isn't something else. `restore-item` and a `restore`
   of the piece's own path use whatever folder is there, and so does a rebuild if the old one was
   removed without the basket.
+- So if hw has been purged and replaced, `restore hw/art` goes into the new hw if art is in the basket
+  as an item of its own. If art was purged too, alone or inside hw, its pieces stay in the basket.
 - Missing folders above a piece are made again with their old modes, but always open to their owner.
   Root also gives them their old owners. Folders above a `--to` path have to exist.
-- A link is thrown away as a link, and a restore follows none on the way to an origin. For `list`
-  and `restore`, with its `--to`, a link to a folder means the folder if it's typed with a final slash.
+- A link is thrown away as a link, and a restore follows none on the way to an origin. For `list`,
+  `restore`, `find` and `copy`, with their options, a link to a folder means the folder if it's typed
+  with a final slash.
 - When root restores a patron's item, it only goes into a folder that the patron owns, or into the
   folder above `--to` if that's root's. Nothing goes back into a folder that a third account has
   taken over. `restore-item --to` overrides both.
@@ -83,7 +86,8 @@
 - An item's size is the disk space that it took when it was thrown away, without what couldn't be
   read. A file with several hard links counts for its share.
 - A purge calls a folder in the basket incomplete if a purged item was ever thrown out of that very
-  folder, under any name, at any depth.
+  folder, under any name, at any depth. It doesn't for a folder that was moved into it afterward, but
+  a rebuild names that loss.
 - A purge that's killed has named every item that it deleted, and the next one may name the last of
   them again. The folders that it left incomplete may go unnamed, but a rebuild names their losses.
 - `purge` exits with 1 if it can't free as much as was asked. `--until-available` checks the disk
@@ -91,7 +95,35 @@
 - The record of a restored or purged item takes about 8 KiB until a purge forgets it, 90 days later.
   After that, a rebuild no longer reports that piece as lost, or knows that it was in the basket. A
   purged folder isn't forgotten while a piece of it is in the basket, and making it again restarts
-  its 90 days.
-- An item whose record is damaged is never purged. `list`, `restore` and `purge` name it and exit
-  with 1 until someone removes its folder from the basket's items/.
+  its 90 days. A patron's purge only knows of that patron's pieces.
+- An item whose record is damaged is never purged. `list`, `find`, `copy`, `restore` and `purge` name
+  it and exit with 1 until someone removes its folder from the basket's items/.
 - A path with control characters or bytes that aren't UTF-8 is printed with U+FFFD in their place.
+
+## Finding and copying
+- `find` ignores case by Unicode's full folding, so `strasse` finds `Straße`. Accents count, and so does
+  how they're encoded. A folder's final slash is no part of its path when rows are sorted.
+- An item's own row has the size in its record. A thing inside it is measured in the same way when
+  it's found, so a folder's size includes all that's below it.
+- `find` only names what it can't read if that's at, below or on the way to `--under`. An item that
+  leaves the basket while it's searched has no rows, apart from its own under `--history`.
+- Neither command follows a link inside an item, or enters a disk that's mounted there. Such a disk is
+  named as unreadable. Reading an item can update its access times.
+- `copy` never guesses. If an item may have the path but can't be looked into, it's named, and nothing
+  is copied until `--from` or `--session` rules it out.
+- A purged item may have had a path if it came from that path, or is a folder from above it.
+- A copy has the original's contents, modification times, modes and access lists, but no set-user-ID
+  or set-group-ID bit and no other attributes. Hard links become separate files.
+- Root's copy of a patron's item is that patron's, and what they already owned keeps its group. Anything
+  else in it, and each folder on the way, has to be open to everyone. An item that's no account's keeps
+  its owners. A patron's own copy keeps each group that they're in.
+- For whose folders a copy may go into, the folder that held the thing inside its item counts as the
+  one that it came from. `copy` makes no missing folder.
+- Every pipe, socket, device and unreadable part is named, and any of them refuses the whole copy.
+- "Thrown away separately" goes by the same rule as a purge's "incomplete", whatever `--from` and
+  `--session` say.
+- A copy holds up no purge or restore. It's refused if its item leaves the basket before it's made.
+- Only root can move a read-only folder. So a patron's copy of one can be written by its owner until
+  just after it appears, and stays so if it's cut off then.
+- What a killed copy left is freed first by the next purge of that account's or root's, unless that's
+  a dry run. It doesn't count toward `--free` or the total.
