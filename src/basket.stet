@@ -104,6 +104,21 @@ pub fn Basket.with_entry<T: Owned>(
   }
 }
 
+// Returns none if the item has left by the time that `look` ends, however that went. An item never
+// returns to its entry, so any other answer is about one that was in the basket throughout.
+pub fn Basket.while_held<T: Owned>(self, id: Id, look: fn(Entry) -> T fails io.Error) -> T? {
+  try @with_entry(id, entry => {
+    seen = look(entry) catch e {
+      if entry.has_item() { fail e }
+      return none
+    }
+
+    if entry.has_item() { some(seen) } else { none }
+  })
+}
+
+pub fn Entry.has_item(self) -> Bool { @folder.exists(item_name) }
+
 // Removes an entry that its item never reached, or has left. The caller holds its lock.
 pub fn Basket.remove_if_vacant(self, entry: Entry) {
   claim before io.Folder.remove_tree(folder, path, _) {

@@ -1,4 +1,6 @@
 // The commands, which print what happened and return an exit code.
+part finding
+
 import cli
 import io
 import printf
@@ -7,7 +9,7 @@ import ./basket { Basket, Contents }
 import ./discard { Terms }
 import ./display
 import ./inspect
-import ./item { Id, Identity, Item, State }
+import ./item { Id, Identity, Item, Session, State }
 import ./location { Location }
 import ./places
 import ./policy
@@ -15,6 +17,7 @@ import ./purge { Goal }
 import ./rebuild { Subject }
 import ./renames
 import ./restore { Displaced, Route }
+import ./search { Query, Thing }
 import ./sessions
 import ./vacancy { Vacancy }
 

@@ -51,6 +51,7 @@ type Command =
   | init  // make the shared folder
   | put(paths: Paths, Put)  // throw files or folders away
   | list(path: cli.File?, Listing)  // show what was thrown away, oldest first
+  | find(text: Text?, Find)  // show what has this text in its name, also inside folders
   | restore(path: cli.File, Restore)  // bring back a file, or rebuild a folder from its pieces
   | restore_item(id: Id, RestoreItem)  // bring back one item, by its id
   | end_session(name: Session)  // say that a session is over, so that its items are purged first
@@ -65,6 +66,12 @@ data Put {
 
 data Listing {
   history: Bool,  // also show what has left the basket
+}
+
+data Find {
+  under: cli.File?,   // only what was at or below this path
+  session: Session?,  // only this session's items
+  history: Bool,      // also show items that have left the basket, by their own names
 }
 
 data Restore {
@@ -94,6 +101,7 @@ fn Purge.goal(self) -> Goal {
 
 Options is cli.Cli { basket as "-b --basket DIR", command as "COMMAND" }
 Put is cli.Cli { session as "-s --session NAME" }
+Find is cli.Cli { under as "--under PATH", session as "-s --session NAME" }
 
 Restore is cli.Cli { at as "--at TIME" }
 
@@ -128,6 +136,8 @@ fn run(options: Options) -> u8 {
     :put(paths, how) =>
       this_run.put(paths, Terms { session: how.session, grace: how.grace, began: Clock.now() })
     :list(folder, how) => this_run.list(folder?.path() else "/", how.history)
+    :find(text, how) =>
+      this_run.find(text else "", how.under?.path() else "/", how.session, how.history)
     :restore(target, how) => {
       at = how.at.map(text => parse_time(text, local)) catch e { return cli.report(e) }
       this_run.restore(target.path(), at, how.to?.path())

@@ -106,6 +106,17 @@ pub fn rows(result: CommandResult) -> List<Text> {
   found
 }
 
+// The same for the rows that `find` and `copy` print, which have a seventh column.
+pub fn found_rows(result: CommandResult) -> List<Text> {
+  var found = List<Text>()
+  for line in result.stdout.lines() {
+    [_, status, _, _, _, path, _] = line.split('\t').list() else continue
+    found.push("{status.cut(' ').0} {path}")
+  }
+
+  found
+}
+
 // Returns the id from each row that has exactly that status.
 pub fn ids_with(result: CommandResult, status: Str) -> List<Text> {
   found = result.stdout.lines().filter(line => line.split('\t').get(1) == status)
