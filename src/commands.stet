@@ -6,6 +6,7 @@ import io
 import printf
 import zone { Zone }
 import ./basket { Basket, Contents }
+import ./branch { Problem }
 import ./discard { Terms }
 import ./display
 import ./inspect

@@ -62,7 +62,7 @@ pub fn is_another(folder: io.Folder, name: Str, seen: Traits) -> Bool {
 pub fn owner_of(found: Metadata) -> Account { Account { user: found.user, group: found.group } }
 
 // A file's blocks are only freed with its last name, so each name counts for a share of them.
-fn own_bytes(found: Metadata) -> Int {
+pub fn own_bytes(found: Metadata) -> Int {
   bytes = found.blocks * 512
   if found.kind is not :folder and found.links > 1 { bytes / found.links } else { bytes }
 }

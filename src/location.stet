@@ -1,4 +1,5 @@
 // Absolute paths in a single spelling, so that they can be compared and saved.
+import system
 
 // One name in a folder. Bytes that aren't UTF-8 are escaped as by `system.decode_file_name`.
 pub type Name = Text where is_name(it)
@@ -38,6 +39,9 @@ pub Location is Shown, FromText {
     Location { names }
   }
 }
+
+// The path as the disk spells it.
+pub fn Location.raw_bytes(self) -> List<u8> { system.raw_name_bytes(@text()) }
 
 // The root has a depth of 0.
 pub fn Location.depth(self) -> Size { @names.size }

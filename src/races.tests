@@ -4,7 +4,7 @@ import tasks
 import server/scenarios {
   CommandResult, main_host, power_loss, read_file, run_command, wait, write_file,
 }
-import ./scene { entry_names, rows, throw_away, tree, with_basket }
+import ./scene { entry_names, found_rows, rows, throw_away, tree, with_basket }
 
 const homework: [(Str, [u8])] = [("hw/essay", "1"), ("hw/art/cat", "2"), ("hw/art/dog", "3")]
 const whole: List<Text> = ["hw/art/cat=2", "hw/art/dog=3", "hw/essay=1"]
@@ -243,5 +243,21 @@ test "on a disk like NFS too, a purge that's cut off is finished by the next" wi
     second = run_command("purge --all")
     expect second.exit_code == 0 and left_in_basket().is_empty()
     expect Set.of(rows(first) + rows(second)).keys() == ["purged /here/{piece}"]
+  })
+}
+
+test "an item that leaves during a find has all of its rows or none, and is no error"
+    with scenarios {
+  with_basket(homework, () => {
+    write_file("notes", "")
+    _ = throw_away("hw --grace 0s")
+    _ = throw_away("notes")
+    wait(1s)
+    (command, status) = each(("purge --all", "purged"), ("restore hw", "restored"))
+    (find, other) = interleave("find --history", command)
+    expect find.exit_code == 0 and find.stderr == "" and other.exit_code == 0
+    everything = ["hw/", "hw/art/", "hw/art/cat", "hw/art/dog", "hw/essay", "notes"]
+    expect found_rows(find) == everything.map(path => "kept /here/{path}")
+      or found_rows(find) == ["{status} /here/hw/", "kept /here/notes"]
   })
 }

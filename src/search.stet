@@ -1,8 +1,10 @@
 // Looks for things in the basket's items, by their names and former paths.
-import file_details
+import file_trees
 import system
 import unicode
 import ./basket { Entry }
+import ./branch { Branch, Problem }
+import ./inspect
 import ./item { Item, Session }
 import ./location { Location }
 
@@ -31,12 +33,10 @@ pub data Thing {
   modified: Moment?,  // none if it has left the basket
 }
 
-fn raw_path(place: Location) -> List<u8> { system.raw_name_bytes("{place}") }
-
 fn Thing.of(piece: Item, modified: Moment?) -> Thing {
   traits = piece.record.traits
   Thing {
-    path: raw_path(piece.record.origin),
+    path: piece.record.origin.raw_bytes(),
     is_folder: traits.is_folder,
     bytes: traits.bytes,
     modified,
@@ -48,8 +48,42 @@ pub fn Query.in_history(self, gone: Item) -> Thing? {
   if @accepts_path(gone.record.origin) { Thing.of(gone, none) } else { none }
 }
 
-pub fn Query.in_held(self, entry: Entry, held: Item) -> List<Thing> {
-  if not @accepts_path(held.record.origin) { return [] }
-  found = file_details.metadata_in(entry.folder, basket.item_name) else return []
-  [Thing.of(held, found.modified.moment())]
+pub data Findings { things: List<Thing>, problems: List<Problem> }
+
+// Returns what matches in a held item, in the order of the paths' bytes.
+pub fn Query.in_held(self, entry: Entry, held: Item) -> Findings {
+  origin = held.record.origin
+  searched = Branch(origin, if origin.covers(@under) { @under } else { origin })
+  var things = List<Thing>()
+  var around = List<Measuring>()
+  problems = searched.walk(entry, met => {
+    if met.event is not :found(_) or searched.is_on_the_way(met) { return }
+    around.retain(folder => folder.depth < met.depth)
+    is_match = if branch.is_item(met) {
+      @accepts_path(origin)
+    } else {
+      @accepts_name(system.decode_file_name(met.name))
+    }
+
+    if not is_match and around.is_empty() { return }
+    found = file_trees.metadata_of(met) else return
+    modified = found.modified.moment()
+    if branch.is_item(met) { return things.push(Thing.of(held, modified)) }
+
+    bytes = inspect.own_bytes(found)
+    for folder in around { things[folder.position].bytes += bytes }
+    if not is_match { return }
+    is_folder = found.kind is :folder
+    if is_folder {
+      around.push(Measuring { depth: met.depth, position: things.size })
+    }
+
+    things.push(Thing { path: searched.former_path(met), is_folder, bytes, modified })
+  })
+
+  things.sort_by(thing => thing.path[..])
+  Findings { things, problems }
 }
+
+// A folder that matched, and that the walk is still inside.
+data Measuring { depth: Int, position: Size }
