@@ -41,7 +41,11 @@ const max_record_bytes = 1 << 20
 // The folder that an item came from had such a path too, with at least two bytes for each name.
 const max_origin_depth = 2048
 
-pub type Basket { pub readonly path: Path, pub readonly location: Location, items: io.Folder }
+pub type Basket {
+  pub readonly path: Path,
+  pub readonly location: Location,
+  pub readonly items: io.Folder,
+}
 
 // An item's open folder. Its record and its contents are both reached through this one handle.
 pub type Entry { pub readonly id: Id, pub readonly folder: io.Folder }

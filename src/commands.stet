@@ -7,6 +7,7 @@ import printf
 import zone { Zone }
 import ./basket { Basket, Contents }
 import ./branch { Problem }
+import ./copying
 import ./discard { Terms }
 import ./display
 import ./inspect
@@ -18,7 +19,7 @@ import ./purge { Goal }
 import ./rebuild { Subject }
 import ./renames
 import ./restore { Displaced, Route }
-import ./search { Query, Thing }
+import ./search { Part, Query, Thing }
 import ./sessions
 import ./vacancy { Vacancy }
 

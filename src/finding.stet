@@ -38,3 +38,61 @@ fn Run.find_in(edit self, found: Item, query: Query, with_history: Bool) -> Size
   @print_found(gone, thing)
   1
 }
+
+pub fn Run.copy_out(edit self, path: Path, from: Id?, session: Session?, to: Path?) {
+  contents = @contents()
+  if from is none and contents.damaged.any(damage => damage.may_pass) {
+    return @complain("no copy was made, since an item may have been missed. Try again")
+  }
+
+  place = places.locate_following_slash(path)
+  narrowed = contents.items.filter(found => {
+    found.record.origin.covers(place)
+      and (from is none or found.id == from)
+      and (session is none or found.record.session == session)
+  })
+
+  part = @only_part(narrowed, place) else return
+  chosen = to.map(new_path => places.locate_following_slash(new_path))
+  @copy_part(part, route(place, chosen, is_for_named_item: from is not none))
+}
+
+// Returns what's at `place` if exactly one of these items has it, and otherwise says why not.
+fn Run.only_part(edit self, items: [Item], place: Location) -> Part? {
+  var parts = List<Part>(), unreadable = 0
+  for holder in items {
+    if holder.state is not :held { continue }
+    looked = @basket.while_held(holder.id, entry => search.part_at(entry, holder, place)) catch e {
+      @complain("can't tell if item {holder.id} has {place}: {e}")
+      unreadable += 1
+      continue
+    }
+
+    if looked is some(some(part)) { parts.push(part) }
+  }
+
+  if parts.size == 1 and unreadable == 0 { return parts[0] }
+  for part in parts { @print_found(part.holder, part.thing()) }
+  if parts.size + unreadable > 1 {
+    @complain("more than one item may have {place}. Choose one with --from")
+  } else if unreadable == 0 {
+    @complain("nothing in the basket has {place}")
+  }
+
+  none
+}
+
+fn Run.copy_part(edit self, part: Part, way: Route) {
+  holder = part.holder
+  destination = display.path(way.destination(part.piece))
+  outcome = copying.copy_out(@basket, holder, part.piece, way) catch e {
+    return @complain("can't make a copy at {destination}: {e}")
+  }
+
+  match outcome {
+    :copied =>
+      Console.print(display.found_row(@local, holder, "copied to {destination}", part.thing()))
+    :obstructed(problems) => for problem in problems { @name_problem("copy", holder, problem) }
+    :item_left => @complain("nothing was copied, since item {holder.id} has left the basket")
+  }
+}

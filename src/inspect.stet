@@ -31,13 +31,17 @@ pub fn parents(location: Location, opened: io.Folder) -> List<Parent> {
       if depth == location.depth() {
         as_parent(file_details.metadata_of(opened), creation_time_of(opened.handle, opened, ""))
       } else {
-        found = file_details.metadata_in(root, path) else fail root.error(path, :missing)
-        as_parent(found, creation_time(root, path, found))
+        parent_at(root, path)
       }
     )
   }
 
   chain
+}
+
+pub fn parent_at(folder: io.Folder, path: Str) -> Parent {
+  found = file_details.metadata_in(folder, path) else fail folder.error(path, :missing)
+  as_parent(found, creation_time(folder, path, found))
 }
 
 fn as_parent(found: Metadata, created: Moment?) -> Parent {

@@ -11,8 +11,9 @@ import ./item { Id, Session }
 import ./purge { Amount, Goal }
 import ./restore
 import ./sessions
+import ./stage
 
-// Only these can change a file. None of them copies, or replaces anything outside the basket.
+// Only these can change a file. None of them replaces anything outside the basket.
 claim never uses files except [
   files.read,
   io.Folder.open_to_edit,
@@ -30,6 +31,11 @@ claim never uses files except [
   basket.Entry.purge,
   sessions.end,
   sessions.forget,
+  stage.Stage.new,
+  stage.Stage.add_file,
+  stage.Stage.sync,
+  stage.Stage.publish,
+  stage.Stage.tidy,
 ]
 
 // Each of those steps has one way in, so that caller's claims cover every use of it.
@@ -52,6 +58,7 @@ type Command =
   | put(paths: Paths, Put)  // throw files or folders away
   | list(path: cli.File?, Listing)  // show what was thrown away, oldest first
   | find(text: Text?, Find)  // show what has this text in its name, also inside folders
+  | copy_out(path: cli.File, CopyOut)  // copy a file or folder out of an item, which stays
   | restore(path: cli.File, Restore)  // bring back a file, or rebuild a folder from its pieces
   | restore_item(id: Id, RestoreItem)  // bring back one item, by its id
   | end_session(name: Session)  // say that a session is over, so that its items are purged first
@@ -72,6 +79,12 @@ data Find {
   under: cli.File?,   // only what was at or below this path
   session: Session?,  // only this session's items
   history: Bool,      // also show items that have left the basket, by their own names
+}
+
+data CopyOut {
+  from: Id?,          // the item to copy it from
+  session: Session?,  // only look in this session's items
+  to: cli.File?,      // a path for the copy, in place of the one that it had
 }
 
 data Restore {
@@ -100,8 +113,13 @@ fn Purge.goal(self) -> Goal {
 }
 
 Options is cli.Cli { basket as "-b --basket DIR", command as "COMMAND" }
+Command is cli.Cli { copy_out as "copy" }
 Put is cli.Cli { session as "-s --session NAME" }
 Find is cli.Cli { under as "--under PATH", session as "-s --session NAME" }
+
+CopyOut is cli.Cli {
+  from as "--from ID", session as "-s --session NAME", to as "--to PATH"
+}
 
 Restore is cli.Cli { at as "--at TIME" }
 
@@ -138,6 +156,8 @@ fn run(options: Options) -> u8 {
     :list(folder, how) => this_run.list(folder?.path() else "/", how.history)
     :find(text, how) =>
       this_run.find(text else "", how.under?.path() else "/", how.session, how.history)
+    :copy_out(wanted, how) =>
+      this_run.copy_out(wanted.path(), how.from, how.session, how.to?.path())
     :restore(target, how) => {
       at = how.at.map(text => parse_time(text, local)) catch e { return cli.report(e) }
       this_run.restore(target.path(), at, how.to?.path())

@@ -191,15 +191,18 @@ fn prepare(
     fail Displaced { place: vacant.place }
   }
 
+  if not may_enter(piece, route, folder, opened) { fail Refusal.not_their_folder }
+  opened
+}
+
+// Returns true if the owner of `opened`, which is the folder at `folder`, may be given the piece.
+pub fn may_enter(piece: Item, route: Route, folder: Location, opened: io.Folder) -> Bool {
   owner = file_details.metadata_of(opened).user
-  is_allowed = if route.to.covers(folder) {
-    may_place(piece, recorded, Process.user(), owner)
+  if route.to.covers(folder) {
+    may_place(piece, route.recorded_parent(piece, folder), Process.user(), owner)
   } else {
     route.is_for_named_item or may_place_as_told(piece, Process.user(), owner)
   }
-
-  if not is_allowed { fail Refusal.not_their_folder }
-  opened
 }
 
 // A patron can write anything in their own records, so staff don't take their word.

@@ -1,11 +1,13 @@
 // Looks for things in the basket's items, by their names and former paths.
+import file_details
 import file_trees
+import io
 import system
 import unicode
 import ./basket { Entry }
 import ./branch { Branch, Problem }
 import ./inspect
-import ./item { Item, Session }
+import ./item { Item, Record, Session }
 import ./location { Location }
 
 pub type Query { folded_text: Text, under: Location, session: Session? }
@@ -87,3 +89,38 @@ pub fn Query.in_held(self, entry: Entry, held: Item) -> Findings {
 
 // A folder that matched, and that the walk is still inside.
 data Measuring { depth: Int, position: Size }
+
+// What an item has at some path. `piece` describes it as if it had been thrown away alone.
+pub data Part { holder: Item, piece: Item, modified: Moment }
+
+pub fn Part.thing(self) -> Thing { Thing.of(@piece, @modified) }
+
+// Returns none if the item has nothing at `place`, which is at or below its origin.
+pub fn part_at(entry: Entry, holder: Item, place: Location) -> Part? {
+  record = holder.record
+  path = path_in_entry(record.origin, place)
+  seen = file_details.metadata_in(entry.folder, path) catch io.Error {
+    reason: :link | :not_folder,
+    ..,
+  } {
+    none
+  }
+
+  modified = (try seen).modified.moment()
+  if place == record.origin { return Part { holder, piece: holder, modified } }
+
+  var parents = record.parents
+  for depth in record.origin.depth()..place.depth() {
+    parents.push(
+      inspect.parent_at(entry.folder, path_in_entry(record.origin, place.ancestor(depth)))
+    )
+  }
+
+  traits = inspect.traits(entry.folder, path)
+  piece = Item { ..holder, record: Record { ..record, origin: place, parents, traits } }
+  Part { holder, piece, modified }
+}
+
+fn path_in_entry(origin: Location, place: Location) -> Text {
+  if place == origin { basket.item_name } else { "{basket.item_name}/{place.relative_to(origin)}" }
+}
