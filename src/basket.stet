@@ -432,7 +432,7 @@ pub fn Entry.purge(self, report: fn(Item)) -> Bool {
     io.Folder.rename,
     io.Folder.sync,
     io.Folder.remove_tree,
-    Entry.make_folders_writable,
+    make_folders_writable,
   ]
 
   _lock = @try_lock() else return false
@@ -466,15 +466,15 @@ fn Entry.make_claim_final(self) {
 
 fn Entry.destroy(self) {
   @folder.remove_tree(doomed_name) catch io.Error { reason: :denied, .. } {
-    @make_folders_writable()
+    make_folders_writable(@folder)
     @folder.remove_tree(doomed_name)
   }
 }
 
 // Only root can empty a read-only folder as it is.
-fn Entry.make_folders_writable(self) {
-  device = file_details.metadata_of(@folder).device
-  file_trees.walk_in(@folder, below => {
+pub fn make_folders_writable(top: io.Folder) {
+  device = file_details.metadata_of(top).device
+  file_trees.walk_in(top, below => {
     if below.event is not :found(:folder) { return :skip }
     if file_trees.metadata_of(below)?.device != device { return :skip }
     if FileControl.chmod_in(below.folder, below.name, 0o700) is :failed(reason) { fail reason }

@@ -14,6 +14,11 @@ pub type Branch {
 // Something that can't be read or copied, under the path that it had.
 pub data Problem { path: List<u8>, reason: Text }
 
+pub table Obstacle | message: Str {
+  other_disk       | "another disk is mounted there"
+  special          | "it's a pipe, a socket or a device"
+}
+
 pub fn Branch.new(origin: Location, top: Location) -> Branch {
   require origin.covers(top)
 
@@ -30,12 +35,17 @@ pub fn Branch.former_path(self, met: WalkEntry) -> List<u8> {
   concat([@origin, met.relative_path[basket.item_name.size..]])
 }
 
+// Returns the way down from the top of the branch, such as /art/cat.
+pub fn Branch.below_top(self, met: WalkEntry) -> [u8] {
+  met.relative_path[@way.sum(name => name.size + 1) - 1..]
+}
+
 // Calls `visit` for each folder on the way to the branch, and then for everything in it. Each
 // folder is visited again as it's left. Returns the parts that `visit` or the walk couldn't read.
-pub fn Branch.walk<E>(
+pub fn Branch.walk(
   self,
   entry: Entry,
-  visit: fn(WalkEntry) fails E | io.Error,
+  visit: fn(WalkEntry) fails io.Error | Obstacle,
 ) -> List<Problem> {
   device = file_details.metadata_of(entry.folder).device
   var problems = List<Problem>()
@@ -46,8 +56,13 @@ pub fn Branch.walk<E>(
     {
       check_readable(met, device)
       visit(met)
-    } catch io.Error(e) {
-      problems.push(Problem { path: @former_path(met), reason: "{e.reason}" })
+    } catch e {
+      reason: Text = match e {
+        io.Error(failure) => "{failure.reason}"
+        Obstacle(obstacle) => obstacle.message
+      }
+
+      problems.push(Problem { path: @former_path(met), reason })
       return :skip
     }
 
@@ -60,6 +75,6 @@ pub fn Branch.walk<E>(
 fn check_readable(met: WalkEntry, device: Int) {
   if met.event is :failed(reason) { fail file_trees.error_at(met, reason) }
   if met.event is :found(:folder) and file_trees.metadata_of(met)?.device != device {
-    fail file_trees.error_at(met, :cross_device)
+    fail Obstacle.other_disk
   }
 }

@@ -2,9 +2,10 @@
 import file_details
 import io
 import system { FileTime }
-import server/scenarios { read_file, run_command, write_file }
+import server/scenarios { main_host, read_file, run_command, wait, write_file }
 import ./scene {
-  entry_names, expect_refusal, found_rows, give, metadata, on_disk, throw_away, tree, with_basket,
+  entry_names, expect_refusal, found_rows, give, inside_here, likeness, metadata, on_disk,
+  throw_away, tree, with_basket,
 }
 
 const home: [(Str, [u8])] = [
@@ -123,5 +124,97 @@ test "a copy goes into no folder that a restore wouldn't" with scenarios {
     give("/basket/items/{id}", each(0, 1001))
     give("seat", 1001)
     expect_copy("seat/essay")
+  })
+}
+
+test "a folder is found and copied, and the home that it's in still comes back whole"
+    with scenarios {
+  with_basket(home, () => {
+    _ = throw_away("home --session pc3")
+    expect_no_copy("home/school/Essay.odt", "--to")
+    expect found_rows(run_command("copy home/school --to found")) == ["copied /here/home/school/"]
+    expect_no_copy("home/bank.pdf --to found/sums", "something has that name")
+    expect tree(".") == ["found/Essay.odt=draft\n", "found/sums=sums\n"]
+    expect run_command("restore home").exit_code == 0
+    expect tree("home") == ["bank.pdf=private\n", "school/Essay.odt=draft\n", "school/sums=sums\n"]
+  })
+}
+
+test "a copy keeps contents, times and modes, but no set-ID bit, and the item is as it was"
+    with scenarios {
+  with_basket([("top/a/b/tool", "#!"), ("top/a/empty", ""), ("top/a/z", "z")], () => {
+    zeros = "\0".repeat(300_000)
+    write_file("top/a/holes", "{zeros}x{zeros}")
+    write_file("top/a/{system.decode_file_name([u8(0xff), u8('\n')])}", "odd")
+    wait(1h)
+    on_disk(() => {
+      io.make_folders("top/a/bare")
+      file_details.make_symlink("../nowhere", "top/a/link")
+      file_details.make_hard_link("top/a/z", "top/a/z2")
+      file_details.chmod("top/a/b/tool", 0o6751)
+      file_details.chmod("top/a/empty", 0o400)
+      file_details.chmod("top/a/bare", 0o3777)
+      file_details.chmod("top/a/b", 0o500)
+      file_details.chmod("top/a", 0o2750)
+    })
+
+    path = each("top", "top/a", "top/a/b", "top/a/b/tool", "top/a/link", "top/a/bare")
+    expected = likeness(inside_here(path), 0o1777)
+    id = throw_away("top")
+    before = likeness("/basket/items/{id}")
+    wait(1h)
+    expect_copy("{path} --to made")
+    expect likeness("made") == expected
+    expect likeness("/basket/items/{id}") == before and entry_names() == [id]
+  })
+}
+
+test "a link is copied as a link, and nothing is copied through one" with scenarios {
+  with_basket([("home/a", ""), ("elsewhere/secret", "")], () => {
+    on_disk(() => file_details.make_symlink("/here/elsewhere", "home/out"))
+    _ = throw_away(each("home", "home/out"))
+    expect_no_copy("home/out/secret --to s", "nothing")
+    expect_copy("{each("home/out", "home/out/")} --to s")
+    expect on_disk(() => file_details.link_target("s")) == "/here/elsewhere".bytes
+  })
+}
+
+test "each part that can't be copied is named, and refuses the whole copy" with scenarios {
+  with_basket(
+    [("home/a/file", ""), ("home/b/file", ""), ("home/c/file", ""), ("home/d/file", "")],
+    () => {
+      on_disk(() => {
+        file_details.make_pipe("home/a/pipe", 0o600)
+        file_details.chmod("home/b/file", 0)
+        file_details.chmod("home/c", 0)
+      })
+
+      id = throw_away("home")
+      main_host().edit_disk(disk => disk.mount("/basket/items/{id}/item/d"))
+      for (path, why) in [
+        ("a/pipe", "it's a pipe"),
+        ("b/file", "access is denied"),
+        ("c", "access is denied"),
+        ("d", "another disk"),
+      ] {
+        for copied in ["home", "home/{path}"] {
+          expect_no_copy("{copied} --to made", "can't copy /here/home/{path} in item {id}: {why}")
+        }
+      }
+
+      expect_copy("home/a/file --to made")
+    },
+  )
+}
+
+test "a copy that fills the disk is refused, and gives the room back" with scenarios {
+  large = "x".repeat(64 << 10)
+  with_basket([("home/a/one", large), ("home/b/two", large)], () => {
+    on_disk(() => file_details.chmod("home/a", 0o500))
+    _ = throw_away("home")
+    room = each(0, 32, 96) << 10
+    main_host().edit_disk(disk => { disk.free_bytes = room })
+    expect_no_copy("home --to made", "full")
+    main_host().edit_disk(disk => { expect disk.free_bytes == room })
   })
 }

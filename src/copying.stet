@@ -2,8 +2,10 @@
 import file_details
 import file_trees { WalkEntry }
 import io
+import system
+import unix { Metadata }
 import ./basket { Basket, Entry }
-import ./branch { Branch, Problem }
+import ./branch { Branch, Obstacle, Problem }
 import ./item { Item }
 import ./location { Name }
 import ./places
@@ -66,12 +68,62 @@ fn open_destination(basket: Basket, piece: Item, route: Route) -> (io.Folder, Na
 
 // Returns what stands in the way. The copy is whole if there's nothing.
 fn fill(draft: Stage, entry: Entry, copied: Branch) -> List<Problem> {
-  copied.walk(entry, met => {
-    if not copied.is_on_the_way(met) { draft.add_file(open_original(met)) }
+  // Looking first finds every obstacle, before a large copy has taken up the shared disk.
+  obstacles = copied.walk(entry, met => { _ = open_original(copied, met) })
+  if not obstacles.is_empty() { return obstacles }
+
+  var is_spoiled = false, unfinished = 0, is_begun = false
+  problems = copied.walk(entry, met => {
+    if is_spoiled { return }
+    {
+      original = open_original(copied, met) else return
+      is_begun = true
+      below = copied.below_top(met)
+      match original {
+        :file(opened) => draft.add_file(below, opened)
+        :link(target, found) => draft.add_link(below, target, found)
+        :folder_begins => {
+          unfinished += 1
+          draft.begin_folder(below)
+        }
+        :folder_ends(opened) => {
+          unfinished -= 1
+          draft.finish_folder(below, opened)
+        }
+      }
+    } catch e {
+      is_spoiled = true
+      fail e
+    }
   })
+
+  // A program that's still running can move things inside the item, and a walk passes over those.
+  if problems.is_empty() and (unfinished != 0 or not is_begun) {
+    fail entry.folder.error(basket.item_name, :changed)
+  }
+
+  problems
 }
 
-fn open_original(met: WalkEntry) -> io.File {
-  if met.event is not :found(:file) { fail file_trees.error_at(met, :not_file) }
-  file_trees.open_entry(met) else fail file_trees.error_at(met, :missing)
+type Original = file(io.File) | link(List<u8>, Metadata) | folder_begins | folder_ends(io.File)
+
+// Returns none for a folder that's only on the way.
+fn open_original(copied: Branch, met: WalkEntry) -> Original? {
+  if copied.is_on_the_way(met) { return none }
+  match met.event {
+    :found(:file) => :file(open_as(:file, met))
+    :found(:link) => {
+      found = file_trees.metadata_of(met) else fail file_trees.error_at(met, :missing)
+      :link(file_trees.link_target_of(met), found)
+    }
+    :found(:folder) => :folder_begins
+    :leaving(_) => :folder_ends(open_as(:folder, met))
+    else => fail Obstacle.special
+  }
+}
+
+fn open_as(kind: system.FileKind, met: WalkEntry) -> io.File {
+  opened = file_trees.open_entry(met) else fail file_trees.error_at(met, :missing)
+  if file_details.metadata_of(opened).kind != kind { fail file_trees.error_at(met, :changed) }
+  opened
 }

@@ -33,9 +33,12 @@ claim never uses files except [
   sessions.forget,
   stage.Stage.new,
   stage.Stage.add_file,
+  stage.Stage.add_link,
+  stage.Stage.begin_folder,
+  stage.Stage.finish_folder,
   stage.Stage.sync,
   stage.Stage.publish,
-  stage.Stage.tidy,
+  stage.Stage.remove,
 ]
 
 // Each of those steps has one way in, so that caller's claims cover every use of it.

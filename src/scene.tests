@@ -88,6 +88,28 @@ pub fn tree(folder: Path) -> List<Text> {
   })
 }
 
+// Returns all that a copy has to keep of `top` and of each thing below it, as in
+// "/art/cat 644 1803891600000000000 a cat". Modes are cut down to `mask`.
+pub fn likeness(top: Path, mask: Int = 0o7777) -> List<Text> {
+  on_disk(() => {
+    var lines: List<Text> = [describe(top, "", mask)]
+    if file_details.metadata(top, false)?.kind != :folder { return lines }
+    for found in io.walk(top, _ => true) { lines.push(describe(found.path, found.name, mask)) }
+    lines
+  })
+}
+
+fn describe(path: Path, name: Str, mask: Int) -> Text {
+  found = file_details.metadata(path, false) else panic("{name} has gone")
+  contents: Text = match found.kind {
+    :file => io.read_text(path)
+    :link => "-> {system.decode_file_name(file_details.link_target(path))}"
+    else => found.kind.name
+  }
+
+  "/{name} {(found.mode & mask).to_radix(8)} {found.modified} {contents}"
+}
+
 // Throws one thing away, and returns its id.
 pub fn throw_away(arguments: Str) -> Text {
   result = run_command("put {arguments}")

@@ -7,6 +7,8 @@
 import codec
 import file_details { Opened }
 import io
+import system
+import unix { FileControl, Metadata }
 import ./basket { Basket }
 import ./item
 import ./rights
@@ -17,35 +19,77 @@ const copy_name = "copy"
 pub type Stage { name: Text, folder: io.Folder, lock: io.Lock }
 
 // Lends `work` a new stage, and then removes what's left of it.
-pub fn with_stage<T: Owned, E>(basket: Basket, work: fn(Stage) -> T fails E) -> T {
-  stage = Stage.new(basket)
+pub fn with_stage<T: Owned, E>(home: Basket, work: fn(Stage) -> T fails E) -> T {
+  stage = Stage.new(home)
   outcome = work(stage) catch e {
-    stage.tidy(basket)
+    stage.tidy(home)
     fail e
   }
 
-  stage.tidy(basket)
+  stage.tidy(home)
   outcome
 }
 
-fn Stage.new(basket: Basket) -> Stage {
+fn Stage.new(home: Basket) -> Stage {
   name = "{prefix}{codec.hex(Random.bytes(item.id_digits / 2))}"
-  file_details.make_folder("{basket.path}/items/{name}", 0o700, durable: false)
-  folder = basket.items.subfolder(name)
+  file_details.make_folder("{home.path}/items/{name}", 0o700, durable: false)
+  folder = home.items.subfolder(name)
   lock = folder.lock()
   Stage { name, folder, lock }
 }
 
 // A failure here says nothing about the copy.
-fn Stage.tidy(self, basket: Basket) {
-  basket.items.remove_tree(@name, durable: false) catch _ {}
+fn Stage.tidy(self, home: Basket) {
+  @remove(home) catch _ {}
 }
 
-pub fn Stage.add_file(self, original: io.File) {
-  made = @folder.create_new(copy_name, none, mode: 0o600)
-  original.fail_if_changed(() => original.read_with(chunk => made.add(chunk)))
+fn Stage.remove(self, home: Basket) {
+  home.items.remove_tree(@name, durable: false) catch io.Error { reason: :denied, .. } {
+    basket.make_folders_writable(@folder)
+    home.items.remove_tree(@name, durable: false)
+  }
+}
+
+// `below` is empty for the top of the copy, and is otherwise like /art/cat.
+fn path_of(below: [u8]) -> Text { "{copy_name}{system.decode_file_name(below)}" }
+
+pub fn Stage.add_file(self, below: [u8], original: io.File) {
+  made = @folder.create_new(path_of(below), none, mode: 0o600)
+  original.fail_if_changed(() => copy_contents(original, made))
   copy_metadata(original, made)
   made.close()
+}
+
+// Zeros are left as holes, or a sparse file that takes no room could fill the disk.
+fn copy_contents(original: io.File, made: io.File) {
+  var size = 0, written = 0
+  original.read_with(chunk => {
+    if chunk.any(byte => byte != 0) {
+      made.write_at(size, chunk)
+      written = size + chunk.size
+    }
+
+    size += chunk.size
+  })
+
+  if written < size { made.resize(size) }
+}
+
+pub fn Stage.add_link(self, below: [u8], target: [u8], original: Metadata) {
+  @folder.with_parent(path_of(below), (parent, name) => {
+    made = FileControl.any_link_in(target, parent.handle, system.raw_name_bytes(name))
+    if made is :failed(reason) { fail reason }
+    file_details.set_metadata(parent, name, modified: original.modified)
+  })
+}
+
+pub fn Stage.begin_folder(self, below: [u8]) {
+  @folder.make_folders(path_of(below), mode: 0o700, durable: false)
+}
+
+// This comes last, since filling a folder changes its time, and its mode may not allow that.
+pub fn Stage.finish_folder(self, below: [u8], original: io.File) {
+  copy_metadata(original, @folder.subfolder(path_of(below)))
 }
 
 fn copy_metadata(original: io.File, made: any Opened) {
@@ -59,5 +103,16 @@ fn copy_metadata(original: io.File, made: any Opened) {
 pub fn Stage.sync(self) { @folder.sync_tree() }
 
 pub fn Stage.publish(self, parent: io.Folder, name: Str) {
-  @folder.rename_new(copy_name, name, into: parent)
+  @folder.rename_new(copy_name, name, into: parent) catch e {
+    if e.reason is not :denied { fail e }
+    made = file_details.metadata_in(@folder, copy_name) else fail e
+    if made.kind is not :folder or (made.mode & 0o200) != 0 { fail e }
+
+    // Only root can move a read-only folder as it is.
+    top = @folder.subfolder(copy_name)
+    file_details.set_metadata(top, mode: made.mode | 0o200)
+    @folder.rename_new(copy_name, name, into: parent)
+    file_details.set_metadata(top, mode: made.mode)
+    top.sync()
+  }
 }
