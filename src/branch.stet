@@ -17,6 +17,7 @@ pub data Problem { path: List<u8>, reason: Text }
 pub table Obstacle | message: Str {
   other_disk       | "another disk is mounted there"
   special          | "it's a pipe, a socket or a device"
+  not_the_patrons  | "the patron who threw it away may not be able to read it"
 }
 
 pub fn Branch.new(origin: Location, top: Location) -> Branch {
@@ -28,6 +29,8 @@ pub fn Branch.new(origin: Location, top: Location) -> Branch {
 
 // Returns true for a folder between the item's entry and the top of the branch.
 pub fn Branch.is_on_the_way(self, met: WalkEntry) -> Bool { met.depth < @way.size }
+
+pub fn Branch.is_top(self, met: WalkEntry) -> Bool { met.depth == @way.size }
 
 pub fn is_item(met: WalkEntry) -> Bool { met.depth == 1 }
 

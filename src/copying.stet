@@ -3,13 +3,15 @@ import file_details
 import file_trees { WalkEntry }
 import io
 import system
-import unix { Metadata }
+import unix { Metadata, Process }
 import ./basket { Basket, Entry }
 import ./branch { Branch, Obstacle, Problem }
-import ./item { Item }
+import ./inspect
+import ./item { Account, Item }
 import ./location { Name }
 import ./places
 import ./restore { Route }
+import ./rights { Access }
 import ./stage { Stage }
 
 pub table Refusal  | message: LogLine {
@@ -31,7 +33,7 @@ pub fn copy_out(basket: Basket, holder: Item, piece: Item, route: Route) -> Outc
   _ = open_destination(basket, piece, route)
   copied = Branch(holder.record.origin, piece.record.origin)
   stage.with_stage(basket, draft => {
-    problems = basket.while_held(holder.id, entry => fill(draft, entry, copied))
+    problems = basket.while_held(holder.id, entry => fill(draft, entry, copied, holder.keeper))
       else return Outcome.item_left
     if not problems.is_empty() { return Outcome.obstructed(problems) }
     draft.sync()
@@ -67,28 +69,30 @@ fn open_destination(basket: Basket, piece: Item, route: Route) -> (io.Folder, Na
 }
 
 // Returns what stands in the way. The copy is whole if there's nothing.
-fn fill(draft: Stage, entry: Entry, copied: Branch) -> List<Problem> {
+fn fill(draft: Stage, entry: Entry, copied: Branch, keeper: Account?) -> List<Problem> {
+  patron = rights.patron(keeper, Process.user())
+
   // Looking first finds every obstacle, before a large copy has taken up the shared disk.
-  obstacles = copied.walk(entry, met => { _ = open_original(copied, met) })
+  obstacles = copied.walk(entry, met => { _ = open_original(copied, met, patron) })
   if not obstacles.is_empty() { return obstacles }
 
   var is_spoiled = false, unfinished = 0, is_begun = false
   problems = copied.walk(entry, met => {
     if is_spoiled { return }
     {
-      original = open_original(copied, met) else return
+      original = open_original(copied, met, patron) else return
       is_begun = true
       below = copied.below_top(met)
       match original {
-        :file(opened) => draft.add_file(below, opened)
-        :link(target, found) => draft.add_link(below, target, found)
+        :file(opened) => draft.add_file(below, opened, keeper)
+        :link(target, found) => draft.add_link(below, target, found, keeper)
         :folder_begins => {
           unfinished += 1
           draft.begin_folder(below)
         }
         :folder_ends(opened) => {
           unfinished -= 1
-          draft.finish_folder(below, opened)
+          draft.finish_folder(below, opened, keeper)
         }
       }
     } catch e {
@@ -107,11 +111,28 @@ fn fill(draft: Stage, entry: Entry, copied: Branch) -> List<Problem> {
 
 type Original = file(io.File) | link(List<u8>, Metadata) | folder_begins | folder_ends(io.File)
 
-// Returns none for a folder that's only on the way.
-fn open_original(copied: Branch, met: WalkEntry) -> Original? {
-  if copied.is_on_the_way(met) { return none }
+// Returns none for a folder that's only on the way. Root can read anything, so a copy that it makes
+// for a patron is held to that patron's rights. They can swap the names in their own item at any
+// moment, so it's always an open file or folder that's judged.
+fn open_original(copied: Branch, met: WalkEntry, patron: Account?) -> Original? {
+  is_on_the_way = copied.is_on_the_way(met)
+  if patron is not none {
+    if not branch.is_item(met) {
+      check_access(patron, folder_access(is_on_the_way or copied.is_top(met)), met.folder, met)
+    }
+
+    if met.event is :found(:folder) {
+      check_access(patron, folder_access(is_on_the_way), open_as(:folder, met).handle, met)
+    }
+  }
+
+  if is_on_the_way { return none }
   match met.event {
-    :found(:file) => :file(open_as(:file, met))
+    :found(:file) => {
+      opened = open_as(:file, met)
+      check_access(patron, :read_file, opened.handle, met)
+      :file(opened)
+    }
     :found(:link) => {
       found = file_trees.metadata_of(met) else fail file_trees.error_at(met, :missing)
       :link(file_trees.link_target_of(met), found)
@@ -120,6 +141,16 @@ fn open_original(copied: Branch, met: WalkEntry) -> Original? {
     :leaving(_) => :folder_ends(open_as(:folder, met))
     else => fail Obstacle.special
   }
+}
+
+fn folder_access(is_on_the_way: Bool) -> Access {
+  if is_on_the_way { :pass_through } else { :read_folder }
+}
+
+fn check_access(patron: Account?, access: Access, opened: system.OpenFile, met: WalkEntry) {
+  user = patron?.user else return
+  found = inspect.permissions(opened) catch reason { fail file_trees.error_at(met, reason) }
+  if not rights.surely_has(user, access, found) { fail Obstacle.not_the_patrons }
 }
 
 fn open_as(kind: system.FileKind, met: WalkEntry) -> io.File {

@@ -7,6 +7,7 @@ import unix { FileInfo, Metadata }
 import ./item { Account, Identity, Parent, Traits }
 import ./location { Location }
 import ./places
+import ./rights { Permissions }
 
 pub fn traits(folder: io.Folder, name: Str) -> Traits {
   found = file_details.metadata_in(folder, name) else fail folder.error(name, :missing)
@@ -64,6 +65,21 @@ pub fn is_another(folder: io.Folder, name: Str, seen: Traits) -> Bool {
 }
 
 pub fn owner_of(found: Metadata) -> Account { Account { user: found.user, group: found.group } }
+
+pub fn permissions(opened: system.OpenFile) -> Permissions {
+  found = match FileInfo.stat_of(opened) {
+    :ok(seen) => seen
+    :failed(reason) => fail reason
+  }
+
+  has_access_list = match FileInfo.get_attribute(opened, "system.posix_acl_access") {
+    :ok(_) => true
+    :failed(:missing | :unsupported) => false
+    :failed(reason) => fail reason
+  }
+
+  Permissions { owner: found.user, mode: found.mode, has_access_list }
+}
 
 // A file's blocks are only freed with its last name, so each name counts for a share of them.
 pub fn own_bytes(found: Metadata) -> Int {

@@ -8,9 +8,10 @@ import codec
 import file_details { Opened }
 import io
 import system
-import unix { FileControl, Metadata }
+import unix { FileControl, Metadata, Process }
 import ./basket { Basket }
-import ./item
+import ./inspect
+import ./item { Account }
 import ./rights
 
 const prefix = "copy-"
@@ -53,10 +54,11 @@ fn Stage.remove(self, home: Basket) {
 // `below` is empty for the top of the copy, and is otherwise like /art/cat.
 fn path_of(below: [u8]) -> Text { "{copy_name}{system.decode_file_name(below)}" }
 
-pub fn Stage.add_file(self, below: [u8], original: io.File) {
+// Here and below, `keeper` is whoever threw the item away.
+pub fn Stage.add_file(self, below: [u8], original: io.File, keeper: Account?) {
   made = @folder.create_new(path_of(below), none, mode: 0o600)
   original.fail_if_changed(() => copy_contents(original, made))
-  copy_metadata(original, made)
+  copy_metadata(original, made, keeper)
   made.close()
 }
 
@@ -75,29 +77,47 @@ fn copy_contents(original: io.File, made: io.File) {
   if written < size { made.resize(size) }
 }
 
-pub fn Stage.add_link(self, below: [u8], target: [u8], original: Metadata) {
+pub fn Stage.add_link(self, below: [u8], target: [u8], original: Metadata, keeper: Account?) {
+  owner = rights.owner_of_copy(inspect.owner_of(original), keeper, Process.user())
   @folder.with_parent(path_of(below), (parent, name) => {
     made = FileControl.any_link_in(target, parent.handle, system.raw_name_bytes(name))
     if made is :failed(reason) { fail reason }
-    file_details.set_metadata(parent, name, modified: original.modified)
+    file_details.set_metadata(
+      parent,
+      name,
+      modified: original.modified,
+      user: owner?.user,
+      group: owner?.group,
+    )
   })
 }
 
 pub fn Stage.begin_folder(self, below: [u8]) {
-  @folder.make_folders(path_of(below), mode: 0o700, durable: false)
+  // Given the whole path, make_folders would open every folder on it, which is slow in a deep tree.
+  @folder.with_parent(
+    path_of(below),
+    (parent, name) => parent.make_folders(name, mode: 0o700, durable: false),
+  )
 }
 
 // This comes last, since filling a folder changes its time, and its mode may not allow that.
-pub fn Stage.finish_folder(self, below: [u8], original: io.File) {
-  copy_metadata(original, @folder.subfolder(path_of(below)))
+pub fn Stage.finish_folder(self, below: [u8], original: io.File, keeper: Account?) {
+  copy_metadata(original, @folder.subfolder(path_of(below)), keeper)
 }
 
-fn copy_metadata(original: io.File, made: any Opened) {
+fn copy_metadata(original: io.File, made: any Opened, keeper: Account?) {
   found = file_details.metadata_of(original)
+  owner = rights.owner_of_copy(inspect.owner_of(found), keeper, Process.user())
 
   // With an access list, a mode means something else. This also keeps the group, where it may.
   _ = file_details.copy_permissions(original, made)
-  file_details.set_metadata(made, mode: rights.mode_of_copy(found.mode), modified: found.modified)
+  file_details.set_metadata(
+    made,
+    mode: rights.mode_of_copy(found.mode),
+    modified: found.modified,
+    user: owner?.user,
+    group: owner?.group,
+  )
 }
 
 pub fn Stage.sync(self) { @folder.sync_tree() }

@@ -1,0 +1,132 @@
+// Whose a copy is, and what a patron can get by one.
+import file_details
+import io
+import sim
+import unix { FakeProcess, Process }
+import server/scenarios { main_host, run_command }
+import ./scene { expect_refusal, give, inside_here, metadata, on_disk, throw_away, with_basket }
+
+const ann = 1001
+const bo = 1002
+const home: [(Str, [u8])] = [("home/mine", "Bo's"), ("home/lent/book", "secret")]
+
+fn set(path: Str, user: Int, group: Int, mode: Int) {
+  on_disk(() => {
+    file_details.chown(inside_here(path), user, group)
+    file_details.chmod(inside_here(path), mode)
+  })
+}
+
+// Bo's home, with a link of Ann's and a folder of hers that anyone can read.
+fn furnish_home() {
+  set("home", bo, bo, 0o700)
+  set("home/mine", bo, 50, 0o640)
+  set("home/lent", ann, ann, 0o755)
+  set("home/lent/book", ann, ann, 0o644)
+  on_disk(() => file_details.make_symlink("mine", "home/link"))
+  give("home/link", ann)
+}
+
+fn throw_away_as(user: Int) -> Text {
+  id = throw_away("home")
+  give("/basket/items/{id}", user)
+  id
+}
+
+fn owners_of_copy() -> List<Text> {
+  ["made", "made/mine", "made/lent", "made/lent/book", "made/link"].map(path => {
+    found = metadata(inside_here(path)) else panic("{path} wasn't copied")
+    "{found.user}:{found.group}"
+  })
+}
+
+test "root's copy keeps the owners, unless it's from a patron's item" with scenarios {
+  with_basket(home, () => {
+    furnish_home()
+    (keeper, mode, lent) = each((0, 0o700, ann), (bo, 0o700, bo), (bo, 0o777, ann))
+    id = throw_away_as(keeper)
+    on_disk(() => file_details.chmod("/basket/items/{id}", mode))
+    expect run_command("copy home --to made").exit_code == 0
+    expect owners_of_copy()
+      == ["{bo}:{bo}", "{bo}:50", "{lent}:{lent}", "{lent}:{lent}", "{lent}:{lent}"]
+  })
+}
+
+test "root gives a patron no file that they couldn't read, or couldn't reach" with scenarios {
+  with_basket(home, () => {
+    furnish_home()
+    (path, mode) = each(
+      ("home/lent/book", 0o600),
+      ("home/lent/book", 0o640),
+      ("home/lent/book", 0o604),
+      ("home/lent/book", 0o633),
+      ("home/lent", 0o700),
+      ("home/lent", 0o750),
+      ("home/lent", 0o744),
+    )
+
+    set(path, each(0, ann), each(0, bo), mode)
+    id = throw_away_as(bo)
+    for copied in ["home", "home/lent", "home/lent/book"] {
+      expect_refusal("copy {copied} --from {id} --to made", "/here/{path} in item {id}: the patron")
+      expect metadata("made") is none
+    }
+
+    expect run_command("copy home/mine --to made").exit_code == 0
+  })
+}
+
+test "a folder that a patron can only pass through gives up a file by name, and not its list"
+    with scenarios {
+  with_basket(home, () => {
+    furnish_home()
+    set("home/lent", ann, ann, 0o711)
+    _ = throw_away_as(bo)
+    expect_refusal("copy home/lent --to made", "the patron")
+    expect run_command("copy home/lent/book --to made").exit_code == 0
+  })
+}
+
+test "a patron who swaps names in their item during root's copy gains nothing" with scenarios {
+  with_basket([("home/a/file", "Bo's"), ("home/b/file", "secret")], () => {
+    for path in ["home", "home/a", "home/a/file"] { give(inside_here(path), bo) }
+    (mine, theirs, mode) = each(("a", "b", 0o700), ("a/file", "b/file", 0o600))
+    set("home/{theirs}", 0, 0, mode)
+    id = throw_away_as(bo)
+    operation = each(1..=260)
+    (_, swapped) = sim.pause_at_file_operation(
+      operation,
+      1m,
+      () => run_command("copy home/a --to made"),
+      _ => on_disk(() => io.Folder.open_to_edit("/basket/items/{id}/item").swap(mine, theirs)),
+    )
+
+    if operation == 260 { expect swapped is none }  // So no operation was left out.
+    if swapped is none or metadata("made") is not none {
+      expect scene.tree("made") == ["file=Bo's"]
+    }
+  })
+}
+
+test "a patron copies from their own items only, and the copy is theirs"
+    with scenarios, Process = FakeProcess.new() {
+  with_basket(home, () => {
+    furnish_home()
+    id = throw_away_as(bo)
+    copier = each(ann, bo)
+    give("/here", copier)
+    Process.own_user = copier
+    main_host().edit_disk(disk => {
+      disk.user = copier
+      disk.group = copier
+    })
+
+    if copier == ann {
+      expect_refusal("copy home --to made {each("", "--from {id}")}", "nothing")
+      expect metadata("made") is none
+    } else {
+      expect run_command("copy home --to made").stderr == ""
+      expect owners_of_copy().all(owner => owner.starts_with("{bo}:"))
+    }
+  })
+}
