@@ -21,6 +21,7 @@ import ./renames
 import ./restore { Displaced, Route }
 import ./search { Part, Query, Thing }
 import ./sessions
+import ./stage
 import ./vacancy { Vacancy }
 
 // One run of the program. A failure that concerns one item is reported, and the run goes on.
@@ -300,8 +301,11 @@ fn Run.folders_inside(edit self, pieces: [Item], way: Route, inodes: Set<Int>) -
 
 // Finishes the purges that were cut off, and then follows the policy until the goal is met.
 pub fn Run.purge(edit self, goal: Goal, is_dry_run: Bool) {
-  claim if is_dry_run { basket.Entry.purge never called }
+  claim if is_dry_run {
+    basket.Entry.purge never called and stage.remove_if_abandoned never called
+  }
 
+  if not is_dry_run { @free_abandoned_copies() }
   var needed = goal.bytes(@basket)
   items = @contents().items
   unfinished = items.filter(found => found.state is :purging)
@@ -332,6 +336,21 @@ pub fn Run.purge(edit self, goal: Goal, is_dry_run: Bool) {
   if needed is some(bytes) and bytes > 0 {
     @complain("{display.size(bytes)} short, since nothing else can be purged yet")
   }
+}
+
+// This comes first, so that no item is purged for the room that these take.
+fn Run.free_abandoned_copies(edit self) {
+  var has_freed = false
+  for name in stage.names(@basket) {
+    was_removed = stage.remove_if_abandoned(@basket, name) catch e {
+      @complain("can't remove the unfinished {name}: {e}")
+      continue
+    }
+
+    if was_removed { has_freed = true }
+  }
+
+  if has_freed { @basket.settle() }
 }
 
 // Returns true if its space has been freed. It's added to `lost` even if it then can't be deleted.

@@ -32,14 +32,50 @@ pub fn with_stage<T: Owned, E>(home: Basket, work: fn(Stage) -> T fails E) -> T 
 }
 
 fn Stage.new(home: Basket) -> Stage {
-  name = "{prefix}{codec.hex(Random.bytes(item.id_digits / 2))}"
-  file_details.make_folder("{home.path}/items/{name}", 0o700, durable: false)
-  folder = home.items.subfolder(name)
-  lock = folder.lock()
-  Stage { name, folder, lock }
+  loop {
+    name = "{prefix}{codec.hex(Random.bytes(item.id_digits / 2))}"
+    home.items.make_folders(name, mode: 0o700, durable: false)
+
+    // Until it's locked, a purge takes it for a leftover, and then anyone can use its name.
+    made = Stage.take_over(home, name) else continue
+    found = file_details.metadata_of(made.folder)
+    if found.user != Process.user() or (found.mode & 0o077) != 0 {
+      fail made.folder.error("", :denied)
+    }
+
+    return made
+  }
 }
 
-// A failure here says nothing about the copy.
+// Returns none if another run is using that stage, or has removed it.
+fn Stage.take_over(home: Basket, name: Str) -> Stage? {
+  {
+    folder = home.items.subfolder(name)
+    lock = folder.lock(0s)
+    if home.items.exists(name) { Stage { name, folder, lock } } else { none }
+  } catch io.Error { reason: :busy | :missing, .. } {
+    none
+  }
+}
+
+// The names of this user's stages, including those that are in use.
+pub fn names(home: Basket) -> List<Text> {
+  home.items.list_names().filter(name => {
+    name.starts_with(prefix)
+      and file_details.metadata_in(home.items, name) is some(found)
+      and found.kind is :folder
+      and basket.is_mine(found.user)
+  })
+}
+
+// Removes a stage whose run has died. Returns false if it's in use, or has gone.
+pub fn remove_if_abandoned(home: Basket, name: Str) -> Bool {
+  abandoned = Stage.take_over(home, name) else return false
+  abandoned.remove(home)
+  true
+}
+
+// A failure here says nothing about the copy, and the next purge tries again.
 fn Stage.tidy(self, home: Basket) {
   @remove(home) catch _ {}
 }
