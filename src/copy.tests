@@ -4,8 +4,8 @@ import io
 import system { FileTime }
 import server/scenarios { main_host, read_file, run_command, wait, write_file }
 import ./scene {
-  entry_names, expect_refusal, found_rows, give, inside_here, likeness, metadata, on_disk,
-  throw_away, tree, with_basket,
+  entry_names, expect_refusal, found_rows, give, inside_here, likeness, metadata, on_disk, rows,
+  throw_away, tree, with_basket, with_dated_basket,
 }
 
 const home: [(Str, [u8])] = [
@@ -216,5 +216,63 @@ test "a copy that fills the disk is refused, and gives the room back" with scena
     main_host().edit_disk(disk => { disk.free_bytes = room })
     expect_no_copy("home --to made", "full")
     main_host().edit_disk(disk => { expect disk.free_bytes == room })
+  })
+}
+
+test "a folder's copy lacks what was thrown away separately, and names it" with scenarios {
+  with_basket(home, () => {
+    sums = throw_away("home/school/sums")
+    _ = throw_away("home")
+    listed = run_command("list").stdout.lines()[0].split('\t').list().map(column => Text(column))
+    result = run_command("copy home/school --to found")
+    [own, piece] = result.stdout.lines() else panic("not two rows")
+    expect own.contains("\tcopied to /here/found\t") and result.exit_code == 0
+    expect piece == "{sums}\tthrown away separately\t{listed[2..].join("\t")}"
+    expect tree("found") == ["Essay.odt=draft\n"]
+  })
+}
+
+test "the pieces that are named are the held ones from that very folder, under any name"
+    with scenarios {
+  with_dated_basket([("home/hw/other", "")], () => {
+    _ = throw_away("home/hw/other home -s earlier")
+    wait(1s)
+    for name in ["old/art/cat", "old/back", "old/lost", "beside"] { write_file("home/{name}", "") }
+    _ = throw_away("home/old/art/cat home/old/back home/beside -s slips")
+    _ = throw_away("home/old/lost --grace 0s")
+    wait(1s)
+    for command in ["restore home/old/back", "purge --all"] {
+      expect run_command(command).exit_code == 0
+    }
+
+    on_disk(() => io.rename("home/old", "home/hw"))
+    _ = throw_away("home -s later")
+    expect rows(run_command("copy home/hw -s later --to a")) == ["thrown /here/home/old/art/cat"]
+    expect rows(run_command("copy home -s later --to b"))
+      == ["thrown /here/home/old/art/cat", "thrown /here/home/beside"]
+    expect rows(run_command("copy home/hw -s earlier --to c")) == ["thrown /here/home/hw/other"]
+    expect rows(run_command("copy home/hw/back --to d")).is_empty()
+  })
+}
+
+test "if no item has the path, each purged one that may have had it is named" with scenarios {
+  with_basket([("home/essay", "1"), ("home/sums", "2"), ("file", "3"), ("back/essay", "4")], () => {
+    _ = throw_away("home/sums file back --grace 0s -s a")
+    id = throw_away("home --grace 0s -s b")
+    wait(1s)
+    for command in ["restore back", "purge --all"] { expect run_command(command).exit_code == 0 }
+    result = run_command("copy home/essay --to e")
+    expect rows(result) == ["purged /here/home/"] and result.exit_code == 1
+    expect result.stderr.contains("nothing") and result.stderr.contains("{id} has been purged")
+    expect rows(run_command("copy home/sums")) == ["purged /here/home/sums", "purged /here/home/"]
+    expect rows(run_command("copy home/sums --from {id}")) == ["purged /here/home/"]
+    for arguments in ["home/essay -s a", "file/inside", "back/essay", "never"] {
+      expect_no_copy("{arguments} --to e", "nothing")
+    }
+
+    // One that's still held is no guess.
+    write_file("home/essay", "5")
+    _ = throw_away("home")
+    expect_copy("home/essay --to e")
   })
 }

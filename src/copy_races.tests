@@ -54,6 +54,8 @@ test "a copy whose item is purged or restored meanwhile is whole or refused" wit
         and metadata("made") is none
     }
 
+    is_named_as_purged = rows(copied) == ["purged /here/hw/"]
+    expect is_named_as_purged == (copied.exit_code == 1 and command == "purge --all")
     if command == "restore hw" { expect likeness("hw") == whole }
   })
 }

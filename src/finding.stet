@@ -54,7 +54,7 @@ pub fn Run.copy_out(edit self, path: Path, from: Id?, session: Session?, to: Pat
 
   part = @only_part(narrowed, place) else return
   chosen = to.map(new_path => places.locate_following_slash(new_path))
-  @copy_part(part, route(place, chosen, is_for_named_item: from is not none))
+  @copy_part(part, route(place, chosen, is_for_named_item: from is not none), contents.items)
 }
 
 // Returns what's at `place` if exactly one of these items has it, and otherwise says why not.
@@ -77,12 +77,13 @@ fn Run.only_part(edit self, items: [Item], place: Location) -> Part? {
     @complain("more than one item may have {place}. Choose one with --from")
   } else if unreadable == 0 {
     @complain("nothing in the basket has {place}")
+    for found in items { @name_if_purged(found, place) }
   }
 
   none
 }
 
-fn Run.copy_part(edit self, part: Part, way: Route) {
+fn Run.copy_part(edit self, part: Part, way: Route, items: [Item]) {
   holder = part.holder
   destination = display.path(way.destination(part.piece))
   outcome = copying.copy_out(@basket, holder, part.piece, way) catch e {
@@ -90,9 +91,23 @@ fn Run.copy_part(edit self, part: Part, way: Route) {
   }
 
   match outcome {
-    :copied =>
+    :copied => {
       Console.print(display.found_row(@local, holder, "copied to {destination}", part.thing()))
+      for piece in part.pieces_among(items) { @print(piece, "thrown away separately") }
+    }
     :obstructed(problems) => for problem in problems { @name_problem("copy", holder, problem) }
-    :item_left => @complain("nothing was copied, since item {holder.id} has left the basket")
+    :item_left => {
+      @complain("nothing was copied, since item {holder.id} has left the basket")
+      @name_if_purged(holder, part.piece.record.origin)
+    }
   }
+}
+
+// A purged folder can't be looked into, so it may have had anything below its origin.
+fn Run.name_if_purged(edit self, found: Item, place: Location) {
+  if not found.record.traits.is_folder and found.record.origin != place { return }
+  latest = if found.state is :held { @basket.find(found.id) else return } else { found }
+  if not latest.state.is_lost() { return }
+  @print(latest, "purged")
+  @complain("item {latest.id} has been purged, with whatever it had of {place}")
 }

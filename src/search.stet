@@ -6,6 +6,7 @@ import system
 import unicode
 import ./basket { Entry }
 import ./branch { Branch, Problem }
+import ./folders { Folders }
 import ./inspect
 import ./item { Item, Record, Session }
 import ./location { Location }
@@ -94,6 +95,12 @@ data Measuring { depth: Int, position: Size }
 pub data Part { holder: Item, piece: Item, modified: Moment }
 
 pub fn Part.thing(self) -> Thing { Thing.of(@piece, @modified) }
+
+// Returns the held items that were thrown out of this very folder, at any depth.
+pub fn Part.pieces_among(self, items: [Item]) -> List<Item> {
+  itself = Folders([@piece])
+  items.filter(other => other.state is :held and not itself.above(other.record).is_empty())
+}
 
 // Returns none if the item has nothing at `place`, which is at or below its origin.
 pub fn part_at(entry: Entry, holder: Item, place: Location) -> Part? {
