@@ -175,7 +175,7 @@ pub fn Run.restore(edit self, path: Path, chosen: Moment?, to: Path?) {
   if plan.wrappers.last_where(wrapper => wrapper.state is :held) is some(holder) {
     folder = display.path(holder.record.origin)
     return @complain(
-      "{target} was thrown away inside {folder}, which comes back whole. Restore that"
+      "{target} was thrown away inside {folder}, which comes back whole. Restore that, or use copy to get just this"
     )
   }
 

@@ -456,6 +456,7 @@ test "nothing is taken out of a folder that was thrown away whole" with scenario
   with_basket(homework, () => {
     _ = throw_away("hw/art/sketch hw")
     expect_refusal(each("restore hw/notes", "restore hw/art --at 2027-03-01"), "inside /here/hw,")
+    expect_refusal("restore hw/notes", "comes back whole. Restore that, or use copy")
     expect_refusal("restore hw/never", "nothing from")
     expect tree(".").is_empty()
   })
