@@ -116,7 +116,7 @@
   or set-group-ID bit and no other attributes. Hard links become separate files.
 - Root's copy of a patron's item is that patron's, and what they already owned keeps its group. Anything
   else in it, and each folder on the way, has to be open to everyone. An item that's no account's keeps
-  its owners. A patron's own copy keeps each group that they're in.
+  its owners, and all of it has to be open. A patron's own copy keeps each group that they're in.
 - For whose folders a copy may go into, the folder that held the thing inside its item counts as the
   one that it came from. `copy` makes no missing folder.
 - Every pipe, socket, device and unreadable part is named, and any of them refuses the whole copy.

@@ -70,17 +70,15 @@ fn open_destination(basket: Basket, piece: Item, route: Route) -> (io.Folder, Na
 
 // Returns what stands in the way. The copy is whole if there's nothing.
 fn fill(draft: Stage, entry: Entry, copied: Branch, keeper: Account?) -> List<Problem> {
-  patron = rights.patron(keeper, Process.user())
-
   // Looking first finds every obstacle, before a large copy has taken up the shared disk.
-  obstacles = copied.walk(entry, met => { _ = open_original(copied, met, patron) })
+  obstacles = copied.walk(entry, met => { _ = open_original(copied, met, keeper) })
   if not obstacles.is_empty() { return obstacles }
 
   var is_spoiled = false, unfinished = 0, is_begun = false
   problems = copied.walk(entry, met => {
     if is_spoiled { return }
     {
-      original = open_original(copied, met, patron) else return
+      original = open_original(copied, met, keeper) else return
       is_begun = true
       below = copied.below_top(met)
       match original {
@@ -111,18 +109,18 @@ fn fill(draft: Stage, entry: Entry, copied: Branch, keeper: Account?) -> List<Pr
 
 type Original = file(io.File) | link(List<u8>, Metadata) | folder_begins | folder_ends(io.File)
 
-// Returns none for a folder that's only on the way. Root can read anything, so a copy that it makes
-// for a patron is held to that patron's rights. They can swap the names in their own item at any
-// moment, so it's always an open file or folder that's judged.
-fn open_original(copied: Branch, met: WalkEntry, patron: Account?) -> Original? {
+// Returns none for a folder that's only on the way. A patron can swap the names in their own item
+// at any moment, so it's always an open file or folder whose rights are judged.
+fn open_original(copied: Branch, met: WalkEntry, keeper: Account?) -> Original? {
   is_on_the_way = copied.is_on_the_way(met)
-  if patron is not none {
+  is_for_patron = rights.is_for_patron(keeper, Process.user())
+  if is_for_patron {
     if not branch.is_item(met) {
-      check_access(patron, folder_access(is_on_the_way or copied.is_top(met)), met.folder, met)
+      check_access(keeper, folder_access(is_on_the_way or copied.is_top(met)), met.folder, met)
     }
 
     if met.event is :found(:folder) {
-      check_access(patron, folder_access(is_on_the_way), open_as(:folder, met).handle, met)
+      check_access(keeper, folder_access(is_on_the_way), open_as(:folder, met).handle, met)
     }
   }
 
@@ -130,7 +128,7 @@ fn open_original(copied: Branch, met: WalkEntry, patron: Account?) -> Original? 
   match met.event {
     :found(:file) => {
       opened = open_as(:file, met)
-      check_access(patron, :read_file, opened.handle, met)
+      if is_for_patron { check_access(keeper, :read_file, opened.handle, met) }
       :file(opened)
     }
     :found(:link) => {
@@ -147,10 +145,9 @@ fn folder_access(is_on_the_way: Bool) -> Access {
   if is_on_the_way { :pass_through } else { :read_folder }
 }
 
-fn check_access(patron: Account?, access: Access, opened: system.OpenFile, met: WalkEntry) {
-  user = patron?.user else return
+fn check_access(keeper: Account?, access: Access, opened: system.OpenFile, met: WalkEntry) {
   found = inspect.permissions(opened) catch reason { fail file_trees.error_at(met, reason) }
-  if not rights.surely_has(user, access, found) { fail Obstacle.not_the_patrons }
+  if not rights.surely_has(keeper?.user, access, found) { fail Obstacle.not_the_patrons }
 }
 
 fn open_as(kind: system.FileKind, met: WalkEntry) -> io.File {

@@ -43,9 +43,8 @@ fn owners_of_copy() -> List<Text> {
 test "root's copy keeps the owners, unless it's from a patron's item" with scenarios {
   with_basket(home, () => {
     furnish_home()
-    (keeper, mode, lent) = each((0, 0o700, ann), (bo, 0o700, bo), (bo, 0o777, ann))
-    id = throw_away_as(keeper)
-    on_disk(() => file_details.chmod("/basket/items/{id}", mode))
+    (keeper, lent) = each((0, ann), (bo, bo))
+    _ = throw_away_as(keeper)
     expect run_command("copy home --to made").exit_code == 0
     expect owners_of_copy()
       == ["{bo}:{bo}", "{bo}:50", "{lent}:{lent}", "{lent}:{lent}", "{lent}:{lent}"]
@@ -73,6 +72,22 @@ test "root gives a patron no file that they couldn't read, or couldn't reach" wi
     }
 
     expect run_command("copy home/mine --to made").exit_code == 0
+  })
+}
+
+test "an item that's no account's keeps its owners, and only gives up what's open to everyone"
+    with scenarios {
+  with_basket(home, () => {
+    furnish_home()
+    set("home", bo, bo, 0o755)
+    owner = each(0, ann, bo)
+    mode = each(0o755, 0o700)
+    set("home/lent", owner, owner, mode)
+    id = throw_away_as(owner)
+    on_disk(() => file_details.chmod("/basket/items/{id}", 0o777))
+    command = "copy home/lent/book --from {id} --to made"
+    if mode == 0o700 { return expect_refusal(command, "the patron") }
+    expect run_command(command).exit_code == 0 and metadata("made")?.user == ann
   })
 }
 
