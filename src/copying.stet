@@ -30,6 +30,31 @@ pub type Outcome = copied | item_left | obstructed(List<Problem>)
 
 // Copies `piece`, which is the item `holder` or a part of it.
 pub fn copy_out(basket: Basket, holder: Item, piece: Item, route: Route) -> Outcome {
+  // Nothing is published unless it met no obstacle, and has since been synced.
+  claim before Stage.publish(_, _, _) {
+    last fill returned problems
+      and problems.is_empty()
+      and after fill returned _ { io.Folder.sync_tree returned _ }
+  }
+
+  // The item was still there after it had been read, so no purge had begun to delete it.
+  claim before Stage.publish(_, _, _) {
+    after fill returned _ {
+      any Entry.has_item(entry) returned true { entry.id == holder.id }
+    }
+  }
+
+  // It goes where the route says, into a folder that has been checked as for a restore.
+  claim before Stage.publish(_, parent, name) {
+    restore.was_checked(parent, piece, route) and any places.open_folder(folder) returned opened {
+      identical(opened, parent)
+        and folder.names + [name]
+          == route.to.names + piece.record.origin.names[route.from.names.size..]
+    }
+  }
+
+  claim if succeeds and result is :copied { Stage.publish returned _ }
+
   _ = open_destination(basket, piece, route)
   copied = Branch(holder.record.origin, piece.record.origin)
   stage.with_stage(basket, draft => {
@@ -70,6 +95,16 @@ fn open_destination(basket: Basket, piece: Item, route: Route) -> (io.Folder, Na
 
 // Returns what stands in the way. The copy is whole if there's nothing.
 fn fill(draft: Stage, entry: Entry, copied: Branch, keeper: Account?) -> List<Problem> {
+  // Root only copies a file from anyone else's item if they have the right to read that very file.
+  claim before Stage.add_file(_, _, file, given) {
+    given == keeper
+      and (keeper?.user == 0
+        or (last Process.user returned copier and copier != 0)
+        or (last inspect.permissions(judged) returned found
+          and identical(judged, file.handle)
+          and rights.surely_has(keeper?.user, :read_file, found)))
+  }
+
   // Looking first finds every obstacle, before a large copy has taken up the shared disk.
   obstacles = copied.walk(entry, met => { _ = open_original(copied, met, keeper) })
   if not obstacles.is_empty() { return obstacles }

@@ -10,6 +10,8 @@ fn Run.name_problem(edit self, verb: Str, holder: Item, problem: Problem) {
 }
 
 pub fn Run.find(edit self, text: Str, under: Path, session: Session?, with_history: Bool) {
+  claim never uses files except [files.read, io.Folder.open_to_edit]
+
   query = Query(text, places.locate_following_slash(under), session)
   var matches = 0
   for found in @contents().items {
@@ -40,6 +42,25 @@ fn Run.find_in(edit self, found: Item, query: Query, with_history: Bool) -> Size
 }
 
 pub fn Run.copy_out(edit self, path: Path, from: Id?, session: Session?, to: Path?) {
+  // It moves and deletes nothing of an item's. All that it changes is by way of its stage.
+  claim never uses files except [
+    files.read,
+    io.Folder.open_to_edit,
+    stage.Stage.new,
+    stage.Stage.add_file,
+    stage.Stage.add_link,
+    stage.Stage.begin_folder,
+    stage.Stage.finish_folder,
+    stage.Stage.sync,
+    stage.Stage.publish,
+    stage.Stage.remove,
+  ]
+
+  // Whose folder it is only goes unchecked if the user chose both the item and its place.
+  claim before copying.copy_out(_, _, _, way) {
+    (if to is none { is_checked_throughout(way) }) and if from is none { not way.is_for_named_item }
+  }
+
   contents = @contents()
   if from is none and contents.damaged.any(damage => damage.may_pass) {
     return @complain("no copy was made, since an item may have been missed. Try again")

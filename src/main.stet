@@ -6,6 +6,7 @@ import system
 import zone { Zone }
 import ./basket { Basket }
 import ./commands { Run }
+import ./copying
 import ./discard { Grace, Terms }
 import ./item { Id, Session }
 import ./purge { Amount, Goal }
@@ -49,6 +50,7 @@ claim never uses basket.Entry.note_stand_in except [basket.Basket.make_folder]
 claim never uses basket.Entry.receive except [discard.discard]
 claim never uses basket.Entry.save_record except [discard.discard]
 claim never uses basket.Entry.purge except [commands.Run.purge_item]
+claim never uses stage.Stage.publish except [copying.copy_out]
 
 // A trash folder that cleanup scripts, patrons and a purger can use at the same time.
 data Options {

@@ -98,7 +98,7 @@ fn occupant(basket: Basket, vacant: Vacancy) -> Occupant {
 }
 
 // The open folder's owner has been checked, unless the user chose both the item and its place.
-spec fn was_checked(parent: io.Folder, piece: Item, route: Route) -> Bool {
+pub spec fn was_checked(parent: io.Folder, piece: Item, route: Route) -> Bool {
   any places.open_folder(folder) returned opened {
     identical(opened, parent) and is_checked_as(folder, parent, piece, route)
   }

@@ -159,6 +159,28 @@ fn copy_metadata(original: io.File, made: any Opened, keeper: Account?) {
 pub fn Stage.sync(self) { @folder.sync_tree() }
 
 pub fn Stage.publish(self, parent: io.Folder, name: Str) {
+  // Outside the stage, all that it does is a rename that can't replace anything.
+  claim never uses files except [
+    files.read,
+    io.Folder.rename_new,
+    file_details.set_metadata,
+    io.Folder.sync,
+  ]
+  claim before io.Folder.rename_new(source, from, to, durable, into) {
+    identical(source, @folder)
+      and from == copy_name
+      and to == name
+      and durable
+      and into is some(folder)
+      and identical(folder, parent)
+  }
+
+  claim before file_details.set_metadata<io.Folder>(changed, _, _, _, _, _, _) {
+    any io.Folder.subfolder(above, _) returned opened {
+      identical(above, @folder) and identical(opened, changed)
+    }
+  }
+
   @folder.rename_new(copy_name, name, into: parent) catch e {
     if e.reason is not :denied { fail e }
     made = file_details.metadata_in(@folder, copy_name) else fail e
