@@ -80,6 +80,32 @@ test "of two copies to one name, exactly one gets it" with scenarios {
   })
 }
 
+test "a copy doesn't follow a folder that's thrown away while the copy is being made"
+    with scenarios {
+  with_basket([("hw/essay", "1"), ("desk/pen", "2")], () => {
+    _ = throw_away("hw")
+    operation = each(1..=operation_count)
+    (copied, during) = sim.pause_at_file_operation(
+      operation,
+      1m,
+      () => run_command("copy hw/essay --to desk/essay"),
+      _ => {
+        is_written =
+          tree("/basket/items").any(file => file.ends_with("/copy=1")) or tree("desk").size == 2
+        (throw_away("desk"), is_written)
+      },
+    )
+
+    if operation == operation_count { expect during is none }
+    (desk, was_written) = during else return
+    if not was_written { expect copied.exit_code == 1 }
+
+    // If it's that close, the copy counts as having come first.
+    expect tree("/basket/items/{desk}/item")
+      == if copied.exit_code == 0 { ["essay=1", "pen=2"] } else { ["pen=2"] }
+  })
+}
+
 test "among three copies, a restore and a purger, each copy is whole or refused" with scenarios {
   with_basket(homework, () => {
     whole = likeness("hw")

@@ -1,5 +1,5 @@
 #!/usr/bin/env python3
-"""Runs real cleanups, restores and purgers at once, kills some, and accounts for every item."""
+"""Runs real cleanups, copies, restores and purgers at once, kills some, and accounts for every item."""
 import os
 import random
 import subprocess
@@ -44,6 +44,21 @@ def restore(patron):
     return run("restore", f"patron{patron}/hw").returncode == 0
 
 
+def copy(patron):
+    """Copies a patron's folder twice. The first run is killed, and either may lose its item."""
+    run_and_kill("copy", f"patron{patron}/hw", "--to", f"patron{patron}/killed")
+    result = run("copy", f"patron{patron}/hw", "--to", f"patron{patron}/copy")
+    assert result.returncode == 0 or "nothing" in result.stderr, result.stderr
+    found = run("find", "--session", f"s{patron}")
+    assert len(found.stdout.splitlines()) == FILES + 1 or "nothing" in found.stderr, found.stderr
+    assert "can't" not in found.stderr, found.stderr
+    return result.returncode == 0
+
+
+def contents(folder):
+    return {file.name: file.read_text() for file in folder.iterdir()}
+
+
 def purge():
     run_and_kill("purge", "--all")
     result = run("purge", "--all")
@@ -51,13 +66,15 @@ def purge():
 
 
 assert run("init").returncode == 0
-with ThreadPoolExecutor(8) as pool:
+with ThreadPoolExecutor(8) as pool, ThreadPoolExecutor(4) as copiers:
     list(pool.map(clean_up, range(PATRONS)))
     time.sleep(1.1)
+    copies = copiers.map(copy, reversed(range(PATRONS)))
     purgers = [pool.submit(purge) for _ in range(2)]
     restored = list(pool.map(restore, range(PATRONS)))
     for purger in purgers:
         purger.result()
+    copied = list(copies)[::-1]
 
 assert run("purge", "--all").returncode == 0
 rows = [line.split("\t") for line in run("list", "--history").stdout.splitlines()]
@@ -66,11 +83,15 @@ assert len(rows) == PATRONS
 for patron in range(PATRONS):
     folder = Path(f"patron{patron}/hw")
     if restored[patron]:
-        assert {file.name: file.read_text() for file in folder.iterdir()} == homework(patron)
+        assert contents(folder) == homework(patron)
         assert status[f"s{patron}"] == "restored"
     else:
         assert not folder.exists() and status[f"s{patron}"] == "purged"
         assert patron % 4 != 0, "purged within its grace period"
+    assert folder.with_name("copy").exists() == copied[patron]
+    for made in folder.parent.iterdir():
+        assert made.name in ("hw", "copy", "killed") and contents(made) == homework(patron)
 
+assert len(list(Path("basket/items").iterdir())) == PATRONS, "a killed copy wasn't freed"
 assert not list(Path("basket").glob("items/*/item")) + list(Path("basket").glob("items/*/doomed"))
-print(f"{sum(restored)} restored, {PATRONS - sum(restored)} purged")
+print(f"{sum(restored)} restored, {PATRONS - sum(restored)} purged, {sum(copied)} copied")

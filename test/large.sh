@@ -17,6 +17,12 @@ cp -R home expected
 "$PROGRAM" restore home > out
 diff -r expected home
 
+"$PROGRAM" put home > out
+[ "$("$PROGRAM" find | wc -l)" = 1021 ] || fail "some files aren't found"
+"$PROGRAM" copy home --to copied > out
+diff -r expected copied
+"$PROGRAM" restore home > out
+
 "$PROGRAM" put home/*/* --grace 0s > out
 sleep 1.1
 
