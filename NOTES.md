@@ -110,7 +110,7 @@
 - Neither command follows a link inside an item, or enters a disk that's mounted there. Such a disk is
   named as unreadable. Reading an item can update its access times.
 - `copy` never guesses. If an item may have the path but can't be looked into, it's named, and nothing
-  is copied until `--from` or `--session` rules it out.
+  is copied until `--from` or `--session` rules it out. One whose record is damaged is only named.
 - A purged item may have had a path if it came from that path, or is a folder from above it.
 - A copy has the original's contents, modification times, modes and access lists, but no set-user-ID
   or set-group-ID bit and no other attributes. Hard links become separate files.
@@ -123,6 +123,8 @@
 - "Thrown away separately" goes by the same rule as a purge's "incomplete", whatever `--from` and
   `--session` say.
 - A copy holds up no purge or restore. It's refused if its item leaves the basket before it's made.
+- The destination is checked again once the copy is ready. If its folder is thrown away in the instant
+  after that, the copy counts as having come first, and goes with it.
 - Only root can move a read-only folder. So a patron's copy of one can be written by its owner until
   just after it appears, and stays so if it's cut off then.
 - What a killed copy left is freed first by the next purge of that account's or root's, unless that's

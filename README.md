@@ -15,6 +15,9 @@ record has none, nothing is guessed: a rebuild doesn't name the pieces that went
 and a purge doesn't call the folder incomplete. There a new folder can also pass for one that was
 made in place of a purged folder, if it gets that one's inode.
 
+A patron's rebuild can't know of root's purged folders, since a patron doesn't see root's items. So it
+can put a piece of such a folder into a new one of the same name. Staff's rebuild knows, and doesn't.
+
     export WASTEBASKET="$PWD/basket"
     wastebasket init
     mkdir hw && echo draft > hw/essay && echo sums > hw/maths
@@ -25,6 +28,8 @@ made in place of a purged folder, if it gets that one's inode.
     wastebasket end-session pc3-0109
 
     wastebasket list
+    wastebasket find MATHS                                  # it's inside hw
+    wastebasket copy hw/maths --to maths                    # hw stays in the basket, whole
     wastebasket purge --all                                 # frees nothing: both are in their grace
     wastebasket restore hw --at "$earlier"                  # hw is back, with both files
 
@@ -33,14 +38,16 @@ made in place of a purged folder, if it gets that one's inode.
 | `init` | Makes the basket. Every account that may enter its folder can use it |
 | `put PATH… [--session NAME] [--grace 7d]` | Throws things away, and prints each one's id and how long it's safe |
 | `list [PATH] [--history]` | Prints id, status, time, size, session and origin, with tabs between them. `--history` adds what was restored or purged |
+| `find [TEXT] [--under PATH] [--session NAME] [--history]` | Prints a row for each item, and each thing inside one, whose own name contains TEXT in any case. It has `list`'s columns, and then when it was modified. `--history` adds restored and purged items, by their own names |
+| `copy PATH [--from ID] [--session NAME] [--to PATH]` | Copies the file, link or folder that was at PATH out of an item, which stays. If several items have it, it prints them and copies nothing. It names the pieces of a folder that were thrown away separately |
 | `restore PATH [--at TIME] [--to PATH]` | Brings back what was at PATH at that time. With no time, it undoes the last `put` there. It names the pieces that are lost, too new, or from before their folder was renamed |
 | `restore-item ID [--to PATH]` | Brings back one item |
 | `end-session NAME` | Says that a session is over |
-| `purge --free SIZE`, `--until-available SIZE` or `--all` | Deletes items whose grace is over: ended sessions first, and then by size times age. It prints each loss, and each folder that's now incomplete. It also takes `--dry-run` and `--forget-after 90d` |
+| `purge --free SIZE`, `--until-available SIZE` or `--all` | Deletes items whose grace is over: ended sessions first, and then by size times age. It prints each loss, and each folder that's now incomplete, and frees what killed copies left. It also takes `--dry-run` and `--forget-after 90d` |
 
-The exit code is 0 if all was done, 1 if anything was refused, lost or failed, and 2 for a wrong
-command line. A rebuild or a purge that was cut off is finished by running it again. NOTES.md has the
-finer rules.
+The exit code is 0 if all was done, 1 if anything was refused, lost or failed or nothing was found,
+and 2 for a wrong command line. A rebuild or a purge that was cut off is finished by running it again.
+NOTES.md has the finer rules.
 
 ## What's proved
 The proofs are about the calls that one run makes. They take the kernel's rename, sync and locks on
@@ -104,6 +111,24 @@ trust, and say nothing about two runs at once.
 - Whose item it is goes by who owns its entry, and only if nobody else can write there. Passing that
   on to the restore is only tested.
 
+**Finding and copying**
+- `find` only opens and reads. `copy` only changes files by the steps that make, fill, publish and
+  remove its private stage. That those write nowhere else is only tested.
+- A copy is moved into place by a durable rename that can't replace anything, and only counts as made
+  after that. Printing its row is only tested.
+- That only happens once the reading of the item has reported no obstacle, and after that the item was
+  seen to be still in its entry and the stage was synced. That the reading covers everything, and
+  writes the same bytes, is only tested.
+- It goes where its route says, into a folder whose owner has passed the checks for a restore. Only
+  `--from` together with `--to` is let off those. Working out the route, and the folder that the
+  thing came from, is only tested.
+- Root only copies a file from another account's item if that account owns that very file, or if its
+  mode lets both its group and others read it and it has no access list. Reading those rights from the
+  disk, and the same check of the folders above it, are only tested.
+- The mode that's chosen for a copy is the original's without set-user-ID and set-group-ID. The owner
+  that root chooses is the patron if it's a patron's item, and otherwise the original's. Setting them
+  is only tested.
+
 ## What's only tested
 - That an item comes back whole or is purged, and that identical names keep their origins, when
   commands overlap or are cut off. Pairs of commands are run with one paused at each of its file
@@ -120,9 +145,16 @@ trust, and say nothing about two runs at once.
 - That a purged folder's pieces stay out of somebody's new folder (src/remaking.tests), also if that's
   made during the rebuild, and that a rebuild which was cut off knows the folder that it made.
 - What a rebuild and a purge say about a folder that was renamed (src/left_out.tests).
+- What `find` matches and prints, which item `copy` chooses, and that neither follows a link or sees
+  another patron's items (src/find.tests, src/copy.tests, src/owners.tests).
+- That a copy is whole or absent beside a purge, a restore or another copy, and under simulated kills,
+  power failures and disk errors, and that the next purge frees what's left (src/copy_races.tests).
+  test/crowd.py races and kills real copies, and test/copies.sh has access lists and deep trees.
 - That `purge --until-available` only succeeds if the disk has the room.
-- Several Unix accounts and forged records (src/forgery.tests), and only on a simulated disk.
+- Several Unix accounts and forged records (src/forgery.tests), and only on a simulated disk. No
+  test runs the real program as a patron.
 
 A saved record's shape and the depth of its path are checked each time it's read.
 
 With 20,000 pieces on ext4, `list` took 0.3 s, a rebuild 3 s, a purge 5 s, and putting them all 9 s.
+In a folder of 100,000 files, `find` took 0.2 s, and copying them all 5 s.

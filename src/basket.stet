@@ -13,6 +13,7 @@
 // says when that was, and no crash can part the two.
 //
 // A run that fills or destroys an entry holds its lock, which keeps the purger away meanwhile.
+// Unfinished copies are in items/ too, as stage.stet explains.
 import codec
 import file_details
 import file_trees
