@@ -122,7 +122,15 @@ pub fn Basket.while_held<T: Owned>(self, id: Id, look: fn(Entry) -> T fails io.E
   })
 }
 
-pub fn Entry.has_item(self) -> Bool { @folder.exists(item_name) }
+pub fn Entry.has_item(self) -> Bool {
+  claim if succeeds and result {
+    any io.Folder.exists(folder, path) returned true {
+      identical(folder, @folder) and path == item_name
+    }
+  }
+
+  @folder.exists(item_name)
+}
 
 // Removes an entry that its item never reached, or has left. The caller holds its lock.
 pub fn Basket.remove_if_vacant(self, entry: Entry) {

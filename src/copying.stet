@@ -34,7 +34,7 @@ pub fn copy_out(basket: Basket, holder: Item, piece: Item, route: Route) -> Outc
   claim before Stage.publish(_, _, _) {
     last fill returned problems
       and problems.is_empty()
-      and after fill returned _ { io.Folder.sync_tree returned _ }
+      and after fill returned _ { Stage.sync returned _ }
   }
 
   // The item was still there after it had been read, so no purge had begun to delete it.

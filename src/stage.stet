@@ -17,6 +17,7 @@ import ./rights
 const prefix = "copy-"
 const copy_name = "copy"
 
+// Holding `lock` is what keeps the purger away.
 pub type Stage { name: Text, folder: io.Folder, lock: io.Lock }
 
 // Lends `work` a new stage, and then removes what's left of it.
@@ -156,7 +157,13 @@ fn copy_metadata(original: io.File, made: any Opened, keeper: Account?) {
   )
 }
 
-pub fn Stage.sync(self) { @folder.sync_tree() }
+pub fn Stage.sync(self) {
+  claim if succeeds {
+    any io.Folder.sync_tree(folder, path) returned _ { identical(folder, @folder) and path == "" }
+  }
+
+  @folder.sync_tree()
+}
 
 pub fn Stage.publish(self, parent: io.Folder, name: Str) {
   // Outside the stage, all that it does is a rename that can't replace anything.
