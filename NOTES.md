@@ -1,9 +1,9 @@
 # Notes
 
 ## Open questions
-- **Should root's copy of a patron's item take a file that the patron could only read through a group
-  or an access list?** It's refused as unreadable, since the basket doesn't know a patron's groups, and
-  the copy would be theirs. The patron can still copy it themselves.
+- **Should `keep` be able to shorten a grace period?** The ticket says that it starts again from now,
+  but `keep --grace 1h` on an item with a week left would then break rule 4. So the later time stands,
+  and that's the one that's printed. A hold that was made too long can't be taken back.
 
 ## Rules that must always hold
 1. What I threw away comes back whole or is purged. It's never both, and never a part of it, even if
@@ -11,7 +11,7 @@
 2. Restoring never overwrites anything of mine.
 3. My essay.txt never gets the origin of somebody else's essay.txt, and nothing is in the basket
    without a record of where it came from.
-4. Nothing is purged before the time that I was promised.
+4. Nothing is purged before the time that I was promised, by `put` or by any `keep`.
 5. A rebuilt folder gets the pieces that were in it at the time I chose, and no others.
 6. I'm told about everything that can no longer be recovered.
 7. Another patron can't use the basket to put files in my folders.
@@ -24,6 +24,9 @@
 12. Finding and copying never change an item.
 13. Neither `find` nor `copy` shows or gives me anything from outside my own items, unless I'm root.
 14. A patron never gains a file that they couldn't read.
+15. Keeping an item changes nothing else about it, so a rebuild comes out as it would have.
+16. If `keep` meets a purge or a restore, or is cut off, the item is still whole or gone, and every
+    line that `keep` printed is true.
 
 ## Other rules
 - A discarded folder is never merged into a new one of its name. `--to` rebuilds it under another.
@@ -32,11 +35,12 @@
   the old folder says that it's missing but not where it went, and a purge of the new one doesn't name
   the old.
 - An item belongs to the account that threw it away. Only that account and root can see, restore,
-  copy or purge it.
+  copy, keep or purge it.
 - Items from a session that's still going are purged too, but last.
 - There's no defence against a hostile patron beyond rules 7, 13 and 14. They can choose any grace
   period, end anyone's session, forge a size that makes `purge --free` stop early, or hold up root's
-  commands for 45 s with a file lease.
+  commands for 45 s with a file lease. By locking their own item's entry, they can stop its purge, and
+  hold up its `keep` or restore for as long as they like.
 - A piece belongs at a time if it had been made by then, hadn't been thrown away before then, and no
   other piece was thrown away from its place, or with the folder above it, in between.
 - A piece doesn't belong at a time when it was in the basket, alone or inside its folder. One that
@@ -97,7 +101,8 @@
   purged folder isn't forgotten while a piece of it is in the basket, and making it again restarts
   its 90 days. A patron's purge only knows of that patron's pieces.
 - An item whose record is damaged is never purged. `list`, `find`, `copy`, `restore` and `purge` name
-  it and exit with 1 until someone removes its folder from the basket's items/.
+  it and exit with 1 until someone removes its folder from the basket's items/. So does `keep`, with
+  its id or with any `--session`.
 - A path with control characters or bytes that aren't UTF-8 is printed with U+FFFD in their place.
 
 ## Finding and copying
@@ -117,6 +122,8 @@
 - Root's copy of a patron's item is that patron's, and what they already owned keeps its group. Anything
   else in it, and each folder on the way, has to be open to everyone. An item that's no account's keeps
   its owners, and all of it has to be open. A patron's own copy keeps each group that they're in.
+- So root's copy refuses a file that the patron could only read through a group or an access list,
+  since the basket doesn't know a patron's groups. The patron can still copy it themselves.
 - For whose folders a copy may go into, the folder that held the thing inside its item counts as the
   one that it came from. `copy` makes no missing folder.
 - Every pipe, socket, device and unreadable part is named, and any of them refuses the whole copy.
@@ -129,3 +136,14 @@
   just after it appears, and stays so if it's cut off then.
 - What a killed copy left is freed first by the next purge of that account's or root's, unless that's
   a dry run. It doesn't count toward `--free` or the total.
+
+## Keeping
+- `keep` never shortens a grace period. If the item already has a later time, that stands and is
+  printed, and the exit code is 0.
+- Another patron's id is unknown, and so is one that a purge has forgotten. A word that can't be an id
+  is a wrong command line, as for `restore-item`. An id that's given twice gets two lines.
+- Keeping a folder doesn't keep the pieces that were thrown away separately.
+- A `keep` and a restore of one item take turns, and either waits for a purger that's deciding whether
+  to take it. A purge passes over an item that's being kept or restored at that instant.
+- `keep` saves the item's record again, so on a full disk it's refused and the old time stands. One
+  that's cut off may have kept items that it didn't print, and running it again is safe.
