@@ -12,8 +12,8 @@
 // so it works on a full disk. Nothing changes an entry after a restore, so its modification time
 // says when that was, and no crash can part the two.
 //
-// A run that fills or destroys an entry holds its lock, which keeps the purger away meanwhile.
-// Unfinished copies are in items/ too, as stage.stet explains.
+// A run that fills, keeps or destroys an entry holds its lock, which keeps the purger away
+// meanwhile. Unfinished copies are in items/ too, as stage.stet explains.
 import codec
 import file_details
 import file_trees
@@ -98,11 +98,7 @@ pub fn Basket.new_entry(self) -> Entry {
 pub fn Basket.entry(self, id: Id) -> Entry { Entry { id, folder: @items.subfolder(id) } }
 
 // Returns none if the entry isn't there, as when another run removes it during `work`.
-pub fn Basket.with_entry<T: Owned>(
-  self,
-  id: Id,
-  work: fn(Entry) -> T fails io.Error | json.Error,
-) -> T? {
+pub fn Basket.with_entry<T: Owned, E>(self, id: Id, work: fn(Entry) -> T fails E | io.Error) -> T? {
   some(work(@entry(id))) catch e {
     if not @items.exists(id) { return none }
     fail e
@@ -406,6 +402,16 @@ fn Entry.try_lock(self) -> io.Lock? {
   @folder.lock(0s) catch io.Error { reason: :busy, .. } { none }
 }
 
+// Waits for the lock, but returns none once there's no item, since a purger that has claimed one
+// may take minutes to delete it.
+pub fn Entry.lock_while_held(self) -> io.Lock? {
+  while @has_item() {
+    return @folder.lock(50ms) catch io.Error { reason: :busy, .. } { continue }
+  }
+
+  none
+}
+
 // Purges an item, or finishes a purge that was cut off. Calls `report` once the item is beyond
 // recovery, which is before it has been deleted. Returns false if there was nothing to do.
 pub fn Entry.purge(self, report: fn(Item)) -> Bool {
@@ -496,14 +502,12 @@ pub fn is_mine(owner: Int) -> Bool { Process.user() == 0 or Process.user() == ow
 
 // The ids of the entries that this user may use.
 pub fn Basket.ids(self) -> List<Id> {
-  var ids = List<Id>()
-  for name in @items.list_names() {
-    id = Id.of(name) else continue
-    found = file_details.metadata_in(@items, id) else continue
-    if found.kind is :folder and is_mine(found.user) { ids.push(id) }
-  }
+  @items.list_names().filter_map(name => Id.of(name)).filter(id => @may_use(id))
+}
 
-  ids
+pub fn Basket.may_use(self, id: Id) -> Bool {
+  found = file_details.metadata_in(@items, id) else return false
+  found.kind is :folder and is_mine(found.user)
 }
 
 pub fn Basket.find(self, id: Id) -> Item? { try @with_entry(id, entry => entry.read()) }

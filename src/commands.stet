@@ -8,10 +8,11 @@ import zone { Zone }
 import ./basket { Basket, Contents }
 import ./branch { Problem }
 import ./copying
-import ./discard { Terms }
+import ./discard { Grace, Terms }
 import ./display
 import ./inspect
 import ./item { Id, Identity, Item, Session, State }
+import ./keeping
 import ./location { Location }
 import ./places
 import ./policy
@@ -58,6 +59,42 @@ pub fn Run.put(edit self, paths: [cli.File], terms: Terms) {
     }
 
     Console.print(display.receipt(@local, id, record.keep_until, record.origin))
+  }
+}
+
+pub fn Run.keep(edit self, ids: [Id], grace: Grace) {
+  for id in ids {
+    match @keep_item(id, grace) {
+      :restored => @complain("item {id} has already been restored")
+      :unknown => @complain("there's no item {id}")
+      :kept | :failed | :lost => {}
+    }
+  }
+}
+
+type Keeping = kept | failed | lost | restored | unknown
+
+// Prints the item's new promise, or names it if that fails or it has been purged.
+fn Run.keep_item(edit self, id: Id, grace: Grace) -> Keeping {
+  {
+    if not @basket.may_use(id) { return :unknown }
+    if @basket.with_entry(id, entry => keeping.keep(entry, grace)) is some(some(record)) {
+      Console.print(display.receipt(@local, id, record.keep_until, record.origin))
+      return :kept
+    }
+
+    gone = @basket.find(id) else return :unknown
+    match gone.state {
+      :held => :unknown  // Its put hadn't finished.
+      :restored(_) => :restored
+      :purging | :purged => {
+        @complain_of_loss(gone)
+        :lost
+      }
+    }
+  } catch e {
+    @complain("can't keep item {id}: {e}")
+    :failed
   }
 }
 
@@ -129,6 +166,10 @@ fn Run.restore_piece(edit self, piece: Item, way: Route, vacancies: [Vacancy]) -
 
 fn Run.name_as_lost(edit self, piece: Item) {
   @print(piece, "purged")
+  @complain_of_loss(piece)
+}
+
+fn Run.complain_of_loss(edit self, piece: Item) {
   @complain("item {piece.id} has been purged, so {display.path(piece.record.origin)} is lost")
 }
 

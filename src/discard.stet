@@ -7,6 +7,8 @@ import ./places
 
 pub type Grace = Duration where it >= 0s, "can't be negative"
 
+pub const default_grace = 168h
+
 pub data Terms { session: Session?, grace: Grace, began: Moment }
 
 pub table Refusal | message: LogLine {
@@ -78,11 +80,11 @@ pub fn discard(basket: Basket, path: Path, terms: Terms) -> (Id, Record) {
 }
 
 // Returns the end of the grace period. It's a whole second, so that it can be printed exactly.
-fn promise(discarded: Moment, grace: Grace) -> Moment {
-  claim if succeeds { result.micros() >= discarded.micros() + grace.micros() }
+pub fn promise(start: Moment, grace: Grace) -> Moment {
+  claim if succeeds { result.micros() >= start.micros() + grace.micros() }
   claim if succeeds { result.micros() % 1_000_000 == 0 }
 
-  keep_until = (discarded + grace).round_up(1s)
+  keep_until = (start + grace).round_up(1s)
   if keep_until.ms() > time.max_millis { fail Refusal.endless_grace }
   keep_until
 }

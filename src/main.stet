@@ -9,6 +9,7 @@ import ./commands { Run }
 import ./copying
 import ./discard { Grace, Terms }
 import ./item { Id, Session }
+import ./keeping
 import ./purge { Amount, Goal }
 import ./restore
 import ./sessions
@@ -48,7 +49,7 @@ claim never uses basket.Basket.make_folder except [restore.prepare]
 claim never uses basket.Entry.move_new_folder except [basket.Basket.make_folder]
 claim never uses basket.Entry.note_stand_in except [basket.Basket.make_folder]
 claim never uses basket.Entry.receive except [discard.discard]
-claim never uses basket.Entry.save_record except [discard.discard]
+claim never uses basket.Entry.save_record except [discard.discard, keeping.keep]
 claim never uses basket.Entry.purge except [commands.Run.purge_item]
 claim never uses stage.Stage.publish except [copying.copy_out]
 
@@ -61,6 +62,7 @@ data Options {
 type Command =
   | init  // make the shared folder
   | put(paths: Paths, Put)  // throw files or folders away
+  | keep(Keep)  // start the grace period of items again, but never shorten it
   | list(path: cli.File?, Listing)  // show what was thrown away, oldest first
   | find(text: Text?, Find)  // show what has this text in its name, also inside folders
   | copy_out(path: cli.File, CopyOut)  // copy a file or folder out of an item, which stays
@@ -72,9 +74,14 @@ type Command =
 type Paths = List<cli.File> where it.size > 0
 
 data Put {
-  session: Session?,    // the computer session that they belong to
-  grace: Grace = 168h,  // how long they're safe from the purger, such as 2h or 30d
+  session: Session?,                     // the computer session that they belong to
+  grace: Grace = discard.default_grace,  // how long they're safe from the purger, such as 2h or 30d
 }
+
+data Keep {
+  ids: List<Id>,
+  grace: Grace = discard.default_grace,  // how long they're safe from now, such as 2h or 30d
+} where not ids.is_empty(), "give an id"
 
 data Listing {
   history: Bool,  // also show what has left the basket
@@ -120,6 +127,7 @@ fn Purge.goal(self) -> Goal {
 Options is cli.Cli { basket as "-b --basket DIR", command as "COMMAND" }
 Command is cli.Cli { copy_out as "copy" }
 Put is cli.Cli { session as "-s --session NAME" }
+Keep is cli.Cli { ids as "ID" }
 Find is cli.Cli { under as "--under PATH", session as "-s --session NAME" }
 
 CopyOut is cli.Cli {
@@ -158,6 +166,7 @@ fn run(options: Options) -> u8 {
     :init => {}
     :put(paths, how) =>
       this_run.put(paths, Terms { session: how.session, grace: how.grace, began: Clock.now() })
+    :keep(how) => this_run.keep(how.ids, how.grace)
     :list(folder, how) => this_run.list(folder?.path() else "/", how.history)
     :find(text, how) =>
       this_run.find(text else "", how.under?.path() else "/", how.session, how.history)

@@ -1,18 +1,12 @@
 import file_details
-import json
 import sim
 import system
 import time
 import unix { FakeProcess, Process }
 import server/scenarios { CommandResult, main_host, read_file, run_command, wait, write_file }
-import ./item { Record }
 import ./scene {
-  entry_names, expect_refusal, give, metadata, on_disk, rows, throw_away, tree, with_basket,
-}
-
-fn record_of(id: Str) -> Record {
-  saved = read_file("/basket/items/{id}/record.json") else panic("{id} has no record")
-  json.try_decode<Record>(saved) else panic("{id} has a damaged record")
+  entry_names, expect_refusal, give, metadata, on_disk, record_of, rows, throw_away, tree,
+  with_basket,
 }
 
 test "init makes a folder that everyone can add to, and can be repeated" with scenarios {

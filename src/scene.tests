@@ -1,9 +1,12 @@
 // Helpers for tests that run the real main on a simulated machine. Its working folder is /here.
 import file_details
 import io
+import json
 import system
+import time
 import unix { FileIdentity, FileInfo, Metadata }
-import server/scenarios { CommandResult, main_host, run_command, write_file }
+import server/scenarios { CommandResult, main_host, read_file, run_command, write_file }
+import ./item { Record }
 import ./main
 
 // Runs a scene on a machine that has these files and an empty basket.
@@ -80,6 +83,11 @@ pub fn give(path: Path, user: Int) { on_disk(() => file_details.chown(path, user
 
 pub fn entry_names() -> List<Text> { on_disk(() => io.list_names("/basket/items")) }
 
+pub fn record_of(id: Str) -> Record {
+  saved = read_file("/basket/items/{id}/record.json") else panic("{id} has no record")
+  json.try_decode<Record>(saved) else panic("{id} has a damaged record")
+}
+
 // Returns each file below a folder with its contents, as in "art/sketch=a cat".
 pub fn tree(folder: Path) -> List<Text> {
   on_disk(() => {
@@ -137,6 +145,17 @@ pub fn found_rows(result: CommandResult) -> List<Text> {
   }
 
   found
+}
+
+pub data Promise { id: Text, until: Moment, origin: Text }
+
+// Reads the lines that `put` and `keep` print.
+pub fn promises(result: CommandResult) -> List<Promise> {
+  result.stdout.lines().map(line => {
+    [id, status, origin] = line.split('\t').list() else panic("{line} isn't a promise")
+    until = time.parse(status.trim_prefix("kept until ")) else panic("{status} has no time")
+    Promise { id, until, origin }
+  })
 }
 
 // Returns the id from each row that has exactly that status.
