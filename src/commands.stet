@@ -72,6 +72,16 @@ pub fn Run.keep(edit self, ids: [Id], grace: Grace) {
   }
 }
 
+pub fn Run.keep_session(edit self, session: Session, grace: Grace) {
+  var had_item = false
+  for found in @contents().items {
+    if found.record.session != session { continue }
+    if @keep_item(found.id, grace) is :kept | :failed { had_item = true }
+  }
+
+  if not had_item { @complain("nothing from session {session} is in the basket") }
+}
+
 type Keeping = kept | failed | lost | restored | unknown
 
 // Prints the item's new promise, or names it if that fails or it has been purged.

@@ -76,6 +76,94 @@ test "ids go in the order given, past those that are unknown, restored or damage
   })
 }
 
+test "a session's items are kept in list's order, and its folder is rebuilt" with scenarios {
+  with_basket([("hw/essay", "draft"), ("hw/sums", "sums")], () => {
+    put = promises(run_command("put hw/essay hw --session pc3 --grace 0s"))
+    until = "kept until 2027-03-15T09:00:01+00:00"
+    expect run_command("keep --session pc3 --grace 14d") == CommandResult {
+      stdout: "{put[0].id}\t{until}\t/here/hw/essay\n{put[1].id}\t{until}\t/here/hw\n",
+    }
+
+    wait(13 * day)
+    expect run_command("purge --all") == CommandResult { stdout: "freed 0 B\n" }
+    expect_refusal("keep 0123456789abcdef", "0123456789abcdef")
+    expect run_command("restore hw").exit_code == 0 and tree("hw") == ["essay=draft", "sums=sums"]
+    expect run_command("keep --session pc3") == CommandResult {
+      exit_code: 1,
+      stderr: "wastebasket: nothing from session pc3 is in the basket\n",
+    }
+  })
+}
+
+test "keep takes either ids or a session" with scenarios {
+  with_basket(files, () => {
+    result = run_command(each("keep", "keep --grace 1h", "keep 0123456789abcdef --session pc3"))
+    expect result.exit_code == 2 and result.stdout == "" and result.stderr.contains("either")
+  })
+}
+
+type Fate = held | restored | purged | of_another_session | of_another_patron
+
+test "of a session's items, the held are kept, the purged named and the rest passed over"
+    with scenarios {
+  with_basket(files, () => {
+    fates = [each(Fate.all), each(Fate.all), each(Fate.all)]
+    var ids = List<Text>(), held = List<Text>()
+    for index, fate in fates {
+      session = if fate is :of_another_session { "pc33" } else { "pc3" }
+      grace = if fate is :purged { "0s" } else { "1h" }
+      id = throw_away("{files[index].0} --session {session} --grace {grace}")
+      if fate is :restored { expect run_command("restore-item {id}").exit_code == 0 }
+      if fate is :of_another_patron { give("/basket/items/{id}", 1002) }
+      if fate is :held { held.push(id) }
+      ids.push(id)
+    }
+
+    wait(1s)
+    expect run_command("purge --all").exit_code == 0
+    for index, id in ids {
+      if fates[index] is not :of_another_patron { give("/basket/items/{id}", 1001) }
+    }
+
+    Process.own_user = 1001
+    result = run_command("keep --session pc3")
+    expect promises(result).map(promise => promise.id) == held
+    for index, id in ids {
+      expect result.stderr.contains(id) == (fates[index] is :purged)
+    }
+
+    expect result.stderr.contains("nothing") == held.is_empty()
+    expect result.exit_code == if held.is_empty() or fates.has(:purged) { 1 } else { 0 }
+
+    Process.own_user = 0
+    wait(2h)
+    _ = run_command("purge --all")
+    expect run_command("list").stdout.lines().map(row => Text(row.cut('\t').0)) == held
+  })
+}
+
+test "a session that has ended stays ended, so its kept item is purged first" with scenarios {
+  with_basket([("small", "1"), ("large", "2".repeat(1 << 16))], () => {
+    _ = throw_away("large --grace 1h")
+    _ = throw_away("small --session pc3 --grace 0s")
+    expect run_command("end-session pc3").exit_code == 0
+    expect run_command("keep --session pc3 --grace 1h").exit_code == 0
+    expect rows(run_command("purge --all --forget-after 0s")).is_empty()
+    wait(2h)
+    expect rows(run_command("purge --free 1")) == ["purged /here/small"]
+  })
+}
+
+test "a damaged record may be the session's, so it's named" with scenarios {
+  with_basket(files, () => {
+    (a, b) = (throw_away("a --session pc3"), throw_away("b --session pc3"))
+    write_file("/basket/items/{a}/record.json", "")
+    result = run_command("keep --session pc3")
+    expect promises(result).map(promise => promise.id) == [b]
+    expect result.exit_code == 1 and result.stderr.contains(a)
+  })
+}
+
 test "a grace period that put refuses is refused, and the old time stands" with scenarios {
   with_basket(files, () => {
     a = throw_away("a")

@@ -80,8 +80,9 @@ data Put {
 
 data Keep {
   ids: List<Id>,
+  session: Session?,                     // keep all of this session's items, in place of ids
   grace: Grace = discard.default_grace,  // how long they're safe from now, such as 2h or 30d
-} where not ids.is_empty(), "give an id"
+} where ids.is_empty() == (session is not none), "give either ids or --session"
 
 data Listing {
   history: Bool,  // also show what has left the basket
@@ -127,7 +128,7 @@ fn Purge.goal(self) -> Goal {
 Options is cli.Cli { basket as "-b --basket DIR", command as "COMMAND" }
 Command is cli.Cli { copy_out as "copy" }
 Put is cli.Cli { session as "-s --session NAME" }
-Keep is cli.Cli { ids as "ID" }
+Keep is cli.Cli { ids as "ID", session as "-s --session NAME" }
 Find is cli.Cli { under as "--under PATH", session as "-s --session NAME" }
 
 CopyOut is cli.Cli {
@@ -166,7 +167,11 @@ fn run(options: Options) -> u8 {
     :init => {}
     :put(paths, how) =>
       this_run.put(paths, Terms { session: how.session, grace: how.grace, began: Clock.now() })
-    :keep(how) => this_run.keep(how.ids, how.grace)
+    :keep(how) => if how.session is some(session) {
+      this_run.keep_session(session, how.grace)
+    } else {
+      this_run.keep(how.ids, how.grace)
+    }
     :list(folder, how) => this_run.list(folder?.path() else "/", how.history)
     :find(text, how) =>
       this_run.find(text else "", how.under?.path() else "/", how.session, how.history)
