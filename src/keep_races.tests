@@ -1,0 +1,125 @@
+// Keeps that are cut off, or that run beside other commands.
+import sim
+import server/scenarios { CommandResult, power_loss, run_command, wait }
+import ./item { Record }
+import ./scene { promises, record_of, rows, throw_away, tree, with_basket }
+
+const homework: [(Str, [u8])] = [("hw/essay", "1"), ("hw/art/cat", "2")]
+const whole: List<Text> = ["hw/art/cat=2", "hw/essay=1"]
+
+// More than the file operations of any command below.
+const operation_count = 100
+
+// A command that waits for a paused one gets its turn after this long.
+const pause = 3s
+
+// Runs `second` while `first` is paused before one of its file operations. The test is run for
+// each.
+fn interleave(first: Str, second: Str) -> (CommandResult, CommandResult) {
+  operation = each(1..=operation_count)
+  (paused, during) = sim.pause_at_file_operation(
+    operation,
+    pause,
+    () => run_command(first),
+    _ => run_command(second),
+  )
+
+  if operation == operation_count { expect during is none }
+  (paused, during else run_command(second))
+}
+
+// The same, with either of them paused.
+fn overlap(first: Str, second: Str) -> (CommandResult, CommandResult) {
+  if each(true, false) { return interleave(first, second) }
+  (paused, during) = interleave(second, first)
+  (during, paused)
+}
+
+// Puts the homework in session pc3, and lets its grace period end.
+fn overdue_homework() -> Text {
+  id = throw_away("hw --session pc3 --grace 0s")
+  wait(1s)
+  id
+}
+
+fn expect_whole_until(promised: Moment) {
+  wait(promised - Clock.now() - 1s)
+  expect run_command("purge --all") == CommandResult { stdout: "freed 0 B\n" }
+  expect run_command("restore hw").exit_code == 0 and tree(".") == whole
+}
+
+test "an item that's kept and purged at once is safe until its new time, or is named as lost"
+    with scenarios {
+  with_basket(homework, () => {
+    id = overdue_homework()
+    (keep, purge) = overlap("keep {each(id[..], "--session pc3")}", "purge --all")
+    expect purge.exit_code == 0
+    if keep.exit_code == 0 {
+      expect purge.stdout == "freed 0 B\n"
+      expect_whole_until(promises(keep)[0].until)
+    } else {
+      expect keep.stdout == "" and keep.stderr.contains("{id} has been purged")
+      expect rows(purge) == ["purged /here/hw/"]
+      expect tree("/basket/items/{id}").map(file => Text(file.cut('=').0)) == ["purged.json"]
+    }
+  })
+}
+
+test "a keep doesn't wait for the purger to delete an item" with scenarios {
+  with_basket(homework, () => {
+    id = overdue_homework()
+    _ = sim.pause_at_file_operation(
+      each(1..=operation_count),
+      1m,
+      () => run_command("purge --all"),
+      _ => {
+        if not tree("/basket/items/{id}").any(file => file.starts_with("doomed")) { return }
+        asked = Clock.now()
+        expect run_command("keep {id}").stderr.contains("purged") and Clock.now() < asked + 1s
+      },
+    )
+  })
+}
+
+test "of two keeps at once, both promises hold" with scenarios {
+  with_basket(homework, () => {
+    id = overdue_homework()
+    (short, long) = overlap("keep {id} --grace 1h", "keep {id} --grace 30d")
+    expect short.exit_code == 0 and long.exit_code == 0
+    expect_whole_until(max(promises(short)[0].until, promises(long)[0].until))
+  })
+}
+
+test "an item that's being kept never drops out of the list" with scenarios {
+  with_basket(homework, () => {
+    (keep, list) = overlap("keep {overdue_homework()}", "list")
+    expect keep.exit_code == 0 and list.exit_code == 0 and rows(list) == ["kept /here/hw/"]
+  })
+}
+
+test "a keep that meets a put promises nothing, or what the record has" with scenarios {
+  with_basket(homework, () => {
+    (put, keep) = overlap("put hw --session pc3 --grace 0s", "keep --session pc3")
+    expect put.exit_code == 0
+    if keep.exit_code == 0 { return expect_whole_until(promises(keep)[0].until) }
+    expect keep.stdout == "" and keep.stderr.contains("nothing")
+  })
+}
+
+test "whatever fails during a keep, the item is whole, and what was printed lasts" with scenarios {
+  with_basket(homework, () => {
+    id = overdue_homework()
+    before = record_of(id)
+    cut_off = simulate(() => run_command("keep {id} --grace 30d"))
+
+    // This one may print a time that the first left behind, and hadn't made durable.
+    printed = promises(cut_off) + promises(run_command(each("keep {id} --grace 1h", "init")))
+    power_loss()
+    after = record_of(id)
+    expect after == Record { ..before, keep_until: after.keep_until }
+    expect after.keep_until >= before.keep_until
+    expect printed.all(promise => promise.until <= after.keep_until)
+    if cut_off.exit_code == 0 { expect promises(cut_off).size == 1 }
+    expect run_command("restore hw").exit_code == 0 and tree(".") == whole
+  })
+}
