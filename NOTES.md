@@ -39,7 +39,7 @@
 - Items from a session that's still going are purged too, but last.
 - There's no defence against a hostile patron beyond rules 7, 13 and 14. They can choose any grace
   period, end anyone's session, forge a size that makes `purge --free` stop early, or hold up root's
-  commands for 45 s with a file lease. By locking their own item's entry, they can stop its purge, and
+  commands for 45 s with a file lease. By locking their own item's files, they can stop its purge, and
   hold up its `keep` or restore for as long as they like.
 - A piece belongs at a time if it had been made by then, hadn't been thrown away before then, and no
   other piece was thrown away from its place, or with the folder above it, in between.
@@ -143,7 +143,7 @@
 - Another patron's id is unknown, and so is one that a purge has forgotten. A word that can't be an id
   is a wrong command line, as for `restore-item`. An id that's given twice gets two lines.
 - Keeping a folder doesn't keep the pieces that were thrown away separately.
-- A `keep` and a restore of one item take turns, and either waits for a purger that's deciding whether
-  to take it. A purge passes over an item that's being kept or restored at that instant.
+- A `keep` and a restore of one item take turns. `keep` also waits for a purger that's deciding whether
+  to take the item, but not while it's deleted. A purge passes over an item that's being kept.
 - `keep` saves the item's record again, so on a full disk it's refused and the old time stands. One
   that's cut off may have kept items that it didn't print, and running it again is safe.

@@ -13,7 +13,8 @@
 // says when that was, and no crash can part the two.
 //
 // A run that fills, keeps or destroys an entry holds its lock, which keeps the purger away
-// meanwhile. Unfinished copies are in items/ too, as stage.stet explains.
+// meanwhile. A keep also locks the record, and restores share that lock, so that no keep can save
+// its record just after a restore. Unfinished copies are in items/ too, as stage.stet explains.
 import codec
 import file_details
 import file_trees
@@ -283,6 +284,7 @@ pub fn Entry.release(self, parent: io.Folder, name: Str) -> Bool {
   // Outside its own entry, all that it does is a rename that can't replace anything.
   claim never uses files except [
     files.read,
+    Entry.lock_record,
     io.Folder.create_new,
     io.File.close,
     io.Folder.rename_new,
@@ -307,6 +309,7 @@ pub fn Entry.release(self, parent: io.Folder, name: Str) -> Bool {
       }
   }
 
+  _lock = @lock_record(shared: true)
   @folder.create_new(restoring_name, none).close() catch io.Error { reason: :exists, .. } {}
   @folder.rename_new(item_name, name, into: parent) catch e {
     if e.reason is :missing | :exists and not @folder.exists(item_name) { return false }
@@ -410,6 +413,31 @@ pub fn Entry.lock_while_held(self) -> io.Lock? {
   }
 
   none
+}
+
+// The lock lasts until the file is closed. It isn't the entry's own, so that a restore and a purge
+// never hold each other up.
+pub fn Entry.lock_record(self, shared: Bool) -> io.File {
+  // It makes no file and writes to none.
+  claim never uses files except [files.read, io.Folder.open_to_write, io.File.lock]
+  claim before io.Folder.open_to_write(_, _, create, _, _) { not create }
+
+  loop {
+    // On NFS, an exclusive lock needs a file that's open for writing.
+    locked = with_record_name(name => {
+      if shared { @folder.open(name) } else { @folder.open_to_write(name, create: false) }
+    })
+
+    locked.lock(shared: shared)
+
+    // A keep may have replaced it meanwhile, and the next one will lock the new file.
+    current = with_record_name(name => @folder.open(name))
+    if current.stat().is_same_file(locked.stat()) { return locked }
+  }
+}
+
+fn with_record_name(open: fn(Str) -> io.File fails io.Error) -> io.File {
+  open(record_name) catch io.Error { reason: :missing, .. } { open(purged_record_name) }
 }
 
 // Purges an item, or finishes a purge that was cut off. Calls `report` once the item is beyond

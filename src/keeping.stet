@@ -5,8 +5,9 @@ import ./item { Record }
 
 // Returns the record with its new promise, or none if the entry has no item.
 pub fn keep(entry: Entry, grace: Grace) -> Record? {
-  // The purger holds this lock from when it reads a promise until it has claimed the item.
+  // The first lock keeps away the purger and other keeps, and the second keeps away restores.
   _lock = try entry.lock_while_held()
+  _record_lock = entry.lock_record(shared: false)
   found = try entry.read()
   if found.state is not :held { return none }
 

@@ -25,6 +25,7 @@ claim never uses files except [
   basket.Basket.settle,
   basket.Basket.new_entry,
   basket.Basket.remove_if_vacant,
+  basket.Entry.lock_record,
   basket.Entry.save_record,
   basket.Entry.receive,
   basket.Entry.move_new_folder,
