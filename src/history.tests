@@ -16,7 +16,8 @@ pub type Event =
   | delete(Spot)  // without the basket
   | throw_away(Spot, has_grace: Bool)
   | restore(Spot, is_newest: Bool)  // the newest or the oldest item from there
-  | purge                           // everything that has no grace period
+  | keep(Spot, is_newest: Bool, has_grace: Bool)
+  | purge  // everything that has no grace period
 
 // Only the serial number really identifies a file, and the program never sees it.
 pub data File { serial: Int, inode: Int, made: Int, is_folder: Bool }
@@ -72,6 +73,11 @@ pub fn History.apply(edit self, event: Event) -> Bool {
     :restore(spot, is_newest) => {
       index = @pick(spot, is_newest) else return false
       return @restore(index, copy @thrown[index].above)
+    }
+    :keep(spot, is_newest, has_grace) => {
+      // It changes nothing else, and takes back no promise.
+      index = @pick(spot, is_newest) else return false
+      if has_grace { @thrown[index].has_grace = true }
     }
     :purge => {
       if not @thrown.any(one => one.is_purgeable()) { return false }
@@ -174,11 +180,12 @@ pub fn busy_events(seed: Int, count: Int) -> List<Event> {
   var rng = random.new(seed), history = History {}, events = List<Event>()
   while events.size < count {
     spot = Spot.all[rng.below(Spot.all.size)]
-    event: Event = match rng.below(16) {
+    event: Event = match rng.below(18) {
       0..=2 => :make(spot)
       3 => :delete(spot)
       4..=8 => :throw_away(spot, rng.below(2) == 0)
       9..=14 => :restore(spot, rng.below(2) == 0)
+      15 | 16 => :keep(spot, rng.below(2) == 0, rng.below(2) == 0)
       else => :purge
     }
 

@@ -13,6 +13,10 @@ data Replay {
   times: List<Moment> = [],  // one for each of its snapshots
 }
 
+fn grace(has_grace: Bool) -> Duration {
+  if has_grace { 1h } else { 0s }
+}
+
 fn Replay.play(edit self, event: Event) {
   wait(2s)
   @times.push(Clock.now())
@@ -26,11 +30,14 @@ fn Replay.play(edit self, event: Event) {
       if not spot.is_folder { io.save(path, "{@past.disk[spot.path].serial}") }
     })
     :delete(spot) => on_disk(() => io.remove_tree(system.any_path(spot.path)))
-    :throw_away(spot, has_grace) =>
-      @ids.push(throw_away("{spot.path} --grace {if has_grace { "1h" } else { "0s" }}"))
+    :throw_away(spot, has_grace) => @ids.push(throw_away("{spot.path} --grace {grace(has_grace)}"))
     :restore(spot, is_newest) => {
       index = before.pick(spot, is_newest) else panic("nothing to restore")
       expect run_command("restore-item {@ids[index]}").exit_code == 0
+    }
+    :keep(spot, is_newest, has_grace) => {
+      index = before.pick(spot, is_newest) else panic("nothing to keep")
+      expect run_command("keep {@ids[index]} --grace {grace(has_grace)}").exit_code == 0
     }
     :purge => {
       result = run_command("purge --all")
@@ -89,7 +96,7 @@ fn History.rebuild(edit self, snapshot: Int) {
   }
 }
 
-const event_count = 16
+const event_count = 18
 
 test "a rebuild leaves on the disk the pieces that were there then, and names those that are lost"
     with scenarios {

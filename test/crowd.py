@@ -1,5 +1,5 @@
 #!/usr/bin/env python3
-"""Runs real cleanups, copies, restores and purgers at once, kills some, and accounts for every item."""
+"""Runs real cleanups, keeps, copies, restores and purgers at once, kills some, and accounts for every item."""
 import os
 import random
 import subprocess
@@ -55,6 +55,17 @@ def copy(patron):
     return result.returncode == 0
 
 
+def keep(patron):
+    """Keeps every other patron's folder. Returns True if a promise was printed."""
+    if patron % 2 == 0:
+        return False
+    run_and_kill("keep", "--session", f"s{patron}", "--grace", "0s")
+    result = run("keep", "--session", f"s{patron}")
+    assert len(result.stdout.splitlines()) == 1 or "nothing" in result.stderr, result.stderr
+    assert "can't" not in result.stderr, result.stderr
+    return result.stdout != ""
+
+
 def contents(folder):
     return {file.name: file.read_text() for file in folder.iterdir()}
 
@@ -66,14 +77,16 @@ def purge():
 
 
 assert run("init").returncode == 0
-with ThreadPoolExecutor(8) as pool, ThreadPoolExecutor(4) as copiers:
+with ThreadPoolExecutor(8) as pool, ThreadPoolExecutor(4) as copiers, ThreadPoolExecutor(4) as keepers:
     list(pool.map(clean_up, range(PATRONS)))
     time.sleep(1.1)
     copies = copiers.map(copy, reversed(range(PATRONS)))
+    keeps = keepers.map(keep, range(PATRONS))
     purgers = [pool.submit(purge) for _ in range(2)]
     restored = list(pool.map(restore, range(PATRONS)))
     for purger in purgers:
         purger.result()
+    kept = list(keeps)
     copied = list(copies)[::-1]
 
 assert run("purge", "--all").returncode == 0
@@ -88,10 +101,11 @@ for patron in range(PATRONS):
     else:
         assert not folder.exists() and status[f"s{patron}"] == "purged"
         assert patron % 4 != 0, "purged within its grace period"
+        assert not kept[patron], "purged after it was kept"
     assert folder.with_name("copy").exists() == copied[patron]
     for made in folder.parent.iterdir():
         assert made.name in ("hw", "copy", "killed") and contents(made) == homework(patron)
 
 assert len(list(Path("basket/items").iterdir())) == PATRONS, "a killed copy wasn't freed"
 assert not list(Path("basket").glob("items/*/item")) + list(Path("basket").glob("items/*/doomed"))
-print(f"{sum(restored)} restored, {PATRONS - sum(restored)} purged, {sum(copied)} copied")
+print(f"{sum(restored)} restored, {PATRONS - sum(restored)} purged, {sum(copied)} copied, {sum(kept)} kept")

@@ -12,7 +12,12 @@ done
 cp -R home expected
 
 "$PROGRAM" init
-"$PROGRAM" put home/*/* home/* home > out
+"$PROGRAM" put home/*/* home/* home --session pc3 --grace 0s > put
+"$PROGRAM" keep --session pc3 --grace 1h > by_session
+"$PROGRAM" keep $(cut -f 1 put) > by_id
+[ "$(cut -f 1 by_session)" = "$("$PROGRAM" list | cut -f 1)" ] || fail "a session isn't kept in order"
+[ "$(cut -f 1,3 by_id)" = "$(cut -f 1,3 put)" ] || fail "the ids aren't kept in order"
+[ "$("$PROGRAM" purge --all)" = "freed 0 B" ] || fail "a kept piece was purged"
 [ "$("$PROGRAM" list | wc -l)" = 1021 ] || fail "some pieces aren't listed"
 "$PROGRAM" restore home > out
 diff -r expected home
