@@ -454,6 +454,11 @@ pub fn Entry.purge(self, report: fn(Item)) -> Bool {
       }
   }
 
+  // It only reads that promise once it has the lock, or a keep could come in between.
+  claim before Entry.read(_) {
+    any io.Folder.lock(folder, _, shared) returned _ { identical(folder, @folder) and not shared }
+  }
+
   // Only what the purger has claimed is deleted, and only once the claim is on the disk.
   claim before io.Folder.remove_tree(folder, path, _) {
     identical(folder, @folder)

@@ -86,6 +86,14 @@ type Keeping = kept | failed | lost | restored | unknown
 
 // Prints the item's new promise, or names it if that fails or it has been purged.
 fn Run.keep_item(edit self, id: Id, grace: Grace) -> Keeping {
+  // All that it prints is the promise of the record that it has just saved for this item.
+  claim before Console.print(line) {
+    last keeping.keep(entry, given) returned some(record)
+      and entry.id == id
+      and given == grace
+      and line == display.receipt(old @local, id, record.keep_until, record.origin)
+  }
+
   {
     if not @basket.may_use(id) { return :unknown }
     if @basket.with_entry(id, entry => keeping.keep(entry, grace)) is some(some(record)) {
