@@ -27,6 +27,7 @@ can put a piece of such a folder into a new one of the same name. Staff's rebuil
     wastebasket put hw --session pc3-0109 --grace 30d       # the cleanup script
     wastebasket end-session pc3-0109
 
+    wastebasket keep --session pc3-0109 --grace 14d         # the essay too can wait two weeks
     wastebasket list
     wastebasket find MATHS                                  # it's inside hw
     wastebasket copy hw/maths --to maths                    # hw stays in the basket, whole
@@ -37,6 +38,7 @@ can put a piece of such a folder into a new one of the same name. Staff's rebuil
 |-|-|
 | `init` | Makes the basket. Every account that may enter its folder can use it |
 | `put PATH… [--session NAME] [--grace 7d]` | Throws things away, and prints each one's id and how long it's safe |
+| `keep [ID…] [--session NAME] [--grace 7d]` | Starts the grace period of those items, or of all that session's, again from now, and prints what `put` does. If an item already has a later time, that stands |
 | `list [PATH] [--history]` | Prints id, status, time, size, session and origin, with tabs between them. `--history` adds what was restored or purged |
 | `find [TEXT] [--under PATH] [--session NAME] [--history]` | Prints a row for each item, and each thing inside one, whose own name contains TEXT in any case. It has `list`'s columns, and then when it was modified. `--history` adds restored and purged items, by their own names |
 | `copy PATH [--from ID] [--session NAME] [--to PATH]` | Copies the file, link or folder that was at PATH out of an item, which stays. If several items have it, it prints them and copies nothing. It names the pieces of a folder that were thrown away separately |
@@ -71,8 +73,14 @@ trust, and say nothing about two runs at once.
 - Each line that `put` prints has the promise of the record that it last saved for that item. That's
   a whole second, and at least the grace period after the clock's time. How a time is written out is
   only tested.
+- Each line that `keep` prints has the promise of the record that it has just saved for that item.
+  That's at least the grace period after the clock's time, and less than a second more unless the old
+  time stands. Which items it picks, and that it keeps each one, are only tested.
+- `keep` moves and deletes nothing. It only saves the record that it has just read of a held item, with
+  no change but the time, and never with an earlier time.
 - The purger claims an item only once the clock has reached the time in the record that it has just
-  read from that item's entry.
+  read from that item's entry. It and `keep` both take the entry's lock before they read. That they
+  hold it for long enough is only tested.
 - The purger's queue has every item whose grace is over, once, and no other. Ended sessions come
   first, and then the greatest size times age. Measuring sizes, finding which sessions have ended,
   and following the queue until the goal is met are only tested.
@@ -136,9 +144,9 @@ trust, and say nothing about two runs at once.
   errors. test/crowd.py races real processes on a real disk, and test/large.sh kills a real purger.
 - That a rebuild picks exactly the right pieces, and that the purger names exactly the right folders
   as incomplete. Both are compared with a model (src/history.tests) that makes, deletes, throws away,
-  restores and purges things, and uses inodes again. It has four paths, and never moves a file. With
-  no creation times, it only checks that no piece or folder is missed, that no path gets two files,
-  and that nothing belongs while it was in the basket.
+  keeps, restores and purges things, and uses inodes again. It has four paths, and never moves a file.
+  With no creation times, it only checks that no piece or folder is missed, that no path gets two
+  files, and that nothing belongs while it was in the basket.
 - What a rebuild leaves on the disk and reports as lost, and its exit code. The model's histories are
   played through the real commands, on a simulated disk that doesn't use inodes again. test/run.sh
   has a few real cases.
@@ -150,6 +158,10 @@ trust, and say nothing about two runs at once.
 - That a copy is whole or absent beside a purge, a restore or another copy, and under simulated kills,
   power failures and disk errors, and that the next purge frees what's left (src/copy_races.tests).
   test/crowd.py races and kills real copies, and test/copies.sh has access lists and deep trees.
+- That what `keep` printed stays true beside a purge, a put, a restore or another keep, and under
+  simulated kills, power failures and disk errors, and that it never changes when an item counts as
+  restored (src/keep_races.tests, test/crowd.py). That a patron's record stays theirs when root keeps
+  it (src/keep.tests).
 - That `purge --until-available` only succeeds if the disk has the room.
 - Several Unix accounts and forged records (src/forgery.tests), and only on a simulated disk. No
   test runs the real program as a patron.
@@ -157,4 +169,5 @@ trust, and say nothing about two runs at once.
 A saved record's shape and the depth of its path are checked each time it's read.
 
 With 20,000 pieces on ext4, `list` took 0.3 s, a rebuild 3 s, a purge 5 s, and putting them all 9 s.
+Keeping them all took 11 s, on a day when putting them took 15 s or more.
 In a folder of 100,000 files, `find` took 0.2 s, and copying them all 5 s.
