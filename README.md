@@ -53,83 +53,85 @@ NOTES.md has the finer rules.
 
 ## What's proved
 The proofs are about the calls that one run makes. They take the kernel's rename, sync and locks on
-trust, and say nothing about two runs at once.
+trust, and say nothing about two runs at once. Most say what a command never does, and not that it
+gets its job done. All of them rest on some steps that are only tested: reading the command line and
+its paths, gathering and sorting the records, opening a folder without following a link, and wording
+what's printed.
 
 **Whole or purged, and nothing overwritten**
-- The purger claims an item by one rename. It deletes only what has that name, and only after it has
-  synced the rename. An entry is only removed once it has been seen to have no item.
+- The purger claims an item by one rename, and only deletes it once that rename has been synced.
+- An item's entry, which is its own folder in the basket, is only forgotten once it has been seen to
+  have no item.
+- A purge also deletes what killed copies left, without naming it. Telling those leftovers from
+  anything else is only tested, and today it takes any folder in items/ whose name starts with `copy-`.
 - A restore moves an item out, or makes a missing folder, by a rename that can't replace anything.
   It only removes the basket's name for an item if the destination is that very file.
 - A dry run neither purges nor forgets anything.
 
 **Origins**
-- An item only enters an entry once its own record has been saved there durably, and that record
-  names the place that it's taken from. The saved text stands for that very record.
-- A restore sends an entry's item to the origin in the record that it was given, or to the same place
-  under `--to`. Turning a typed path into an origin, and opening a folder without following a link,
-  are only tested.
+- An item only enters the basket once its own record has been saved durably, and that record names
+  the place that it's taken from. Nothing in a record changes as it's saved.
+- A restore sends an item to the origin in its record, or to the same place under `--to`.
 
 **Grace**
-- Each line that `put` prints has the promise of the record that it last saved for that item. That's
-  a whole second, and at least the grace period after the clock's time. How a time is written out is
-  only tested.
-- Each line that `keep` prints has the promise of the record that it has just saved for that item.
-  That's at least the grace period after the clock's time, and less than a second more unless the old
-  time stands. Which items it picks, and that it keeps each one, are only tested.
-- `keep` moves and deletes nothing. It only saves the record that it has just read of a held item, with
-  no change but the time, and never with an earlier time.
-- The purger claims an item only once the clock has reached the time in the record that it has just
-  read from that item's entry. It and `keep` both take the entry's lock before they read. That they
-  hold it for long enough is only tested.
+- The time that `put` or `keep` prints is the one that it has just saved for that item, and is at least
+  the grace period away.
+- `keep` adds less than a second to that, unless the item already had a later time. Which items it
+  picks is only tested.
+- `keep` moves and deletes nothing. It changes only the time in a held item's record, and never to an
+  earlier one.
+- The purger only claims an item once the clock has reached the time in its record. It and `keep` both
+  lock the entry before they read that time. That they hold the lock for long enough is only tested.
 - The purger's queue has every item whose grace is over, once, and no other. Ended sessions come
   first, and then the greatest size times age. Measuring sizes, finding which sessions have ended,
   and following the queue until the goal is met are only tested.
 
 **Rebuilding**
-- A piece isn't judged to belong at a time after it was thrown away, or before it was made, if the
-  disk gave a believable time for that. Nor is it if an earlier record from its path shows that the
-  same file was in the basket then. No path gets two files with different inodes or creation times.
-- Any other piece belongs, unless one that isn't known to be the same file, or its folder, belongs
-  at its path or above it, or it or its folder was only restored later. That it's always left out
-  when a folder above it gives such a reason is only tested.
-- A plan has exactly the pieces at or below the chosen path that belong, from the top down. A
-  rebuild restores no others, and plans for the time that was asked for. Gathering the records,
-  choosing a time when none is given, and that every piece of the plan does come back are only tested.
-- Each piece in the basket at or below that path is in the plan or on its list of those that weren't
-  there yet, unless it had been thrown away by then. Printing that list is only tested.
-- Given the folders of a rebuild, an item is picked as left behind by a rename exactly if it's from
-  outside the path, hasn't been restored, fits the chosen time, and was thrown out of a folder with
-  the inode and creation time of one of them. Finding those folders, joining the steps and printing
-  are only tested.
-- A missing folder is asked for with the mode that the piece's record has for the folder at that
-  level, also under `--to`, and with its owner if root threw the piece away. Its group's and others'
-  rights are set to just those before it's moved into place. Recording the mode and setting the owner
-  are only tested.
+- A rebuild restores only the pieces at or below its path that belong at the time you asked for. Its
+  plan has all of those, from the top down. Choosing a time when none is given, and that each piece of
+  the plan does come back, are only tested.
+- A piece doesn't belong if it had been thrown away by then, or hadn't been made yet, where the disk
+  gave a believable time for that. Nor does it if an earlier record from its path shows that it was in
+  the basket then. No path gets two different files, going by inode and creation time.
+- Any other piece belongs, with two exceptions. One is that another piece belongs at its path or above
+  it, and isn't known to be the same file or its folder. The other is that it or its folder was only
+  restored later. That a folder above it always rules it out in those cases is only tested.
+- Each held piece at or below the path is in the plan, is listed as not there yet, or had been thrown
+  away by then. Printing that list is only tested.
+- An item from outside the path counts as left behind by a rename exactly if it was thrown out of one
+  of the rebuild's folders, fits the chosen time and hasn't been restored. Finding those folders, and
+  that the rebuild then names the item, are only tested.
+- Before a missing folder is put in place, its group and others are given the mode bits in the piece's
+  record, also under `--to`. If root threw the piece away, the recorded owner is chosen too. Recording
+  the mode and setting the owner are only tested.
+- That isn't enough to keep the folder private. Its access lists aren't kept, and its group may change
+  if a patron threw the piece away, so it can be open to more people than before (REVIEWS.md).
 
 **Losses**
-- The purger deletes no item until it has printed that item as purged, and flushed its output. It
-  goes on if the output can't be written, though a closed pipe ends it.
+- The purger deletes no item until it has printed that item as purged, and tried to flush its output.
+  So if the output can't be written, as on a full disk, the item can go unnamed.
 
 **Other people's folders**
+
+These go by the account that owns the folder that an item goes straight into. They don't keep apart
+patrons who share an account.
 - When staff restore a patron's item, it only goes into that patron's folders, or into a folder of
-  the staff's own that's just above `--to`. A folder that's made for it is asked to be the patron's.
+  the staff's own that's just above `--to`. The patron is chosen as the owner of any folder that's made.
 - Your own item, or root's, goes only into a folder of whoever threw it away, of root or of the owner
   in its record, or else where `--to` says.
-- `restore-item --to` is let off both rules.
-- Whose item it is goes by who owns its entry, and only if nobody else can write there. Passing that
-  on to the restore is only tested.
+- A copy follows the same two rules. `restore-item --to` is let off both, and so is `copy` with both
+  `--from` and `--to`.
+- An item is only taken to be an account's if that account owns its entry, and nobody else can write
+  there. That a restore or a copy then goes by that account is only tested.
 
 **Finding and copying**
-- `find` only opens and reads. `copy` only changes files by the steps that make, fill, publish and
-  remove its private stage. That those write nowhere else is only tested.
+- `find` only opens and reads. `copy` only changes files by the steps that build a copy in a private
+  folder, move it into place and tidy up. That those write nowhere else is only tested.
 - A copy is moved into place by a durable rename that can't replace anything, and only counts as made
-  after that. Printing its row is only tested.
-- That only happens once the reading of the item has reported no obstacle, and after that the item was
-  seen to be still in its entry and the stage was synced. That the reading covers everything, and
-  writes the same bytes, is only tested.
-- It goes where its route says, into a folder whose owner has passed the checks for a restore. Only
-  `--from` together with `--to` is let off those. Working out the route, and the folder that the
-  thing came from, is only tested.
+  after that. Working out its destination, and printing its row, are only tested.
+- That rename only comes once the item has been read with no problem reported, the item has then been
+  seen to be still in the basket, and the copy has been synced. That the copy has every file, with the
+  same bytes, is only tested.
 - Root only copies a file from another account's item if that account owns that very file, or if its
   mode lets both its group and others read it and it has no access list. Reading those rights from the
   disk, and the same check of the folders above it, are only tested.
