@@ -3,18 +3,10 @@ import file_details
 import io
 import server/scenarios { run_command, wait }
 import ./scene {
-  ids_with, inside_here, on_disk, rows, throw_away, tree, with_basket, with_dated_basket,
+  ids_with, inside_here, on_disk, pause, rows, throw_away, tree, with_basket, with_dated_basket,
 }
 
 const homework: [(Str, [u8])] = [("hw/essay", "draft"), ("hw/maths", "sums")]
-
-// Returns a time that's clearly after what has been done, and before what's done next.
-fn pause() -> Moment {
-  wait(1s)
-  now = Clock.now()
-  wait(1s)
-  now
-}
 
 test "an essay that an editor replaced after the chosen time is named" with scenarios {
   with_dated_basket(homework, () => {

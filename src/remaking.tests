@@ -4,17 +4,11 @@ import io
 import sim
 import server/scenarios { power_loss, run_command, wait, write_file }
 import ./scene {
-  give, ids_with, inside_here, metadata, on_disk, rows, throw_away, tree, with_basket,
+  give, ids_with, inside_here, metadata, on_disk, purge, rows, throw_away, tree, with_basket,
   with_dated_basket,
 }
 
 const homework: [(Str, [u8])] = [("hw/essay", "1"), ("hw/art/cat", "2"), ("hw/notes", "3")]
-
-fn purge(folder: Str) {
-  _ = throw_away("{folder} --grace 0s")
-  wait(1s)
-  expect run_command("purge --all").exit_code == 0
-}
 
 test "a purged folder's pieces stay out of the next folder of that name" with scenarios {
   with_basket(homework, () => {

@@ -5,7 +5,7 @@ import json
 import system
 import time
 import unix { FileIdentity, FileInfo, Metadata }
-import server/scenarios { CommandResult, main_host, read_file, run_command, write_file }
+import server/scenarios { CommandResult, main_host, read_file, run_command, wait, write_file }
 import ./item { Record }
 import ./main
 
@@ -123,6 +123,21 @@ pub fn throw_away(arguments: Str) -> Text {
   result = run_command("put {arguments}")
   expect result.exit_code == 0 and result.stderr == ""
   result.stdout.cut('\t').0
+}
+
+// Throws things away, and purges them.
+pub fn purge(arguments: Str) {
+  _ = throw_away("{arguments} --grace 0s")
+  wait(1s)
+  expect run_command("purge --all").exit_code == 0
+}
+
+// Returns a time that's clearly after what has been done, and before what's done next.
+pub fn pause() -> Moment {
+  wait(1s)
+  now = Clock.now()
+  wait(1s)
+  now
 }
 
 // Returns the status and the origin from each row that a command printed, as in "kept /here/a".
