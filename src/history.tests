@@ -39,7 +39,7 @@ pub data History {
   thrown: List<Thrown> = [],
   snapshots: List<Files> = [],
   file_count: Int = 0,
-  stand_ins: Map<Int, File> = Map(),  // by serial, the purged folder that each was made again for
+  stand_ins: Map<Int, File> = Map(),  // by serial, the folder that each was made again for
 }
 
 // Snapshots are taken at even seconds, and events happen between them.
@@ -100,8 +100,10 @@ pub fn History.pick(self, spot: Spot, is_newest: Bool) -> Int? {
   @thrown.find_where(one => one.spot == spot and one.state is :held)
 }
 
-pub fn History.is_purged(self, file: File) -> Bool {
-  @thrown.any(one => one.file == file and one.state is :purged)
+// Returns true if that file was ever thrown out of this folder, or of one that it stands in for.
+pub fn History.is_home(self, folder: File, file: File) -> Bool {
+  original = @stand_ins.get(folder.serial) else folder
+  @thrown.any(one => one.file == file and (one.above.has(folder) or one.above.has(original)))
 }
 
 // Returns false if the item's name is taken. Missing folders are made again for those in `above`.
@@ -111,7 +113,7 @@ pub fn History.restore(edit self, index: Int, above: [File]) -> Bool {
   for depth, path in one.spot.above {
     if @disk.has(path) { continue }
     @make(path, true)
-    if @is_purged(above[depth]) { @stand_ins[@disk[path].serial] = above[depth] }
+    @stand_ins[@disk[path].serial] = above[depth]
   }
 
   for path, file in one.contents { @disk[path] = file }

@@ -1,7 +1,11 @@
 // A rebuild keeps its pieces out of any folder that isn't theirs.
+import file_details
 import io
 import server/scenarios { run_command, write_file }
-import ./scene { ids_with, on_disk, pause, purge, throw_away, tree, with_dated_basket }
+import ./scene {
+  entry_names, ids_with, inside_here, likeness, on_disk, pause, purge, throw_away, tree,
+  with_dated_basket,
+}
 
 test "a piece stays out of Bob's folder, though its own was moved before it was purged"
     with scenarios {
@@ -14,5 +18,124 @@ test "a piece stays out of Bob's folder, though its own was moved before it was 
     result = run_command("restore hw --at {chosen}")
     expect tree("hw") == ["dog=Bob's"] and ids_with(result, "left with its folder") == [essay]
     expect result.stderr.contains("--to") and result.exit_code == 1
+  })
+}
+
+type Going =
+  | removed
+  | renamed
+  | purged
+  | purged_inside_another
+  | held_under_another_name
+  | restored_elsewhere
+  | restored_and_then_removed
+
+fn send_away(folder: Str, going: Going) {
+  place = inside_here(folder)
+  match going {
+    :removed => on_disk(() => io.remove_tree(place))
+    :renamed => on_disk(() => io.rename(place, "old/moved"))
+    :purged => purge(folder)
+    :purged_inside_another => {
+      send_away(folder, :renamed)
+      purge("old")
+    }
+    :held_under_another_name => {
+      send_away(folder, :renamed)
+      _ = throw_away("old/moved")
+    }
+    :restored_elsewhere => succeed("restore-item {throw_away(folder)} --to old/moved")
+    :restored_and_then_removed => {
+      succeed("restore-item {throw_away(folder)}")
+      send_away(folder, :removed)
+    }
+  }
+}
+
+fn succeed(command: Str) { expect run_command(command).exit_code == 0 }
+
+// What Bob has at that folder's path. In the last case, a restore made it in place of his own.
+type Bobs = nothing | empty_folder | same_layout | file | link | made_again
+
+fn move_in(folder: Str, bobs: Bobs) {
+  place = inside_here(folder)
+  match bobs {
+    :nothing => {}
+    :empty_folder => on_disk(() => io.make_folders(place))
+    :same_layout => on_disk(() => io.make_folders("home/hw/art"))
+    :file => write_file(folder, "Bob's")
+    :link => on_disk(() => file_details.make_symlink("/here", place))
+    :made_again => {
+      write_file("{folder}/dog", "Bob's")
+      dog = throw_away("{folder}/dog")
+      send_away(folder, :removed)
+      succeed("restore-item {dog}")
+    }
+  }
+}
+
+const home: [(Str, [u8])] = [("home/hw/art/cat", "cat"), ("old/other", "")]
+
+test "however a piece's folder went, a rebuild adds nothing to what Bob has there" with scenarios {
+  with_dated_basket(home, () => {
+    chosen = pause()
+    cat = throw_away("home/hw/art/cat")
+    folder = each("home", "home/hw", "home/hw/art")
+    send_away(folder, each(Going.all))
+    bobs = each(Bobs.all)
+    move_in(folder, bobs)
+    rebuild = "restore {each("home", "home/hw/art")} --at {chosen}"
+    if bobs is :nothing {
+      _ = run_command(rebuild)
+      expect tree("home") == ["hw/art/cat=cat"]
+      return
+    }
+
+    before = likeness("home")
+    result = run_command(rebuild)
+    expect likeness("home") == before and ids_with(result, "left with its folder") == [cat]
+    expect result.stderr.contains("--to") and result.exit_code == 1
+
+    expect ids_with(run_command("{rebuild} --to found"), "left with its folder").is_empty()
+    expect tree("found").size == 1
+  })
+}
+
+test "a piece goes back into a folder that it was once thrown out of, wherever that has been"
+    with scenarios {
+  with_dated_basket(home, () => {
+    chosen = pause()
+    cat = throw_away("home/hw/art/cat")
+    folder = each("home", "home/hw", "home/hw/art")
+    send_away(folder, :renamed)
+    on_disk(() => io.make_folders("home/hw/art"))
+    if each(false, true) {
+      succeed("restore-item {cat}")
+      _ = throw_away("home/hw/art/cat")
+    }
+
+    // It may now be in Bob's folder, or at another depth.
+    place = each("home", "home/hw", "home/hw/art")
+    send_away(place, :removed)
+    on_disk(() => io.rename("old/moved", inside_here(place)))
+    succeed("restore home --at {chosen}")
+    expect tree("home") == ["hw/art/cat=cat"]
+  })
+}
+
+test "a folder that a restore made for one piece takes the others, however the old one went"
+    with scenarios {
+  with_dated_basket([("hw/essay", "1"), ("hw/art/cat", "2"), ("old/other", "")], () => {
+    chosen = pause()
+    essay = throw_away("hw/essay hw/art/cat")
+    send_away("hw", each(Going.all))
+    succeed("restore-item {essay}")
+    if each(false, true) { succeed("purge --free 0 --forget-after 0s") }
+    _ = run_command("restore hw --at {chosen}")
+    expect tree("hw") == ["art/cat=2", "essay=1"]
+
+    // Nothing needs the essay's entry any more.
+    succeed("purge --free 0 --forget-after 0s")
+    expect not entry_names().has(essay)
   })
 }

@@ -77,22 +77,20 @@ fn History.files(self) -> List<Text> {
 }
 
 // Puts back each item that was really there then, from the top down. One whose name is taken stays
-// in the basket, with all that's below it. So do a purged folder's pieces, if another has its name.
-fn History.rebuild(edit self, snapshot: Int) {
-  then = copy @snapshots[snapshot]
+// in the basket, with all that's below it. Unless the user chose the place, so does one that would
+// add to a folder that isn't its own.
+fn History.rebuild(edit self, snapshot: Int, is_elsewhere: Bool) {
   var refused = List<Spot>()
   for spot in Spot.all {
     if refused.any(folder => history.is_within(spot.path, folder.path)) { continue }
-    file = then.get(spot.path) else continue
-    if @is_purged(file) and @disk.get(spot.path) is some(now) {
-      if @stand_ins.get(now.serial) != file { refused.push(spot) }
+    puts = @thrown.filter(one => one.spot == spot and @was_there(one, snapshot))
+    held = puts.first_where(one => one.state is :held) else continue
+    index = @thrown.find(held) else panic("it was never thrown away")
+    nearest = spot.above.filter_map(path => copy @disk.get(path))
+    is_strange = nearest.last() is some(folder) and not @is_home(folder, held.file)
+    if (is_strange and not is_elsewhere) or not @restore(index, puts[0].above) {
+      refused.push(spot)
     }
-
-    index = @thrown.find_where(one => {
-      one.spot == spot and one.state is :held and @was_there(one, snapshot)
-    }) else continue
-
-    if not @restore(index, spot.above.map(path => then[path])) { refused.push(spot) }
   }
 }
 
@@ -110,7 +108,7 @@ test "a rebuild leaves on the disk the pieces that were there then, and names th
     is_elsewhere = seed % 3 != 0
     var expected = copy replay.past
     if is_elsewhere { expected.disk = Map() }
-    expected.rebuild(snapshot)
+    expected.rebuild(snapshot, is_elsewhere)
     to = if is_elsewhere { "--to /found" } else { "" }
     result = run_command("restore /hw --at {replay.times[snapshot]} {to}")
     expect files_in(if is_elsewhere { "/found" } else { "/hw" }) == expected.files()
