@@ -15,8 +15,7 @@
 5. A rebuilt folder gets the pieces that were in it at the time I chose, and no others.
 6. I'm told about everything that can no longer be recovered.
 7. Another patron can't use the basket to put files in my folders.
-8. A rebuild never puts a purged folder's pieces in somebody's new folder, unless `--to` says so, or
-   the folder was another account's item and a patron can't see it.
+8. A rebuild never puts my pieces in somebody's new folder, unless `--to` says so.
 9. A rebuild names each piece that it leaves out as too new or renamed.
 10. A private folder that's made again is still private.
 11. A copy appears whole or not at all, and overwrites nothing, even if the purger runs or the power
@@ -67,13 +66,14 @@
   `--to`, and exits with 1. That includes one that an editor has replaced since.
 - A restore that's refused leaves the item in the basket, and a refused folder keeps its pieces there
   too. An empty folder or a broken link counts as a name that's taken.
-- If a folder has been purged, under any name, and something else has its place, a rebuild leaves its
-  pieces in the basket as "left with its folder", suggests `--to` and exits with 1. A folder that any
-  restore made again in place of the purged one isn't something else. `restore-item` and a `restore`
-  of the piece's own path use whatever folder is there, and so does a rebuild if the old one was
-  removed without the basket.
-- So if hw has been purged and replaced, `restore hw/art` goes into the new hw if art is in the basket
-  as an item of its own. If art was purged too, alone or inside hw, its pieces stay in the basket.
+- Without `--to`, a rebuild puts a piece, or makes a folder for it, only in a folder that it was once
+  thrown out of, at any depth, or in one that a restore made in that one's place. If anything else is
+  there, the piece stays as "left with its folder", `--to` is suggested, and the exit code is 1.
+  `restore-item` and a `restore` of the piece's own path use whatever folder is there.
+- Only the folder that's added to counts. So if hw has been replaced, `restore hw/art` goes into the
+  new hw if art is in the basket as an item of its own, and art's pieces follow it.
+- A folder that's made again stands in for just one: the one that its first piece was in at the chosen
+  time. A piece from another folder of that name stays in the basket, even in the same rebuild.
 - Missing folders above a piece are made again with their old modes, but always open to their owner.
   Root also gives them their old owners. Folders above a `--to` path have to exist.
 - A link is thrown away as a link, and a restore follows none on the way to an origin. For `list`,
@@ -98,8 +98,8 @@
   before it stops. `--free`, a dry run and the total that's printed go by the sizes in the records.
 - The record of a restored or purged item takes about 8 KiB until a purge forgets it, 90 days later.
   After that, a rebuild no longer reports that piece as lost, or knows that it was in the basket. A
-  purged folder isn't forgotten while a piece of it is in the basket, and making it again restarts
-  its 90 days. A patron's purge only knows of that patron's pieces.
+  purged folder isn't forgotten while a piece of it is in the basket, and nor is the item that a folder
+  was made again for. A patron's purge only knows of that patron's pieces.
 - An item whose record is damaged is never purged. `list`, `find`, `copy`, `restore` and `purge` name
   it and exit with 1 until someone removes its folder from the basket's items/. So does `keep`, with
   its id or with any `--session`.

@@ -10,13 +10,21 @@ same file system as the files that go into it.
 The guarantees need a local disk with a journal. On NFS, or without one, a restore that's cut off can
 leave a file both in its place and in the basket, and a purge then calls it purged.
 
-A renamed folder is known by its inode and creation time. If the disk keeps no creation times, or a
-record has none, nothing is guessed: a rebuild doesn't name the pieces that went before the rename,
-and a purge doesn't call the folder incomplete. There a new folder can also pass for one that was
-made in place of a purged folder, if it gets that one's inode.
+A folder is known by its inode and creation time. If the disk keeps no creation times, or a record has
+none, nothing is guessed about renames: a rebuild doesn't name the pieces that went before one, and a
+purge doesn't call the folder incomplete.
 
-A patron's rebuild can't know of root's purged folders, since a patron doesn't see root's items. So it
-can put a piece of such a folder into a new one of the same name. Staff's rebuild knows, and doesn't.
+Without `--to`, a rebuild only adds a piece to a folder that it was once thrown out of, or that a
+restore made in that one's place. Otherwise it's "left with its folder". That rule has limits:
+- A folder that was emptied for the next patron, and not replaced, is still the same folder.
+- If a piece was restored into somebody's new folder and thrown away again, that folder counts too.
+- Without creation times, a new folder can pass for one that was removed, if it gets that one's inode.
+- A folder that you made again by hand, or got from `copy` or a backup, counts as somebody's new one.
+  So does one that a restore made in place of a folder that was itself made again. Use `--to`.
+- A patron doesn't see other accounts' items, so their rebuild doesn't know a folder that was made
+  again for one of those. Staff's rebuild does.
+- Once a purge has forgotten an earlier put of a piece, the folders of that time no longer count.
+- Earlier versions only noted the folders that they made in place of purged ones.
 
     export WASTEBASKET="$PWD/basket"
     wastebasket init

@@ -5,7 +5,7 @@
 //     items/ID/restoring     empty, and made before a restore, to say where a missing item went
 //     items/ID/doomed        the item, from when the purger claims it until it's deleted
 //     items/ID/purged.json   the record, once the purger has claimed the item
-//     items/ID/stand-in-…    empty, and names a folder that was made in place of this purged one
+//     items/ID/stand-in-…    empty, and names a folder that was made for the item, and its original
 //
 // An item arrives and leaves by one rename, so it's always whole and in one place. A restore and a
 // purge both rename `item`, and the kernel lets only one of them find it. A purge creates nothing,
@@ -13,8 +13,9 @@
 // says when that was, and no crash can part the two.
 //
 // A run that fills, keeps or destroys an entry holds its lock, which keeps the purger away
-// meanwhile. A keep also locks the record, and restores share that lock, so that no keep can save
-// its record just after a restore. Unfinished copies are in items/ too, as stage.stet explains.
+// meanwhile. A keep, or a run that notes a stand-in, locks the record, and restores share that
+// lock, so that neither can change the entry just after a restore. Unfinished copies are in items/
+// too, as stage.stet explains.
 import codec
 import file_details
 import file_trees
@@ -22,7 +23,7 @@ import io
 import json
 import unix { FileControl, Process }
 import ./inspect
-import ./item { Account, Id, Identity, Item, Parent, Record, State }
+import ./item { Account, Id, Identity, Item, Parent, Record, StandIn, State }
 import ./location { Location }
 import ./places
 import ./policy
@@ -33,6 +34,7 @@ const restoring_name = "restoring"
 const doomed_name = "doomed"
 const purged_record_name = "purged.json"
 const draft_name = "draft"
+const stand_in_prefix = "stand-in-"
 
 // Everyone may add a name, and only its owner may move or remove it, as in /tmp.
 const shared_mode = 0o1777
@@ -153,19 +155,28 @@ spec fn was_missing(entry: Entry, name: Str) -> Bool {
 // A put makes its entry just before it locks it, so a new, empty one may be in use.
 const arrival_time = 1h
 
-// Removes the entry if its item left before `cutoff`, or if a put gave up on it before then.
-pub fn Basket.forget(self, entry: Entry, cutoff: Moment) {
+// Removes the entry if its item left before `cutoff`, or if a put gave up on it before then. It
+// stays while it notes a stand-in for one of the `needed` folders.
+pub fn Basket.forget(self, entry: Entry, cutoff: Moment, needed: Set<Identity>) {
   changed = file_details.metadata_of(entry.folder).modified.moment()
   if changed > cutoff { return }
   _lock = entry.try_lock() else return
   if entry.state() is none and changed > Clock.now() - arrival_time { return }
+  if entry.stand_ins().any(note => needed.has(note.original)) { return }
   @remove_if_vacant(entry)
 }
 
 // Makes a folder like one that has gone, unless the name is taken. It's prepared in a spare entry
-// and then moved, so that a crash can't leave it with the wrong owner or mode, or unknown to the
-// entry of the `purged` folder that it stands in for.
-pub fn Basket.make_folder(self, parent: io.Folder, name: Str, like: Parent, purged: Id?) {
+// and then moved, so that a crash can't leave it with the wrong owner or mode, or without a note
+// in the entry of its `piece` that it stands in for `original`.
+pub fn Basket.make_folder(
+  self,
+  parent: io.Folder,
+  name: Str,
+  like: Parent,
+  piece: Id,
+  original: Identity,
+) {
   // Outside the basket, all that it does is a rename that can't replace anything.
   claim never uses files except [
     files.read,
@@ -196,10 +207,9 @@ pub fn Basket.make_folder(self, parent: io.Folder, name: Str, like: Parent, purg
   spare = @new_entry()
   _lock = spare.folder.lock()
   spare.move_new_folder(parent, name, like, () => {
-    id = purged else return
     made =
       inspect.identity(spare.folder, draft_name) else fail spare.folder.error(draft_name, :missing)
-    @entry(id).note_stand_in(made)
+    @entry(piece).note_stand_in(StandIn { made, original })
   }) catch e {
     @remove_if_vacant(spare)
     if e.reason is :exists { return }
@@ -229,17 +239,38 @@ fn Entry.move_new_folder(
   @folder.rename_new(draft_name, name, into: parent)
 }
 
-fn stand_in_name(folder: Identity) -> Text {
-  "stand-in-{folder.inode}{folder.created.map(made => "-{made.ms()}") else ""}"
-}
-
-fn Entry.note_stand_in(self, made: Identity) {
-  @folder.create_new(stand_in_name(made), none).close() catch io.Error { reason: :exists, .. } {}
+// Fails with :missing if the item has left.
+fn Entry.note_stand_in(self, note: StandIn) {
+  _lock = @lock_record(shared: false)
+  if not @has_item() { fail @folder.error(item_name, :missing) }
+  name = "{stand_in_prefix}{note.made.label()}_{note.original.label()}"
+  @folder.create_new(name, none).close() catch io.Error { reason: :exists, .. } {}
   @folder.sync()
 }
 
-// Returns true if that folder was made in place of this entry's purged one.
-pub fn Entry.has_stand_in(self, found: Identity) -> Bool { @folder.exists(stand_in_name(found)) }
+fn Entry.stand_ins(self) -> List<StandIn> {
+  @folder.list_names().filter_map(name => {
+    (made, label) = (try name.strip_prefix(stand_in_prefix)).cut('_')
+    original = if label is some(text) { Identity.from_label(text) } else { @own_identity() }
+    StandIn { made: try Identity.from_label(made), original: try original }
+  })
+}
+
+// Earlier versions only noted a stand-in for the entry's own purged folder, and didn't name that.
+// If the record is damaged, the stand-in is taken for somebody's new folder.
+fn Entry.own_identity(self) -> Identity? {
+  @record().traits.identity() catch _ { none }
+}
+
+// The notes that can be believed about a folder of that owner's. One that's made for a patron's
+// piece is always that patron's.
+pub fn Entry.stand_ins_of(self, owner: Int) -> List<StandIn> {
+  if @keeper() is some(keeper) and (keeper.user == 0 or keeper.user == owner) {
+    @stand_ins()
+  } else {
+    []
+  }
+}
 
 pub fn Entry.save_record(self, record: Record) {
   claim if succeeds { was_saved(self, record) }

@@ -10,6 +10,8 @@ import ./branch { Problem }
 import ./copying
 import ./discard { Grace, Terms }
 import ./display
+import ./folders
+import ./homes { Homes, Past }
 import ./inspect
 import ./item { Id, Identity, Item, Session, State }
 import ./keeping
@@ -23,7 +25,7 @@ import ./restore { Displaced, Route }
 import ./search { Part, Query, Thing }
 import ./sessions
 import ./stage
-import ./vacancy { Vacancy }
+import ./stand_ins { StandIns }
 
 // One run of the program. A failure that concerns one item is reported, and the run goes on.
 pub type Run { basket: Basket, local: Zone, pub readonly exit_code: u8 = 0 }
@@ -138,32 +140,32 @@ spec fn is_checked_throughout(way: Route) -> Bool {
 }
 
 pub fn Run.restore_item(edit self, id: Id, to: Path?) {
-  claim before restore.restore(_, _, taken, _) {
+  claim before restore.restore(_, _, taken, _, _) {
     if to is none { is_checked_throughout(taken) }
   }
 
   found = @basket.find(id) else return @complain("there's no item {id}")
   way = route(found.record.origin, to.map(path => places.locate(path)), is_for_named_item: true)
-
-  // The other records only matter if a folder has to be made again.
-  vacancies: List<Vacancy> = if to is none and places.is_parent_missing(found.record.origin) {
-    vacancy.above_named_item(@basket.contents().items, found)
-  } else {
-    []
-  }
-
-  if @restore_piece(found, way, vacancies) is :restored_before {
+  var stand_ins = StandIns()
+  if @restore_piece(found, way, Homes.of_named(found), edit stand_ins) is :restored_before {
     _ = restore.confirm_earlier_move(@basket, found, way)
     @complain("item {id} has already been restored")
   }
 }
 
-type Outcome = moved | refused | displaced(Location) | restored_before | lost
+type Outcome = moved | refused | displaced(Displaced) | restored_before | lost
 
-fn Run.restore_piece(edit self, piece: Item, way: Route, vacancies: [Vacancy]) -> Outcome {
+fn Run.restore_piece(
+  edit self,
+  piece: Item,
+  way: Route,
+  homes: Homes,
+  edit stand_ins: StandIns,
+) -> Outcome {
   destination = display.path(way.destination(piece))
-  was_moved = (piece.state is :held and restore.restore(@basket, piece, way, vacancies)) catch e {
-    if e is Displaced(by) { return :displaced(by.place) }
+  was_moved = (piece.state is :held
+      and restore.restore(@basket, piece, way, homes, edit stand_ins)) catch e {
+    if e is Displaced(by) { return :displaced(by) }
     @complain("can't restore item {piece.id} to {destination}: {e}")
     return :refused
   }
@@ -207,14 +209,20 @@ fn Run.subject(self, items: [Item], target: Location) -> Subject {
 // Rebuilds what was at `path` at the chosen time. If it's cut off, running it again finishes it.
 pub fn Run.restore(edit self, path: Path, chosen: Moment?, to: Path?) {
   // Nothing is restored but the pieces of the plan for the time that was asked for.
-  claim before restore.restore(_, piece, _, _) {
+  claim before restore.restore(_, piece, _, _, _) {
     last Subject.plan(_, planned_at) returned planned
       and planned.pieces.has(piece)
       and if chosen is some(asked) { planned_at == asked }
   }
 
-  claim before restore.restore(_, _, way, _) {
+  claim before restore.restore(_, _, way, _, _) {
     not way.is_for_named_item and if to is none { is_checked_throughout(way) }
+  }
+
+  // Without --to, only the piece whose own path was asked for may go into any folder.
+  claim before restore.restore(_, piece, _, homes, _) {
+    last Subject.plan(subject, _) returned _
+      and homes.is_binding == (to is none and piece.record.origin != subject.target)
   }
 
   contents = @contents()
@@ -239,14 +247,12 @@ pub fn Run.restore(edit self, path: Path, chosen: Moment?, to: Path?) {
   }
 
   Console.print("{target} as of {when}")
-  vacancies = if to is none {
-    vacancy.of_rebuild(contents.items, subject.target, plan.pieces, at)
-  } else {
-    Map()
-  }
-
   taken = route(subject.target, to.map(new_path => places.locate_following_slash(new_path)))
-  @restore_pieces(plan.pieces, taken, vacancies)
+  past = Past(contents.items)
+  @restore_pieces(plan.pieces, taken, piece => {
+    past.homes(piece, at, is_binding: to is none and piece.record.origin != subject.target)
+  })
+
   outsiders = renames.outsiders(contents.items, subject.target, at)
   @name_left_behind(outsiders, plan.pieces, subject.target, taken)
   for piece in plan.came_later { @print(piece, "not there yet") }
@@ -267,37 +273,30 @@ pub fn Run.restore(edit self, path: Path, chosen: Moment?, to: Path?) {
   }
 }
 
-// If a folder is refused or purged, its pieces don't belong in whatever has its name now.
-fn Run.restore_pieces(
-  edit self,
-  pieces: [Item],
-  way: Route,
-  take vacancies: Map<Location, Vacancy>,
-) {
-  var refused = Set<Location>(), restored_before = List<Item>()
+// If a folder is refused, its pieces don't belong in whatever has its name now.
+fn Run.restore_pieces(edit self, pieces: [Item], way: Route, homes_of: fn(Item) -> Homes) {
+  var refused = Set<Location>(), displaced = Set<Location>(), restored_before = List<Item>()
+  var stand_ins = StandIns()
   for piece in pieces {
     origin = piece.record.origin
-    folders = origin.parents()
-    if piece.state is :held and folders.any(folder => refused.has(folder)) {
+    if piece.state is :held and origin.parents().any(folder => refused.has(folder)) {
       @print(piece, "left with its folder")
       continue
     }
 
-    match @restore_piece(piece, way, folders.filter_map(folder => copy vacancies.get(folder))) {
+    match @restore_piece(piece, way, homes_of(piece), edit stand_ins) {
       :refused => refused.add(origin)
-      :displaced(place) => {
-        refused.add(place)
+      :displaced(Displaced { place, was_purged }) => {
+        refused.add(origin)
         @print(piece, "left with its folder")
+        if not displaced.add(place) { continue }
+        fate = if was_purged { "has been purged" } else { "has gone" }
         @complain(
-          "{display.path(place)} has been purged, and something else has its name. Choose another with --to"
+          "{display.path(place)} {fate}, and something else has its name. Choose another with --to"
         )
       }
       :restored_before => restored_before.push(piece)
-      :lost => if piece.record.traits.is_folder and way == Route.back_to_origin() {
-        // It may have been purged since the rebuild began.
-        vacancies[origin] = Vacancy { folder: piece.id, place: origin, is_reserved: true }
-      }
-      :moved => {}
+      :moved | :lost => {}
     }
   }
 
@@ -447,10 +446,11 @@ fn Run.report_loss(self, lost: Item) {
 pub fn Run.forget(edit self, age: Duration) {
   cutoff = Clock.now() - age
   items = @basket.contents().items
-  needed = vacancy.still_needed(items)
+  needed = folders.with_held_pieces(items)
+  needed_homes = homes.of_held(items)
   for id in @basket.ids() {
     if needed.has(id) { continue }
-    _ = @basket.with_entry(id, entry => @basket.forget(entry, cutoff)) catch e {
+    _ = @basket.with_entry(id, entry => @basket.forget(entry, cutoff, needed_homes)) catch e {
       @complain("can't forget item {id}: {e}")
     }
   }

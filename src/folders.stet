@@ -3,8 +3,8 @@ import ./item { Id, Item, Record }
 
 pub type Folders { by_inode: Map<Int, List<Item>> }
 
-// One of those folders, and how deep it is in the piece's origin.
-pub data Source { id: Id, depth: Size }
+// One of those folders, how deep it is in the piece's origin, and when it was thrown away.
+pub data Source { id: Id, depth: Size, discarded: Moment }
 
 pub fn Folders.new(items: [Item]) -> Folders {
   folders = items.filter(found => found.record.traits.is_folder)
@@ -18,7 +18,7 @@ pub fn Folders.above(self, piece: Record) -> List<Source> {
     for folder in @by_inode.get(parent.inode) else continue {
       if (parent.created is not none and parent.created == folder.record.traits.created)
           or (folder.record.origin.depth() == index + 1 and piece.was_inside(folder.record)) {
-        sources.push(Source { id: folder.id, depth: index + 1 })
+        sources.push(Source { id: folder.id, depth: index + 1, discarded: folder.record.discarded })
       }
     }
   }
@@ -31,4 +31,11 @@ pub fn Folders.above_any(self, pieces: [Item]) -> Set<Id> {
   var ids = Set<Id>()
   for piece in pieces { ids.extend(@above(piece.record).map(source => source.id)) }
   ids
+}
+
+// Returns the folders that still have a piece in the basket, and haven't been restored. If one is
+// purged, its record is all that tells that piece's rebuild of the loss.
+pub fn with_held_pieces(items: [Item]) -> Set<Id> {
+  unrestored = Folders(items.filter(found => found.state is not :restored(_)))
+  unrestored.above_any(items.filter(found => found.state is :held))
 }

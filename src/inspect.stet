@@ -28,21 +28,36 @@ pub fn parents(location: Location, opened: io.Folder) -> List<Parent> {
   var chain = List<Parent>()
   for depth in 1..=location.depth() {
     path = location.names[..depth].join("/")
-    chain.push(
-      if depth == location.depth() {
-        as_parent(file_details.metadata_of(opened), creation_time_of(opened.handle, opened, ""))
-      } else {
-        parent_at(root, path)
-      }
-    )
+    chain.push(if depth == location.depth() { parent_of(opened) } else { parent_at(root, path) })
   }
 
   chain
 }
 
+pub fn parent_of(opened: io.Folder) -> Parent {
+  as_parent(file_details.metadata_of(opened), creation_time_of(opened.handle, opened, ""))
+}
+
 pub fn parent_at(folder: io.Folder, path: Str) -> Parent {
   found = file_details.metadata_in(folder, path) else fail folder.error(path, :missing)
   as_parent(found, creation_time(folder, path, found))
+}
+
+// Describes the deepest thing that can be seen on the way to `folder`, whatever its kind.
+pub fn last_on_the_way(folder: Location) -> (Location, Parent)? {
+  root = places.open_folder(folder.ancestor(0))
+  for depth in reverse 1..=folder.depth() {
+    found = parent_at(root, folder.names[..depth].join("/")) catch io.Error {
+      reason: :missing | :not_folder | :link | :denied,
+      ..,
+    } {
+      continue
+    }
+
+    return (folder.ancestor(depth), found)
+  }
+
+  none
 }
 
 fn as_parent(found: Metadata, created: Moment?) -> Parent {

@@ -31,6 +31,18 @@ pub data Account { user: AccountId, group: AccountId }
 // What tells a file or folder from the others on its disk, whatever it's called.
 pub data Identity { inode: Int, created: Moment? }
 
+// How it's written in a file's name.
+pub fn Identity.label(self) -> Text { "{@inode}{@created.map(made => "-{made.ms()}") else ""}" }
+
+pub fn Identity.from_label(label: Str) -> Identity? {
+  if label.to_int() is some(inode) { return Identity { inode, created: none } }
+  (inode, some(ms)) = label.cut_last('-') else return none
+  Identity { inode: try inode.to_int(), created: try Moment.checked_from_ms(try ms.to_int()) }
+}
+
+// A folder that a restore made, and the one that it was made in place of.
+pub data StandIn { made: Identity, original: Identity }
+
 // A folder above an item, as it was when the item was thrown away. The inode and the time tell it
 // from another folder that had the same name, and the rest is enough to make it again.
 pub data Parent {

@@ -1,10 +1,10 @@
 // A rebuild keeps its pieces out of any folder that isn't theirs.
 import file_details
 import io
-import server/scenarios { run_command, write_file }
+import server/scenarios { run_command, wait, write_file }
 import ./scene {
-  entry_names, ids_with, inside_here, likeness, on_disk, pause, purge, throw_away, tree,
-  with_dated_basket,
+  entry_names, give, ids_with, inside_here, likeness, metadata, on_disk, pause, purge, throw_away,
+  tree, with_basket, with_dated_basket,
 }
 
 test "a piece stays out of Bob's folder, though its own was moved before it was purged"
@@ -66,7 +66,11 @@ fn move_in(folder: Str, bobs: Bobs) {
     :file => write_file(folder, "Bob's")
     :link => on_disk(() => file_details.make_symlink("/here", place))
     :made_again => {
-      write_file("{folder}/dog", "Bob's")
+      on_disk(() => {
+        io.make_folders(place)
+        io.save("{place}/dog", "Bob's")
+      })
+
       dog = throw_away("{folder}/dog")
       send_away(folder, :removed)
       succeed("restore-item {dog}")
@@ -84,7 +88,10 @@ test "however a piece's folder went, a rebuild adds nothing to what Bob has ther
     send_away(folder, each(Going.all))
     bobs = each(Bobs.all)
     move_in(folder, bobs)
-    rebuild = "restore {each("home", "home/hw/art")} --at {chosen}"
+
+    // A link on the way to the path that's typed makes it another path.
+    target = if bobs is :link { "home" } else { each("home", "home/hw/art") }
+    rebuild = "restore {target} --at {chosen}"
     if bobs is :nothing {
       _ = run_command(rebuild)
       expect tree("home") == ["hw/art/cat=cat"]
@@ -137,5 +144,30 @@ test "a folder that a restore made for one piece takes the others, however the o
     // Nothing needs the essay's entry any more.
     succeed("purge --free 0 --forget-after 0s")
     expect not entry_names().has(essay)
+  })
+}
+
+test "a folder that an earlier version made in place of a purged one still takes its pieces"
+    with scenarios {
+  with_basket([("hw/essay", "1")], () => {
+    _ = throw_away("hw/essay")
+    folder = throw_away("hw --grace 0s")
+    wait(1s)
+    succeed("purge --all")
+    on_disk(() => io.make_folders("hw"))
+    write_file("/basket/items/{folder}/stand-in-{metadata("hw")?.inode else 0}", "")
+    _ = run_command("restore hw --at 2027-03-01")
+    expect tree("hw") == ["essay=1"]
+  })
+}
+
+test "a patron's note can't make another account's folder a stand-in" with scenarios {
+  with_dated_basket([("hw/essay", "1"), ("hw/sums", "2")], () => {
+    chosen = pause()
+    essay = throw_away("hw/essay hw/sums")
+    send_away("hw", :removed)
+    succeed("restore-item {essay}")
+    give("/basket/items/{essay}", 1002)
+    expect run_command("restore hw --at {chosen}").exit_code == 1 and tree("hw") == ["essay=1"]
   })
 }

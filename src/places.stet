@@ -46,10 +46,3 @@ pub fn open_folder(folder: Location) -> io.Folder {
   root = io.Folder.open_to_edit("/")
   if folder.depth() == 0 { root } else { root.subfolder(folder.names.join("/")) }
 }
-
-// Any other reason why its folder can't be opened is left for whoever needs that folder to report.
-pub fn is_parent_missing(location: Location) -> Bool {
-  (folder, _) = location.split() else return false
-  _ = open_folder(folder) catch e { return e.reason is :missing }
-  false
-}

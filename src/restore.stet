@@ -3,11 +3,12 @@ import file_details
 import io
 import unix { Process }
 import ./basket { Basket, Entry }
+import ./homes { Home, Homes }
 import ./inspect
 import ./item { Item, Parent }
 import ./location { Location, Name }
 import ./places
-import ./vacancy { Vacancy }
+import ./stand_ins { StandIns }
 
 // What came from `from` or below it goes to the same place under `to`.
 pub data Route {
@@ -54,12 +55,17 @@ pub Refusal is Shown {
   fn text(self) -> LogLine { @message }
 }
 
-// Something else has the name of a purged folder that the piece was in.
-pub data Displaced { place: Location }
+// Something else has the name of a folder that the piece was in.
+pub data Displaced { place: Location, was_purged: Bool }
 
 // Returns false if another run has claimed the item first. If it's refused, it stays in the basket.
-// `vacancies` are those on the way to its destination, from the top down.
-pub fn restore(basket: Basket, piece: Item, route: Route, vacancies: [Vacancy]) -> Bool {
+pub fn restore(
+  basket: Basket,
+  piece: Item,
+  route: Route,
+  homes: Homes,
+  edit stand_ins: StandIns,
+) -> Bool {
   // The piece's own entry is emptied into its destination, once that folder has been checked.
   claim before Entry.release(entry, parent, name) {
     entry.id == piece.id and any places.open_folder(folder) returned opened {
@@ -70,31 +76,69 @@ pub fn restore(basket: Basket, piece: Item, route: Route, vacancies: [Vacancy]) 
   }
 
   claim before Entry.release(_, parent, _) { was_checked(parent, piece, route) }
+  claim before Entry.release(_, parent, _) { was_admitted(parent, homes) }
 
   destination = route.destination(piece)
   if basket.location.covers(destination) { fail Refusal.into_basket }
   (folder, name) = destination.split() else fail Refusal.taken
-  for vacant in vacancies {
-    if vacant.is_reserved and occupant(basket, vacant) is :newcomer {
-      fail Displaced { place: vacant.place }
-    }
+  entry = basket.entry(piece.id)
+  parent = prepare(basket, piece, route, homes, edit stand_ins, folder) catch io.Error(e) {
+    if e.reason is :missing and not entry.has_item() { return false }
+    fail e
   }
 
-  basket.entry(piece.id)
-      .release(prepare(basket, piece, route, vacancies, folder), name) catch io.Error(e) {
+  entry.release(parent, name) catch io.Error(e) {
     if e.reason is :exists { fail Refusal.taken }
     if e.reason is :cross_device { fail Refusal.other_disk }
     fail e
   }
 }
 
-type Occupant = nothing | stand_in | newcomer
+// Fails unless `found`, which is at `place` on the way to the piece's origin, is one of its homes
+// or a stand-in for one.
+fn check_home(
+  basket: Basket,
+  piece: Item,
+  homes: Homes,
+  edit stand_ins: StandIns,
+  place: Location,
+  found: Parent,
+) {
+  for home in homes.all {
+    match home.compare(found.identity()) {
+      :same => return
+      :unsure => if not was_purged(basket, home) { return }
+      :other => {}
+    }
+  }
 
-fn occupant(basket: Basket, vacant: Vacancy) -> Occupant {
-  root = vacant.place.ancestor(0)
-  found =
-    inspect.identity(places.open_folder(root), vacant.place.relative_to(root)) else return :nothing
-  if basket.entry(vacant.folder).has_stand_in(found) { :stand_in } else { :newcomer }
+  note =
+    stand_ins.find(basket, piece, place.depth(), found) else fail displaced(basket, homes, place)
+  if homes.all.all(home => home.compare(note.original) is :other) {
+    fail displaced(basket, homes, place)
+  }
+}
+
+fn displaced(basket: Basket, homes: Homes, place: Location) -> Displaced {
+  Displaced { place, was_purged: was_purged(basket, homes.all[place.depth() - 1]) }
+}
+
+// It may have been purged since this run began.
+fn was_purged(basket: Basket, home: Home) -> Bool {
+  home.went_as.any(id => basket.find(id) is some(folder) and folder.state.is_lost())
+}
+
+// If the piece is bound to its homes, that very folder has passed as one, or is the root.
+spec fn was_admitted(parent: io.Folder, homes: Homes) -> Bool {
+  not homes.is_binding
+    or (any places.open_folder(folder) returned opened {
+      identical(opened, parent) and folder.names.is_empty()
+    })
+    or any inspect.parent_of(seen) returned found {
+      identical(seen, parent) and any check_home(_, _, given, _, _, judged) returned _ {
+        given == homes and judged == found
+      }
+    }
 }
 
 // The open folder's owner has been checked, unless the user chose both the item and its place.
@@ -147,7 +191,8 @@ fn prepare(
   basket: Basket,
   piece: Item,
   route: Route,
-  vacancies: [Vacancy],
+  homes: Homes,
+  edit stand_ins: StandIns,
   folder: Location,
 ) -> io.Folder {
   claim if succeeds {
@@ -156,17 +201,20 @@ fn prepare(
     }) and is_checked_as(folder, result, piece, route)
   }
 
+  claim if succeeds { was_admitted(result, homes) }
+
   // A missing folder is only made in one that has been checked.
-  claim before Basket.make_folder(_, parent, _, _, _) { was_checked(parent, piece, route) }
+  claim before Basket.make_folder(_, parent, _, _, _, _) { was_checked(parent, piece, route) }
+  claim before Basket.make_folder(_, parent, _, _, _, _) { was_admitted(parent, homes) }
 
   // A folder that's made for somebody else's record is theirs, unless that's root.
-  claim before Basket.make_folder(_, _, _, like, _) {
+  claim before Basket.make_folder(_, _, _, like, _, _) {
     piece.keeper is some(keeper)
       and (like.owner == keeper or keeper.user == 0 or Process.user returned keeper.user)
   }
 
   // It has the mode of the one that it stands for, and its owner too if the record is root's.
-  claim before Basket.make_folder(_, parent, _, like, _) {
+  claim before Basket.make_folder(_, parent, _, like, _, _) {
     any places.open_folder(above) returned opened {
       identical(opened, parent)
         and recorded_at(route, piece, above.names.size + 1) is some(original)
@@ -177,18 +225,26 @@ fn prepare(
 
   recorded = route.recorded_parent(piece, folder)
   opened = places.open_folder(folder) catch e {
+    // A file, a link or a closed folder may be somebody's new one too.
+    if homes.is_binding
+        and e.reason is :not_folder | :link | :denied
+        and inspect.last_on_the_way(folder) is some((place, found)) {
+      if e.reason is not :denied { fail displaced(basket, homes, place) }
+      check_home(basket, piece, homes, edit stand_ins, place, found)
+    }
+
     if e.reason is not :missing { fail e }
     like = as_believed(piece, recorded else fail e, Process.user())
     (above, name) = folder.split() else fail e
-    purged = vacancies.last_where(vacant => vacant.place == folder)?.folder
-    basket.make_folder(prepare(basket, piece, route, vacancies, above), name, like, purged)
+    original = homes.puts[0].parents[folder.moved(route.to, route.from).depth() - 1]
+    parent = prepare(basket, piece, route, homes, edit stand_ins, above)
+    basket.make_folder(parent, name, like, piece.id, original.identity())
     places.open_folder(folder)
   }
 
-  // Somebody may have taken a name that was free a moment ago.
-  nearest = vacancies.last_where(vacant => vacant.is_reserved and vacant.place.covers(folder))
-  if nearest is some(vacant) and occupant(basket, vacant) is not :stand_in {
-    fail Displaced { place: vacant.place }
+  // It's the open folder that's judged, since its name can go to another at any moment.
+  if homes.is_binding and folder.depth() > 0 {
+    check_home(basket, piece, homes, edit stand_ins, folder, inspect.parent_of(opened))
   }
 
   if not may_enter(piece, route, folder, opened) { fail Refusal.not_their_folder }

@@ -93,6 +93,18 @@ rmdir class
 "$PROGRAM" restore class --at "$chosen" > out 2>&1 || true
 [ -e class/essay ] || fail "a purged folder wasn't made again"
 
+# That goes for one that was removed without the basket too.
+mkdir desk2
+echo text > desk2/essay
+sleep 0.1
+"$PROGRAM" put desk2/essay > out
+rmdir desk2
+mkdir desk2
+if [ "$born" != 0 ]; then
+  ! "$PROGRAM" restore desk2 > out 2>&1 || fail "a new folder was taken for a removed one"
+  [ -z "$(ls desk2)" ] || fail "a removed folder's piece went into the next one"
+fi
+
 # A folder that was moved lacks its piece. A new one that only got an old one's inode doesn't.
 mkdir moved gone shelf
 echo text | tee moved/poem > gone/story
