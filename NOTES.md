@@ -4,6 +4,9 @@
 - **Should `keep` be able to shorten a grace period?** The ticket says that it starts again from now,
   but `keep --grace 1h` on an item with a week left would then break rule 4. So the later time stands,
   and that's the one that's printed. A hold that was made too long can't be taken back.
+- **Should `copy` also warn if the newer file was purged as an item of its own?** It only warns of a
+  purged folder from above the path, as the ticket says. So if Bob's `hw/essay` was put alone and
+  purged, `copy hw/essay` gives Alice's and exits with 0. `restore` names the loss.
 
 ## Rules that must always hold
 1. What I threw away comes back whole or is purged. It's never both, and never a part of it, even if
@@ -60,6 +63,9 @@
   inside the pieces that have come back, and those at or below its path that a piece was thrown out of.
 - The times when a piece was made and restored are the disk's, which can be a few milliseconds early.
 - A patron's forged record can make a rebuild leave out other pieces. `restore-item` still gets them.
+- Without `--at` or `--from`, `restore` and `copy` name the last purged folder from above the path, if
+  it was thrown away after what they chose, and exit with 1. They still give what they chose. With
+  `--session`, only that session's folders count, and none does once a purge has forgotten it.
 - A folder comes back with all that it held when it was thrown away. If that has a newer file under a
   piece's name, the piece stays in the basket.
 - A rebuild names each piece that was restored before and is now neither at its origin nor under

@@ -268,9 +268,33 @@ pub fn Run.restore(edit self, path: Path, chosen: Moment?, to: Path?) {
     )
   }
 
-  if plan.pieces.is_empty() {
-    @complain("nothing that was in {target} at that time is in the basket")
+  last_put = plan.pieces.map(piece => piece.record.discarded).max()
+    else return @complain("nothing that was in {target} at that time is in the basket")
+  if chosen is none { @warn_of_newer(subject.pieces, subject.target, last_put) }
+}
+
+// A purged folder can't be looked into. So if one from above `place` went after what's been given
+// from there, it may have had the one that the user wants. The items have to be in time order.
+fn Run.warn_of_newer(edit self, items: [Item], place: Location, given: Moment) {
+  for found in reverse items {
+    record = found.record
+    if record.discarded < given { return }
+    if not record.traits.is_folder or record.origin == place or not record.origin.covers(place) {
+      continue
+    }
+
+    if @is_lost_by_now(found) {
+      return @complain(
+        "{display.path(record.origin)} was thrown away later, as item {found.id}, and has been purged. It may have had a newer {display.path(place)}"
+      )
+    }
   }
+}
+
+// A purge may have taken it since it was read.
+fn Run.is_lost_by_now(self, found: Item) -> Bool {
+  if found.state is not :held { return found.state.is_lost() }
+  @basket.find(found.id) is some(latest) and latest.state.is_lost()
 }
 
 // If a folder is refused, its pieces don't belong in whatever has its name now.

@@ -76,6 +76,9 @@ pub fn Run.copy_out(edit self, path: Path, from: Id?, session: Session?, to: Pat
   part = @only_part(narrowed, place) else return
   chosen = to.map(new_path => places.locate_following_slash(new_path))
   @copy_part(part, route(place, chosen, is_for_named_item: from is not none), contents.items)
+  if from is none {
+    @warn_of_newer(narrowed, place, part.holder.record.discarded)
+  }
 }
 
 // Returns what's at `place` if exactly one of these items has it, and otherwise says why not.
@@ -127,8 +130,7 @@ fn Run.copy_part(edit self, part: Part, way: Route, items: [Item]) {
 // A purged folder can't be looked into, so it may have had anything below its origin.
 fn Run.name_if_purged(edit self, found: Item, place: Location) {
   if not found.record.traits.is_folder and found.record.origin != place { return }
-  latest = if found.state is :held { @basket.find(found.id) else return } else { found }
-  if not latest.state.is_lost() { return }
-  @print(latest, "purged")
-  @complain("item {latest.id} has been purged, with whatever it had of {place}")
+  if not @is_lost_by_now(found) { return }
+  @print(found, "purged")
+  @complain("item {found.id} has been purged, with whatever it had of {place}")
 }

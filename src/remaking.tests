@@ -73,7 +73,8 @@ test "a piece that's asked for by name, or sent there by --to, goes into the new
     purge("hw")
     on_disk(() => io.make_folders("hw"))
     (command, exit_code) = each(
-      ("restore hw/essay", 0),
+      ("restore hw/essay", 1),  // The purged folder may have had a newer one.
+      ("restore hw/essay --at 2027-03-01", 0),
       (Text("restore-item {essay}"), 0),
       ("restore hw --at 2027-03-01 --to hw", 1),
     )
@@ -87,7 +88,9 @@ test "a folder that was made again for one piece takes the rest, until it's repl
   with_basket(homework, () => {
     essay = throw_away("hw/essay hw/art/cat")
     purge("hw")
-    expect run_command(each("restore hw/essay", Text("restore-item {essay}"))).exit_code == 0
+    expect run_command(
+      each("restore hw/essay --at 2027-03-01", Text("restore-item {essay}"))
+    ).exit_code == 0
     is_replaced = each(false, true)
     if is_replaced {
       on_disk(() => io.rename("hw", "kept"))

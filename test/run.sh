@@ -81,7 +81,7 @@ chosen=$(now)
 "$PROGRAM" put class --grace 0s > out
 sleep 1.1
 "$PROGRAM" purge --all > out
-"$PROGRAM" restore class/maths > out
+"$PROGRAM" restore class/maths --at "$chosen" > out
 rm -r class
 sleep 0.1
 mkdir class
