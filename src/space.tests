@@ -37,3 +37,16 @@ test "a purge only stops short of the room that's wanted when nothing is left, a
     })
   })
 }
+
+test "a log that has grown in the basket is enough, and the homework stays" with scenarios {
+  with_basket([("log", "x"), ("essay", "1"), ("sums", "2")], () => {
+    log = throw_away("log --grace 0s -s over")
+    expect run_command("end-session over").exit_code == 0
+    write_file("/basket/items/{log}/item", "x".repeat(100 * kib))
+    _ = throw_away("essay sums --grace 0s")
+    wait(1h)
+    main_host().edit_disk(disk => { disk.free_bytes = 0 })
+    result = run_command("purge --until-available 50K")
+    expect rows(result) == ["purged /here/log"] and result.exit_code == 0
+  })
+}
