@@ -1,11 +1,20 @@
 // What a purge really frees, which isn't always what the records say.
 import file_details
 import json
+import sim
+import tasks
 import server/scenarios { main_host, read_file, run_command, wait, write_file }
 import ./item { Record }
 import ./scene { on_disk, rows, throw_away, with_basket }
 
-type Kind = plain | linked_elsewhere | forged_size
+type Kind = plain | linked_elsewhere | forged_size | grown
+
+// What purging one really frees.
+table freed_kib(kind: Kind) -> Int {
+  :plain or :forged_size => 64
+  :linked_elsewhere      => 0
+  :grown                 => 192
+}
 
 const kib = 1 << 10
 
@@ -15,7 +24,9 @@ fn throw_away_one(name: Str, kind: Kind) {
     on_disk(() => file_details.make_hard_link("./{name}", "./{name}-too"))
   }
 
-  saved = "/basket/items/{throw_away("{name} --grace 0s")}/record.json"
+  entry = "/basket/items/{throw_away("{name} --grace 0s")}"
+  if kind is :grown { write_file("{entry}/item", "x".repeat(192 * kib)) }
+  saved = "{entry}/record.json"
   if kind is :forged_size {
     var record = json.try_decode<Record>(read_file(saved) else "") else panic("no record")
     record.traits.bytes = 1 << 56
@@ -48,5 +59,60 @@ test "a log that has grown in the basket is enough, and the homework stays" with
     main_host().edit_disk(disk => { disk.free_bytes = 0 })
     result = run_command("purge --until-available 50K")
     expect rows(result) == ["purged /here/log"] and result.exit_code == 0
+  })
+}
+
+test "a purge takes no item once those before it have made the room" with scenarios {
+  with_basket([], () => {
+    kinds = Map.of(["a", "b", "c"], name => (Text("purged /here/{name}"), each(Kind.all)))
+    for row, kind in kinds { throw_away_one(row.trim_prefix("purged /here/"), kind) }
+    wait(1h)
+    main_host().edit_disk(disk => { disk.free_bytes = 0 })
+    wanted = each(1, 64, 65, 192, 193, 256, 257)
+    result = run_command("purge --until-available {wanted}K")
+    var room = 0
+    for row in rows(result) {
+      expect room < wanted
+      room += freed_kib(kinds[row])
+    }
+
+    expect result.exit_code == if room >= wanted { 0 } else { 1 }
+  })
+}
+
+fn fill_with(count: Int) {
+  for index in 0..count { throw_away_one("file{index}", :plain) }
+  wait(1h)
+  main_host().edit_disk(disk => { disk.free_bytes = 0 })
+}
+
+test "a purge takes at most one item once something else has made the room" with scenarios {
+  with_basket([], () => {
+    fill_with(4)
+    operation = each(1..=300)
+    (result, gone) = sim.pause_at_file_operation(
+      operation,
+      1m,
+      () => run_command("purge --until-available 1M"),
+      _ => {
+        main_host().edit_disk(disk => { disk.free_bytes = 1024 * kib })
+        4 - rows(run_command("list")).size
+      },
+    )
+
+    if operation == 300 { expect gone is none }  // So no operation was left out.
+    taken = gone else return
+    expect rows(result).size <= taken + 1
+    if taken < 4 { expect result.exit_code == 0 }
+  })
+}
+
+test "purges that overlap each take at most one item too many" with scenarios {
+  with_basket([], () => {
+    fill_with(12)
+    commands = List.filled(3, Text("purge --until-available 256K"))
+    results = simulate(only: [], () => tasks.map(commands, command => run_command(command)))
+    expect results.all(result => result.exit_code == 0)
+    expect 4 <= results.sum(result => rows(result).size) <= 4 + 3
   })
 }
