@@ -100,8 +100,9 @@
   a rebuild names that loss.
 - A purge that's killed has named every item that it deleted, and the next one may name the last of
   them again. The folders that it left incomplete may go unnamed, but a rebuild names their losses.
-- `purge` exits with 1 if it can't free as much as was asked. `--until-available` checks the disk
-  before it stops. `--free`, a dry run and the total that's printed go by the sizes in the records.
+- `purge` exits with 1 if it can't free as much as was asked. `--until-available` looks at the disk
+  before each item, and takes no more once that shows the room, so runs that overlap may each take
+  one too many. `--free`, a dry run and the total that's printed go by the sizes in the records.
 - The record of a restored or purged item takes about 8 KiB until a purge forgets it, 90 days later.
   After that, a rebuild no longer reports that piece as lost, or knows that it was in the basket. A
   purged folder isn't forgotten while a piece of it is in the basket, and nor is the item that a folder

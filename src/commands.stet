@@ -391,9 +391,14 @@ pub fn Run.purge(edit self, goal: Goal, is_dry_run: Bool) {
   var needed = goal.bytes(@basket)
   items = @contents().items
   unfinished = items.filter(found => found.state is :purging)
-  var lost = List<Item>(), freed = 0
+  var lost = List<Item>(), freed = 0, is_met = false
   for next in unfinished + policy.queue(items, sessions.ended(@basket.path), Clock.now()) {
-    if next.state is :held and needed == 0 { break }
+    if next.state is :held {
+      if not is_dry_run { needed = @still_needed(goal, needed) }
+      is_met = needed == 0
+      if is_met { break }
+    }
+
     if is_dry_run {
       @print(next, "would be purged")
       lost.push(next)
@@ -404,19 +409,22 @@ pub fn Run.purge(edit self, goal: Goal, is_dry_run: Bool) {
     // Only forged sizes can reach the limit, and they mustn't stop the purger.
     freed = freed.saturating_add(next.record.traits.bytes)
     needed = needed.map(bytes => max(bytes - next.record.traits.bytes, 0))
-    if needed == 0 and not is_dry_run {
-      needed = goal.bytes_still_needed(@basket) catch e {
-        @complain("can't tell how much room there is: {e}")
-        0
-      }
-    }
   }
 
+  if goal is :available(_) and not is_dry_run and not is_met { needed = @still_needed(goal, 0) }
   for folder in purge.incomplete_folders(items, lost) { @print(folder, "incomplete without those") }
 
   Console.print("{if is_dry_run { "would free" } else { "freed" }} {display.size(freed)}")
   if needed is some(bytes) and bytes > 0 {
     @complain("{display.size(bytes)} short, since nothing else can be purged yet")
+  }
+}
+
+// If the disk can't say, nothing more is purged.
+fn Run.still_needed(edit self, goal: Goal, by_records: Int?) -> Int? {
+  goal.bytes_still_needed(@basket, by_records) catch e {
+    @complain("can't tell how much room there is: {e}")
+    0
   }
 }
 

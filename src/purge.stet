@@ -28,10 +28,13 @@ pub fn Goal.bytes(self, basket: Basket) -> Int? {
   }
 }
 
-// Returns how many bytes are still needed, once the sizes in the records add up to the goal. Those
-// can be wrong, as for a file with another hard link, so the disk has the last word on its room.
-pub fn Goal.bytes_still_needed(self, basket: Basket) -> Int? {
-  if self is not :available(_) or @bytes(basket) == 0 { return 0 }
+// Returns how many bytes are still needed, if the sizes in the records make that `by_records`. An
+// item can free more or less than its record says, and other runs free space too, so the disk has
+// the last word on its room. It's only synced once the records add up, since that can be slow.
+pub fn Goal.bytes_still_needed(self, basket: Basket, by_records: Int?) -> Int? {
+  if self is not :available(_) { return by_records }
+  if @bytes(basket) == 0 { return 0 }
+  if by_records != 0 { return by_records }
   basket.settle()
   @bytes(basket)
 }
