@@ -1,8 +1,10 @@
 // Whom a folder that's made again lets in.
 import file_details
 import io
-import server/scenarios { run_command }
-import ./scene { give, metadata, on_disk, throw_away, with_dated_basket }
+import sim
+import unix { FakeProcess, FileControl, Process }
+import server/scenarios { main_host, read_file, run_command, write_file }
+import ./scene { give, metadata, on_disk, pause, throw_away, with_dated_basket }
 
 test "a club's folder isn't opened to the group of the patron who threw a piece away"
     with scenarios {
@@ -21,5 +23,225 @@ test "a club's folder isn't opened to the group of the patron who threw a piece 
 
     expect run_command("restore hw/essay").exit_code == 0
     expect metadata("hw") is some(made) and made.user == 1001 and made.mode == 0o700
+  })
+}
+
+const alice = 1001
+const teacher = 1002
+
+// With a list, the group's bits are the teacher's, and the group itself has none.
+data Rights { mode: Int, group: Int = 100, user: Int = alice, has_list: Bool = false }
+
+const all_rights: List<Rights> = [
+  Rights { mode: 0o700 },
+  Rights { mode: 0o755 },
+  Rights { mode: 0o770 },
+  Rights { mode: 0o705 },
+  Rights { mode: 0o1777 },
+  Rights { mode: 0o777 },
+  Rights { mode: 0o2770, group: 2000 },
+  Rights { mode: 0o705, group: 2000 },
+  Rights { mode: 0o755, group: 2000 },
+  Rights { mode: 0o770, has_list: true },
+]
+
+fn set_rights(rights: Rights) {
+  on_disk(() => {
+    file_details.chown("hw", rights.user, rights.group)
+    if rights.has_list {
+      var list: List<u8> = [2, 0, 0, 0]
+      for (tag, bits, id) in [(1, 7, -1), (2, 7, teacher), (4, 0, -1), (16, 7, -1), (32, 0, -1)] {
+        list.put_le16(u16(tag))
+        list.put_le16(u16(bits))
+        list.put_le32(u32.wrap(id))
+      }
+
+      folder = io.Folder.open_to_edit("hw")
+      expect FileControl.set_attribute(folder.handle, "system.posix_acl_access", list) is :done
+    }
+
+    file_details.chmod("hw", rights.mode)
+  })
+}
+
+fn rights_of(path: Path) -> Rights {
+  found = metadata(path) else panic("it wasn't made")
+  Rights { mode: found.mode, group: found.group, user: found.user }
+}
+
+// What the kernel lets someone else do. The fourth bit is for removing other people's files.
+fn Rights.allowed(self, user: Int, groups: [Int]) -> Int {
+  bits = if @has_list and user == teacher {
+    @mode >> 3
+  } else if groups.has(@group) {
+    if @has_list { 0 } else { @mode >> 3 }
+  } else {
+    @mode
+  }
+
+  (bits & 7) | if (bits & 2) != 0 and (@mode & 0o1000) == 0 { 8 } else { 0 }
+}
+
+fn Rights.gives_no_more_than(self, before: Rights) -> Bool {
+  memberships: List<List<Int>> = [[], [100], [2000], [100, 2000]]
+  [teacher, 1003].all(user => {
+    memberships.all(groups => (@allowed(user, groups) & ~before.allowed(user, groups)) == 0)
+  })
+}
+
+const homework: [(Str, [u8])] = [("hw/readme", "1"), ("hw/art/diary", "2")]
+
+// Throws the readme away, and then the diary, and removes their folder.
+fn throw_away_both(first: Rights, second: Rights, thrower: Int = 0) -> List<Text> {
+  give("/here", alice)
+  give("hw/art", alice)
+  ids = [("readme", first), ("art/diary", second)].map(((name, rights)) => {
+    set_rights(rights)
+    id = throw_away("hw/{name}")
+    on_disk(() => file_details.chown("/basket/items/{id}", thrower, 100))
+    id
+  })
+
+  on_disk(() => io.remove_tree("hw"))
+  ids
+}
+
+test "whatever rights a folder had at each put, it lets in nobody whom it then kept out"
+    with scenarios {
+  first = each(all_rights)
+  second = each(all_rights)
+  if first.has_list and not second.has_list { return }  // The fake disk can't remove a list.
+  with_dated_basket(homework, () => {
+    chosen = pause()
+    thrower = each(0, alice)
+    ids = throw_away_both(first, second, thrower)
+    (commands, made) = each<(List<Text>, Path)>(
+      (["restore hw --at {chosen}"], "hw"),
+      (["restore hw --at {chosen} --to found"], "found"),
+      (["restore hw", "restore hw --at {chosen}"], "hw"),
+      (["restore hw --to found", "restore hw --at {chosen} --to found"], "found"),
+      (["restore hw/readme", "restore-item {ids[1]}"], "hw"),
+    )
+
+    for command in commands { _ = run_command(command) }
+    expect scene.tree(made) == ["art/diary=2", "readme=1"]
+    now = rights_of(made)
+    expect now.user == alice and (now.mode & 0o700) == 0o700
+    expect now.gives_no_more_than(first) and now.gives_no_more_than(second)
+
+    // So closing every folder wouldn't do.
+    if first == second and not first.has_list and (thrower == 0 or first.group == 100) {
+      expect now == first
+    }
+  })
+}
+
+test "a piece that stays in the basket has no say, and nor has one that's like the first"
+    with scenarios {
+  with_dated_basket(homework, () => {
+    is_alike = each(false, true)
+    _ = throw_away_both(
+      Rights { mode: 0o750 },
+      Rights { mode: if is_alike { 0o750 } else { 0o700 } },
+    )
+    expect run_command("restore hw/readme").exit_code == 0 and rights_of("hw").mode == 0o750
+    if not is_alike { return }
+
+    // Its owner opens it up on purpose.
+    set_rights(Rights { mode: 0o775 })
+    expect run_command("restore hw/art/diary").exit_code == 0 and rights_of("hw").mode == 0o775
+  })
+}
+
+test "a folder that no restore made keeps its rights, whatever comes back" with scenarios {
+  with_dated_basket(homework, () => {
+    set_rights(Rights { mode: 0o700, user: 0 })
+    _ = throw_away("hw/readme")
+    if each(false, true) {
+      on_disk(() => {
+        io.remove_tree("hw")
+        io.make_folders("hw")
+      })
+    }
+
+    set_rights(Rights { mode: 0o755, user: 0 })
+    expect run_command("restore hw/readme").exit_code == 0 and rights_of("hw").mode == 0o755
+  })
+}
+
+test "a piece that was thrown away twice since the chosen time goes by both" with scenarios {
+  with_dated_basket(homework, () => {
+    chosen = pause()
+    set_rights(Rights { mode: 0o700 })
+    expect run_command("restore-item {throw_away("hw/readme")}").exit_code == 0
+    _ = throw_away_both(Rights { mode: 0o755 }, Rights { mode: 0o755 })
+    expect run_command("restore hw --at {chosen}").exit_code == 0 and rights_of("hw").mode == 0o700
+  })
+}
+
+test "a folder that can't have its old owner is closed to all but its new one" with scenarios {
+  with_dated_basket(homework, () => {
+    teachers = Rights { mode: 0o775, user: teacher }
+    _ = throw_away_both(teachers, teachers, alice)
+    expect run_command("restore hw/readme").exit_code == 0
+    expect rights_of("hw") == Rights { mode: 0o700 }
+  })
+}
+
+test "a folder is closed if its record is too old to say whether it had a list" with scenarios {
+  with_dated_basket([("a", "1")], () => {
+    write_file("/basket/items/{throw_away("a")}/record.json", concat([
+      `{"origin":"/hw/a","parents":[{"inode":77,"mode":493,"owner":{"user":0,"group":0}}],`,
+      `"traits":{"inode":78,"is_folder":false,"bytes":512},"began":"2027-03-01T09:00:00Z",`,
+      `"discarded":"2027-03-01T09:00:00Z","keep_until":"2027-03-08T09:00:00Z"}`,
+    ]))
+
+    expect run_command("restore /hw").exit_code == 0 and rights_of("/hw").mode == 0o700
+  })
+}
+
+test "a patron's own restore opens a folder to no group but its old one"
+    with scenarios, Process = FakeProcess.new() {
+  with_dated_basket(homework, () => {
+    before = each(all_rights)
+    _ = throw_away_both(before, before, alice)
+    Process.own_user = alice
+    main_host().edit_disk(disk => {
+      disk.user = alice
+      disk.group = 100
+    })
+
+    expect run_command("restore hw/readme").exit_code == 0
+    expect rights_of("hw").gives_no_more_than(before)
+    if before.group == 100 and not before.has_list { expect rights_of("hw") == before }
+  })
+}
+
+test "two restores at once leave a folder no more open than either piece had it" with scenarios {
+  with_dated_basket(homework, () => {
+    ids = throw_away_both(Rights { mode: 0o750 }, Rights { mode: 0o705 })
+    paused = each(0, 1)
+    operation = each(1..=220)
+    (_, other) = sim.pause_at_file_operation(
+      operation,
+      1m,
+      () => run_command("restore-item {ids[paused]}"),
+      _ => run_command("restore-item {ids[1 - paused]}"),
+    )
+
+    if operation == 220 { expect other is none }  // So no operation was left out.
+    if other is not none {
+      expect scene.tree("hw").size == 2 and rights_of("hw").mode == 0o700
+    }
+  })
+}
+
+test "whatever cuts a rebuild off, the diary is never in an open folder" with scenarios {
+  with_dated_basket(homework, () => {
+    chosen = pause()
+    _ = throw_away_both(Rights { mode: 0o755 }, Rights { mode: 0o700 })
+    _ = simulate(() => run_command("restore hw --at {chosen}"))
+    scenarios.power_loss()
+    if read_file("hw/art/diary") is not none { expect rights_of("hw").mode == 0o700 }
   })
 }

@@ -54,3 +54,14 @@ make("listed", 0o700)
 set_list("listed", ACCESS, [(OWNER, 7, -1), (USER, 7, 1002), (GROUP, 0, -1), (MASK, 7, -1), (OTHERS, 0, -1)])
 made = make_again("listed")
 assert made == ("0o700", []), f"a folder was opened to its group: {made}"
+
+make("strict", 0o755)
+set_list("strict", DEFAULT, [(OWNER, 7, -1), (GROUP, 0, -1), (OTHERS, 0, -1)])
+made = make_again("strict")
+assert made == ("0o700", []), f"a folder's new files are no longer private: {made}"
+
+# A copy is made in the basket too.
+make("whole", 0o750)
+run("put", "whole")
+run("copy", "whole")
+assert describe("whole") == ("0o750", []) and describe("whole/essay")[1] == [], "a copy got the basket's lists"
