@@ -20,7 +20,7 @@
 7. Another patron can't use the basket to put files in my folders.
 8. A rebuild never puts my pieces in somebody's new folder, unless `--to` says so.
 9. A rebuild names each piece that it leaves out as too new or renamed.
-10. A private folder that's made again is still private.
+10. A folder that's made again lets in nobody whom it kept out.
 11. A copy appears whole or not at all, and overwrites nothing, even if the purger runs or the power
     fails.
 12. Finding and copying never change an item.
@@ -80,8 +80,16 @@
   new hw if art is in the basket as an item of its own, and art's pieces follow it.
 - A folder that's made again stands in for just one: the one that its first piece was in at the chosen
   time. A piece from another folder of that name stays in the basket, even in the same rebuild.
-- Missing folders above a piece are made again with their old modes, but always open to their owner.
-  Root also gives them their old owners. Folders above a `--to` path have to exist.
+- Missing folders above a piece are made again, always open to their owner. Root gives them their old
+  owners, or gives them to the patron if the piece is a patron's. A patron's own restore keeps each
+  group that they're in. Folders above a `--to` path have to exist.
+- Such a folder gives nobody more than it did when any of the pieces that come back was thrown away,
+  at any put since the chosen time. So a later restore can close it further, also one of a forged
+  record. One that asks for nothing stricter than the folder was made with leaves it alone.
+- Only its owner gets any rights if it had an access list, even a default one, or has another owner
+  now, or has another group and the old group's rights weren't everyone's. The same goes if the put
+  couldn't read the folder, or was by a version that didn't look for lists. Lists aren't brought back.
+- Neither such a folder nor a copy inherits the basket's access lists.
 - A link is thrown away as a link, and a restore follows none on the way to an origin. For `list`,
   `restore`, `find` and `copy`, with their options, a link to a folder means the folder if it's typed
   with a final slash.

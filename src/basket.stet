@@ -23,10 +23,11 @@ import io
 import json
 import unix { FileControl, Process }
 import ./inspect
-import ./item { Account, Id, Identity, Item, Parent, Record, StandIn, State }
+import ./item { Account, Id, Identity, Item, Mode, Parent, Record, StandIn, State }
 import ./location { Location }
 import ./places
 import ./policy
+import ./rights
 
 const record_name = "record.json"
 pub const item_name = "item"
@@ -174,6 +175,7 @@ pub fn Basket.make_folder(
   parent: io.Folder,
   name: Str,
   like: Parent,
+  owner: Account,
   piece: Id,
   original: Identity,
 ) {
@@ -183,6 +185,7 @@ pub fn Basket.make_folder(
     io.Folder.lock,
     io.Folder.make_folders,
     file_details.set_metadata,
+    drop_access_lists,
     io.Folder.sync,
     io.Folder.rename_new,
     Basket.new_entry,
@@ -191,25 +194,25 @@ pub fn Basket.make_folder(
   ]
   claim before io.Folder.rename_new(_, _, to, _, into) { to == name and is_folder(into, parent) }
 
-  // By then it has been told to give everyone but its owner just the rights that they had.
+  // By then it has been given the mode that suits its real owner, group and lists, and the old
+  // ones.
   claim before io.Folder.rename_new(source, from, _, _, _) {
-    any file_details.set_metadata<io.Folder>(changed, path, mode, _, _, _, _) returned _ {
-      path == "" and mode is not none and any io.Folder.subfolder(above, below) returned opened {
+    last file_details.set_metadata<io.Folder>(changed, path, mode, _, _, user, group) returned _
+      and path == ""
+      and user is none
+      and group is none
+      and (any io.Folder.subfolder(above, below) returned opened {
         identical(above, source) and below == from and identical(opened, changed)
-      }
-    }
-  }
-
-  claim before file_details.set_metadata<io.Folder>(_, _, mode, _, _, _, _) {
-    if mode is some(bits) { (bits & 0o077) == (like.mode & 0o077) }
+      })
+      and last inspect.parent_of(seen) returned found
+      and identical(seen, changed)
+      and mode == rights.narrowed(Parent { ..found, mode: like.mode | 0o700 }, like)
   }
 
   spare = @new_entry()
   _lock = spare.folder.lock()
-  spare.move_new_folder(parent, name, like, () => {
-    made =
-      inspect.identity(spare.folder, draft_name) else fail spare.folder.error(draft_name, :missing)
-    @entry(piece).note_stand_in(StandIn { made, original })
+  spare.move_new_folder(parent, name, like, owner, (made, mode) => {
+    @entry(piece).note_stand_in(made, original, mode)
   }) catch e {
     @remove_if_vacant(spare)
     if e.reason is :exists { return }
@@ -224,35 +227,68 @@ fn Entry.move_new_folder(
   parent: io.Folder,
   name: Str,
   like: Parent,
-  before_move: fn() fails io.Error,
+  owner: Account,
+  before_move: fn(Identity, Mode) fails io.Error,
 ) {
   @folder.make_folders(draft_name, durable: false)
   draft = @folder.subfolder(draft_name)
+  drop_access_lists(draft)
   if Process.user() == 0 {
-    file_details.set_metadata(draft, user: like.owner.user, group: like.owner.group)
+    file_details.set_metadata(draft, user: owner.user, group: owner.group)
+  } else {
+    // A patron can only give it a group that they're in.
+    file_details.set_metadata(draft, group: owner.group) catch io.Error {
+      reason: :denied | :invalid,
+      ..,
+    } {}
   }
 
   // Its owner has to be able to put the pieces in it.
-  file_details.set_metadata(draft, mode: like.mode | 0o700)
+  made = inspect.parent_of(draft)
+  mode = rights.narrowed(Parent { ..made, mode: like.mode | 0o700 }, like)
+  file_details.set_metadata(draft, mode: mode)
   draft.sync()
-  before_move()
+  before_move(made.identity(), mode)
   @folder.rename_new(draft_name, name, into: parent)
 }
 
+// A folder that's made in the basket inherits the basket's default list, and would pass it on.
+pub fn drop_access_lists(made: io.Folder) {
+  if inspect.has_no_lists(made) { return }
+
+  // This is the format's version and no entries, which Linux takes as no list.
+  empty_list: [u8; 4] = [2, 0, 0, 0]
+  for name in inspect.access_lists {
+    if FileControl.set_attribute(made.handle, name, empty_list) is :failed(reason) {
+      fail made.error("", reason)
+    }
+  }
+}
+
 // Fails with :missing if the item has left.
-fn Entry.note_stand_in(self, note: StandIn) {
+fn Entry.note_stand_in(self, made: Identity, original: Identity, mode: Mode) {
   _lock = @lock_record(shared: false)
   if not @has_item() { fail @folder.error(item_name, :missing) }
-  name = "{stand_in_prefix}{note.made.label()}_{note.original.label()}"
+  name = "{stand_in_prefix}{made.label()}_{original.label()}_{mode.to_radix(8)}"
   @folder.create_new(name, none).close() catch io.Error { reason: :exists, .. } {}
   @folder.sync()
 }
 
 fn Entry.stand_ins(self) -> List<StandIn> {
   @folder.list_names().filter_map(name => {
-    (made, label) = (try name.strip_prefix(stand_in_prefix)).cut('_')
-    original = if label is some(text) { Identity.from_label(text) } else { @own_identity() }
-    StandIn { made: try Identity.from_label(made), original: try original }
+    match (try name.strip_prefix(stand_in_prefix)).split('_').list() {
+      [made, original, mode] => StandIn {
+        made: try Identity.from_label(made),
+        original: try Identity.from_label(original),
+        mode: try Mode.of(try mode.parse_digits(8)),
+      }
+      [made] => StandIn {
+        made: try Identity.from_label(made),
+        original: try @own_identity(),
+        mode: none,
+      }
+      else => none
+    }
   })
 }
 

@@ -34,6 +34,10 @@ pub data Homes {
   is_binding: Bool,  // It may only go into one of them, or into a stand-in for one.
 }
 
+pub fn Homes.may_have(self, folder: Identity) -> Bool {
+  @all.any(home => home.compare(folder) is not :other)
+}
+
 // The user has chosen this very item, so it may go into whatever folder is there.
 pub fn Homes.of_named(piece: Item) -> Homes {
   Past([]).homes(piece, piece.record.discarded, is_binding: false)

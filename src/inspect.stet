@@ -35,12 +35,28 @@ pub fn parents(location: Location, opened: io.Folder) -> List<Parent> {
 }
 
 pub fn parent_of(opened: io.Folder) -> Parent {
-  as_parent(file_details.metadata_of(opened), creation_time_of(opened.handle, opened, ""))
+  found = file_details.metadata_of(opened)
+  as_parent(found, creation_time_of(opened.handle, opened, ""), is_plain: has_no_lists(opened))
 }
 
 pub fn parent_at(folder: io.Folder, path: Str) -> Parent {
   found = file_details.metadata_in(folder, path) else fail folder.error(path, :missing)
-  as_parent(found, creation_time(folder, path, found))
+
+  // Only an open folder can be asked the rest.
+  parent_of(folder.subfolder(path)) catch io.Error { reason: :denied | :not_folder | :link, .. } {
+    as_parent(found, none, is_plain: false)
+  }
+}
+
+// The attributes that hold a folder's own access list, and the one that its new files inherit.
+pub const access_lists: List<Text> = ["system.posix_acl_access", "system.posix_acl_default"]
+
+pub fn has_no_lists(opened: io.Folder) -> Bool {
+  match FileInfo.read_attributes(opened.handle) {
+    :ok(names) => not names.any(name => access_lists.any(list => name == list.bytes))
+    :failed(:unsupported) => true
+    :failed(reason) => fail opened.error("", reason)
+  }
 }
 
 // Describes the deepest thing that can be seen on the way to `folder`, whatever its kind.
@@ -60,8 +76,8 @@ pub fn last_on_the_way(folder: Location) -> (Location, Parent)? {
   none
 }
 
-fn as_parent(found: Metadata, created: Moment?) -> Parent {
-  Parent { inode: found.inode, mode: found.mode, owner: owner_of(found), created }
+fn as_parent(found: Metadata, created: Moment?, is_plain: Bool) -> Parent {
+  Parent { inode: found.inode, mode: found.mode, owner: owner_of(found), created, is_plain }
 }
 
 // Returns none if nothing has that name.

@@ -41,7 +41,11 @@ pub fn Identity.from_label(label: Str) -> Identity? {
 }
 
 // A folder that a restore made, and the one that it was made in place of.
-pub data StandIn { made: Identity, original: Identity }
+pub data StandIn {
+  made: Identity,
+  original: Identity,
+  mode: Mode?,  // the one that it was given, unless an earlier version made it
+}
 
 // A folder above an item, as it was when the item was thrown away. The inode and the time tell it
 // from another folder that had the same name, and the rest is enough to make it again.
@@ -49,7 +53,8 @@ pub data Parent {
   inode: Int,
   mode: Mode,
   owner: Account,
-  created: Moment?,  // none if the disk didn't say, or the record is older than this field
+  created: Moment?,        // none if the disk didn't say, or the record is older than this field
+  is_plain: Bool = false,  // It's known to have no access list, so its mode says it all.
 }
 
 pub fn Parent.identity(self) -> Identity { Identity { inode: @inode, created: @created } }

@@ -14,6 +14,7 @@ import ./purge { Amount, Goal }
 import ./restore
 import ./sessions
 import ./stage
+import ./stand_ins
 
 // Only these can change a file. None of them replaces anything outside the basket.
 claim never uses files except [
@@ -42,6 +43,7 @@ claim never uses files except [
   stage.Stage.sync,
   stage.Stage.publish,
   stage.Stage.remove,
+  stand_ins.narrow_folder,
 ]
 
 // Each of those steps has one way in, so that caller's claims cover every use of it.

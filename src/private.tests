@@ -49,15 +49,8 @@ fn set_rights(rights: Rights) {
   on_disk(() => {
     file_details.chown("hw", rights.user, rights.group)
     if rights.has_list {
-      var list: List<u8> = [2, 0, 0, 0]
-      for (tag, bits, id) in [(1, 7, -1), (2, 7, teacher), (4, 0, -1), (16, 7, -1), (32, 0, -1)] {
-        list.put_le16(u16(tag))
-        list.put_le16(u16(bits))
-        list.put_le32(u32.wrap(id))
-      }
-
       folder = io.Folder.open_to_edit("hw")
-      expect FileControl.set_attribute(folder.handle, "system.posix_acl_access", list) is :done
+      expect FileControl.set_attribute(folder.handle, "user.posix_acl_access", "teacher") is :done
     }
 
     file_details.chmod("hw", rights.mode)

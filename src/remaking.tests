@@ -103,7 +103,7 @@ test "a folder that was made again for one piece takes the rest, until it's repl
 }
 
 // More than the file operations of the rebuilds below.
-const operation_count = 220
+const operation_count = 300
 
 test "a folder that's made during a rebuild gets none of the purged one's pieces" with scenarios {
   with_basket(homework, () => {

@@ -5,7 +5,7 @@ import unix { Process }
 import ./basket { Basket, Entry }
 import ./homes { Home, Homes }
 import ./inspect
-import ./item { Item, Parent }
+import ./item { Account, Item, Parent }
 import ./location { Location, Name }
 import ./places
 import ./stand_ins { StandIns }
@@ -87,6 +87,10 @@ pub fn restore(
     fail e
   }
 
+  if route.to.covers(folder) {
+    stand_ins.narrow(basket, piece, homes, folder, parent, first: route.to.depth())
+  }
+
   entry.release(parent, name) catch io.Error(e) {
     if e.reason is :exists { fail Refusal.taken }
     if e.reason is :cross_device { fail Refusal.other_disk }
@@ -114,9 +118,7 @@ fn check_home(
 
   note =
     stand_ins.find(basket, piece, place.depth(), found) else fail displaced(basket, homes, place)
-  if homes.all.all(home => home.compare(note.original) is :other) {
-    fail displaced(basket, homes, place)
-  }
+  if not homes.may_have(note.original) { fail displaced(basket, homes, place) }
 }
 
 fn displaced(basket: Basket, homes: Homes, place: Location) -> Displaced {
@@ -204,22 +206,23 @@ fn prepare(
   claim if succeeds { was_admitted(result, homes) }
 
   // A missing folder is only made in one that has been checked.
-  claim before Basket.make_folder(_, parent, _, _, _, _) { was_checked(parent, piece, route) }
-  claim before Basket.make_folder(_, parent, _, _, _, _) { was_admitted(parent, homes) }
+  claim before Basket.make_folder(_, parent, _, _, _, _, _) { was_checked(parent, piece, route) }
+  claim before Basket.make_folder(_, parent, _, _, _, _, _) { was_admitted(parent, homes) }
 
   // A folder that's made for somebody else's record is theirs, unless that's root.
-  claim before Basket.make_folder(_, _, _, like, _, _) {
+  claim before Basket.make_folder(_, _, _, _, owner, _, _) {
     piece.keeper is some(keeper)
-      and (like.owner == keeper or keeper.user == 0 or Process.user returned keeper.user)
+      and (owner == keeper or keeper.user == 0 or Process.user returned keeper.user)
   }
 
-  // It has the mode of the one that it stands for, and its owner too if the record is root's.
-  claim before Basket.make_folder(_, parent, _, like, _, _) {
+  // It goes by the rights of the one that it stands for, and has its owner too if the record is
+  // root's.
+  claim before Basket.make_folder(_, parent, _, like, owner, _, _) {
     any places.open_folder(above) returned opened {
       identical(opened, parent)
         and recorded_at(route, piece, above.names.size + 1) is some(original)
-        and like.mode == original.mode
-        and if piece.keeper?.user == 0 { like.owner == original.owner }
+        and like == original
+        and if piece.keeper?.user == 0 { owner == original.owner }
     }
   }
 
@@ -234,11 +237,12 @@ fn prepare(
     }
 
     if e.reason is not :missing { fail e }
-    like = as_believed(piece, recorded else fail e, Process.user())
+    like = recorded else fail e
+    owner = owner_for(piece, like, Process.user())
     (above, name) = folder.split() else fail e
     original = homes.puts[0].parents[folder.moved(route.to, route.from).depth() - 1]
     parent = prepare(basket, piece, route, homes, edit stand_ins, above)
-    basket.make_folder(parent, name, like, piece.id, original.identity())
+    basket.make_folder(parent, name, like, owner, piece.id, original.identity())
     places.open_folder(folder)
   }
 
@@ -297,7 +301,7 @@ fn may_place_as_told(piece: Item, restorer: Int, folder_owner: Int) -> Bool {
 }
 
 // A folder that's made for a patron's record is that patron's, whatever the record says.
-fn as_believed(piece: Item, recorded: Parent, restorer: Int) -> Parent {
+fn owner_for(piece: Item, recorded: Parent, restorer: Int) -> Account {
   keeper = piece.keeper else fail Refusal.not_their_folder
-  if is_trusted(piece, restorer) { recorded } else { Parent { ..recorded, owner: keeper } }
+  if is_trusted(piece, restorer) { recorded.owner } else { keeper }
 }

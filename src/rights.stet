@@ -1,5 +1,5 @@
-// Whose a copy is, and what may be in it.
-import ./item { Account, Mode }
+// Whose a copy is, what may be in it, and whom a folder that's made again lets in.
+import ./item { Account, Mode, Parent }
 
 // Without set-user-ID and set-group-ID, since a copy can have another owner than its original.
 pub fn mode_of_copy(mode: Mode) -> Mode {
@@ -61,4 +61,53 @@ spec fn allows(digit: Int, access: Access) -> Bool {
     :pass_through => digit % 2 == 1
     :read_folder => digit >= 4 and digit % 2 == 1
   }
+}
+
+// Returns the mode with which the folder `now` gives nobody but its owner more than `then` did.
+pub fn narrowed(now: Parent, then: Parent) -> Mode {
+  // Whatever groups somebody is in, each right that they get is one that they had.
+  claim every is_in_new_group: Bool {
+    every is_in_old_group: Bool {
+      if is_in_new_group == is_in_old_group or now.owner.group != then.owner.group {
+        (rights_of(result, is_in_new_group) | rights_of(then.mode, is_in_old_group))
+          == rights_of(then.mode, is_in_old_group)
+      }
+    }
+  }
+
+  // The mode doesn't say it all if there's a list, or if the old owner has to go by it.
+  claim if not now.is_plain or not then.is_plain or now.owner.user != then.owner.user {
+    (result & 0o077) == 0
+  }
+
+  claim if (then.mode & 0o1000) != 0 and (result & 0o022) != 0 { (result & 0o1000) != 0 }
+
+  // It opens nothing, its owner loses nothing, and one that's as it was stays so.
+  claim ((result | now.mode) & 0o6777) == (now.mode & 0o6777)
+  claim (result & 0o700) == (now.mode & 0o700)
+  claim if now.is_plain
+      and then.is_plain
+      and now.owner == then.owner
+      and now.mode == (then.mode | 0o700) {
+    result == now.mode
+  }
+
+  is_same_group = now.owner.group == then.owner.group
+  is_comparable = now.is_plain
+    and then.is_plain
+    and now.owner.user == then.owner.user
+    and (is_same_group or ((then.mode >> 3) & 0o7) == (then.mode & 0o7))
+  if not is_comparable { return now.mode & 0o700 }
+
+  // The set-group-ID bit gives each new file to the group.
+  allowed = if is_same_group { then.mode } else { then.mode & 0o777 }
+  mode = now.mode & (allowed | 0o1700)
+
+  // The sticky bit takes away a right, from those who can write.
+  if (mode & 0o022) == 0 { mode } else { mode | (then.mode & 0o1000) }
+}
+
+// What a mode gives somebody who isn't the owner. It's the claims' own term.
+spec fn rights_of(mode: Mode, is_in_group: Bool) -> Int {
+  if is_in_group { (mode >> 3) & 0o7 } else { mode & 0o7 }
 }

@@ -50,13 +50,20 @@ CreationTimes is FileInfo {
     read_link_in,
     disk_space,
     get_attribute,
-    read_attributes,
     check_access,
     has_writer_in,
     real_path_of,
     take_cause,
     forget_causes,
     are_new_files_private
+
+  // It keeps no access lists either, so an attribute that it does keep stands in for one.
+  fn read_attributes(self, file: system.OpenFile) -> FileInfo.read_attributes {
+    match FileInfo.read_attributes(file) {
+      :ok(names) => :ok(names.map(name => name.replace("user.posix_acl", "system.posix_acl")))
+      :failed(reason) => :failed(reason)
+    }
+  }
 
   fn id_of(self, file: system.OpenFile) -> FileInfo.id_of {
     match FileInfo.stat_of(file) {

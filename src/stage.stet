@@ -44,6 +44,7 @@ fn Stage.new(home: Basket) -> Stage {
       fail made.folder.error("", :denied)
     }
 
+    basket.drop_access_lists(made.folder)
     return made
   }
 }

@@ -1,15 +1,26 @@
 // A stand-in is a folder that a restore made in place of one that had gone. It's noted in the entry
 // of the piece that it was made for, before it appears. So once a folder has been seen, the answer
 // to whether it's a stand-in is final.
-import ./basket { Basket }
+import file_details
+import io
+import ./basket { Basket, is_mine }
 import ./folders { Folders }
-import ./item { Id, Identity, Item, Parent, StandIn }
+import ./homes { Homes }
+import ./inspect
+import ./item { Id, Identity, Item, Mode, Parent, StandIn }
 import ./location { Location }
+import ./places
+import ./rights
 
 // What one run has found out. Most need no more than the entries of their own pieces.
-pub type StandIns { known: Map<Identity, StandIn?>, others: Others? }
+pub type StandIns {
+  known: Map<Identity, StandIn?>,
+  others: Others?,
+  // A folder that's ready for any piece whose puts recorded these parents.
+  ready: Set<(Identity, List<List<Parent>>)>,
+}
 
-pub fn StandIns.new() -> StandIns { StandIns { known: Map(), others: none } }
+pub fn StandIns.new() -> StandIns { StandIns { known: Map(), others: none, ready: Set() } }
 
 // `folder` is what's there now, where the piece's record has its parent of that depth.
 pub fn StandIns.find(
@@ -28,6 +39,60 @@ pub fn StandIns.find(
 
   @known[folder.identity()] = found
   found
+}
+
+// A stand-in is made like one record's folder, and another piece may have left that folder when it
+// let in fewer people. So each one that's on the way to the piece's destination is closed to them
+// before the piece goes in. `opened` is the folder at `folder`, and those on the way to it that are
+// less deep than `first` were chosen by the user.
+pub fn StandIns.narrow(
+  edit self,
+  basket: Basket,
+  piece: Item,
+  homes: Homes,
+  folder: Location,
+  opened: io.Folder,
+  first: Size,
+) {
+  key = (inspect.parent_of(opened).identity(), homes.puts.map(put => put.parents))
+  if @ready.has(key) { return }
+  for index, found in inspect.parents(folder, opened) {
+    depth = piece.record.parents.size - (folder.depth() - 1 - index)
+    if index + 1 < first or depth < 1 { continue }
+    recorded = homes.puts.map(put => put.parents[depth - 1])
+
+    // Looking for a note can mean reading every entry, so these come first.
+    is_original = found.created is not none and homes.may_have(found.identity())
+    if is_original or not is_mine(found.owner.user) or mode_for(found, recorded) == found.mode {
+      continue
+    }
+
+    note = @find(basket, piece, Size(depth), found) else continue
+
+    // If it suited this piece when it was made, then its owner has opened it on purpose.
+    as_made = if note.mode is some(mode) { Parent { ..found, mode, is_plain: true } } else { found }
+    if homes.may_have(note.original) and mode_for(as_made, recorded) != as_made.mode {
+      narrow_folder(folder.ancestor(index + 1), note.made, recorded)
+    }
+  }
+
+  @ready.add(key)
+}
+
+fn mode_for(folder: Parent, recorded: [Parent]) -> Mode {
+  var mode = folder.mode
+  for then in recorded { mode = rights.narrowed(Parent { ..folder, mode }, then) }
+  mode
+}
+
+// The lock keeps two restores from undoing each other's change.
+fn narrow_folder(place: Location, stand_in: Identity, recorded: [Parent]) {
+  opened = places.open_folder(place)
+  _lock = opened.lock()
+  found = inspect.parent_of(opened)
+  if found.identity() != stand_in { fail opened.error("", :changed) }
+  file_details.set_metadata(opened, mode: mode_for(found, recorded))
+  opened.sync()
 }
 
 fn noted_in(basket: Basket, ids: [Id], folder: Parent) -> StandIn? {
