@@ -29,6 +29,7 @@
 15. Keeping an item changes nothing else about it, so a rebuild comes out as it would have.
 16. If `keep` meets a purge or a restore, or is cut off, the item is still whole or gone, and every
     line that `keep` printed is true.
+17. A purge deletes only what the basket put there.
 
 ## Other rules
 - A discarded folder is never merged into a new one of its name. `--to` rebuilds it under another.
@@ -115,6 +116,10 @@
   After that, a rebuild no longer reports that piece as lost, or knows that it was in the basket. A
   purged folder isn't forgotten while a piece of it is in the basket, and nor is the item that a folder
   was made again for. A patron's purge only knows of that patron's pieces.
+- A folder is a basket if it has ended/ and items/, and items/ is sticky or has an item's record.
+  `init` makes it one. A purge passes in silence over anything else that's put in those, and doesn't
+  forget an entry that has such a thing in it. It goes by names, kinds and sizes, so it does take an
+  empty file in ended/, or an exact imitation of an entry or an unfinished copy.
 - An item whose record is damaged is never purged. `list`, `find`, `copy`, `restore` and `purge` name
   it and exit with 1 until someone removes its folder from the basket's items/. So does `keep`, with
   its id or with any `--session`.

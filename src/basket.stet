@@ -39,6 +39,7 @@ const stand_in_prefix = "stand-in-"
 
 // Everyone may add a name, and only its owner may move or remove it, as in /tmp.
 const shared_mode = 0o1777
+const sticky_bit = 0o1000
 
 // A path has at most 4,095 bytes, so no record comes near this. Anyone can plant one that does.
 const max_record_bytes = 1 << 20
@@ -76,11 +77,31 @@ fn make_shared_folder(path: Path) {
 }
 
 pub fn Basket.open(path: Path) -> Basket {
-  items = io.Folder.open_to_edit("{path}/items") catch io.Error { reason: :missing, .. } {
+  items = io.Folder.open_to_edit("{path}/items") catch io.Error {
+    reason: :missing | :not_folder,
+    ..,
+  } {
+    fail NotABasket { path: path.display() }
+  }
+
+  if io.stat("{path}/ended")?.kind != :folder or not is_items_folder(items) {
     fail NotABasket { path: path.display() }
   }
 
   Basket { path, location: places.real_location(path), items }
+}
+
+// Anyone can have a folder named items. A basket's has the mode from `create`, or else its records.
+fn is_items_folder(items: io.Folder) -> Bool {
+  (file_details.metadata_of(items).mode & sticky_bit) != 0 or items.list_names().any(name => {
+    if Id.of(name) is none { return false }
+    (items.stat("{name}/{record_name}")?.kind == :file) catch io.Error {
+      reason: :denied | :not_folder | :link,
+      ..,
+    } {
+      false
+    }
+  })
 }
 
 // Some file systems only count deleted files as free after a sync. One that can't sync is let be.
@@ -157,14 +178,34 @@ spec fn was_missing(entry: Entry, name: Str) -> Bool {
 const arrival_time = 1h
 
 // Removes the entry if its item left before `cutoff`, or if a put gave up on it before then. It
-// stays while it notes a stand-in for one of the `needed` folders.
+// stays while it notes a stand-in for one of the `needed` folders, or has anything of anyone
+// else's.
 pub fn Basket.forget(self, entry: Entry, cutoff: Moment, needed: Set<Identity>) {
   changed = file_details.metadata_of(entry.folder).modified.moment()
   if changed > cutoff { return }
   _lock = entry.try_lock() else return
   if entry.state() is none and changed > Clock.now() - arrival_time { return }
+  if entry.has_stray() { return }
   if entry.stand_ins().any(note => needed.has(note.original)) { return }
   @remove_if_vacant(entry)
+}
+
+// Returns true if it has anything but what the basket leaves in an entry that has no item.
+fn Entry.has_stray(self) -> Bool {
+  @folder.list().any(found => {
+    name = found.name
+    is_own = match found.stat.kind {
+      :folder => name == draft_name and @folder.list_names(name).is_empty()
+      :file => if name == restoring_name or name.starts_with(stand_in_prefix) {
+        found.stat.size == 0
+      } else {
+        name == record_name or name == purged_record_name or file_trees.is_unfinished(name)
+      }
+      else => false
+    }
+
+    not is_own
+  })
 }
 
 // Makes a folder like one that has gone, unless the name is taken. It's prepared in a spare entry

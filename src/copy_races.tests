@@ -186,16 +186,17 @@ test "no item is purged for the room that a killed copy takes" with scenarios {
 test "a purge frees no stage of another patron's, and follows no link that's named like one"
     with scenarios, Process = FakeProcess.new() {
   with_basket(homework, () => {
-    for (name, user) in [("copy-ann", 1001), ("copy-bo", 1002)] {
+    (anns, bos, link) = ("copy-aaaaaaaaaaaaaaaa", "copy-bbbbbbbbbbbbbbbb", "copy-cccccccccccccccc")
+    for (name, user) in [(anns, 1001), (bos, 1002)] {
       write_file("/basket/items/{name}/copy", "")
       give("/basket/items/{name}", user)
     }
 
-    on_disk(() => file_details.make_symlink("/here/hw", "/basket/items/copy-link"))
+    on_disk(() => file_details.make_symlink("/here/hw", "/basket/items/{link}"))
     Process.own_user = 1002
-    expect run_command("purge --all").exit_code == 0 and entry_names() == ["copy-ann", "copy-link"]
+    expect run_command("purge --all").exit_code == 0 and entry_names() == [anns, link]
     Process.own_user = 0
-    expect run_command("purge --all").exit_code == 0 and entry_names() == ["copy-link"]
+    expect run_command("purge --all").exit_code == 0 and entry_names() == [link]
     expect tree("hw").size == 2
   })
 }

@@ -19,7 +19,8 @@ pub fn forget(basket_path: Path, cutoff: Moment, with_items: Set<Session>) {
   for session in ended(basket_path).difference(with_items) {
     marker: Path = "{basket_path}/ended/{session}"
     found = file_details.metadata(marker, false) else continue
-    if found.kind is :file and basket.is_mine(found.user) and found.modified.moment() <= cutoff {
+    is_marker = found.kind is :file and found.size == 0
+    if is_marker and basket.is_mine(found.user) and found.modified.moment() <= cutoff {
       io.remove(marker)
     }
   }

@@ -11,7 +11,7 @@ import system
 import unix { FileControl, Metadata, Process }
 import ./basket { Basket }
 import ./inspect
-import ./item { Account }
+import ./item { Account, Id }
 import ./rights
 
 const prefix = "copy-"
@@ -63,16 +63,19 @@ fn Stage.take_over(home: Basket, name: Str) -> Stage? {
 // The names of this user's stages, including those that are in use.
 pub fn names(home: Basket) -> List<Text> {
   home.items.list_names().filter(name => {
-    name.starts_with(prefix)
+    name.strip_prefix(prefix) is some(digits)
+      and Id.of(digits) is not none
       and file_details.metadata_in(home.items, name) is some(found)
       and found.kind is :folder
       and basket.is_mine(found.user)
   })
 }
 
-// Removes a stage whose run has died. Returns false if it's in use, or has gone.
+// Removes a stage whose run has died. Returns false if it's in use, has gone, or has something
+// in it that no copy put there.
 pub fn remove_if_abandoned(home: Basket, name: Str) -> Bool {
   abandoned = Stage.take_over(home, name) else return false
+  if abandoned.folder.list_names().any(inside => inside != copy_name) { return false }
   abandoned.remove(home)
   true
 }

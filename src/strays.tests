@@ -1,7 +1,7 @@
 // A purge deletes only what the basket put there.
 import file_details
 import io
-import server/scenarios { power_loss, read_file, run_command, wait, write_file }
+import server/scenarios { read_file, run_command, wait, write_file }
 import ./scene { entry_names, expect_refusal, likeness, on_disk, throw_away, with_basket }
 
 test "a folder that only looks like a basket is refused" with scenarios {
@@ -89,8 +89,11 @@ test "whatever cuts a put or a restore off, what it leaves is forgotten in the e
     on_disk(() => io.remove("hw"))
     command = each("put a --grace 0s", "restore hw")
     _ = simulate(() => run_command(command))
-    power_loss()
-    for _ in 0..2 {
+
+    // One purge deletes an item, and the next forgets it. The simulation may cut the power once
+    // more, and so undo that or the restore.
+    for _ in 0..4 {
+      if entry_names().is_empty() { break }
       wait(100 * 24h)
       expect run_command("purge --all").exit_code == 0
     }
