@@ -1,6 +1,8 @@
 // A --to path that ends in a slash is for a folder.
-import server/scenarios { CommandResult, run_command, write_file }
-import ./scene { ids_with, metadata, throw_away, tree, with_basket }
+import file_details
+import io
+import server/scenarios { run_command, write_file }
+import ./scene { ids_with, likeness, metadata, on_disk, throw_away, tree, with_basket }
 
 test "Alice's essay stays out of Bob's folder, isn't named newdir, and reaches her own"
     with scenarios {
@@ -19,5 +21,45 @@ test "Alice's essay stays out of Bob's folder, isn't named newdir, and reaches h
 
     expect run_command("restore home/hw --to alice/hw/").exit_code == 0
     expect tree("alice/hw") == ["essay=alice\n", "sums=sums\n"]
+  })
+}
+
+type Kind = file | pipe | link_to_folder | broken_link | folder | folder_of_pieces
+
+test "whatever a command makes at a path with a final slash is a folder" with scenarios {
+  with_basket([("real/a", "1")], () => {
+    kind = each(Kind.all)
+    on_disk(() => match kind {
+      :file => io.save("thing", "")
+      :pipe => file_details.make_pipe("thing", 0o600)
+      :link_to_folder => file_details.make_symlink("real", "thing")
+      :broken_link => file_details.make_symlink("nowhere", "thing")
+      :folder | :folder_of_pieces => io.rename("real", "thing")
+    })
+
+    is_folder = kind is :folder | :folder_of_pieces
+    id = throw_away(if kind is :folder_of_pieces { "thing/a" } else { "thing" })
+    command = if kind is :folder_of_pieces {
+      Text("restore thing")
+    } else {
+      each(Text("restore thing"), "restore-item {id}", "copy thing", "copy thing --from {id}")
+    }
+
+    before = (likeness("/here"), likeness("/basket"))
+    result = run_command("{command} --to {each("new/", "new//", "/here/new/")}")
+    if is_folder {
+      expect result.exit_code == 0 and tree("new") == ["a=1"]
+    } else {
+      expect result.exit_code == 1 and (likeness("/here"), likeness("/basket")) == before
+    }
+  })
+}
+
+test "nor does it do for a file that's inside an item, or has come back already" with scenarios {
+  with_basket([("hw/essay", "1"), ("sums", "2")], () => {
+    _ = throw_away("hw sums")
+    expect run_command("restore sums").exit_code == 0
+    result = run_command("{each("copy hw/essay", "restore sums")} --to new/")
+    expect result.exit_code == 1 and result.stderr.contains("slash") and metadata("new") is none
   })
 }
