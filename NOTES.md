@@ -94,6 +94,8 @@
 - A link is thrown away as a link, and a restore follows none on the way to an origin. For `list`,
   `restore`, `find` and `copy`, with their options, a link to a folder means the folder if it's typed
   with a final slash.
+- If `--to` ends in a slash and the thing isn't a folder, `restore`, `restore-item` and `copy` refuse.
+  A link to a folder isn't one.
 - When root restores a patron's item, it only goes into a folder that the patron owns, or into the
   folder above `--to` if that's root's. Nothing goes back into a folder that a third account has
   taken over. `restore-item --to` overrides both.

@@ -128,9 +128,15 @@ pub fn Run.list(edit self, path: Path, with_history: Bool) {
   }
 }
 
-fn route(from: Location, to: Location?, is_for_named_item: Bool = false) -> Route {
-  chosen = to else return Route.back_to_origin()
-  Route { from, to: chosen, is_for_named_item }
+// `locate` says which place the path that was typed after --to means.
+fn route(
+  from: Location,
+  to: Path?,
+  locate: fn(Path) -> Location fails io.Error,
+  is_for_named_item: Bool = false,
+) -> Route {
+  typed = to else return Route.back_to_origin()
+  Route { from, to: locate(typed), is_for_named_item, needs_folder: places.ends_in_slash(typed) }
 }
 
 // The user has chosen no folder, so a piece goes to its origin, and each folder on the way is
@@ -145,7 +151,7 @@ pub fn Run.restore_item(edit self, id: Id, to: Path?) {
   }
 
   found = @basket.find(id) else return @complain("there's no item {id}")
-  way = route(found.record.origin, to.map(path => places.locate(path)), is_for_named_item: true)
+  way = route(found.record.origin, to, places.locate, is_for_named_item: true)
   var stand_ins = StandIns()
   if @restore_piece(found, way, Homes.of_named(found), edit stand_ins) is :restored_before {
     _ = restore.confirm_earlier_move(@basket, found, way)
@@ -247,7 +253,7 @@ pub fn Run.restore(edit self, path: Path, chosen: Moment?, to: Path?) {
   }
 
   Console.print("{target} as of {when}")
-  taken = route(subject.target, to.map(new_path => places.locate_following_slash(new_path)))
+  taken = route(subject.target, to, places.locate_following_slash)
   past = Past(contents.items)
   @restore_pieces(plan.pieces, taken, piece => {
     past.homes(piece, at, is_binding: to is none and piece.record.origin != subject.target)
@@ -331,6 +337,12 @@ fn Run.restore_pieces(edit self, pieces: [Item], way: Route, homes_of: fn(Item) 
 // Its origin will do too, since --to is how to get the rest of a rebuild that was partly refused.
 fn Run.confirm_in_place(edit self, piece: Item, way: Route) {
   destination = display.path(way.destination(piece))
+  if not way.suits(piece) {
+    return @complain(
+      "can't restore item {piece.id} to {destination}: {restore.Refusal.not_a_folder}"
+    )
+  }
+
   routes = [way, Route.back_to_origin()]
   is_there = routes.any(tried => restore.confirm_earlier_move(@basket, piece, tried)) catch e {
     return @complain("can't tell if item {piece.id} is at {destination}: {e}")

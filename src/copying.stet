@@ -18,6 +18,7 @@ pub table Refusal  | message: LogLine {
   taken            | "something has that name. Choose another with --to"
   no_folder        | "its folder isn't there. Choose another place with --to"
   into_basket      | "it would end up inside the basket"
+  not_a_folder     | "--to ends in a slash, but this isn't a folder"
   other_disk       | "that isn't on the same file system as the basket"
   not_their_folder | "that folder belongs to someone else. If that's right, give both --from and --to"
 }
@@ -85,6 +86,7 @@ fn open_destination(basket: Basket, piece: Item, route: Route) -> (io.Folder, Na
   }
 
   if parent.exists(name) { fail Refusal.taken }
+  if not route.suits(piece) { fail Refusal.not_a_folder }
   if file_details.metadata_of(parent).device != file_details.metadata_of(basket.items).device {
     fail Refusal.other_disk
   }

@@ -74,8 +74,8 @@ pub fn Run.copy_out(edit self, path: Path, from: Id?, session: Session?, to: Pat
   })
 
   part = @only_part(narrowed, place) else return
-  chosen = to.map(new_path => places.locate_following_slash(new_path))
-  @copy_part(part, route(place, chosen, is_for_named_item: from is not none), contents.items)
+  way = route(place, to, places.locate_following_slash, is_for_named_item: from is not none)
+  @copy_part(part, way, contents.items)
   if from is none {
     @warn_of_newer(narrowed, place, part.holder.record.discarded)
   }

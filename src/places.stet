@@ -12,7 +12,7 @@ pub fn locate(path: Path) -> Location {
 
 // The same, but a link to a folder means that folder if it's typed with a final slash.
 pub fn locate_following_slash(path: Path) -> Location {
-  if not path.display().ends_with("/") { return locate(path) }
+  if not ends_in_slash(path) { return locate(path) }
 
   // A link that can't be followed, as in a loop, is still a link.
   leads_to = io.stat(path) catch e {
@@ -22,6 +22,8 @@ pub fn locate_following_slash(path: Path) -> Location {
 
   if leads_to?.kind == :folder { real_location(path) } else { locate(path) }
 }
+
+pub fn ends_in_slash(path: Path) -> Bool { path.display().ends_with("/") }
 
 fn locate_folder(path: Path) -> Location {
   if io.stat(path) is not none { return real_location(path) }

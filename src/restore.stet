@@ -15,6 +15,7 @@ pub data Route {
   from: Location,
   to: Location,
   is_for_named_item: Bool = false,  // The user chose the item too, so no record had a say.
+  needs_folder: Bool = false,       // `to` was typed with a final slash.
 }
 
 pub fn Route.back_to_origin() -> Route {
@@ -22,6 +23,11 @@ pub fn Route.back_to_origin() -> Route {
 }
 
 pub fn Route.destination(self, piece: Item) -> Location { piece.record.origin.moved(@from, @to) }
+
+// Returns false if the piece itself would go where only a folder may.
+pub fn Route.suits(self, piece: Item) -> Bool {
+  piece.record.traits.is_folder or not @needs_folder or piece.record.origin != @from
+}
 
 // Returns the folder above the piece's origin that `folder` stands in for. Returns none for the
 // root, and above a place that the user chose, since the record says nothing about those.
@@ -47,6 +53,7 @@ spec fn recorded_at(route: Route, piece: Item, depth: Int) -> Parent? {
 pub table Refusal  | message: LogLine {
   taken            | "something has that name now. Choose another with --to"
   into_basket      | "it would end up inside the basket"
+  not_a_folder     | "--to ends in a slash, but this isn't a folder"
   other_disk       | "that isn't on the same file system as the basket"
   not_their_folder | "that folder belongs to someone else. If that's right, use restore-item with --to"
 }
@@ -85,6 +92,10 @@ pub fn restore(
   parent = prepare(basket, piece, route, homes, edit stand_ins, folder) catch io.Error(e) {
     if e.reason is :missing and not entry.has_item() { return false }
     fail e
+  }
+
+  if not route.suits(piece) {
+    fail if parent.exists(name) { Refusal.taken } else { Refusal.not_a_folder }
   }
 
   if route.to.covers(folder) {
