@@ -39,11 +39,10 @@ pub fn parent_of(opened: io.Folder) -> Parent {
   as_parent(found, creation_time_of(opened.handle, opened, ""), is_plain: has_no_lists(opened))
 }
 
+// Only an open folder can be asked when it was made, and what lists it has.
 pub fn parent_at(folder: io.Folder, path: Str) -> Parent {
-  found = file_details.metadata_in(folder, path) else fail folder.error(path, :missing)
-
-  // Only an open folder can be asked the rest.
   parent_of(folder.subfolder(path)) catch io.Error { reason: :denied | :not_folder | :link, .. } {
+    found = file_details.metadata_in(folder, path) else fail folder.error(path, :missing)
     as_parent(found, none, is_plain: false)
   }
 }
@@ -51,10 +50,12 @@ pub fn parent_at(folder: io.Folder, path: Str) -> Parent {
 // The attributes that hold a folder's own access list, and the one that its new files inherit.
 pub const access_lists: List<Text> = ["system.posix_acl_access", "system.posix_acl_default"]
 
+// Returns false if that can't be told.
 pub fn has_no_lists(opened: io.Folder) -> Bool {
   match FileInfo.read_attributes(opened.handle) {
     :ok(names) => not names.any(name => access_lists.any(list => name == list.bytes))
     :failed(:unsupported) => true
+    :failed(:denied) => false
     :failed(reason) => fail opened.error("", reason)
   }
 }

@@ -80,13 +80,39 @@ pub fn StandIns.narrow(
 }
 
 fn mode_for(folder: Parent, recorded: [Parent]) -> Mode {
+  claim ((result | folder.mode) & 0o6777) == (folder.mode & 0o6777)
+
   var mode = folder.mode
-  for then in recorded { mode = rights.narrowed(Parent { ..folder, mode }, then) }
+  for then in recorded {
+    invariant ((mode | folder.mode) & 0o6777) == (folder.mode & 0o6777)
+
+    mode = rights.narrowed(Parent { ..folder, mode }, then)
+  }
+
   mode
 }
 
 // The lock keeps two restores from undoing each other's change.
 fn narrow_folder(place: Location, stand_in: Identity, recorded: [Parent]) {
+  // All that it changes is the mode of that very folder, and that opens it to nobody.
+  claim never uses files except [
+    files.read,
+    io.Folder.open_to_edit,
+    io.Folder.lock,
+    file_details.set_metadata,
+    io.Folder.sync,
+  ]
+  claim before file_details.set_metadata<io.Folder>(changed, path, mode, _, _, user, group) {
+    path == ""
+      and user is none
+      and group is none
+      and last inspect.parent_of(seen) returned found
+      and identical(seen, changed)
+      and found.identity() == stand_in
+      and mode is some(bits)
+      and ((bits | found.mode) & 0o6777) == (found.mode & 0o6777)
+  }
+
   opened = places.open_folder(place)
   _lock = opened.lock()
   found = inspect.parent_of(opened)
