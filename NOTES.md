@@ -1,12 +1,11 @@
 # Notes
 
 ## Open questions
-- **Should `keep` be able to shorten a grace period?** The ticket says that it starts again from now,
-  but `keep --grace 1h` on an item with a week left would then break rule 4. So the later time stands,
-  and that's the one that's printed. A hold that was made too long can't be taken back.
 - **Should `copy` also warn if the newer file was purged as an item of its own?** It only warns of a
   purged folder from above the path, as the ticket says. So if Bob's `hw/essay` was put alone and
   purged, `copy hw/essay` gives Alice's and exits with 0. `restore` names the loss.
+- **Should a folder that's made again get its access lists back?** Records only say whether it had
+  any. So it comes back closed to all but its owner, who has to share it with the teacher again.
 
 ## Rules that must always hold
 1. What I threw away comes back whole or is purged. It's never both, and never a part of it, even if
@@ -161,7 +160,7 @@
 
 ## Keeping
 - `keep` never shortens a grace period. If the item already has a later time, that stands and is
-  printed, and the exit code is 0.
+  printed, and the exit code is 0. So a hold that was made too long can't be taken back.
 - Another patron's id is unknown, and so is one that a purge has forgotten. A word that can't be an id
   is a wrong command line, as for `restore-item`. An id that's given twice gets two lines.
 - Keeping a folder doesn't keep the pieces that were thrown away separately.

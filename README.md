@@ -50,14 +50,23 @@ restore made in that one's place. Otherwise it's "left with its folder". That ru
 | `list [PATH] [--history]` | Prints id, status, time, size, session and origin, with tabs between them. `--history` adds what was restored or purged |
 | `find [TEXT] [--under PATH] [--session NAME] [--history]` | Prints a row for each item, and each thing inside one, whose own name contains TEXT in any case. It has `list`'s columns, and then when it was modified. `--history` adds restored and purged items, by their own names |
 | `copy PATH [--from ID] [--session NAME] [--to PATH]` | Copies the file, link or folder that was at PATH out of an item, which stays. If several items have it, it prints them and copies nothing. It names the pieces of a folder that were thrown away separately |
-| `restore PATH [--at TIME] [--to PATH]` | Brings back what was at PATH at that time. With no time, it undoes the last `put` there. It names the pieces that are lost, too new, or from before their folder was renamed |
+| `restore PATH [--at TIME] [--to PATH]` | Brings back what was at PATH at that time. With no time, it undoes the last `put` there. It names the pieces that are lost, too new, left with their folder, or from before their folder was renamed |
 | `restore-item ID [--to PATH]` | Brings back one item |
 | `end-session NAME` | Says that a session is over |
 | `purge --free SIZE`, `--until-available SIZE` or `--all` | Deletes items whose grace is over: ended sessions first, and then by size times age. It prints each loss, and each folder that's now incomplete, and frees what killed copies left. It also takes `--dry-run` and `--forget-after 90d` |
 
-The exit code is 0 if all was done, 1 if anything was refused, lost or failed or nothing was found,
-and 2 for a wrong command line. A rebuild or a purge that was cut off is finished by running it again.
-NOTES.md has the finer rules.
+Without `--at` or `--from`, `restore` and `copy` also name a purged folder that may have had a newer
+file than the one that they give. A `--to` that ends in a slash is only for a folder.
+
+A missing folder is made again with no more rights than it gave when any of the returning pieces was
+thrown away. If it had an access list, or its rights aren't known or can't be given, only its owner
+gets any. That goes for each folder in an earlier version's records, which don't mention lists. Those
+versions can't read today's records, so update every copy of the program together.
+
+The exit code is 0 if all was done, 1 if anything was refused, lost or failed, nothing was found or a
+newer file may have been purged, and 2 for a wrong command line. It's 101 if the output can't be
+written, as to a log on a full disk, and the work may have been done even so. A rebuild or a purge
+that was cut off is finished by running it again. NOTES.md has the finer rules.
 
 ## What's proved
 The proofs are about the calls that one run makes. They take the kernel's rename, sync and locks on
@@ -70,8 +79,8 @@ what's printed.
 - The purger claims an item by one rename, and only deletes it once that rename has been synced.
 - An item's entry, which is its own folder in the basket, is only forgotten once it has been seen to
   have no item.
-- A purge also deletes what killed copies left, without naming it. Telling those leftovers from
-  anything else is only tested, and today it takes any folder in items/ whose name starts with `copy-`.
+- A purge also deletes what killed copies left, without naming it. Telling those leftovers, an old
+  entry or the basket itself from somebody else's files is only tested.
 - A restore moves an item out, or makes a missing folder, by a rename that can't replace anything.
   It only removes the basket's name for an item if the destination is that very file.
 - A dry run neither purges nor forgets anything.
@@ -109,11 +118,22 @@ what's printed.
 - An item from outside the path counts as left behind by a rename exactly if it was thrown out of one
   of the rebuild's folders, fits the chosen time and hasn't been restored. Finding those folders, and
   that the rebuild then names the item, are only tested.
-- Before a missing folder is put in place, its group and others are given the mode bits in the piece's
-  record, also under `--to`. If root threw the piece away, the recorded owner is chosen too. Recording
-  the mode and setting the owner are only tested.
-- That isn't enough to keep the folder private. Its access lists aren't kept, and its group may change
-  if a patron threw the piece away, so it can be open to more people than before (REVIEWS.md).
+- Without `--to`, a piece is only moved, and a folder is only made for it, once the open folder that's
+  added to has passed the check for the piece's own folders. The root, and the piece whose own path was
+  asked for, are let off. Two folders are taken for surely the same just if their inodes and creation
+  times match. The rest of that check, and finding the piece's folders and their stand-ins, are only
+  tested.
+
+**Folders that are made again**
+- Before one is put in place, it's given a mode that's worked out from the piece's record and from the
+  owner, group and lists that it was seen to have, also under `--to`. If root threw the piece away, the
+  recorded owner is chosen.
+- That mode gives nobody but the owner more than the recorded one did, whatever groups they're in, and
+  gives them nothing if there may be a list or the owner differs. If the owner and group are as
+  recorded and there's no list, it's the recorded mode, with all rights for the owner.
+- When a later piece changes such a folder, it only changes the mode, and turns on no permission bit.
+- That it's closed far enough for every later piece is only tested. So are recording a folder's rights,
+  setting its owner, and removing the lists that it inherits from the basket.
 
 **Losses**
 - The purger deletes no item until it has printed that item as purged, and tried to flush its output.
@@ -160,8 +180,14 @@ patrons who share an account.
 - What a rebuild leaves on the disk and reports as lost, and its exit code. The model's histories are
   played through the real commands, on a simulated disk that doesn't use inodes again. test/run.sh
   has a few real cases.
-- That a purged folder's pieces stay out of somebody's new folder (src/remaking.tests), also if that's
-  made during the rebuild, and that a rebuild which was cut off knows the folder that it made.
+- That a piece stays out of somebody's new folder, however its own went, also if that's made during the
+  rebuild, and that a rebuild knows a folder that an earlier one made (src/newcomers.tests,
+  src/remaking.tests).
+- Who can get into a folder that's made again, also when restores overlap or are cut off
+  (src/private.tests). test/rights.py has real access lists.
+- Which purged folder is named as perhaps having had a newer file (src/newer.tests), that only a folder
+  goes to a path with a final slash (src/slash.tests), and that a purge leaves other people's files
+  alone (src/strays.tests).
 - What a rebuild and a purge say about a folder that was renamed (src/left_out.tests).
 - What `find` matches and prints, which item `copy` chooses, and that neither follows a link or sees
   another patron's items (src/find.tests, src/copy.tests, src/owners.tests).
@@ -172,7 +198,8 @@ patrons who share an account.
   simulated kills, power failures and disk errors, and that it never changes when an item counts as
   restored (src/keep_races.tests, test/crowd.py). That a patron's record stays theirs when root keeps
   it (src/keep.tests).
-- That `purge --until-available` only succeeds if the disk has the room.
+- That `purge --until-available` only succeeds if the disk has the room, and takes no item once it
+  has, also beside other purges (src/space.tests).
 - Several Unix accounts and forged records (src/forgery.tests), and only on a simulated disk. No
   test runs the real program as a patron.
 

@@ -196,3 +196,9 @@ I saw each of these.
 - After `cd hw`, `put ../hw ../hw2` refuses `hw2` as "part of the basket", and `restore ../hw` finds
   nothing. The current folder has gone into the basket, and no message says so.
 - A sparse file with scattered contents grows when it's copied. One that took 4 MiB took 62 MiB.
+
+## Since those reviews
+The ticket "Keep patrons' things apart, and purge no more than is needed" mended bugs 1 to 4 and 8 to
+10. Of bug 5, a copy no longer gets the basket's default list, but still loses its own. Of bug 7, the
+pieces now stay out of the next patron's folder, but a rebuild still makes a second one if the name is
+free. Bugs 6 and 11 are open.

@@ -94,7 +94,7 @@ fn mode_for(folder: Parent, recorded: [Parent]) -> Mode {
 
 // The lock keeps two restores from undoing each other's change.
 fn narrow_folder(place: Location, stand_in: Identity, recorded: [Parent]) {
-  // All that it changes is the mode of that very folder, and that opens it to nobody.
+  // All that it changes is the mode of that very folder, and it turns on no permission bit.
   claim never uses files except [
     files.read,
     io.Folder.open_to_edit,
