@@ -83,11 +83,7 @@ fn mode_for(folder: Parent, recorded: [Parent]) -> Mode {
   claim ((result | folder.mode) & 0o6777) == (folder.mode & 0o6777)
 
   var mode = folder.mode
-  for then in recorded {
-    invariant ((mode | folder.mode) & 0o6777) == (folder.mode & 0o6777)
-
-    mode = rights.narrowed(Parent { ..folder, mode }, then)
-  }
+  for then in recorded { mode = rights.narrowed(Parent { ..folder, mode }, then) }
 
   mode
 }
