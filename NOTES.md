@@ -1,12 +1,5 @@
 # Notes
 
-## Open questions
-- **Should `copy` also warn if the newer file was purged as an item of its own?** It only warns of a
-  purged folder from above the path, as the ticket says. So if Bob's `hw/essay` was put alone and
-  purged, `copy hw/essay` gives Alice's and exits with 0. `restore` names the loss.
-- **Should a folder that's made again get its access lists back?** Records only say whether it had
-  any. So it comes back closed to all but its owner, who has to share it with the teacher again.
-
 ## Rules that must always hold
 1. What I threw away comes back whole or is purged. It's never both, and never a part of it, even if
    the purger runs at the same moment or the power fails.
@@ -66,6 +59,7 @@
 - Without `--at` or `--from`, `restore` and `copy` name the last purged folder from above the path, if
   it was thrown away after what they chose, and exit with 1. They still give what they chose. With
   `--session`, only that session's folders count, and none does once a purge has forgotten it.
+- `copy` doesn't warn of a newer file that was purged as an item of its own. `restore` names that loss.
 - A folder comes back with all that it held when it was thrown away. If that has a newer file under a
   piece's name, the piece stays in the basket.
 - A rebuild names each piece that was restored before and is now neither at its origin nor under
@@ -88,7 +82,8 @@
   record. One that asks for nothing stricter than the folder was made with leaves it alone.
 - Only its owner gets any rights if it had an access list, even a default one, or has another owner
   now, or has another group and the old group's rights weren't everyone's. The same goes if the put
-  couldn't read the folder, or was by a version that didn't look for lists. Lists aren't brought back.
+  couldn't read the folder, or was by a version that didn't look for lists.
+- A folder that's made again doesn't get its access lists back, so its owner has to share it again.
 - Neither such a folder nor a copy inherits the basket's access lists.
 - A link is thrown away as a link, and a restore follows none on the way to an origin. For `list`,
   `restore`, `find` and `copy`, with their options, a link to a folder means the folder if it's typed
