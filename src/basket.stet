@@ -23,7 +23,8 @@ import io
 import json
 import unix { FileControl, Process }
 import ./inspect
-import ./item { Account, Id, Identity, Item, Mode, Parent, Record, StandIn, State }
+import ./identity { Identity }
+import ./item { Account, Id, Item, Mode, Parent, Record, StandIn, State }
 import ./location { Location }
 import ./places
 import ./policy

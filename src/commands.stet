@@ -13,7 +13,8 @@ import ./display
 import ./folders
 import ./homes { Homes, Past }
 import ./inspect
-import ./item { Id, Identity, Item, Session, State }
+import ./identity { Identity }
+import ./item { Id, Item, Session, State }
 import ./keeping
 import ./location { Location }
 import ./places

@@ -16,7 +16,7 @@ pub fn Folders.above(self, piece: Record) -> List<Source> {
   var sources = List<Source>()
   for index, parent in piece.parents {
     for folder in @by_inode.get(parent.inode) else continue {
-      if (parent.created is not none and parent.created == folder.record.traits.created)
+      if parent.identity().is_surely(folder.record.traits.identity())
           or (folder.record.origin.depth() == index + 1 and piece.was_inside(folder.record)) {
         sources.push(Source { id: folder.id, depth: index + 1, discarded: folder.record.discarded })
       }

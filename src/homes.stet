@@ -1,6 +1,7 @@
 // A piece's homes are the folders that it was ever thrown out of, at any depth.
 import ./folders { Folders }
-import ./item { Id, Identity, Item, Record }
+import ./identity { Identity }
+import ./item { Id, Item, Record }
 
 pub data Home {
   folder: Identity,
@@ -11,20 +12,14 @@ pub data Home {
 
 pub type Likeness = same | unsure | other
 
-// A disk hands out an inode again as soon as it's free, so it takes a creation time to be sure.
 pub fn Home.compare(self, found: Identity) -> Likeness {
   claim (result is :same) == (found == @folder and found.created is not none)
   claim if result is :unsure {
     found.inode == @folder.inode and (found.created is none or @folder.created is none)
   }
 
-  if found.inode != @folder.inode { return :other }
-  made = found.created else return :unsure
-  if @folder.created is some(then) {
-    return if then == made { :same } else { :other }
-  }
-
-  if made <= @left { :unsure } else { :other }
+  if @folder.is_surely(found) { return :same }
+  if @folder.may_still_be(found, seen: @left) { :unsure } else { :other }
 }
 
 pub data Homes {
@@ -36,6 +31,11 @@ pub data Homes {
 
 pub fn Homes.may_have(self, folder: Identity) -> Bool {
   @all.any(home => home.compare(folder) is not :other)
+}
+
+// Returns true if that's one of the homes itself, and can't be a stand-in for one.
+pub fn Homes.has_original(self, folder: Identity) -> Bool {
+  @all.any(home => home.folder.is_still(folder, seen: home.left))
 }
 
 // The user has chosen this very item, so it may go into whatever folder is there.
@@ -72,7 +72,7 @@ fn Past.earlier_puts(self, piece: Item) -> List<Record> {
   same_inode
     .filter(other => {
       other.came_back_as(piece.record)
-        or (traits.created is not none and traits.created == other.record.traits.created)
+        or traits.identity().is_surely(other.record.traits.identity())
     })
     .map(other => other.record)
 }

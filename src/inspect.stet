@@ -4,7 +4,8 @@ import file_trees
 import io
 import system
 import unix { FileInfo, Metadata }
-import ./item { Account, Identity, Parent, Traits }
+import ./identity { Identity }
+import ./item { Account, Parent, Traits }
 import ./location { Location }
 import ./places
 import ./rights { Permissions }
@@ -93,7 +94,7 @@ pub fn identity(folder: io.Folder, name: Str) -> Identity? {
 
 // Returns true if `name` is there, and isn't the file that `seen` describes.
 pub fn is_another(folder: io.Folder, name: Str, seen: Traits) -> Bool {
-  identity(folder, name) is some(found) and not seen.matches(found.inode, found.created)
+  identity(folder, name) is some(found) and not seen.identity().may_be(found)
 }
 
 pub fn owner_of(found: Metadata) -> Account { Account { user: found.user, group: found.group } }

@@ -1,5 +1,6 @@
 // What the basket knows about each thing that was thrown away.
 import json { Json }
+import ./identity { Identity }
 import ./location { Location }
 
 pub const id_digits = 16
@@ -27,18 +28,6 @@ pub type AccountId = Int where 0 <= it < 0xffff_ffff
 pub type Mode = Int where 0 <= it <= 0o7777
 
 pub data Account { user: AccountId, group: AccountId }
-
-// What tells a file or folder from the others on its disk, whatever it's called.
-pub data Identity { inode: Int, created: Moment? }
-
-// How it's written in a file's name.
-pub fn Identity.label(self) -> Text { "{@inode}{@created.map(made => "-{made.ms()}") else ""}" }
-
-pub fn Identity.from_label(label: Str) -> Identity? {
-  if label.to_int() is some(inode) { return Identity { inode, created: none } }
-  (inode, some(ms)) = label.cut_last('-') else return none
-  Identity { inode: try inode.to_int(), created: try Moment.checked_from_ms(try ms.to_int()) }
-}
 
 // A folder that a restore made, and the one that it was made in place of.
 pub data StandIn {
@@ -69,12 +58,6 @@ pub data Traits {
 
 pub fn Traits.identity(self) -> Identity { Identity { inode: @inode, created: @created } }
 
-// A disk hands out an inode again as soon as it's free, so that alone doesn't identify a file. It's
-// all that there is to go by if either time is unknown.
-pub fn Traits.matches(self, inode: Int, created: Moment?) -> Bool {
-  @inode == inode and (@created is none or created is none or @created == created)
-}
-
 pub data Record {
   origin: Location,
   parents: List<Parent>,  // from the top down, without the root
@@ -94,12 +77,7 @@ pub proof fn saving_loses_nothing(record: Record) { claim json.spells(json.encod
 pub fn Record.was_inside(self, folder: Record) -> Bool {
   depth = folder.origin.depth()
   if not (0 < depth < @origin.depth() and folder.origin.covers(@origin)) { return false }
-  parent = @parents[depth - 1]
-  if parent.created is none and folder.creation_time() is some(made) and made > @discarded {
-    return false
-  }
-
-  folder.traits.is_folder and folder.traits.matches(parent.inode, parent.created)
+  folder.traits.is_folder and @parents[depth - 1].identity().may_have_gone_as(folder, @discarded)
 }
 
 // If the clock was set back, a file may seem to be made after it was thrown away. That says
@@ -131,7 +109,7 @@ pub data Item {
 pub fn Item.came_back_as(self, later: Record) -> Bool {
   @state is :restored(_)
     and @record.origin == later.origin
-    and @record.traits.matches(later.traits.inode, later.traits.created)
+    and @record.traits.identity().may_be(later.traits.identity())
 }
 
 // Sorts items from the first that was thrown away to the last. Ids settle a tie.

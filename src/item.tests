@@ -1,10 +1,5 @@
 import ./location { Name }
 
-test "an identity reads back from its label" (inode: Int, ms: u32?) {
-  identity = Identity { inode, created: ms.map(count => Moment.from_ms(Int(count))) }
-  expect Identity.from_label(identity.label()) == identity
-}
-
 // A generated Record would seldom have one parent for each folder, so it's built from its parts.
 test "a record reads back as it was saved" (
   folders: List<(Name, Parent)>,

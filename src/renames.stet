@@ -1,5 +1,6 @@
 // Finds the pieces that a rebuild lacks because their folder had another path when they went.
-import ./item { Identity, Item }
+import ./identity { Identity }
+import ./item { Item }
 import ./location { Location }
 import ./rebuild
 
@@ -34,8 +35,7 @@ pub fn recorded_folders(pieces: [Item], target: Location) -> Set<Identity> {
   folders
 }
 
-// Returns the items that were thrown out of one of those folders, at any depth. An inode alone may
-// since have gone to another folder.
+// Returns the items that were thrown out of one of those folders, at any depth.
 pub fn thrown_out_of(items: [Item], folders: Set<Identity>) -> List<Item> {
   claim every found in items {
     result.has(found) == any parent in found.record.parents {
@@ -44,11 +44,9 @@ pub fn thrown_out_of(items: [Item], folders: Set<Identity>) -> List<Item> {
     }
   }
 
-  items.filter(found => {
-    found.record.parents.any(
-      parent => parent.created is not none and folders.has(parent.identity())
-    )
-  })
+  items.filter(
+    found => found.record.parents.any(parent => parent.identity().is_surely_among(folders))
+  )
 }
 
 // Returns the inodes of the folders that `thrown_out_of` could match these items with.
@@ -56,7 +54,7 @@ pub fn dated_inodes(items: [Item]) -> Set<Int> {
   var inodes = Set<Int>()
   for found in items {
     for parent in found.record.parents {
-      if parent.created is not none { inodes.add(parent.inode) }
+      if parent.identity().is_dated() { inodes.add(parent.inode) }
     }
   }
 

@@ -195,7 +195,7 @@ pub fn find_at_destination(piece: Item, route: Route) -> (io.Folder, Name)? {
   }
 
   found = try inspect.identity(parent, name)
-  if piece.record.traits.matches(found.inode, found.created) { (parent, name) } else { none }
+  if piece.record.traits.identity().may_be(found) { (parent, name) } else { none }
 }
 
 // Opens a folder on the way to the piece's destination, to put the next name in it. One that has

@@ -7,7 +7,8 @@ import ./basket { Basket, is_mine }
 import ./folders { Folders }
 import ./homes { Homes }
 import ./inspect
-import ./item { Id, Identity, Item, Mode, Parent, StandIn }
+import ./identity { Identity }
+import ./item { Id, Item, Mode, Parent, StandIn }
 import ./location { Location }
 import ./places
 import ./rights
@@ -62,7 +63,7 @@ pub fn StandIns.narrow(
     recorded = homes.puts.map(put => put.parents[depth - 1])
 
     // Looking for a note can mean reading every entry, so these come first.
-    is_original = found.created is not none and homes.may_have(found.identity())
+    is_original = homes.has_original(found.identity())
     if is_original or not is_mine(found.owner.user) or mode_for(found, recorded) == found.mode {
       continue
     }
@@ -112,7 +113,7 @@ fn narrow_folder(place: Location, stand_in: Identity, recorded: [Parent]) {
   opened = places.open_folder(place)
   _lock = opened.lock()
   found = inspect.parent_of(opened)
-  if found.identity() != stand_in { fail opened.error("", :changed) }
+  if not found.identity().is_exactly(stand_in) { fail opened.error("", :changed) }
   file_details.set_metadata(opened, mode: mode_for(found, recorded))
   opened.sync()
 }
@@ -120,7 +121,9 @@ fn narrow_folder(place: Location, stand_in: Identity, recorded: [Parent]) {
 fn noted_in(basket: Basket, ids: [Id], folder: Parent) -> StandIn? {
   for id in ids {
     notes = basket.with_entry(id, entry => entry.stand_ins_of(folder.owner.user)) else continue
-    if notes.first_where(note => note.made == folder.identity()) is some(note) { return note }
+    if notes.first_where(note => note.made.is_exactly(folder.identity())) is some(note) {
+      return note
+    }
   }
 
   none
