@@ -22,7 +22,8 @@ import ./policy
 import ./purge { Goal }
 import ./rebuild { Subject }
 import ./renames
-import ./restore { Displaced, Route }
+import ./restore { Displaced }
+import ./route { Route, Unfit }
 import ./search { Part, Query, Thing }
 import ./sessions
 import ./stage
@@ -130,7 +131,7 @@ pub fn Run.list(edit self, path: Path, with_history: Bool) {
 }
 
 // `locate` says which place the path that was typed after --to means.
-fn route(
+fn route_for(
   from: Location,
   to: Path?,
   locate: fn(Path) -> Location fails io.Error,
@@ -152,7 +153,7 @@ pub fn Run.restore_item(edit self, id: Id, to: Path?) {
   }
 
   found = @basket.find(id) else return @complain("there's no item {id}")
-  way = route(found.record.origin, to, places.locate, is_for_named_item: true)
+  way = route_for(found.record.origin, to, places.locate, is_for_named_item: true)
   var stand_ins = StandIns()
   if @restore_piece(found, way, Homes.of_named(found), edit stand_ins) is :restored_before {
     _ = restore.confirm_earlier_move(@basket, found, way)
@@ -254,7 +255,7 @@ pub fn Run.restore(edit self, path: Path, chosen: Moment?, to: Path?) {
   }
 
   Console.print("{target} as of {when}")
-  taken = route(subject.target, to, places.locate_following_slash)
+  taken = route_for(subject.target, to, places.locate_following_slash)
   past = Past(contents.items)
   @restore_pieces(plan.pieces, taken, piece => {
     past.homes(piece, at, is_binding: to is none and piece.record.origin != subject.target)
@@ -339,9 +340,7 @@ fn Run.restore_pieces(edit self, pieces: [Item], way: Route, homes_of: fn(Item) 
 fn Run.confirm_in_place(edit self, piece: Item, way: Route) {
   destination = display.path(way.destination(piece))
   if not way.suits(piece) {
-    return @complain(
-      "can't restore item {piece.id} to {destination}: {restore.Refusal.not_a_folder}"
-    )
+    return @complain("can't restore item {piece.id} to {destination}: {Unfit.not_a_folder}")
   }
 
   routes = [way, Route.back_to_origin()]

@@ -10,16 +10,14 @@ import ./inspect
 import ./item { Account, Item }
 import ./location { Name }
 import ./places
-import ./restore { Route }
+import ./restore
 import ./rights { Access }
+import ./route { Route, Unfit }
 import ./stage { Stage }
 
 pub table Refusal  | message: LogLine {
   taken            | "something has that name. Choose another with --to"
   no_folder        | "its folder isn't there. Choose another place with --to"
-  into_basket      | "it would end up inside the basket"
-  not_a_folder     | "--to ends in a slash, but this isn't a folder"
-  other_disk       | "that isn't on the same file system as the basket"
   not_their_folder | "that folder belongs to someone else. If that's right, give both --from and --to"
 }
 
@@ -68,7 +66,7 @@ pub fn copy_out(basket: Basket, holder: Item, piece: Item, route: Route) -> Outc
     (parent, name) = open_destination(basket, piece, route)
     draft.publish(parent, name) catch e {
       if e.reason is :exists { fail Refusal.taken }
-      if e.reason is :cross_device { fail Refusal.other_disk }
+      if e.reason is :cross_device { fail Unfit.other_disk }
       fail e
     }
 
@@ -79,16 +77,16 @@ pub fn copy_out(basket: Basket, holder: Item, piece: Item, route: Route) -> Outc
 // Returns the open folder that the copy goes into, and its name there.
 fn open_destination(basket: Basket, piece: Item, route: Route) -> (io.Folder, Name) {
   destination = route.destination(piece)
-  if basket.location.covers(destination) { fail Refusal.into_basket }
+  if basket.location.covers(destination) { fail Unfit.into_basket }
   (folder, name) = destination.split() else fail Refusal.taken
   parent = places.open_folder(folder) catch io.Error { reason: :missing | :not_folder, .. } {
     fail Refusal.no_folder
   }
 
   if parent.exists(name) { fail Refusal.taken }
-  if not route.suits(piece) { fail Refusal.not_a_folder }
+  if not route.suits(piece) { fail Unfit.not_a_folder }
   if file_details.metadata_of(parent).device != file_details.metadata_of(basket.items).device {
-    fail Refusal.other_disk
+    fail Unfit.other_disk
   }
 
   if not restore.may_enter(piece, route, folder, parent) { fail Refusal.not_their_folder }

@@ -74,7 +74,7 @@ pub fn Run.copy_out(edit self, path: Path, from: Id?, session: Session?, to: Pat
   })
 
   part = @only_part(narrowed, place) else return
-  way = route(place, to, places.locate_following_slash, is_for_named_item: from is not none)
+  way = route_for(place, to, places.locate_following_slash, is_for_named_item: from is not none)
   @copy_part(part, way, contents.items)
   if from is none {
     @warn_of_newer(narrowed, place, part.holder.record.discarded)

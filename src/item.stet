@@ -73,11 +73,14 @@ pub Record is Json { is_saved = true }
 // The saved text stands for the very same record, so no promise or origin changes on the way.
 pub proof fn saving_loses_nothing(record: Record) { claim json.spells(json.encode(record), record) }
 
+// The folder that it was in at that depth, where 1 is just below the root.
+pub fn Record.parent_at(self, depth: Size) -> Parent { @parents[depth - 1] }
+
 // Returns true if this was taken out of that very folder, and not just one with the same name.
 pub fn Record.was_inside(self, folder: Record) -> Bool {
   depth = folder.origin.depth()
   if not (0 < depth < @origin.depth() and folder.origin.covers(@origin)) { return false }
-  folder.traits.is_folder and @parents[depth - 1].identity().may_have_gone_as(folder, @discarded)
+  folder.traits.is_folder and @parent_at(depth).identity().may_have_gone_as(folder, @discarded)
 }
 
 // If the clock was set back, a file may seem to be made after it was thrown away. That says

@@ -8,53 +8,11 @@ import ./inspect
 import ./item { Account, Item, Parent }
 import ./location { Location, Name }
 import ./places
+import ./route { Route, Unfit, recorded_at }
 import ./stand_ins { StandIns }
-
-// What came from `from` or below it goes to the same place under `to`.
-pub data Route {
-  from: Location,
-  to: Location,
-  is_for_named_item: Bool = false,  // The user chose the item too, so no record had a say.
-  needs_folder: Bool = false,       // `to` was typed with a final slash.
-}
-
-pub fn Route.back_to_origin() -> Route {
-  Route { from: Location { names: [] }, to: Location { names: [] } }
-}
-
-pub fn Route.destination(self, piece: Item) -> Location { piece.record.origin.moved(@from, @to) }
-
-// Returns false if the piece itself would go where only a folder may.
-pub fn Route.suits(self, piece: Item) -> Bool {
-  piece.record.traits.is_folder or not @needs_folder or piece.record.origin != @from
-}
-
-// Returns the folder above the piece's origin that `folder` stands in for. Returns none for the
-// root, and above a place that the user chose, since the record says nothing about those.
-fn Route.recorded_parent(self, piece: Item, folder: Location) -> Parent? {
-  claim result
-    == if @to.names.is_prefix_of(folder.names) {
-      recorded_at(self, piece, folder.names.size)
-    } else {
-      none
-    }
-
-  if not @to.covers(folder) { return none }
-  depth = folder.moved(@to, @from).depth()
-  if depth == 0 { none } else { piece.record.parents[depth - 1] }
-}
-
-// The folder that was as far below `from` as this depth is below `to`. It's the claims' own term,
-// and mustn't call the code above, or one slip would change both.
-spec fn recorded_at(route: Route, piece: Item, depth: Int) -> Parent? {
-  piece.record.parents.get(route.from.names.size + (depth - route.to.names.size) - 1)
-}
 
 pub table Refusal  | message: LogLine {
   taken            | "something has that name now. Choose another with --to"
-  into_basket      | "it would end up inside the basket"
-  not_a_folder     | "--to ends in a slash, but this isn't a folder"
-  other_disk       | "that isn't on the same file system as the basket"
   not_their_folder | "that folder belongs to someone else. If that's right, use restore-item with --to"
 }
 
@@ -86,7 +44,7 @@ pub fn restore(
   claim before Entry.release(_, parent, _) { was_admitted(parent, homes) }
 
   destination = route.destination(piece)
-  if basket.location.covers(destination) { fail Refusal.into_basket }
+  if basket.location.covers(destination) { fail Unfit.into_basket }
   (folder, name) = destination.split() else fail Refusal.taken
   entry = basket.entry(piece.id)
   parent = prepare(basket, piece, route, homes, edit stand_ins, folder) catch io.Error(e) {
@@ -95,16 +53,17 @@ pub fn restore(
   }
 
   if not route.suits(piece) {
-    fail if parent.exists(name) { Refusal.taken } else { Refusal.not_a_folder }
+    if parent.exists(name) { fail Refusal.taken }
+    fail Unfit.not_a_folder
   }
 
   if route.to.covers(folder) {
-    stand_ins.narrow(basket, piece, homes, folder, parent, first: route.to.depth())
+    stand_ins.narrow(basket, piece, route, homes, folder, parent)
   }
 
   entry.release(parent, name) catch io.Error(e) {
     if e.reason is :exists { fail Refusal.taken }
-    if e.reason is :cross_device { fail Refusal.other_disk }
+    if e.reason is :cross_device { fail Unfit.other_disk }
     fail e
   }
 }
@@ -251,7 +210,7 @@ fn prepare(
     like = recorded else fail e
     owner = owner_for(piece, like, Process.user())
     (above, name) = folder.split() else fail e
-    original = homes.puts[0].parents[folder.moved(route.to, route.from).depth() - 1]
+    original = homes.puts[0].parent_at(route.recorded_depth(folder.depth()) else fail e)
     parent = prepare(basket, piece, route, homes, edit stand_ins, above)
     basket.make_folder(parent, name, like, owner, piece.id, original.identity())
     places.open_folder(folder)

@@ -12,6 +12,7 @@ import ./item { Id, Item, Mode, Parent, StandIn }
 import ./location { Location }
 import ./places
 import ./rights
+import ./route { Route }
 
 // What one run has found out. Most need no more than the entries of their own pieces.
 pub type StandIns {
@@ -44,23 +45,21 @@ pub fn StandIns.find(
 
 // A stand-in is made like one record's folder, and another piece may have left that folder when it
 // let in fewer people. So each one that's on the way to the piece's destination is closed to them
-// before the piece goes in. `opened` is the folder at `folder`, and those on the way to it that are
-// less deep than `first` were chosen by the user.
+// before the piece goes in. `opened` is the folder at `folder`.
 pub fn StandIns.narrow(
   edit self,
   basket: Basket,
   piece: Item,
+  route: Route,
   homes: Homes,
   folder: Location,
   opened: io.Folder,
-  first: Size,
 ) {
   key = (inspect.parent_of(opened).identity(), homes.puts.map(put => put.parents))
   if @ready.has(key) { return }
   for index, found in inspect.parents(folder, opened) {
-    depth = piece.record.parents.size - (folder.depth() - 1 - index)
-    if index + 1 < first or depth < 1 { continue }
-    recorded = homes.puts.map(put => put.parents[depth - 1])
+    depth = route.recorded_depth(index + 1) else continue
+    recorded = homes.puts.map(put => put.parent_at(depth))
 
     // Looking for a note can mean reading every entry, so these come first.
     is_original = homes.has_original(found.identity())
@@ -68,7 +67,7 @@ pub fn StandIns.narrow(
       continue
     }
 
-    note = @find(basket, piece, Size(depth), found) else continue
+    note = @find(basket, piece, depth, found) else continue
 
     // If it suited this piece when it was made, then its owner has opened it on purpose.
     as_made = if note.mode is some(mode) { Parent { ..found, mode, is_plain: true } } else { found }
