@@ -22,6 +22,7 @@ import file_trees
 import io
 import json
 import unix { FileControl, Process }
+import ./access
 import ./inspect
 import ./identity { Identity }
 import ./item { Account, Id, Item, Mode, Parent, Record, StandIn, State }
@@ -227,7 +228,7 @@ pub fn Basket.make_folder(
     io.Folder.lock,
     io.Folder.make_folders,
     file_details.set_metadata,
-    drop_access_lists,
+    access.drop_lists,
     io.Folder.sync,
     io.Folder.rename_new,
     Basket.new_entry,
@@ -274,7 +275,7 @@ fn Entry.move_new_folder(
 ) {
   @folder.make_folders(draft_name, durable: false)
   draft = @folder.subfolder(draft_name)
-  drop_access_lists(draft)
+  access.drop_lists(draft)
   if Process.user() == 0 {
     file_details.set_metadata(draft, user: owner.user, group: owner.group)
   } else {
@@ -292,19 +293,6 @@ fn Entry.move_new_folder(
   draft.sync()
   before_move(made.identity(), mode)
   @folder.rename_new(draft_name, name, into: parent)
-}
-
-// A folder that's made in the basket inherits the basket's default list, and would pass it on.
-pub fn drop_access_lists(made: io.Folder) {
-  if inspect.has_no_lists(made) { return }
-
-  // This is the format's version and no entries, which Linux takes as no list.
-  empty_list: [u8; 4] = [2, 0, 0, 0]
-  for name in inspect.access_lists {
-    if FileControl.set_attribute(made.handle, name, empty_list) is :failed(reason) {
-      fail made.error("", reason)
-    }
-  }
 }
 
 // Fails with :missing if the item has left.
@@ -589,7 +577,7 @@ pub fn Entry.purge(self, report: fn(Item)) -> Bool {
     io.Folder.rename,
     io.Folder.sync,
     io.Folder.remove_tree,
-    make_folders_writable,
+    access.make_folders_writable,
   ]
 
   _lock = @try_lock() else return false
@@ -623,20 +611,9 @@ fn Entry.make_claim_final(self) {
 
 fn Entry.destroy(self) {
   @folder.remove_tree(doomed_name) catch io.Error { reason: :denied, .. } {
-    make_folders_writable(@folder)
+    access.make_folders_writable(@folder)
     @folder.remove_tree(doomed_name)
   }
-}
-
-// Only root can empty a read-only folder as it is.
-pub fn make_folders_writable(top: io.Folder) {
-  device = file_details.metadata_of(top).device
-  file_trees.walk_in(top, below => {
-    if below.event is not :found(:folder) { return :skip }
-    if file_trees.metadata_of(below)?.device != device { return :skip }
-    if FileControl.chmod_in(below.folder, below.name, 0o700) is :failed(reason) { fail reason }
-    :enter
-  })
 }
 
 // Root may use every item, and anyone else just their own.

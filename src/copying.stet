@@ -4,9 +4,9 @@ import file_trees { WalkEntry }
 import io
 import system
 import unix { Metadata, Process }
+import ./access
 import ./basket { Basket, Entry }
 import ./branch { Branch, Obstacle, Problem }
-import ./inspect
 import ./item { Account, Item }
 import ./location { Name }
 import ./places
@@ -100,7 +100,7 @@ fn fill(draft: Stage, entry: Entry, copied: Branch, keeper: Account?) -> List<Pr
     given == keeper
       and (keeper?.user == 0
         or (last Process.user returned copier and copier != 0)
-        or (last inspect.permissions(judged) returned found
+        or (last access.permissions(judged) returned found
           and identical(judged, file.handle)
           and rights.surely_has(keeper?.user, :read_file, found)))
   }
@@ -180,9 +180,9 @@ fn folder_access(is_on_the_way: Bool) -> Access {
   if is_on_the_way { :pass_through } else { :read_folder }
 }
 
-fn check_access(keeper: Account?, access: Access, opened: system.OpenFile, met: WalkEntry) {
-  found = inspect.permissions(opened) catch reason { fail file_trees.error_at(met, reason) }
-  if not rights.surely_has(keeper?.user, access, found) { fail Obstacle.not_the_patrons }
+fn check_access(keeper: Account?, wanted: Access, opened: system.OpenFile, met: WalkEntry) {
+  found = access.permissions(opened) catch reason { fail file_trees.error_at(met, reason) }
+  if not rights.surely_has(keeper?.user, wanted, found) { fail Obstacle.not_the_patrons }
 }
 
 fn open_as(kind: system.FileKind, met: WalkEntry) -> io.File {

@@ -4,11 +4,11 @@ import file_trees
 import io
 import system
 import unix { FileInfo, Metadata }
+import ./access
 import ./identity { Identity }
 import ./item { Account, Parent, Traits }
 import ./location { Location }
 import ./places
-import ./rights { Permissions }
 
 pub fn traits(folder: io.Folder, name: Str) -> Traits {
   found = file_details.metadata_in(folder, name) else fail folder.error(name, :missing)
@@ -37,7 +37,11 @@ pub fn parents(location: Location, opened: io.Folder) -> List<Parent> {
 
 pub fn parent_of(opened: io.Folder) -> Parent {
   found = file_details.metadata_of(opened)
-  as_parent(found, creation_time_of(opened.handle, opened, ""), is_plain: has_no_lists(opened))
+  as_parent(
+    found,
+    creation_time_of(opened.handle, opened, ""),
+    is_plain: access.has_no_lists(opened),
+  )
 }
 
 // Only an open folder can be asked when it was made, and what lists it has.
@@ -45,19 +49,6 @@ pub fn parent_at(folder: io.Folder, path: Str) -> Parent {
   parent_of(folder.subfolder(path)) catch io.Error { reason: :denied | :not_folder | :link, .. } {
     found = file_details.metadata_in(folder, path) else fail folder.error(path, :missing)
     as_parent(found, none, is_plain: false)
-  }
-}
-
-// The attributes that hold a folder's own access list, and the one that its new files inherit.
-pub const access_lists: List<Text> = ["system.posix_acl_access", "system.posix_acl_default"]
-
-// Returns false if that can't be told.
-pub fn has_no_lists(opened: io.Folder) -> Bool {
-  match FileInfo.read_attributes(opened.handle) {
-    :ok(names) => not names.any(name => access_lists.any(list => name == list.bytes))
-    :failed(:unsupported) => true
-    :failed(:denied) => false
-    :failed(reason) => fail opened.error("", reason)
   }
 }
 
@@ -98,21 +89,6 @@ pub fn is_another(folder: io.Folder, name: Str, seen: Traits) -> Bool {
 }
 
 pub fn owner_of(found: Metadata) -> Account { Account { user: found.user, group: found.group } }
-
-pub fn permissions(opened: system.OpenFile) -> Permissions {
-  found = match FileInfo.stat_of(opened) {
-    :ok(seen) => seen
-    :failed(reason) => fail reason
-  }
-
-  has_access_list = match FileInfo.get_attribute(opened, "system.posix_acl_access") {
-    :ok(_) => true
-    :failed(:missing | :unsupported) => false
-    :failed(reason) => fail reason
-  }
-
-  Permissions { owner: found.user, mode: found.mode, has_access_list }
-}
 
 // A file's blocks are only freed with its last name, so each name counts for a share of them.
 pub fn own_bytes(found: Metadata) -> Int {

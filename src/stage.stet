@@ -9,6 +9,7 @@ import file_details { Opened }
 import io
 import system
 import unix { FileControl, Metadata, Process }
+import ./access
 import ./basket { Basket }
 import ./inspect
 import ./item { Account, Id }
@@ -44,7 +45,7 @@ fn Stage.new(home: Basket) -> Stage {
       fail made.folder.error("", :denied)
     }
 
-    basket.drop_access_lists(made.folder)
+    access.drop_lists(made.folder)
     return made
   }
 }
@@ -87,7 +88,7 @@ fn Stage.tidy(self, home: Basket) {
 
 fn Stage.remove(self, home: Basket) {
   home.items.remove_tree(@name, durable: false) catch io.Error { reason: :denied, .. } {
-    basket.make_folders_writable(@folder)
+    access.make_folders_writable(@folder)
     home.items.remove_tree(@name, durable: false)
   }
 }
