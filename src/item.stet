@@ -29,13 +29,6 @@ pub type Mode = Int where 0 <= it <= 0o7777
 
 pub data Account { user: AccountId, group: AccountId }
 
-// A folder that a restore made, and the one that it was made in place of.
-pub data StandIn {
-  made: Identity,
-  original: Identity,
-  mode: Mode?,  // the one that it was given, unless an earlier version made it
-}
-
 // A folder above an item, as it was when the item was thrown away. The inode and the time tell it
 // from another folder that had the same name, and the rest is enough to make it again.
 pub data Parent {

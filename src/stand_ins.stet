@@ -3,12 +3,12 @@
 // to whether it's a stand-in is final.
 import file_details
 import io
-import ./basket { Basket, is_mine }
+import ./basket { Basket, StandIn, is_mine }
 import ./folders { Folders }
 import ./homes { Homes }
 import ./inspect
 import ./identity { Identity }
-import ./item { Id, Item, Mode, Parent, StandIn }
+import ./item { Id, Item, Mode, Parent }
 import ./location { Location }
 import ./places
 import ./rights
