@@ -9,8 +9,8 @@ import ./basket { Basket, Entry }
 import ./branch { Branch, Obstacle, Problem }
 import ./item { Account, Item }
 import ./location { Name }
+import ./placement
 import ./places
-import ./restore
 import ./rights { Access }
 import ./route { Route, Unfit }
 import ./stage { Stage }
@@ -45,7 +45,7 @@ pub fn copy_out(basket: Basket, holder: Item, piece: Item, route: Route) -> Outc
 
   // It goes where the route says, into a folder that has been checked as for a restore.
   claim before Stage.publish(_, parent, name) {
-    restore.was_checked(parent, piece, route) and any places.open_folder(folder) returned opened {
+    placement.was_checked(parent, piece, route) and any places.open_folder(folder) returned opened {
       identical(opened, parent)
         and folder.names + [name]
           == route.to.names + piece.record.origin.names[route.from.names.size..]
@@ -89,7 +89,7 @@ fn open_destination(basket: Basket, piece: Item, route: Route) -> (io.Folder, Na
     fail Unfit.other_disk
   }
 
-  if not restore.may_enter(piece, route, folder, parent) { fail Refusal.not_their_folder }
+  if not placement.may_enter(piece, route, folder, parent) { fail Refusal.not_their_folder }
   (parent, name)
 }
 
