@@ -22,17 +22,16 @@ import ./policy
 import ./purge { Goal }
 import ./rebuild { Subject }
 import ./renames
-import ./restore { Displaced }
+import ./restore { Displaced, Restorer, Trip }
 import ./route { Route, Unfit }
 import ./search { Part, Query, Thing }
 import ./sessions
 import ./stage
-import ./stand_ins { StandIns }
 
 // One run of the program. A failure that concerns one item is reported, and the run goes on.
-pub type Run { basket: Basket, local: Zone, pub readonly exit_code: u8 = 0 }
+pub type Run { basket: read Basket, local: Zone, pub readonly exit_code: u8 = 0 }
 
-pub fn Run.new(take basket: Basket, take local: Zone) -> Run { Run { basket, local } }
+pub fn Run.new(basket: Basket, take local: Zone) -> Run { Run { basket, local } }
 
 fn Run.complain(edit self, message: Str) {
   io.print_error("wastebasket: {printf.replace_control_chars(message)}")
@@ -148,14 +147,15 @@ spec fn is_checked_throughout(way: Route) -> Bool {
 }
 
 pub fn Run.restore_item(edit self, id: Id, to: Path?) {
-  claim before restore.restore(_, _, taken, _, _) {
-    if to is none { is_checked_throughout(taken) }
+  claim before Restorer.restore(_, trip) {
+    if to is none { is_checked_throughout(trip.route) }
   }
 
   found = @basket.find(id) else return @complain("there's no item {id}")
   way = route_for(found.record.origin, to, places.locate, is_for_named_item: true)
-  var stand_ins = StandIns()
-  if @restore_piece(found, way, Homes.of_named(found), edit stand_ins) is :restored_before {
+  var restorer = Restorer(@basket)
+  trip = Trip { piece: found, route: way, homes: Homes.of_named(found) }
+  if @restore_piece(edit restorer, trip) is :restored_before {
     _ = restore.confirm_earlier_move(@basket, found, way)
     @complain("item {id} has already been restored")
   }
@@ -163,16 +163,10 @@ pub fn Run.restore_item(edit self, id: Id, to: Path?) {
 
 type Outcome = moved | refused | displaced(Displaced) | restored_before | lost
 
-fn Run.restore_piece(
-  edit self,
-  piece: Item,
-  way: Route,
-  homes: Homes,
-  edit stand_ins: StandIns,
-) -> Outcome {
-  destination = display.path(way.destination(piece))
-  was_moved = (piece.state is :held
-      and restore.restore(@basket, piece, way, homes, edit stand_ins)) catch e {
+fn Run.restore_piece(edit self, edit restorer: Restorer, trip: Trip) -> Outcome {
+  piece = trip.piece
+  destination = display.path(trip.destination())
+  was_moved = (piece.state is :held and restorer.restore(trip)) catch e {
     if e is Displaced(by) { return :displaced(by) }
     @complain("can't restore item {piece.id} to {destination}: {e}")
     return :refused
@@ -217,20 +211,20 @@ fn Run.subject(self, items: [Item], target: Location) -> Subject {
 // Rebuilds what was at `path` at the chosen time. If it's cut off, running it again finishes it.
 pub fn Run.restore(edit self, path: Path, chosen: Moment?, to: Path?) {
   // Nothing is restored but the pieces of the plan for the time that was asked for.
-  claim before restore.restore(_, piece, _, _, _) {
+  claim before Restorer.restore(_, trip) {
     last Subject.plan(_, planned_at) returned planned
-      and planned.pieces.has(piece)
+      and planned.pieces.has(trip.piece)
       and if chosen is some(asked) { planned_at == asked }
   }
 
-  claim before restore.restore(_, _, way, _, _) {
-    not way.is_for_named_item and if to is none { is_checked_throughout(way) }
+  claim before Restorer.restore(_, trip) {
+    not trip.route.is_for_named_item and if to is none { is_checked_throughout(trip.route) }
   }
 
   // Without --to, only the piece whose own path was asked for may go into any folder.
-  claim before restore.restore(_, piece, _, homes, _) {
+  claim before Restorer.restore(_, trip) {
     last Subject.plan(subject, _) returned _
-      and homes.is_binding == (to is none and piece.record.origin != subject.target)
+      and trip.homes.is_binding == (to is none and trip.piece.record.origin != subject.target)
   }
 
   contents = @contents()
@@ -308,7 +302,7 @@ fn Run.is_lost_by_now(self, found: Item) -> Bool {
 // If a folder is refused, its pieces don't belong in whatever has its name now.
 fn Run.restore_pieces(edit self, pieces: [Item], way: Route, homes_of: fn(Item) -> Homes) {
   var refused = Set<Location>(), displaced = Set<Location>(), restored_before = List<Item>()
-  var stand_ins = StandIns()
+  var restorer = Restorer(@basket)
   for piece in pieces {
     origin = piece.record.origin
     if piece.state is :held and origin.parents().any(folder => refused.has(folder)) {
@@ -316,7 +310,7 @@ fn Run.restore_pieces(edit self, pieces: [Item], way: Route, homes_of: fn(Item) 
       continue
     }
 
-    match @restore_piece(piece, way, homes_of(piece), edit stand_ins) {
+    match @restore_piece(edit restorer, Trip { piece, route: way, homes: homes_of(piece) }) {
       :refused => refused.add(origin)
       :displaced(Displaced { place, was_purged }) => {
         refused.add(origin)

@@ -1,5 +1,5 @@
 // A piece's homes are the folders that it was ever thrown out of, at any depth.
-import ./folders { Folders }
+import ./folders { Folders, Source }
 import ./identity { Identity }
 import ./item { Id, Item, Record }
 
@@ -40,7 +40,7 @@ pub fn Homes.has_original(self, folder: Identity) -> Bool {
 
 // The user has chosen this very item, so it may go into whatever folder is there.
 pub fn Homes.of_named(piece: Item) -> Homes {
-  Past([]).homes(piece, piece.record.discarded, is_binding: false)
+  Homes { all: homes_in(piece.record, []), puts: [piece.record], is_binding: false }
 }
 
 // What the basket's records say about where its pieces have been.
@@ -58,7 +58,7 @@ pub fn Past.homes(self, piece: Item, since: Moment, is_binding: Bool) -> Homes {
   own = piece.record
   earlier = @earlier_puts(piece)
   Homes {
-    all: ([own] + earlier).flat_map(put => @homes_in(put)),
+    all: ([own] + earlier).flat_map(put => homes_in(put, @folders.above(put))),
     puts: earlier.filter(put => put.origin == own.origin and put.discarded >= since) + [own],
     is_binding,
   }
@@ -77,8 +77,9 @@ fn Past.earlier_puts(self, piece: Item) -> List<Record> {
     .map(other => other.record)
 }
 
-fn Past.homes_in(self, put: Record) -> List<Home> {
-  sources = @folders.above(put).filter(source => source.discarded >= put.discarded)
+// The folders that one put took a piece out of. `above` has those of them that are items too.
+fn homes_in(put: Record, above: [Source]) -> List<Home> {
+  sources = above.filter(source => source.discarded >= put.discarded)
   var homes = List<Home>(), went_as = List<Id>()
   for index, parent in put.parents {
     own = sources.filter(source => source.depth == index + 1)

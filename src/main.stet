@@ -14,7 +14,6 @@ import ./purge { Amount, Goal }
 import ./restore
 import ./sessions
 import ./stage
-import ./stand_ins
 
 // Only these can change a file. None of them replaces anything outside the basket.
 claim never uses files except [
@@ -43,12 +42,12 @@ claim never uses files except [
   stage.Stage.sync,
   stage.Stage.publish,
   stage.Stage.remove,
-  stand_ins.narrow_folder,
+  restore.narrow_folder,
 ]
 
 // Each of those steps has one way in, so that caller's claims cover every use of it.
-claim never uses basket.Entry.release except [restore.restore]
-claim never uses basket.Basket.make_folder except [restore.prepare]
+claim never uses basket.Entry.release except [restore.Restorer.restore]
+claim never uses basket.Basket.make_folder except [restore.Restorer.enter]
 claim never uses basket.Entry.move_new_folder except [basket.Basket.make_folder]
 claim never uses basket.Entry.note_stand_in except [basket.Basket.make_folder]
 claim never uses basket.Entry.receive except [discard.discard]
@@ -165,7 +164,8 @@ fn run(options: Options) -> u8 {
 
   if options.command is :init { basket.create(path) }
   local = zone.local(system.time_zone())
-  var this_run = Run(Basket.open(path), local)
+  opened = Basket.open(path)
+  var this_run = Run(opened, local)
   match options.command {
     :init => {}
     :put(paths, how) =>
