@@ -1,7 +1,7 @@
 // The commands, which print what happened and return an exit code. This file has what they share,
 // and the small ones, `put` and `list`.
 part commands/copy, commands/find, commands/keep, commands/losses, commands/purge
-part commands/restore, commands/restore_item
+part commands/restore, commands/restore_item, commands/restore_report
 
 import cli
 import io
@@ -22,7 +22,7 @@ import ./location { Location }
 import ./places
 import ./policy
 import ./purge { Goal }
-import ./rebuild { Subject }
+import ./rebuild { Plan, Subject }
 import ./renames
 import ./restore { Displaced, Restorer, Trip }
 import ./route { Route, Unfit }

@@ -219,6 +219,9 @@ pub data Plan {
   came_later: List<Item>,  // and those that weren't there yet, oldest first
 }
 
+// Returns the folder in the basket that has the target inside it, if there is one.
+pub fn Plan.holder(self) -> read Item? { @wrappers.last_where(wrapper => wrapper.state is :held) }
+
 pub fn Subject.plan(self, at: Moment) -> Plan {
   claim is_permutation(
     result.pieces,

@@ -96,6 +96,9 @@ pub data Damage {
 
 pub data Contents { items: List<Item>, damaged: List<Damage> }
 
+// Returns true if an entry couldn't be read this time, and may hold a good item.
+pub fn Contents.may_lack_item(self) -> Bool { @damaged.any(damage => damage.may_pass) }
+
 // Reads this user's items, in time order. A damaged entry mustn't put the others out of reach.
 pub fn Basket.contents(self) -> Contents {
   var items = List<Item>(), damaged = List<Damage>()

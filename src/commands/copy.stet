@@ -22,7 +22,7 @@ pub fn Run.copy_out(edit self, path: Path, from: Id?, session: Session?, to: Pat
   }
 
   contents = @contents()
-  if from is none and contents.damaged.any(damage => damage.may_pass) {
+  if from is none and contents.may_lack_item() {
     return @complain("no copy was made, since an item may have been missed. Try again")
   }
 

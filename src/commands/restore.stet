@@ -21,51 +21,40 @@ pub fn Run.restore(edit self, path: Path, chosen: Moment?, to: Path?) {
   }
 
   contents = @contents()
+  job = @plan_rebuild(contents, path, chosen) else return
+  if job.plan.holder() is some(holder) { return @refuse_part_of(holder, job.target()) }
+
+  Console.print("{display.path(job.target())} as of {display.exact_moment(@local, job.at)}")
+  way = route_for(job.target(), to, places.locate_following_slash)
+  @restore_pieces(job, way, is_to_origin: to is none)
+  @name_left_behind(job, way)
+  @name_left_out(job.plan)
+  @name_what_may_be_lost(job, is_time_chosen: chosen is not none)
+}
+
+// What a rebuild has set out to do. `items` has all that's in the basket's records.
+data Rebuild { items: [Item], subject: Subject, at: Moment, plan: Plan }
+
+fn Rebuild.target(self) -> read Location { @subject.target }
+
+// Chooses the time, unless the user has, and the pieces for it. If it can't, it says why.
+fn Run.plan_rebuild(edit self, contents: Contents, path: Path, chosen: Moment?) -> Rebuild? {
+  from contents
 
   // Going on without a folder would make a new one in its place, and then it couldn't come back.
-  if contents.damaged.any(damage => damage.may_pass) {
-    return @complain("nothing was restored, since a piece may have been missed. Try again")
+  if contents.may_lack_item() {
+    @complain("nothing was restored, since a piece may have been missed. Try again")
+    return none
   }
 
   subject = @subject(contents.items, places.locate_following_slash(path))
-  target = display.path(subject.target)
-  at = chosen
-    else subject.latest_time()
-    else return @complain("nothing from {target} is in the basket")
-  when = display.exact_moment(@local, at)
+  at = chosen else subject.latest_time() else {
+    @complain("nothing from {display.path(subject.target)} is in the basket")
+    return none
+  }
+
   plan = subject.plan(at)
-  if plan.wrappers.last_where(wrapper => wrapper.state is :held) is some(holder) {
-    folder = display.path(holder.record.origin)
-    return @complain(
-      "{target} was thrown away inside {folder}, which comes back whole. Restore that, or use copy to get just this"
-    )
-  }
-
-  Console.print("{target} as of {when}")
-  taken = route_for(subject.target, to, places.locate_following_slash)
-  past = Past(contents.items)
-  @restore_pieces(plan.pieces, taken, piece => {
-    past.homes(piece, at, is_binding: to is none and piece.record.origin != subject.target)
-  })
-
-  outsiders = renames.outsiders(contents.items, subject.target, at)
-  @name_left_behind(outsiders, plan.pieces, subject.target, taken)
-  for piece in plan.came_later { @print(piece, "not there yet") }
-  if plan.gone_before + plan.came_later.size > 0 {
-    Console.print(
-      "left out: {plan.gone_before} thrown away before then, {plan.came_later.size} not there yet"
-    )
-  }
-
-  for lost in plan.wrappers {
-    @complain(
-      "{display.path(lost.record.origin)} has been purged, with whatever it had of {target}"
-    )
-  }
-
-  last_put = plan.pieces.map(piece => piece.record.discarded).max()
-    else return @complain("nothing that was in {target} at that time is in the basket")
-  if chosen is none { @warn_of_newer(subject.pieces, subject.target, last_put) }
+  Rebuild { items: contents.items, subject, at, plan }
 }
 
 fn Run.subject(self, items: [Item], target: Location) -> Subject {
@@ -81,18 +70,27 @@ fn Run.subject(self, items: [Item], target: Location) -> Subject {
   Subject { target, pieces, holders }
 }
 
+fn Run.refuse_part_of(edit self, holder: Item, target: Location) {
+  folder = display.path(holder.record.origin)
+  @complain(
+    "{display.path(target)} was thrown away inside {folder}, which comes back whole. Restore that, or use copy to get just this"
+  )
+}
+
 // If a folder is refused, its pieces don't belong in whatever has its name now.
-fn Run.restore_pieces(edit self, pieces: [Item], way: Route, homes_of: fn(Item) -> Homes) {
+fn Run.restore_pieces(edit self, job: Rebuild, way: Route, is_to_origin: Bool) {
   var refused = Set<Location>(), displaced = Set<Location>(), restored_before = List<Item>()
   var restorer = Restorer(@basket)
-  for piece in pieces {
+  past = Past(job.items)
+  for piece in job.plan.pieces {
     origin = piece.record.origin
     if piece.state is :held and origin.parents().any(folder => refused.has(folder)) {
       @print(piece, "left with its folder")
       continue
     }
 
-    match @restore_piece(edit restorer, Trip { piece, route: way, homes: homes_of(piece) }) {
+    homes = past.homes(piece, job.at, is_binding: is_to_origin and origin != job.target())
+    match @restore_piece(edit restorer, Trip { piece, route: way, homes }) {
       :refused => refused.add(origin)
       :displaced(Displaced { place, was_purged }) => {
         refused.add(origin)
@@ -127,44 +125,4 @@ fn Run.confirm_in_place(edit self, piece: Item, way: Route) {
   if not is_there {
     @complain("item {piece.id} was restored before, and isn't at {destination}")
   }
-}
-
-// Pieces don't follow a folder that's renamed, so the user has to be told of them.
-fn Run.name_left_behind(
-  edit self,
-  outsiders: [Item],
-  pieces: [Item],
-  target: Location,
-  way: Route,
-) {
-  var folders = renames.recorded_folders(pieces, target)
-  folders.extend(@folders_inside(pieces, way, renames.dated_inodes(outsiders)))
-  for found in renames.thrown_out_of(outsiders, folders) {
-    if found.state.is_lost() {
-      @name_as_lost(found)
-    } else {
-      @print(found, "left out: its folder was renamed")
-      @complain("item {found.id} went before its folder was renamed. Use restore-item with --to")
-    }
-  }
-}
-
-// No record says which folders were moved into a piece, so this looks in those that have come back.
-fn Run.folders_inside(edit self, pieces: [Item], way: Route, inodes: Set<Int>) -> List<Identity> {
-  var folders = List<Identity>(), searched = Set<Location>()
-  if inodes.is_empty() { return folders }
-  for piece in pieces {
-    origin = piece.record.origin
-    if not piece.record.traits.is_folder or searched.has(origin) { continue }
-    if origin.parents().any(folder => searched.has(folder)) { continue }
-    {
-      (parent, name) = restore.find_at_destination(piece, way) else continue
-      searched.add(origin)
-      folders.append(inspect.folders_below(parent, name, inodes))
-    } catch e {
-      @complain("can't look for renamed folders in item {piece.id}: {e}")
-    }
-  }
-
-  folders
 }
