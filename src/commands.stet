@@ -21,7 +21,7 @@ import ./keeping
 import ./location { Location }
 import ./places
 import ./policy
-import ./purge { Goal }
+import ./purge { Goal, Need }
 import ./rebuild { Plan, Subject }
 import ./renames
 import ./restore { Displaced, Restorer, Trip }

@@ -19,24 +19,62 @@ pub Amount is Shown, FromText {
 
 pub type Goal = free(Amount) | available(Amount) | everything
 
-// Returns how many bytes have to be freed, or none if the goal is everything.
-pub fn Goal.bytes(self, basket: Basket) -> Int? {
+// What a purge still has to free, and how it tells.
+pub type Need =
+  | everything
+  | by_records(bytes: Int)
+  // An item can free more or less than its record says, and other runs free space too. So the disk
+  // has the last word on its room, and `estimate` only says when a sync is worth its time.
+  | by_disk(room: Amount, estimate: Int)
+
+// A dry run changes nothing on the disk, so it has only the records to go by.
+pub fn Goal.need(self, basket: Basket, is_dry_run: Bool) -> Need {
   match self {
-    :free(amount) => amount.bytes
-    :available(amount) => max(amount.bytes - available_bytes(basket.path), 0)
-    :everything => none
+    :everything => :everything
+    :free(amount) => :by_records(amount.bytes)
+    :available(room) if is_dry_run => :by_records(missing_bytes(basket, room))
+    :available(room) => :by_disk(room, missing_bytes(basket, room))
   }
 }
 
-// Returns how many bytes are still needed, if the sizes in the records make that `by_records`. An
-// item can free more or less than its record says, and other runs free space too, so the disk has
-// the last word on its room. It's only synced once the records add up, since that can be slow.
-pub fn Goal.bytes_still_needed(self, basket: Basket, by_records: Int?) -> Int? {
-  if self is not :available(_) { return by_records }
-  if @bytes(basket) == 0 { return 0 }
-  if by_records != 0 { return by_records }
+// Takes off the size in a purged item's record.
+pub fn Need.reduce(edit self, freed: Size) {
+  match edit self {
+    :everything => {}
+    :by_records(bytes) | :by_disk(_, bytes) => bytes = max(bytes - freed, 0)
+  }
+}
+
+pub fn Need.is_met(edit self, basket: Basket) -> Bool {
+  match edit self {
+    :everything => false
+    :by_records(bytes) => bytes == 0
+    :by_disk(room, estimate) => {
+      if estimate > 0 { return missing_bytes(basket, room) == 0 }
+      estimate = missing_once_settled(basket, room)
+      estimate == 0
+    }
+  }
+}
+
+// Returns how many bytes are missing, once there's nothing left to purge.
+pub fn Need.shortfall(self, basket: Basket) -> Int {
+  match self {
+    :everything => 0
+    :by_records(bytes) => bytes
+    :by_disk(room, _) => missing_once_settled(basket, room)
+  }
+}
+
+fn missing_bytes(basket: Basket, room: Amount) -> Int {
+  max(room.bytes - available_bytes(basket.path), 0)
+}
+
+// A sync can be slow, so there's none if the room shows without it.
+fn missing_once_settled(basket: Basket, room: Amount) -> Int {
+  if missing_bytes(basket, room) == 0 { return 0 }
   basket.settle()
-  @bytes(basket)
+  missing_bytes(basket, room)
 }
 
 fn available_bytes(path: Path) -> Int {

@@ -8,44 +8,58 @@ pub fn Run.purge(edit self, goal: Goal, is_dry_run: Bool) {
   }
 
   if not is_dry_run { @free_abandoned_copies() }
-  var needed = goal.bytes(@basket)
+  var need = goal.need(@basket, is_dry_run)
   items = @contents().items
   unfinished = items.filter(found => found.state is :purging)
-  var lost = List<Item>(), freed = 0, is_met = false
-  for next in unfinished + policy.queue(items, sessions.ended(@basket.path), Clock.now()) {
-    if next.state is :held {
-      if not is_dry_run { needed = @still_needed(goal, needed) }
-      is_met = needed == 0
-      if is_met { break }
-    }
+  queue = unfinished + policy.queue(items, sessions.ended(@basket.path), Clock.now())
+  tally = @purge_until_met(queue, edit need, is_dry_run)
+  for folder in purge.incomplete_folders(items, tally.lost) {
+    @print(folder, "incomplete without those")
+  }
 
+  Console.print("{if is_dry_run { "would free" } else { "freed" }} {display.size(tally.freed)}")
+  if tally.shortfall > 0 {
+    @complain("{display.size(tally.shortfall)} short, since nothing else can be purged yet")
+  }
+}
+
+// What a purge has done, or would do. The numbers are bytes.
+data Tally { lost: List<Item> = [], freed: Int = 0, shortfall: Int = 0 }
+
+fn Run.purge_until_met(edit self, queue: [Item], edit need: Need, is_dry_run: Bool) -> Tally {
+  var tally = Tally {}
+  for next in queue {
+    if next.state is :held and @should_stop(edit need) { return tally }
     if is_dry_run {
       @print(next, "would be purged")
-      lost.push(next)
-    } else if not @purge_item(next.id, edit lost) {
+      tally.lost.push(next)
+    } else if not @purge_item(next.id, edit tally.lost) {
       continue
     }
 
     // Only forged sizes can reach the limit, and they mustn't stop the purger.
-    freed = freed.saturating_add(next.record.traits.bytes)
-    needed = needed.map(bytes => max(bytes - next.record.traits.bytes, 0))
+    tally.freed = tally.freed.saturating_add(next.record.traits.bytes)
+    need.reduce(next.record.traits.bytes)
   }
 
-  if goal is :available(_) and not is_dry_run and not is_met { needed = @still_needed(goal, 0) }
-  for folder in purge.incomplete_folders(items, lost) { @print(folder, "incomplete without those") }
-
-  Console.print("{if is_dry_run { "would free" } else { "freed" }} {display.size(freed)}")
-  if needed is some(bytes) and bytes > 0 {
-    @complain("{display.size(bytes)} short, since nothing else can be purged yet")
+  tally.shortfall = need.shortfall(@basket) catch e {
+    @complain_of_unknown_room(e)
+    0
   }
+
+  tally
 }
 
 // If the disk can't say, nothing more is purged.
-fn Run.still_needed(edit self, goal: Goal, by_records: Int?) -> Int? {
-  goal.bytes_still_needed(@basket, by_records) catch e {
-    @complain("can't tell how much room there is: {e}")
-    0
+fn Run.should_stop(edit self, edit need: Need) -> Bool {
+  need.is_met(@basket) catch e {
+    @complain_of_unknown_room(e)
+    true
   }
+}
+
+fn Run.complain_of_unknown_room(edit self, failure: io.Error) {
+  @complain("can't tell how much room there is: {failure}")
 }
 
 // This comes first, so that no item is purged for the room that these take.
