@@ -69,6 +69,12 @@ pub proof fn saving_loses_nothing(record: Record) { claim json.spells(json.encod
 // The folder that it was in at that depth, where 1 is just below the root.
 pub fn Record.parent_at(self, depth: Size) -> Parent { @parents[depth - 1] }
 
+// Returns true if this is a folder from above `place`. Once it's purged it can't be looked into, so
+// it may have had anything there.
+pub fn Record.is_folder_above(self, place: Location) -> Bool {
+  @traits.is_folder and @origin != place and @origin.covers(place)
+}
+
 // Returns true if this was taken out of that very folder, and not just one with the same name.
 pub fn Record.was_inside(self, folder: Record) -> Bool {
   depth = folder.origin.depth()

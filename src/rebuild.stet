@@ -177,9 +177,9 @@ pub data Subject {
 
 fn Subject.is_part(self, piece: Item) -> Bool { @target.covers(piece.record.origin) }
 
-// A purged folder can't be looked into, so it may have had the target in it.
+// It may have had the target in it.
 fn Subject.is_lost_wrapper(self, piece: Item) -> Bool {
-  not @is_part(piece) and piece.record.traits.is_folder and piece.state.is_lost()
+  piece.state.is_lost() and piece.record.is_folder_above(@target)
 }
 
 // The time that undoes the last put of any of the target. A piece that has left the basket counts

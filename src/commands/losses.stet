@@ -10,25 +10,21 @@ fn Run.complain_of_loss(edit self, piece: Item) {
   @complain("item {piece.id} has been purged, so {display.path(piece.record.origin)} is lost")
 }
 
-// A purged folder can't be looked into, so it may have had anything below its origin.
+// Names the item if it has been purged, and was at `place` or may have had it inside.
 fn Run.name_if_purged(edit self, found: Item, place: Location) {
-  if not found.record.traits.is_folder and found.record.origin != place { return }
-  if not @is_lost_by_now(found) { return }
+  may_have_had = found.record.origin == place or found.record.is_folder_above(place)
+  if not may_have_had or not @is_lost_by_now(found) { return }
   @print(found, "purged")
   @complain("item {found.id} has been purged, with whatever it had of {place}")
 }
 
-// A purged folder can't be looked into. So if one from above `place` went after what's been given
-// from there, it may have had the one that the user wants. The items have to be in time order.
+// If a purged folder from above `place` went after what's been given from there, it may have had
+// the one that the user wants. The items have to be in time order.
 fn Run.warn_of_newer(edit self, items: [Item], place: Location, given: Moment) {
   for found in reverse items {
     record = found.record
     if record.discarded < given { return }
-    if not record.traits.is_folder or record.origin == place or not record.origin.covers(place) {
-      continue
-    }
-
-    if @is_lost_by_now(found) {
+    if record.is_folder_above(place) and @is_lost_by_now(found) {
       return @complain(
         "{display.path(record.origin)} was thrown away later, as item {found.id}, and has been purged. It may have had a newer {display.path(place)}"
       )
