@@ -7,6 +7,7 @@ import unix { FakeProcess, Process }
 import server/scenarios {
   CommandResult, kill, main_host, power_loss, run_command, wait, write_file,
 }
+import ./pausing { at_each_operation, interleave, overlap }
 import ./scene {
   entry_names, give, likeness, metadata, on_disk, rows, throw_away, tree, with_basket,
 }
@@ -15,17 +16,6 @@ const homework: [(Str, [u8])] = [("hw/essay", "1"), ("hw/art/cat", "2")]
 
 // More than the file operations of any command below.
 const operation_count = 260
-
-// Runs `second` while `first` is paused before one of its file operations. The test is run for
-// each.
-fn interleave(first: Str, second: Str) -> (CommandResult, CommandResult) {
-  operation = each(1..=operation_count)
-  (paused, during) =
-    sim.pause_at_file_operation(operation, 1m, () => run_command(first), _ => run_command(second))
-
-  if operation == operation_count { expect during is none }
-  (paused, during else run_command(second))
-}
 
 // The machine starts with a folder named data.
 fn names_here() -> List<Text> {
@@ -38,13 +28,7 @@ test "a copy whose item is purged or restored meanwhile is whole or refused" wit
     id = throw_away("hw --grace 0s")
     wait(1s)
     command = each("purge --all", "restore hw")
-    (copied, other) = if each(true, false) {
-      interleave("copy hw --to made", command)
-    } else {
-      (paused, during) = interleave(command, "copy hw --to made")
-      (during, paused)
-    }
-
+    (copied, other) = overlap(operation_count, "copy hw --to made", command)
     expect other.exit_code == 0 and rows(other).size == 1 and entry_names() == [id]
     if copied.exit_code == 0 {
       expect likeness("made") == whole
@@ -64,7 +48,7 @@ test "a purge that doesn't take its item never spoils a copy" with scenarios {
   with_basket(homework, () => {
     whole = likeness("hw")
     id = throw_away("hw")
-    (copied, purge) = interleave("copy hw", "purge --all --forget-after 0s")
+    (copied, purge) = interleave(operation_count, "copy hw", "purge --all --forget-after 0s")
     expect copied.exit_code == 0 and purge == CommandResult { stdout: "freed 0 B\n" }
     expect likeness("hw") == whole and entry_names() == [id]
   })
@@ -73,7 +57,8 @@ test "a purge that doesn't take its item never spoils a copy" with scenarios {
 test "of two copies to one name, exactly one gets it" with scenarios {
   with_basket(homework, () => {
     id = throw_away("hw")
-    (first, second) = interleave("copy hw/essay --to made", "copy hw/art/cat --to made")
+    (first, second) =
+      interleave(operation_count, "copy hw/essay --to made", "copy hw/art/cat --to made")
     expect first.exit_code + second.exit_code == 1 and entry_names() == [id]
     expect tree(".") == if first.exit_code == 0 { ["made=1"] } else { ["made=2"] }
     expect (first.stderr + second.stderr).contains("something has that name")
@@ -84,10 +69,8 @@ test "a copy doesn't follow a folder that's thrown away while the copy is being 
     with scenarios {
   with_basket([("hw/essay", "1"), ("desk/pen", "2")], () => {
     _ = throw_away("hw")
-    operation = each(1..=operation_count)
-    (copied, during) = sim.pause_at_file_operation(
-      operation,
-      1m,
+    (copied, during) = at_each_operation(
+      operation_count,
       () => run_command("copy hw/essay --to desk/essay"),
       _ => {
         is_written =
@@ -96,7 +79,6 @@ test "a copy doesn't follow a folder that's thrown away while the copy is being 
       },
     )
 
-    if operation == operation_count { expect during is none }
     (desk, was_written) = during else return
     if not was_written { expect copied.exit_code == 1 }
 
@@ -153,15 +135,9 @@ test "what a killed copy leaves is private and unlisted, and only a real purge f
     whole = likeness("hw")
     id = throw_away("hw")
     listed = run_command("find --history")
-    operation = each(1..=operation_count)
-    (_, killed) = sim.pause_at_file_operation(
-      operation,
-      1m,
-      () => run_command("copy hw"),
-      caller => sim.kill(caller),
-    )
+    (_, killed) =
+      at_each_operation(operation_count, () => run_command("copy hw"), caller => sim.kill(caller))
 
-    if operation == operation_count { expect killed is none }
     if not names_here().is_empty() { expect names_here() == ["hw"] and likeness("hw") == whole }
     left = entry_names()
     for name in left { expect metadata("/basket/items/{name}")?.mode == 0o700 }

@@ -4,6 +4,7 @@ import sim
 import tasks
 import server/scenarios { CommandResult, power_loss, run_command, wait }
 import ./item { Record }
+import ./pausing { at_each_operation, overlap }
 import ./scene { give, metadata, on_disk, promises, record_of, rows, throw_away, tree, with_basket }
 
 const homework: [(Str, [u8])] = [("hw/essay", "1"), ("hw/art/cat", "2")]
@@ -13,29 +14,7 @@ const whole: List<Text> = ["hw/art/cat=2", "hw/essay=1"]
 const operation_count = 100
 
 // A command that waits for a paused one gets its turn after this long.
-const pause = 3s
-
-// Runs `second` while `first` is paused before one of its file operations. The test is run for
-// each.
-fn interleave(first: Str, second: Str) -> (CommandResult, CommandResult) {
-  operation = each(1..=operation_count)
-  (paused, during) = sim.pause_at_file_operation(
-    operation,
-    pause,
-    () => run_command(first),
-    _ => run_command(second),
-  )
-
-  if operation == operation_count { expect during is none }
-  (paused, during else run_command(second))
-}
-
-// The same, with either of them paused.
-fn overlap(first: Str, second: Str) -> (CommandResult, CommandResult) {
-  if each(true, false) { return interleave(first, second) }
-  (paused, during) = interleave(second, first)
-  (during, paused)
-}
+const timeout = 3s
 
 // Puts the homework in session pc3, and lets its grace period end.
 fn overdue_homework() -> Text {
@@ -54,7 +33,8 @@ test "an item that's kept and purged at once is safe until its new time, or is n
     with scenarios {
   with_basket(homework, () => {
     id = overdue_homework()
-    (keep, purge) = overlap("keep {each(id[..], "--session pc3")}", "purge --all")
+    (keep, purge) =
+      overlap(operation_count, "keep {each(id[..], "--session pc3")}", "purge --all", timeout)
     expect purge.exit_code == 0
     if keep.exit_code == 0 {
       expect purge.stdout == "freed 0 B\n"
@@ -70,9 +50,8 @@ test "an item that's kept and purged at once is safe until its new time, or is n
 test "a keep doesn't wait for the purger to delete an item" with scenarios {
   with_basket(homework, () => {
     id = overdue_homework()
-    _ = sim.pause_at_file_operation(
-      each(1..=operation_count),
-      1m,
+    _ = at_each_operation(
+      operation_count,
       () => run_command("purge --all"),
       _ => {
         if not tree("/basket/items/{id}").any(file => file.starts_with("doomed")) { return }
@@ -86,7 +65,8 @@ test "a keep doesn't wait for the purger to delete an item" with scenarios {
 test "of two keeps at once, both promises hold" with scenarios {
   with_basket(homework, () => {
     id = overdue_homework()
-    (short, long) = overlap("keep {id} --grace 1h", "keep {id} --grace 30d")
+    (short, long) =
+      overlap(operation_count, "keep {id} --grace 1h", "keep {id} --grace 30d", timeout)
     expect short.exit_code == 0 and long.exit_code == 0
     expect_whole_until(max(promises(short)[0].until, promises(long)[0].until))
   })
@@ -94,14 +74,15 @@ test "of two keeps at once, both promises hold" with scenarios {
 
 test "an item that's being kept never drops out of the list" with scenarios {
   with_basket(homework, () => {
-    (keep, list) = overlap("keep {overdue_homework()}", "list")
+    (keep, list) = overlap(operation_count, "keep {overdue_homework()}", "list", timeout)
     expect keep.exit_code == 0 and list.exit_code == 0 and rows(list) == ["kept /here/hw/"]
   })
 }
 
 test "a keep that meets a put promises nothing, or what the record has" with scenarios {
   with_basket(homework, () => {
-    (put, keep) = overlap("put hw --session pc3 --grace 0s", "keep --session pc3")
+    (put, keep) =
+      overlap(operation_count, "put hw --session pc3 --grace 0s", "keep --session pc3", timeout)
     expect put.exit_code == 0
     if keep.exit_code == 0 { return expect_whole_until(promises(keep)[0].until) }
     expect keep.stdout == "" and keep.stderr.contains("nothing")
@@ -111,7 +92,7 @@ test "a keep that meets a put promises nothing, or what the record has" with sce
 test "an item that's kept and restored at once comes back whole" with scenarios {
   with_basket(homework, () => {
     id = overdue_homework()
-    (keep, restore) = overlap("keep {id}", "restore hw")
+    (keep, restore) = overlap(operation_count, "keep {id}", "restore hw", timeout)
     expect restore.exit_code == 0 and tree(".") == whole
     expect rows(run_command("list --history")) == ["restored /here/hw/"]
     if keep.exit_code == 0 {
@@ -125,9 +106,8 @@ test "an item that's kept and restored at once comes back whole" with scenarios 
 test "a keep that's overtaken by a restore doesn't change when that was" with scenarios {
   with_basket(homework, () => {
     id = throw_away("hw/essay")
-    (_, seen_back) = sim.pause_at_file_operation(
-      each(1..=operation_count),
-      pause,
+    (_, seen_back) = at_each_operation(
+      operation_count,
       () => run_command("keep {id}"),
       _ => {
         expect run_command("restore-item {id}").exit_code == 0
@@ -136,6 +116,7 @@ test "a keep that's overtaken by a restore doesn't change when that was" with sc
         wait(1s)
         back
       },
+      timeout,
     )
 
     // It was in its folder then, so a rebuild for that time has to have it.
@@ -149,9 +130,8 @@ test "a restore that was stalled during one keep still waits for the next" with 
   with_basket(homework, () => {
     id = throw_away("hw")
     record = "{id}/record.json"
-    _ = sim.pause_at_file_operation(
-      each(1..=operation_count),
-      pause,
+    _ = at_each_operation(
+      operation_count,
       () => { expect run_command("restore-item {id}").exit_code == 0 },
       _ => {
         if run_command("keep {id}").exit_code != 0 { return }
@@ -161,10 +141,11 @@ test "a restore that was stalled during one keep still waits for the next" with 
           items = io.Folder.open_to_edit("/basket/items")
           locked = items.open(record)
           locked.lock()
-          _ = tasks.sleep(2 * pause)
+          _ = tasks.sleep(2 * timeout)
           if not items.exists("{id}/item") { panic("it was restored during a keep") }
         })
       },
+      timeout,
     )
   })
 }

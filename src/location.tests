@@ -1,4 +1,4 @@
-fn at(text: Str) -> Location { Location.read(text) else panic("not a location") }
+import ./samples { at }
 
 test "a location reads back from its text" (location: Location) {
   expect Location.read("{location}") == location

@@ -4,6 +4,7 @@ import system
 import time
 import unix { FakeProcess, Process }
 import server/scenarios { CommandResult, main_host, read_file, run_command, wait, write_file }
+import ./pausing { at_each_operation }
 import ./scene {
   entry_names, expect_refusal, give, metadata, on_disk, record_of, rows, throw_away, tree,
   with_basket,
@@ -70,15 +71,12 @@ test "put refuses what it can't move, leaves no entry for it, and goes on" with 
 
 test "a file that's replaced during a put is described as the one that was moved" with scenarios {
   with_basket([("essay", "short"), ("next", "long".repeat(4096))], () => {
-    operation = each(1..=60)
-    (id, swapped) = sim.pause_at_file_operation(
-      operation,
-      1m,
+    (id, swapped) = at_each_operation(
+      60,
       () => throw_away("essay"),
       _ => on_disk(() => io.rename("next", "essay")),
     )
 
-    if operation == 60 { expect swapped is none }  // So no operation was left out.
     moved = metadata("/basket/items/{id}/item") else panic("nothing was moved")
     expect record_of(id).traits.inode == moved.inode
     expect record_of(id).traits.bytes == moved.blocks * 512
@@ -177,15 +175,9 @@ test "a restore replaces nothing, and the item can go elsewhere" with scenarios 
 test "a file that's saved during a restore is never overwritten" with scenarios {
   with_basket([("essay", "old")], () => {
     id = throw_away("essay")
-    operation = each(1..=60)
-    (result, saved) = sim.pause_at_file_operation(
-      operation,
-      1m,
-      () => run_command("restore-item {id}"),
-      _ => write_file("essay", "new"),
-    )
+    (result, saved) =
+      at_each_operation(60, () => run_command("restore-item {id}"), _ => write_file("essay", "new"))
 
-    if operation == 60 { expect saved is none }  // So no operation was left out.
     expect read_file("essay") == if saved is none { "old" } else { "new" }
     expect (result.exit_code == 1) == (read_file("/basket/items/{id}/item") == "old")
   })

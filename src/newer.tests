@@ -2,6 +2,7 @@
 import io
 import sim
 import server/scenarios { read_file, run_command, wait, write_file }
+import ./pausing { at_each_operation }
 import ./scene { inside_here, on_disk, purge, throw_away, with_basket }
 
 test "Bob is warned that the essay he's given may not be the last one" with scenarios {
@@ -77,15 +78,9 @@ test "a folder that's purged during a restore or a copy is named too, unless it 
     _ = throw_away("hw --grace 0s")
     wait(1s)
     command = "{each("restore", "copy")} hw/essay --to e"
-    operation = each(1..=160)
-    (result, purged) = sim.pause_at_file_operation(
-      operation,
-      1m,
-      () => run_command(command),
-      _ => run_command("purge --all"),
-    )
+    (result, purged) =
+      at_each_operation(160, () => run_command(command), _ => run_command("purge --all"))
 
-    if operation == 160 { expect purged is none }  // So no operation was left out.
     expect result.exit_code == 1
     if read_file("e") is not none { expect result.stderr.contains("newer") }
   })

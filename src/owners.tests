@@ -4,6 +4,7 @@ import io
 import sim
 import unix { FakeProcess, Process }
 import server/scenarios { main_host, run_command }
+import ./pausing { at_each_operation }
 import ./scene { expect_refusal, give, inside_here, metadata, on_disk, throw_away, with_basket }
 
 const ann = 1001
@@ -108,15 +109,12 @@ test "a patron who swaps names in their item during root's copy gains nothing" w
     (mine, theirs, mode) = each(("a", "b", 0o700), ("a/file", "b/file", 0o600))
     set("home/{theirs}", 0, 0, mode)
     id = throw_away_as(bo)
-    operation = each(1..=260)
-    (_, swapped) = sim.pause_at_file_operation(
-      operation,
-      1m,
+    (_, swapped) = at_each_operation(
+      260,
       () => run_command("copy home/a --to made"),
       _ => on_disk(() => io.Folder.open_to_edit("/basket/items/{id}/item").swap(mine, theirs)),
     )
 
-    if operation == 260 { expect swapped is none }  // So no operation was left out.
     if swapped is none or metadata("made") is not none {
       expect scene.tree("made") == ["file=Bo's"]
     }

@@ -4,6 +4,7 @@ import io
 import sim
 import unix { FakeProcess, FileControl, Process }
 import server/scenarios { main_host, read_file, run_command, write_file }
+import ./pausing { at_each_operation }
 import ./scene { give, metadata, on_disk, pause, throw_away, with_dated_basket }
 
 test "a club's folder isn't opened to the group of the patron who threw a piece away"
@@ -214,15 +215,12 @@ test "two restores at once leave a folder no more open than either piece had it"
   with_dated_basket(homework, () => {
     ids = throw_away_both(Rights { mode: 0o750 }, Rights { mode: 0o705 })
     paused = each(0, 1)
-    operation = each(1..=220)
-    (_, other) = sim.pause_at_file_operation(
-      operation,
-      1m,
+    (_, other) = at_each_operation(
+      220,
       () => run_command("restore-item {ids[paused]}"),
       _ => run_command("restore-item {ids[1 - paused]}"),
     )
 
-    if operation == 220 { expect other is none }  // So no operation was left out.
     if other is not none {
       expect scene.tree("hw").size == 2 and rights_of("hw").mode == 0o700
     }

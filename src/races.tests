@@ -4,6 +4,7 @@ import tasks
 import server/scenarios {
   CommandResult, main_host, power_loss, read_file, run_command, wait, write_file,
 }
+import ./pausing { at_each_operation, interleave, overlap }
 import ./scene { entry_names, found_rows, rows, throw_away, tree, with_basket }
 
 const homework: [(Str, [u8])] = [("hw/essay", "1"), ("hw/art/cat", "2"), ("hw/art/dog", "3")]
@@ -11,17 +12,6 @@ const whole: List<Text> = ["hw/art/cat=2", "hw/art/dog=3", "hw/essay=1"]
 
 // More than the file operations of any command below.
 const operation_count = 130
-
-// Runs `second` while `first` is paused before one of its file operations. The test is run for
-// each.
-fn interleave(first: Str, second: Str) -> (CommandResult, CommandResult) {
-  operation = each(1..=operation_count)
-  (paused, during) =
-    sim.pause_at_file_operation(operation, 1m, () => run_command(first), _ => run_command(second))
-
-  if operation == operation_count { expect during is none }
-  (paused, during else run_command(second))
-}
 
 // The contents of every file that's still in the basket, other than its own records.
 fn left_in_basket() -> List<Text> {
@@ -33,13 +23,7 @@ test "an item that's restored and purged at once comes back whole, or is reporte
   with_basket(homework, () => {
     _ = throw_away("hw --grace 0s")
     wait(1s)
-    (restore, purge) = if each(true, false) {
-      interleave("restore hw", "purge --all")
-    } else {
-      (paused, during) = interleave("purge --all", "restore hw")
-      (during, paused)
-    }
-
+    (restore, purge) = overlap(operation_count, "restore hw", "purge --all")
     expect purge.exit_code == 0 and left_in_basket().is_empty()
     if restore.exit_code == 0 {
       expect tree(".") == whole and rows(purge).is_empty()
@@ -56,7 +40,8 @@ test "an item that's restored and purged at once comes back whole, or is reporte
 test "of two restores of one item, exactly one gets it" with scenarios {
   with_basket(homework, () => {
     id = throw_away("hw")
-    (first, second) = interleave("restore-item {id} --to a", "restore-item {id} --to b")
+    (first, second) =
+      interleave(operation_count, "restore-item {id} --to a", "restore-item {id} --to b")
     expect first.exit_code + second.exit_code == 1
     winner = if first.exit_code == 0 { "a" } else { "b" }
     expect tree(".") == whole.map(file => file.replace("hw/", "{winner}/"))
@@ -67,7 +52,7 @@ test "two purgers report an item once between them" with scenarios {
   with_basket(homework, () => {
     _ = throw_away("hw --grace 0s")
     wait(1s)
-    (first, second) = interleave("purge --all", "purge --all --forget-after 0s")
+    (first, second) = interleave(operation_count, "purge --all", "purge --all --forget-after 0s")
     expect first.exit_code == 0 and second.exit_code == 0
     expect rows(first) + rows(second) == ["purged /here/hw/"]
     expect left_in_basket().is_empty()
@@ -76,7 +61,7 @@ test "two purgers report an item once between them" with scenarios {
 
 test "identical names that are thrown away at once keep their own origins" with scenarios {
   with_basket([("ann/essay", "Ann's"), ("bo/essay", "Bo's")], () => {
-    (first, second) = interleave("put ann/essay", "put bo/essay")
+    (first, second) = interleave(operation_count, "put ann/essay", "put bo/essay")
     expect run_command("restore-item {first.stdout.cut('\t').0}").exit_code == 0
     expect tree(".") == ["ann/essay=Ann's"]
     expect run_command("restore-item {second.stdout.cut('\t').0}").exit_code == 0
@@ -86,7 +71,7 @@ test "identical names that are thrown away at once keep their own origins" with 
 
 test "of two puts of one file, exactly one gets it" with scenarios {
   with_basket(homework, () => {
-    (first, second) = interleave("put hw", "put hw")
+    (first, second) = interleave(operation_count, "put hw", "put hw")
     expect first.exit_code + second.exit_code == 1 and entry_names().size == 1
     expect run_command("restore hw").exit_code == 0 and tree(".") == whole
   })
@@ -94,12 +79,7 @@ test "of two puts of one file, exactly one gets it" with scenarios {
 
 test "a folder and its piece that are thrown away at once are rebuilt together" with scenarios {
   with_basket(homework, () => {
-    _ = if each(true, false) {
-      interleave("put hw", "put hw/art")
-    } else {
-      interleave("put hw/art", "put hw")
-    }
-
+    _ = overlap(operation_count, "put hw", "put hw/art")
     expect run_command("restore hw --at 2027-03-01").exit_code == 0
     expect tree(".") == whole
   })
@@ -107,7 +87,7 @@ test "a folder and its piece that are thrown away at once are rebuilt together" 
 
 test "the purger leaves alone an item that's on its way in" with scenarios {
   with_basket(homework, () => {
-    (put, purge) = interleave("put hw", "purge --all --forget-after 0s")
+    (put, purge) = interleave(operation_count, "put hw", "purge --all --forget-after 0s")
     expect put.exit_code == 0 and purge == CommandResult { stdout: "freed 0 B\n" }
     expect run_command("restore hw").exit_code == 0 and tree(".") == whole
   })
@@ -115,9 +95,8 @@ test "the purger leaves alone an item that's on its way in" with scenarios {
 
 test "a put that's stalled for hours never loses its file to the purger" with scenarios {
   with_basket(homework, () => {
-    (put, _) = sim.pause_at_file_operation(
-      each(1..=operation_count),
-      3h,
+    (put, _) = at_each_operation(
+      operation_count,
       () => run_command("put hw"),
       _ => {
         wait(2h)
@@ -128,6 +107,7 @@ test "a put that's stalled for hours never loses its file to the purger" with sc
         // as the purger removes the entry.
         expect tree("/basket/items") == begun
       },
+      timeout: 3h,
     )
 
     if put.exit_code == 0 { expect run_command("restore hw").exit_code == 0 }
@@ -254,7 +234,7 @@ test "an item that leaves during a find has all of its rows or none, and is no e
     _ = throw_away("notes")
     wait(1s)
     (command, status) = each(("purge --all", "purged"), ("restore hw", "restored"))
-    (find, other) = interleave("find --history", command)
+    (find, other) = interleave(operation_count, "find --history", command)
     expect find.exit_code == 0 and find.stderr == "" and other.exit_code == 0
     everything = ["hw/", "hw/art/", "hw/art/cat", "hw/art/dog", "hw/essay", "notes"]
     expect found_rows(find) == everything.map(path => "kept /here/{path}")

@@ -3,6 +3,7 @@ import file_details
 import io
 import sim
 import server/scenarios { power_loss, run_command, wait, write_file }
+import ./pausing { at_each_operation }
 import ./scene {
   give, ids_with, inside_here, metadata, on_disk, purge, rows, throw_away, tree, with_basket,
   with_dated_basket,
@@ -109,10 +110,8 @@ test "a folder that's made during a rebuild gets none of the purged one's pieces
   with_basket(homework, () => {
     _ = throw_away("hw/essay hw/art/cat")
     purge("hw")
-    operation = each(1..=operation_count)
-    (result, is_theirs) = sim.pause_at_file_operation(
-      operation,
-      1m,
+    (result, is_theirs) = at_each_operation(
+      operation_count,
       () => run_command("restore hw --at 2027-03-01"),
       _ => {
         if metadata("hw") is not none { return false }
@@ -121,7 +120,6 @@ test "a folder that's made during a rebuild gets none of the purged one's pieces
       },
     )
 
-    if operation == operation_count { expect is_theirs is none }  // So no operation was left out.
     if is_theirs == true {
       expect on_disk(() => io.list_names("hw")).is_empty()
       expect ids_with(result, "left with its folder").size == 2
@@ -136,12 +134,8 @@ test "two rebuilds at once share the folder that one of them makes" with scenari
     _ = throw_away("hw/essay hw/art/cat")
     purge("hw")
     rebuild = "restore hw --at 2027-03-01"
-    (first, second) = sim.pause_at_file_operation(
-      each(1..=operation_count),
-      1m,
-      () => run_command(rebuild),
-      _ => run_command(rebuild),
-    )
+    (first, second) =
+      at_each_operation(operation_count, () => run_command(rebuild), _ => run_command(rebuild))
 
     expect tree("hw") == ["art/cat=2", "essay=1"]
     for result in [first, second else first] { expect not result.stdout.contains("left with") }
@@ -165,9 +159,8 @@ test "a folder that's purged and replaced during its rebuild keeps its pieces" w
     _ = throw_away("hw/essay")
     _ = throw_away("hw --grace 0s")
     wait(1s)
-    (_, is_theirs) = sim.pause_at_file_operation(
-      each(1..=operation_count),
-      1m,
+    (_, is_theirs) = at_each_operation(
+      operation_count,
       () => run_command("restore hw --at 2027-03-01"),
       _ => {
         if rows(run_command("purge --all")).is_empty() { return false }

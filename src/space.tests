@@ -5,6 +5,7 @@ import sim
 import tasks
 import server/scenarios { main_host, read_file, run_command, wait, write_file }
 import ./item { Record }
+import ./pausing { at_each_operation }
 import ./scene { on_disk, rows, throw_away, with_basket }
 
 type Kind = plain | linked_elsewhere | forged_size | grown
@@ -89,10 +90,8 @@ fn fill_with(count: Int) {
 test "a purge takes at most one item once something else has made the room" with scenarios {
   with_basket([], () => {
     fill_with(4)
-    operation = each(1..=300)
-    (result, gone) = sim.pause_at_file_operation(
-      operation,
-      1m,
+    (result, gone) = at_each_operation(
+      300,
       () => run_command("purge --until-available 1M"),
       _ => {
         main_host().edit_disk(disk => { disk.free_bytes = 1024 * kib })
@@ -100,7 +99,6 @@ test "a purge takes at most one item once something else has made the room" with
       },
     )
 
-    if operation == 300 { expect gone is none }  // So no operation was left out.
     taken = gone else return
     expect rows(result).size <= taken + 1
     if taken < 4 { expect result.exit_code == 0 }
