@@ -4,8 +4,8 @@ import io
 import system { FileTime }
 import server/scenarios { main_host, read_file, run_command, wait, write_file }
 import ./scene {
-  entry_names, expect_refusal, found_rows, give, inside_here, likeness, metadata, on_disk, rows,
-  throw_away, tree, with_basket, with_dated_basket,
+  ann, bo, entry_names, expect_refusal, found_rows, give, inside_here, likeness, metadata, on_disk,
+  rows, throw_away, tree, with_basket, with_dated_basket,
 }
 
 const home: [(Str, [u8])] = [
@@ -105,10 +105,10 @@ test "a copy needs a free name, in a folder that's on the basket's disk and outs
 
 test "a copy goes into no folder that a restore wouldn't" with scenarios {
   with_basket([("seat/essay", "Ann's")], () => {
-    give("seat", 1001)
+    give("seat", ann)
     id = throw_away("seat")
     on_disk(() => io.make_folders("seat"))
-    give("seat", 1002)
+    give("seat", bo)
     for arguments in ["", "--from {id}"] {
       expect_no_copy("seat/essay {arguments}", "belongs to someone else")
     }
@@ -116,13 +116,13 @@ test "a copy goes into no folder that a restore wouldn't" with scenarios {
     // Staff say where root's items go, but only choose another's folder for Ann's along with its
     // id.
     expect_copy("seat/essay --to seat/roots")
-    give("/basket/items/{id}", 1001)
+    give("/basket/items/{id}", ann)
     expect_no_copy("seat/essay --to seat/anns", "belongs to someone else")
     expect_copy("seat/essay --to seat/anns --from {id}")
     expect_copy("seat/essay --to staffs")
 
-    give("/basket/items/{id}", each(0, 1001))
-    give("seat", 1001)
+    give("/basket/items/{id}", each(0, ann))
+    give("seat", ann)
     expect_copy("seat/essay")
   })
 }

@@ -4,12 +4,11 @@ import io
 import sim
 import tasks
 import unix { FakeProcess, Process }
-import server/scenarios {
-  CommandResult, kill, main_host, power_loss, run_command, wait, write_file,
-}
+import server/scenarios { CommandResult, main_host, power_loss, run_command, wait, write_file }
 import ./pausing { at_each_operation, interleave, overlap }
 import ./scene {
-  entry_names, give, likeness, metadata, on_disk, rows, throw_away, tree, with_basket,
+  ann, bo, entry_names, give, inside_here, likeness, metadata, on_disk, rows, throw_away, tree,
+  with_basket,
 }
 
 const homework: [(Str, [u8])] = [("hw/essay", "1"), ("hw/art/cat", "2")]
@@ -113,7 +112,7 @@ test "whatever fails during a copy, it's whole or absent, and the next purge fre
     with scenarios {
   with_basket(homework, () => {
     path = each("hw", "hw/essay")
-    whole = likeness(scene.inside_here(path))
+    whole = likeness(inside_here(path))
     id = throw_away("hw")
     before = likeness("/basket/items/{id}")
     result = simulate(() => run_command("copy {path} --to made"))
@@ -163,13 +162,13 @@ test "a purge frees no stage of another patron's, and follows no link that's nam
     with scenarios, Process = FakeProcess.new() {
   with_basket(homework, () => {
     (anns, bos, link) = ("copy-aaaaaaaaaaaaaaaa", "copy-bbbbbbbbbbbbbbbb", "copy-cccccccccccccccc")
-    for (name, user) in [(anns, 1001), (bos, 1002)] {
+    for (name, user) in [(anns, ann), (bos, bo)] {
       write_file("/basket/items/{name}/copy", "")
       give("/basket/items/{name}", user)
     }
 
     on_disk(() => file_details.make_symlink("/here/hw", "/basket/items/{link}"))
-    Process.own_user = 1002
+    Process.own_user = bo
     expect run_command("purge --all").exit_code == 0 and entry_names() == [anns, link]
     Process.own_user = 0
     expect run_command("purge --all").exit_code == 0 and entry_names() == [link]

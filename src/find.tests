@@ -3,7 +3,9 @@ import file_details
 import system { FileTime }
 import unix { FakeProcess, Process }
 import server/scenarios { main_host, run_command, wait, write_file }
-import ./scene { expect_refusal, found_rows, give, inside_here, on_disk, throw_away, with_basket }
+import ./scene {
+  ann, bo, expect_refusal, found_rows, give, inside_here, on_disk, throw_away, with_basket,
+}
 
 fn found(arguments: Str) -> List<Text> {
   result = run_command("find {arguments}")
@@ -180,10 +182,10 @@ test "find names a folder that it can't read or that's another disk, and goes on
 
 test "a patron only finds what's in their own items" with scenarios, Process = FakeProcess.new() {
   with_basket([("ann/essay", ""), ("bo/essay", "")], () => {
-    give("/basket/items/{throw_away("ann")}", 1001)
-    give("/basket/items/{throw_away("bo")}", 1002)
+    give("/basket/items/{throw_away("ann")}", ann)
+    give("/basket/items/{throw_away("bo")}", bo)
     expect found("essay") == ["kept /here/ann/essay", "kept /here/bo/essay"]
-    Process.own_user = 1002
+    Process.own_user = bo
     expect found("--history") == ["kept /here/bo/", "kept /here/bo/essay"]
   })
 }

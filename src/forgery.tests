@@ -4,9 +4,7 @@ import io
 import json
 import server/scenarios { run_command, write_file }
 import ./samples
-import ./scene { expect_refusal, give, inside_here, on_disk, throw_away, with_basket }
-
-const bo = 1002
+import ./scene { ann, bo, expect_refusal, give, inside_here, on_disk, throw_away, with_basket }
 
 fn names_below(folder: Path) -> List<Text> {
   on_disk(() => io.walk(folder, _ => true).map(found => Text(found.name)))
@@ -14,13 +12,13 @@ fn names_below(folder: Path) -> List<Text> {
 
 test "whatever Bo's record says, no rebuild adds a name to Ann's folders" with scenarios {
   with_basket([("ann/hw/art/cat", "forged"), ("ann/desk/pen", "Ann's")], () => {
-    ann = each(1001, 65534, 0xffff_fffe)
-    for folder in ["ann", "ann/hw", "ann/hw/art", "ann/desk"] { give(inside_here(folder), ann) }
+    anns_id = each(ann, 65534, 0xffff_fffe)
+    for folder in ["ann", "ann/hw", "ann/hw/art", "ann/desk"] { give(inside_here(folder), anns_id) }
     origin = each("ann/hw", "ann/hw/art", "ann/hw/art/cat")
     entry: Path = "/basket/items/{throw_away(origin)}"
 
     // It's his own entry, or somebody else's folder that he could write in and move.
-    (owner, mode) = each((bo, 0o700), (bo, 0o777), (ann, 0o770), (0, 0o707))
+    (owner, mode) = each((bo, 0o700), (bo, 0o777), (anns_id, 0o770), (0, 0o707))
     give(entry, owner)
     on_disk(() => file_details.chmod(entry, mode))
     if each(true, false) { on_disk(() => io.remove_tree("ann/hw")) }

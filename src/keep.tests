@@ -5,8 +5,8 @@ import unix { FakeProcess, Process }
 import server/scenarios { CommandResult, main_host, run_command, wait, write_file }
 import ./item { Record }
 import ./scene {
-  expect_refusal, give, likeness, metadata, on_disk, promises, record_of, rows, throw_away, tree,
-  with_basket,
+  ann, become, bo, expect_refusal, give, likeness, metadata, on_disk, promises, record_of, rows,
+  throw_away, tree, with_basket,
 }
 
 const files: [(Str, [u8])] = [("a", "1"), ("b", "2"), ("c", "3")]
@@ -114,7 +114,7 @@ test "of a session's items, the held are kept, the purged named and the rest pas
       grace = if fate is :purged { "0s" } else { "1h" }
       id = throw_away("{files[index].0} --session {session} --grace {grace}")
       if fate is :restored { expect run_command("restore-item {id}").exit_code == 0 }
-      if fate is :of_another_patron { give("/basket/items/{id}", 1002) }
+      if fate is :of_another_patron { give("/basket/items/{id}", bo) }
       if fate is :held { held.push(id) }
       ids.push(id)
     }
@@ -122,10 +122,10 @@ test "of a session's items, the held are kept, the purged named and the rest pas
     wait(1s)
     expect run_command("purge --all").exit_code == 0
     for index, id in ids {
-      if fates[index] is not :of_another_patron { give("/basket/items/{id}", 1001) }
+      if fates[index] is not :of_another_patron { give("/basket/items/{id}", ann) }
     }
 
-    Process.own_user = 1001
+    Process.own_user = ann
     result = run_command("keep --session pc3")
     expect promises(result).map(promise => promise.id) == held
     for index, id in ids {
@@ -198,34 +198,26 @@ test "keeping changes nothing but the time" with scenarios {
   })
 }
 
-fn become(user: Int) {
-  Process.own_user = user
-  main_host().edit_disk(disk => {
-    disk.user = user
-    disk.group = user
-  })
-}
-
 test "a patron's item that root keeps is still theirs, and no other patron's" with scenarios {
   with_basket(files, () => {
-    give("/here", 1001)
-    give("a", 1001)
+    give("/here", ann)
+    give("a", ann)
     a = throw_away("a")
     record: Path = "/basket/items/{a}/record.json"
-    give("/basket/items/{a}", 1001)
-    give(record, 1001)
+    give("/basket/items/{a}", ann)
+    give(record, ann)
     on_disk(() => file_details.chmod(record, 0o600))
     expect run_command("keep {a} --grace 14d").exit_code == 0
-    expect metadata(record) is some(saved) and (saved.user, saved.mode) == (1001, 0o600)
+    expect metadata(record) is some(saved) and (saved.user, saved.mode) == (ann, 0o600)
 
     // Another patron can't keep it even if they can write in its entry.
     on_disk(() => file_details.chmod("/basket/items/{a}", 0o777))
     on_disk(() => file_details.chmod(record, 0o666))
-    become(1002)
+    become(bo, group: bo)
     expect run_command("keep {a}")
       == CommandResult { exit_code: 1, stderr: "wastebasket: there's no item {a}\n" }
 
-    become(1001)
+    become(ann, group: ann)
     on_disk(() => file_details.chmod("/basket/items/{a}", 0o700))
     expect run_command("keep {a} --grace 30d").exit_code == 0
     expect run_command("restore a").exit_code == 0 and tree(".").has("a=1")

@@ -1,11 +1,12 @@
 // Keeps that are cut off, or that run beside other commands.
 import io
-import sim
 import tasks
 import server/scenarios { CommandResult, power_loss, run_command, wait }
 import ./item { Record }
 import ./pausing { at_each_operation, overlap }
-import ./scene { give, metadata, on_disk, promises, record_of, rows, throw_away, tree, with_basket }
+import ./scene {
+  ann, give, metadata, on_disk, promises, record_of, rows, throw_away, tree, with_basket,
+}
 
 const homework: [(Str, [u8])] = [("hw/essay", "1"), ("hw/art/cat", "2")]
 const whole: List<Text> = ["hw/art/cat=2", "hw/essay=1"]
@@ -180,7 +181,7 @@ test "whatever fails during a keep, the item is whole, and what was printed last
   with_basket(homework, () => {
     id = overdue_homework()
     record: Path = "/basket/items/{id}/record.json"
-    give(record, 1001)
+    give(record, ann)
     on_disk(() => io.sync(record))
     before = record_of(id)
     cut_off = simulate(() => run_command("keep {id} --grace 30d"))
@@ -192,7 +193,7 @@ test "whatever fails during a keep, the item is whole, and what was printed last
     power_loss()
     after = record_of(id)
     expect after == Record { ..before, keep_until: after.keep_until }
-    expect after.keep_until >= before.keep_until and metadata(record)?.user == 1001
+    expect after.keep_until >= before.keep_until and metadata(record)?.user == ann
     expect printed.all(promise => promise.until <= after.keep_until)
     if cut_off.exit_code == 0 { expect promises(cut_off).size == 1 }
     expect run_command("restore hw").exit_code == 0 and tree(".") == whole

@@ -1,14 +1,15 @@
 import file_details
-import sim
+import io
 import system
 import time
 import unix { FakeProcess, Process }
 import server/scenarios { CommandResult, main_host, read_file, run_command, wait, write_file }
 import ./pausing { at_each_operation }
 import ./scene {
-  entry_names, expect_refusal, give, metadata, on_disk, record_of, rows, throw_away, tree,
+  ann, bo, entry_names, expect_refusal, give, metadata, on_disk, record_of, rows, throw_away, tree,
   with_basket,
 }
+import ./sessions
 
 test "init makes a folder that everyone can add to, and can be repeated" with scenarios {
   with_basket([], () => {
@@ -124,10 +125,10 @@ test "a record from before folders had creation times is still read" with scenar
 test "a patron sees only their own items, and root sees them all"
     with scenarios, Process = FakeProcess.new() {
   with_basket([("a", "1"), ("b", "2")], () => {
-    give("/basket/items/{throw_away("a")}", 1001)
-    give("/basket/items/{throw_away("b")}", 1002)
+    give("/basket/items/{throw_away("a")}", ann)
+    give("/basket/items/{throw_away("b")}", bo)
     expect rows(run_command("list")) == ["kept /here/a", "kept /here/b"]
-    Process.own_user = 1002
+    Process.own_user = bo
     expect rows(run_command("list")) == ["kept /here/b"]
   })
 }
@@ -198,11 +199,11 @@ test "a link that's planted at an item's folder isn't followed" with scenarios {
 
 test "a patron's record can only choose a folder of that patron's" with scenarios {
   with_basket([("ann/profile", "forged"), ("bo/essay", "Bo's")], () => {
-    give("ann", 1001)
-    give("bo", 1002)
+    give("ann", ann)
+    give("bo", bo)
     forged = throw_away("ann/profile")
     honest = throw_away("bo/essay")
-    for id in [forged, honest] { give("/basket/items/{id}", 1002) }
+    for id in [forged, honest] { give("/basket/items/{id}", bo) }
     expect_refusal("restore-item {forged}", "belongs to someone else")
     expect read_file("ann/profile") is none
     expect run_command("restore-item {honest}").exit_code == 0
@@ -212,27 +213,27 @@ test "a patron's record can only choose a folder of that patron's" with scenario
 
 test "a piece doesn't go into a folder that someone else has taken over" with scenarios {
   with_basket([("seat/essay", "Ann's")], () => {
-    give("seat", 1001)
+    give("seat", ann)
     id = throw_away("seat/essay")
-    give("seat", 1002)
+    give("seat", bo)
     expect_refusal("restore-item {id}", "belongs to someone else")
-    give("seat", 1001)
+    give("seat", ann)
     expect run_command("restore-item {id}").exit_code == 0
   })
 }
 
 test "folders that have gone are made again, with their owners and modes" with scenarios {
   with_basket([("ann/hw/essay", "Ann's")], () => {
-    give("ann", 1001)
-    give("ann/hw", 1001)
+    give("ann", ann)
+    give("ann/hw", ann)
     on_disk(() => file_details.chmod("ann/hw", 0o750))
     id = throw_away("ann/hw/essay")
     on_disk(() => io.remove_tree("ann"))
     expect_refusal("restore-item {id} --to typo/essay", "no such file")
     expect run_command("restore-item {id}").exit_code == 0
     expect read_file("ann/hw/essay") == "Ann's"
-    expect metadata("ann")?.user == 1001
-    expect metadata("ann/hw") is some(made) and made.user == 1001 and made.mode == 0o750
+    expect metadata("ann")?.user == ann
+    expect metadata("ann/hw") is some(made) and made.user == ann and made.mode == 0o750
     expect entry_names() == [id]
   })
 }
@@ -242,15 +243,15 @@ test "a patron's record can't have a folder made for someone else, or outside th
   with_basket([("bo/a/essay", "1"), ("etc/cron/job", "2")], () => {
     inside = throw_away("bo/a/essay")
     outside = throw_away("etc/cron/job")
-    for id in [inside, outside] { give("/basket/items/{id}", 1002) }
-    give("bo", 1002)
+    for id in [inside, outside] { give("/basket/items/{id}", bo) }
+    give("bo", bo)
     on_disk(() => {
       io.remove("bo/a")
       io.remove("etc/cron")
     })
 
     expect run_command("restore-item {inside}").exit_code == 0
-    expect metadata("bo/a")?.user == 1002
+    expect metadata("bo/a")?.user == bo
     expect_refusal("restore-item {outside}", "belongs to someone else")
     expect metadata("etc/cron") is none
   })
@@ -543,9 +544,9 @@ test "folders that a patron can't list don't get in their way" with scenarios {
 test "a rebuild under another name doesn't put a patron's forged piece in someone else's folder"
     with scenarios {
   with_basket([("ann/essay", "forged")], () => {
-    give("ann", 1001)
+    give("ann", ann)
     id = throw_away("ann/essay")
-    give("/basket/items/{id}", 1002)
+    give("/basket/items/{id}", bo)
     expect_refusal("restore ann/essay --to ann/essay.old", "belongs to someone else")
     expect tree("ann").is_empty()
 
@@ -558,7 +559,7 @@ test "a patron who opens up their entry doesn't pass for the account nobody" wit
   with_basket([("guest/profile", "forged")], () => {
     give("guest", 65534)
     id = throw_away("guest/profile")
-    give("/basket/items/{id}", 1002)
+    give("/basket/items/{id}", bo)
     on_disk(() => file_details.chmod("/basket/items/{id}", 0o777))
     expect_refusal("restore guest/profile", "belongs to someone else")
     expect tree("guest").is_empty()

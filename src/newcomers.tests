@@ -3,20 +3,20 @@ import file_details
 import io
 import server/scenarios { run_command, wait, write_file }
 import ./scene {
-  entry_names, give, ids_with, inside_here, likeness, metadata, on_disk, pause, purge, throw_away,
-  tree, with_basket, with_dated_basket,
+  bo, entry_names, give, ids_with, inside_here, likeness, metadata, on_disk, pause, purge, succeed,
+  throw_away, tree, with_basket, with_dated_basket,
 }
 
-test "a piece stays out of Bob's folder, though its own was moved before it was purged"
+test "a piece stays out of Bo's folder, though its own was moved before it was purged"
     with scenarios {
-  with_dated_basket([("hw/essay", "Alice's"), ("old/other", "")], () => {
+  with_dated_basket([("hw/essay", "Ann's"), ("old/other", "")], () => {
     chosen = pause()
     essay = throw_away("hw/essay")
     on_disk(() => io.rename("hw", "old/hw"))
     purge("old")
-    write_file("hw/dog", "Bob's")
+    write_file("hw/dog", "Bo's")
     result = run_command("restore hw --at {chosen}")
-    expect tree("hw") == ["dog=Bob's"] and ids_with(result, "left with its folder") == [essay]
+    expect tree("hw") == ["dog=Bo's"] and ids_with(result, "left with its folder") == [essay]
     expect result.stderr.contains("--to") and result.exit_code == 1
   })
 }
@@ -52,9 +52,7 @@ fn send_away(folder: Str, going: Going) {
   }
 }
 
-fn succeed(command: Str) { expect run_command(command).exit_code == 0 }
-
-// What Bob has at that folder's path. In the last case, a restore made it in place of his own.
+// What Bo has at that folder's path. In the last case, a restore made it in place of his own.
 type Bobs = nothing | empty_folder | same_layout | file | link | made_again
 
 fn move_in(folder: Str, bobs: Bobs) {
@@ -63,12 +61,12 @@ fn move_in(folder: Str, bobs: Bobs) {
     :nothing => {}
     :empty_folder => on_disk(() => io.make_folders(place))
     :same_layout => on_disk(() => io.make_folders("home/hw/art"))
-    :file => write_file(folder, "Bob's")
+    :file => write_file(folder, "Bo's")
     :link => on_disk(() => file_details.make_symlink("/here", place))
     :made_again => {
       on_disk(() => {
         io.make_folders(place)
-        io.save("{place}/dog", "Bob's")
+        io.save("{place}/dog", "Bo's")
       })
 
       dog = throw_away("{folder}/dog")
@@ -80,7 +78,7 @@ fn move_in(folder: Str, bobs: Bobs) {
 
 const home: [(Str, [u8])] = [("home/hw/art/cat", "cat"), ("old/other", "")]
 
-test "however a piece's folder went, a rebuild adds nothing to what Bob has there" with scenarios {
+test "however a piece's folder went, a rebuild adds nothing to what Bo has there" with scenarios {
   with_dated_basket(home, () => {
     chosen = pause()
     cat = throw_away("home/hw/art/cat")
@@ -121,7 +119,7 @@ test "a piece goes back into a folder that it was once thrown out of, wherever t
       _ = throw_away("home/hw/art/cat")
     }
 
-    // It may now be in Bob's folder, or at another depth.
+    // It may now be in Bo's folder, or at another depth.
     place = each("home", "home/hw", "home/hw/art")
     send_away(place, :removed)
     on_disk(() => io.rename("old/moved", inside_here(place)))
@@ -167,7 +165,7 @@ test "a patron's note can't make another account's folder a stand-in" with scena
     essay = throw_away("hw/essay hw/sums")
     send_away("hw", :removed)
     succeed("restore-item {essay}")
-    give("/basket/items/{essay}", 1002)
+    give("/basket/items/{essay}", bo)
     expect run_command("restore hw --at {chosen}").exit_code == 1 and tree("hw") == ["essay=1"]
   })
 }

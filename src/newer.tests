@@ -1,18 +1,17 @@
 // What `restore` and `copy` say when a newer file may have been purged with its folder.
 import io
-import sim
 import server/scenarios { read_file, run_command, wait, write_file }
 import ./pausing { at_each_operation }
-import ./scene { inside_here, on_disk, purge, throw_away, with_basket }
+import ./scene { inside_here, on_disk, purge, record_of, throw_away, with_basket }
 
-test "Bob is warned that the essay he's given may not be the last one" with scenarios {
-  with_basket([("hw/essay", "Alice's")], () => {
+test "Bo is warned that the essay he's given may not be the last one" with scenarios {
+  with_basket([("hw/essay", "Ann's")], () => {
     _ = throw_away("hw/essay")
-    write_file("hw/essay", "Bob's")
+    write_file("hw/essay", "Bo's")
     purge("hw")
     (command, given) = each(("restore hw/essay", "hw/essay"), ("copy hw/essay --to e", "e"))
     result = run_command(command)
-    expect read_file(given) == "Alice's"
+    expect read_file(given) == "Ann's"
     expect result.stderr.contains("/here/hw ") and result.exit_code == 1
   })
 }
@@ -41,7 +40,7 @@ test "just the last folder that was purged from above a path, and went after its
     with scenarios {
   with_basket([], () => {
     before = throw_away_other(:folder)
-    write_file("home/hw/essay", "Alice's")
+    write_file("home/hw/essay", "Ann's")
     essay = throw_away("home/hw/essay -s a")
     others = [each(Other.all), each(Other.all)]
     ids = others.map(other => throw_away_other(other))
@@ -51,7 +50,7 @@ test "just the last folder that was purged from above a path, and went after its
     // The sessions are those whose folders count.
     (command, sessions) = each(
       (Text("restore home/hw/essay"), "ab"),
-      ("restore home/hw/essay --at {scene.record_of(essay).began}", ""),
+      ("restore home/hw/essay --at {record_of(essay).began}", ""),
       ("restore-item {essay}", ""),
       ("copy home/hw/essay", "ab"),
       ("copy home/hw/essay -s a", "a"),
@@ -63,7 +62,7 @@ test "just the last folder that was purged from above a path, and went after its
     })
 
     result = run_command("{command} --to e")
-    expect read_file("e") == "Alice's"
+    expect read_file("e") == "Ann's"
     expect ([before] + ids).filter(id => result.stderr.contains(id))
       == if last is some(index) { [ids[index]] } else { [] }
     expect result.exit_code == if last is none { 0 } else { 1 }
@@ -72,9 +71,9 @@ test "just the last folder that was purged from above a path, and went after its
 
 test "a folder that's purged during a restore or a copy is named too, unless it stopped them"
     with scenarios {
-  with_basket([("hw/essay", "Alice's")], () => {
+  with_basket([("hw/essay", "Ann's")], () => {
     _ = throw_away("hw/essay")
-    write_file("hw/essay", "Bob's")
+    write_file("hw/essay", "Bo's")
     _ = throw_away("hw --grace 0s")
     wait(1s)
     command = "{each("restore", "copy")} hw/essay --to e"

@@ -1,14 +1,14 @@
 // Whose a copy is, and what a patron can get by one.
 import file_details
 import io
-import sim
 import unix { FakeProcess, Process }
-import server/scenarios { main_host, run_command }
+import server/scenarios { run_command }
 import ./pausing { at_each_operation }
-import ./scene { expect_refusal, give, inside_here, metadata, on_disk, throw_away, with_basket }
+import ./scene {
+  ann, become, bo, expect_refusal, give, inside_here, metadata, on_disk, throw_away, tree,
+  with_basket,
+}
 
-const ann = 1001
-const bo = 1002
 const home: [(Str, [u8])] = [("home/mine", "Bo's"), ("home/lent/book", "secret")]
 
 fn set(path: Str, user: Int, group: Int, mode: Int) {
@@ -115,9 +115,7 @@ test "a patron who swaps names in their item during root's copy gains nothing" w
       _ => on_disk(() => io.Folder.open_to_edit("/basket/items/{id}/item").swap(mine, theirs)),
     )
 
-    if swapped is none or metadata("made") is not none {
-      expect scene.tree("made") == ["file=Bo's"]
-    }
+    if swapped is none or metadata("made") is not none { expect tree("made") == ["file=Bo's"] }
   })
 }
 
@@ -128,12 +126,7 @@ test "a patron copies from their own items only, and the copy is theirs"
     id = throw_away_as(bo)
     copier = each(ann, bo)
     give("/here", copier)
-    Process.own_user = copier
-    main_host().edit_disk(disk => {
-      disk.user = copier
-      disk.group = copier
-    })
-
+    become(copier, group: copier)
     if copier == ann {
       expect_refusal("copy home --to made {each("", "--from {id}")}", "nothing")
       expect metadata("made") is none

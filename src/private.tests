@@ -1,37 +1,35 @@
 // Whom a folder that's made again lets in.
 import file_details
 import io
-import sim
 import unix { FakeProcess, FileControl, Process }
-import server/scenarios { main_host, read_file, run_command, write_file }
+import server/scenarios { power_loss, read_file, run_command, write_file }
 import ./pausing { at_each_operation }
-import ./scene { give, metadata, on_disk, pause, throw_away, with_dated_basket }
+import ./scene { ann, become, give, metadata, on_disk, pause, throw_away, tree, with_dated_basket }
 
 test "a club's folder isn't opened to the group of the patron who threw a piece away"
     with scenarios {
   with_dated_basket([("hw/essay", "1")], () => {
-    give("/here", 1001)
+    give("/here", ann)
     on_disk(() => {
-      file_details.chown("hw", 1001, 2000)
+      file_details.chown("hw", ann, 2000)
       file_details.chmod("hw", 0o770)
     })
 
     essay = throw_away("hw/essay")
     on_disk(() => {
-      file_details.chown("/basket/items/{essay}", 1001, 100)
+      file_details.chown("/basket/items/{essay}", ann, 100)
       io.remove("hw")
     })
 
     expect run_command("restore hw/essay").exit_code == 0
-    expect metadata("hw") is some(made) and made.user == 1001 and made.mode == 0o700
+    expect metadata("hw") is some(made) and made.user == ann and made.mode == 0o700
   })
 }
 
-const alice = 1001
 const teacher = 1002
 
 // With a list, the group's bits are the teacher's, and the group itself has none.
-data Rights { mode: Int, group: Int = 100, user: Int = alice, has_list: Bool = false }
+data Rights { mode: Int, group: Int = 100, user: Int = ann, has_list: Bool = false }
 
 const all_rights: List<Rights> = [
   Rights { mode: 0o700 },
@@ -87,8 +85,8 @@ const homework: [(Str, [u8])] = [("hw/readme", "1"), ("hw/art/diary", "2")]
 
 // Throws the readme away, and then the diary, and removes their folder.
 fn throw_away_both(first: Rights, second: Rights, thrower: Int = 0) -> List<Text> {
-  give("/here", alice)
-  give("hw/art", alice)
+  give("/here", ann)
+  give("hw/art", ann)
   ids = [("readme", first), ("art/diary", second)].map(((name, rights)) => {
     set_rights(rights)
     id = throw_away("hw/{name}")
@@ -107,7 +105,7 @@ test "whatever rights a folder had at each put, it lets in nobody whom it then k
   if first.has_list and not second.has_list { return }  // The fake disk can't remove a list.
   with_dated_basket(homework, () => {
     chosen = pause()
-    thrower = each(0, alice)
+    thrower = each(0, ann)
     ids = throw_away_both(first, second, thrower)
     (commands, made) = each<(List<Text>, Path)>(
       (["restore hw --at {chosen}"], "hw"),
@@ -118,9 +116,9 @@ test "whatever rights a folder had at each put, it lets in nobody whom it then k
     )
 
     for command in commands { _ = run_command(command) }
-    expect scene.tree(made) == ["art/diary=2", "readme=1"]
+    expect tree(made) == ["art/diary=2", "readme=1"]
     now = rights_of(made)
-    expect now.user == alice and (now.mode & 0o700) == 0o700
+    expect now.user == ann and (now.mode & 0o700) == 0o700
     expect now.gives_no_more_than(first) and now.gives_no_more_than(second)
 
     // So closing every folder wouldn't do.
@@ -176,7 +174,7 @@ test "a piece that was thrown away twice since the chosen time goes by both" wit
 test "a folder that can't have its old owner is closed to all but its new one" with scenarios {
   with_dated_basket(homework, () => {
     teachers = Rights { mode: 0o775, user: teacher }
-    _ = throw_away_both(teachers, teachers, alice)
+    _ = throw_away_both(teachers, teachers, ann)
     expect run_command("restore hw/readme").exit_code == 0
     expect rights_of("hw") == Rights { mode: 0o700 }
   })
@@ -198,13 +196,8 @@ test "a patron's own restore opens a folder to no group but its old one"
     with scenarios, Process = FakeProcess.new() {
   with_dated_basket(homework, () => {
     before = each(all_rights)
-    _ = throw_away_both(before, before, alice)
-    Process.own_user = alice
-    main_host().edit_disk(disk => {
-      disk.user = alice
-      disk.group = 100
-    })
-
+    _ = throw_away_both(before, before, ann)
+    become(ann, group: 100)
     expect run_command("restore hw/readme").exit_code == 0
     expect rights_of("hw").gives_no_more_than(before)
     if before.group == 100 and not before.has_list { expect rights_of("hw") == before }
@@ -222,7 +215,7 @@ test "two restores at once leave a folder no more open than either piece had it"
     )
 
     if other is not none {
-      expect scene.tree("hw").size == 2 and rights_of("hw").mode == 0o700
+      expect tree("hw").size == 2 and rights_of("hw").mode == 0o700
     }
   })
 }
@@ -232,7 +225,7 @@ test "whatever cuts a rebuild off, the diary is never in an open folder" with sc
     chosen = pause()
     _ = throw_away_both(Rights { mode: 0o755 }, Rights { mode: 0o700 })
     _ = simulate(() => run_command("restore hw --at {chosen}"))
-    scenarios.power_loss()
+    power_loss()
     if read_file("hw/art/diary") is not none { expect rights_of("hw").mode == 0o700 }
   })
 }

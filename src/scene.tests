@@ -4,10 +4,25 @@ import io
 import json
 import system
 import time
-import unix { FileIdentity, FileInfo, Metadata }
+import unix { FakeProcess, FileIdentity, FileInfo, Metadata, Process }
 import server/scenarios { CommandResult, main_host, read_file, run_command, wait, write_file }
 import ./item { Record }
 import ./main
+
+// The accounts of two patrons. Staff are root.
+pub const ann = 1001
+pub const bo = 1002
+
+with Process = FakeProcess.new()
+
+// Runs the commands that follow as that user. The test has to have a FakeProcess.
+pub fn become(user: Int, group: Int) {
+  Process.own_user = user
+  main_host().edit_disk(disk => {
+    disk.user = user
+    disk.group = group
+  })
+}
 
 // Runs a scene on a machine that has these files and an empty basket.
 pub fn with_basket(files: [(Str, [u8])], scene: fn()) {
@@ -124,6 +139,8 @@ fn describe(path: Path, name: Str, mask: Int) -> Text {
 
   "/{name} {(found.mode & mask).to_radix(8)} {found.modified} {contents}"
 }
+
+pub fn succeed(command: Str) { expect run_command(command).exit_code == 0 }
 
 // Throws one thing away, and returns its id.
 pub fn throw_away(arguments: Str) -> Text {
