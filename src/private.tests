@@ -4,7 +4,10 @@ import io
 import unix { FakeProcess, FileControl, Process }
 import server/scenarios { power_loss, read_file, run_command, write_file }
 import ./pausing { at_each_operation }
-import ./scene { ann, become, give, metadata, on_disk, pause, throw_away, tree, with_dated_basket }
+import ./scene {
+  ann, become, give, inside_here, metadata, on_disk, pause, purge, rows, throw_away, tree,
+  with_basket, with_dated_basket,
+}
 
 test "a club's folder isn't opened to the group of the patron who threw a piece away"
     with scenarios {
@@ -227,5 +230,36 @@ test "whatever cuts a rebuild off, the diary is never in an open folder" with sc
     _ = simulate(() => run_command("restore hw --at {chosen}"))
     power_loss()
     if read_file("hw/art/diary") is not none { expect rights_of("hw").mode == 0o700 }
+  })
+}
+
+test "each folder that's made again has its own mode and owner, wherever it's made" with scenarios {
+  with_basket([("home/hw/art/cat", "1"), ("x/y/other", "")], () => {
+    folders = [("", 0o700, 1001), ("/hw", 0o750, 1002), ("/hw/art", 0o755, 1003)]
+    for (below, mode, owner) in folders {
+      give(inside_here("home{below}"), owner)
+      on_disk(() => file_details.chmod(inside_here("home{below}"), mode))
+    }
+
+    cat = throw_away("home/hw/art/cat")
+    is_purged = each(false, true)
+    if is_purged { purge("home") } else { on_disk(() => io.remove_tree("home")) }
+
+    // The new path is as deep as the old one, deeper or less deep.
+    (command, top) = each(
+      ("restore home --at 2027-03-01", "home"),
+      ("restore home --at 2027-03-01 --to found", "found"),
+      ("restore home --at 2027-03-01 --to x/y/found", "x/y/found"),
+      ("restore home --at 2027-03-01 --to /found", "../found"),
+      ("restore home/hw/art/cat", "home"),
+      (Text("restore-item {cat}"), "home"),
+    )
+
+    expect rows(run_command(command)).has("restored /here/home/hw/art/cat")
+    for (below, mode, owner) in folders {
+      made = metadata(inside_here("{top}{below}")) else panic("{top}{below} wasn't made")
+      expect made.mode == mode
+      expect made.user == owner and made.group == owner
+    }
   })
 }
