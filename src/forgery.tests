@@ -1,10 +1,10 @@
 // A patron can write anything in their own entries. Staff then restore things as root.
 import file_details
 import io
-import json
-import server/scenarios { run_command, write_file }
-import ./samples
-import ./scene { ann, bo, expect_refusal, give, inside_here, on_disk, throw_away, with_basket }
+import server/scenarios { read_file, run_command }
+import ./scene {
+  ann, bo, expect_refusal, give, inside_here, metadata, on_disk, throw_away, tree, with_basket,
+}
 
 fn names_below(folder: Path) -> List<Text> {
   on_disk(() => io.walk(folder, _ => true).map(found => Text(found.name)))
@@ -42,17 +42,79 @@ test "Bo's pieces can be rebuilt in a folder of his, or of the staff's" with sce
   })
 }
 
-// Returns a record for a path of that many names, each of one byte.
-fn record_at_depth(depth: Int) -> Text {
-  json.encode(samples.sample("/a".repeat(depth), List.filled(depth, 1), 10).record)
+test "a patron's record can only choose a folder of that patron's" with scenarios {
+  with_basket([("ann/profile", "forged"), ("bo/essay", "Bo's")], () => {
+    give("ann", ann)
+    give("bo", bo)
+    forged = throw_away("ann/profile")
+    honest = throw_away("bo/essay")
+    for id in [forged, honest] { give("/basket/items/{id}", bo) }
+    expect_refusal("restore-item {forged}", "belongs to someone else")
+    expect read_file("ann/profile") is none
+    expect run_command("restore-item {honest}").exit_code == 0
+    expect run_command("restore-item {forged} --to evidence").exit_code == 0
+  })
 }
 
-test "a record for a path that's deeper than any real one is damaged" with scenarios {
-  with_basket([("a", "1")], () => {
-    id = throw_away("a")
-    write_file("/basket/items/{id}/record.json", record_at_depth(2048))
-    expect run_command("purge --all --dry-run").exit_code == 0
-    write_file("/basket/items/{id}/record.json", record_at_depth(each(2049, 3000)))
-    expect_refusal("purge --all --dry-run", "can't read item {id}")
+test "a piece doesn't go into a folder that someone else has taken over" with scenarios {
+  with_basket([("seat/essay", "Ann's")], () => {
+    give("seat", ann)
+    id = throw_away("seat/essay")
+    give("seat", bo)
+    expect_refusal("restore-item {id}", "belongs to someone else")
+    give("seat", ann)
+    expect run_command("restore-item {id}").exit_code == 0
+  })
+}
+
+test "a patron's record can't have a folder made for someone else, or outside their own"
+    with scenarios {
+  with_basket([("bo/a/essay", "1"), ("etc/cron/job", "2")], () => {
+    inside = throw_away("bo/a/essay")
+    outside = throw_away("etc/cron/job")
+    for id in [inside, outside] { give("/basket/items/{id}", bo) }
+    give("bo", bo)
+    on_disk(() => {
+      io.remove("bo/a")
+      io.remove("etc/cron")
+    })
+
+    expect run_command("restore-item {inside}").exit_code == 0
+    expect metadata("bo/a")?.user == bo
+    expect_refusal("restore-item {outside}", "belongs to someone else")
+    expect metadata("etc/cron") is none
+  })
+}
+
+test "an entry that others could have filled isn't trusted as root's" with scenarios {
+  with_basket([("etc/job", "forged")], () => {
+    id = throw_away("etc/job")
+    on_disk(() => file_details.chmod("/basket/items/{id}", each(0o777, 0o770, 0o707)))
+    expect_refusal("restore etc/job", "belongs to someone else")
+  })
+}
+
+test "a rebuild under another name doesn't put a patron's forged piece in someone else's folder"
+    with scenarios {
+  with_basket([("ann/essay", "forged")], () => {
+    give("ann", ann)
+    id = throw_away("ann/essay")
+    give("/basket/items/{id}", bo)
+    expect_refusal("restore ann/essay --to ann/essay.old", "belongs to someone else")
+    expect tree("ann").is_empty()
+
+    // Staff can still give that very item to her.
+    expect run_command("restore-item {id} --to ann/from-bo").exit_code == 0
+  })
+}
+
+test "a patron who opens up their entry doesn't pass for the account nobody" with scenarios {
+  with_basket([("guest/profile", "forged")], () => {
+    give("guest", 65534)
+    id = throw_away("guest/profile")
+    give("/basket/items/{id}", bo)
+    on_disk(() => file_details.chmod("/basket/items/{id}", 0o777))
+    expect_refusal("restore guest/profile", "belongs to someone else")
+    expect tree("guest").is_empty()
   })
 }

@@ -3,7 +3,8 @@ import file_details
 import io
 import server/scenarios { run_command, wait }
 import ./scene {
-  ids_with, inside_here, on_disk, pause, rows, throw_away, tree, with_basket, with_dated_basket,
+  anns_homework, ids_with, inside_here, on_disk, pause, rows, throw_away, tree, with_basket,
+  with_dated_basket,
 }
 
 const homework: [(Str, [u8])] = [("hw/essay", "draft"), ("hw/maths", "sums")]
@@ -161,5 +162,15 @@ test "a folder that can't be looked into doesn't spoil a rebuild" with scenarios
     result = run_command("restore hw2 --at {chosen}")
     expect rows(result) == ["restored /here/hw2/", "left /here/hw/art/closed/deep/cat"]
     expect result.stderr.lines().size == 1
+  })
+}
+
+test "a link that was made after the chosen time is left out" with scenarios {
+  with_basket(anns_homework, () => {
+    wait(2h)
+    on_disk(() => file_details.make_symlink("essay", "hw/shortcut"))
+    _ = throw_away("hw/shortcut hw/essay")
+    expect rows(run_command("restore hw --at 2027-03-01T10:00Z"))
+      == ["restored /here/hw/essay", "not /here/hw/shortcut"]
   })
 }

@@ -5,8 +5,8 @@ import unix { FakeProcess, FileControl, Process }
 import server/scenarios { power_loss, read_file, run_command, write_file }
 import ./pausing { at_each_operation }
 import ./scene {
-  ann, become, give, inside_here, metadata, on_disk, pause, purge, rows, throw_away, tree,
-  with_basket, with_dated_basket,
+  ann, become, entry_names, expect_refusal, give, inside_here, metadata, on_disk, pause, purge,
+  rows, throw_away, tree, with_basket, with_dated_basket,
 }
 
 test "a club's folder isn't opened to the group of the patron who threw a piece away"
@@ -261,5 +261,21 @@ test "each folder that's made again has its own mode and owner, wherever it's ma
       expect made.mode == mode
       expect made.user == owner and made.group == owner
     }
+  })
+}
+
+test "folders that have gone are made again, with their owners and modes" with scenarios {
+  with_basket([("ann/hw/essay", "Ann's")], () => {
+    give("ann", ann)
+    give("ann/hw", ann)
+    on_disk(() => file_details.chmod("ann/hw", 0o750))
+    id = throw_away("ann/hw/essay")
+    on_disk(() => io.remove_tree("ann"))
+    expect_refusal("restore-item {id} --to typo/essay", "no such file")
+    expect run_command("restore-item {id}").exit_code == 0
+    expect read_file("ann/hw/essay") == "Ann's"
+    expect metadata("ann")?.user == ann
+    expect metadata("ann/hw") is some(made) and made.user == ann and made.mode == 0o750
+    expect entry_names() == [id]
   })
 }

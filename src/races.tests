@@ -1,11 +1,13 @@
 // Commands that run at the same time, or are cut off.
-import sim
+import io
 import tasks
 import server/scenarios {
   CommandResult, main_host, power_loss, read_file, run_command, wait, write_file,
 }
 import ./pausing { at_each_operation, interleave, overlap }
-import ./scene { entry_names, found_rows, rows, throw_away, tree, with_basket }
+import ./scene {
+  entry_names, found_rows, metadata, on_disk, record_of, rows, throw_away, tree, with_basket,
+}
 
 const homework: [(Str, [u8])] = [("hw/essay", "1"), ("hw/art/cat", "2"), ("hw/art/dog", "3")]
 const whole: List<Text> = ["hw/art/cat=2", "hw/art/dog=3", "hw/essay=1"]
@@ -239,5 +241,30 @@ test "an item that leaves during a find has all of its rows or none, and is no e
     everything = ["hw/", "hw/art/", "hw/art/cat", "hw/art/dog", "hw/essay", "notes"]
     expect found_rows(find) == everything.map(path => "kept /here/{path}")
       or found_rows(find) == ["{status} /here/hw/", "kept /here/notes"]
+  })
+}
+
+test "a file that's replaced during a put is described as the one that was moved" with scenarios {
+  with_basket([("essay", "short"), ("next", "long".repeat(4096))], () => {
+    (id, swapped) = at_each_operation(
+      60,
+      () => throw_away("essay"),
+      _ => on_disk(() => io.rename("next", "essay")),
+    )
+
+    moved = metadata("/basket/items/{id}/item") else panic("nothing was moved")
+    expect record_of(id).traits.inode == moved.inode
+    expect record_of(id).traits.bytes == moved.blocks * 512
+  })
+}
+
+test "a file that's saved during a restore is never overwritten" with scenarios {
+  with_basket([("essay", "old")], () => {
+    id = throw_away("essay")
+    (result, saved) =
+      at_each_operation(60, () => run_command("restore-item {id}"), _ => write_file("essay", "new"))
+
+    expect read_file("essay") == if saved is none { "old" } else { "new" }
+    expect (result.exit_code == 1) == (read_file("/basket/items/{id}/item") == "old")
   })
 }

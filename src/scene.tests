@@ -13,6 +13,14 @@ import ./main
 pub const ann = 1001
 pub const bo = 1002
 
+// Ann's folder, for tests that throw it away in pieces.
+pub const anns_homework: [(Str, [u8])] = [
+  ("hw/draft", "draft"),
+  ("hw/art/sketch", "sketch"),
+  ("hw/essay", "Ann's"),
+  ("hw/notes", "notes"),
+]
+
 with Process = FakeProcess.new()
 
 // Runs the commands that follow as that user. The test has to have a FakeProcess.

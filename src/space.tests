@@ -1,7 +1,6 @@
 // What a purge really frees, which isn't always what the records say.
 import file_details
 import json
-import sim
 import tasks
 import server/scenarios { main_host, read_file, run_command, wait, write_file }
 import ./item { Record }
@@ -112,5 +111,16 @@ test "purges that overlap each take at most one item too many" with scenarios {
     results = simulate(only: [], () => tasks.map(commands, command => run_command(command)))
     expect results.all(result => result.exit_code == 0)
     expect 4 <= results.sum(result => rows(result).size) <= 4 + 3
+  })
+}
+
+test "the purger goes on until the disk really has the room" with scenarios {
+  with_basket([("linked", "x".repeat(256 << 10)), ("plain", "x".repeat(64 << 10))], () => {
+    on_disk(() => file_details.make_hard_link("linked", "other-name"))
+    _ = throw_away("linked plain --grace 0s")
+    wait(1h)
+    main_host().edit_disk(disk => { disk.free_bytes = 0 })
+    result = run_command("purge --until-available 64K")
+    expect rows(result) == ["purged /here/linked", "purged /here/plain"] and result.exit_code == 0
   })
 }

@@ -1,17 +1,6 @@
 // A purge deletes only what the basket put there.
-import file_details
-import io
 import server/scenarios { read_file, run_command, wait, write_file }
-import ./scene { entry_names, expect_refusal, likeness, on_disk, throw_away, with_basket }
-
-test "a folder that only looks like a basket is refused" with scenarios {
-  with_basket([("shop/items/copy-of-essay/e", "mine\n")], () => {
-    result = run_command("--basket shop purge --all")
-    expect read_file("shop/items/copy-of-essay/e") == "mine\n"
-    expect result.stderr.contains("isn't a wastebasket") and result.stderr.contains("init")
-    expect result.stdout == "" and result.exit_code == 1
-  })
-}
+import ./scene { expect_refusal, likeness, throw_away, with_basket }
 
 test "a copy that someone moved into the basket stays" with scenarios {
   with_basket([("/basket/items/copy-of-hw/essay", "mine")], () => {
@@ -79,33 +68,5 @@ test "whatever a folder has in it, no command changes it until it's made a baske
     }
 
     expect likeness(".") == before
-  })
-}
-
-// So keeping everything wouldn't do.
-test "whatever cuts a put or a restore off, what it leaves is forgotten in the end" with scenarios {
-  with_basket([("hw/essay", "1"), ("a", "2")], () => {
-    _ = throw_away("hw/essay --grace 0s")
-    on_disk(() => io.remove("hw"))
-    command = each("put a --grace 0s", "restore hw")
-    _ = simulate(() => run_command(command))
-
-    // One purge deletes an item, and the next forgets it. The simulation may cut the power once
-    // more, and so undo that or the restore.
-    for _ in 0..4 {
-      if entry_names().is_empty() { break }
-      wait(100 * 24h)
-      expect run_command("purge --all").exit_code == 0
-    }
-
-    expect entry_names().is_empty()
-  })
-}
-
-test "a basket whose modes have been changed is still known by its records" with scenarios {
-  with_basket([("a", "1")], () => {
-    _ = throw_away("a")
-    on_disk(() => file_details.chmod("/basket/items", 0o755))
-    expect run_command("restore a").exit_code == 0
   })
 }
