@@ -3,8 +3,10 @@ import file_details
 import system { FileTime }
 import unix { FakeProcess, Process }
 import server/scenarios { main_host, run_command, wait, write_file }
+import ./pausing { interleave }
 import ./scene {
-  ann, bo, expect_refusal, found_rows, give, inside_here, on_disk, throw_away, with_basket,
+  ann, art_homework, bo, expect_refusal, found_rows, give, inside_here, on_disk, throw_away,
+  with_basket,
 }
 
 fn found(arguments: Str) -> List<Text> {
@@ -187,5 +189,21 @@ test "a patron only finds what's in their own items" with scenarios, Process = F
     expect found("essay") == ["kept /here/ann/essay", "kept /here/bo/essay"]
     Process.own_user = bo
     expect found("--history") == ["kept /here/bo/", "kept /here/bo/essay"]
+  })
+}
+
+test "an item that leaves during a find has all of its rows or none, and is no error"
+    with scenarios {
+  with_basket(art_homework, () => {
+    write_file("notes", "")
+    _ = throw_away("hw --grace 0s")
+    _ = throw_away("notes")
+    wait(1s)
+    (command, status) = each(("purge --all", "purged"), ("restore hw", "restored"))
+    (find, other) = interleave(130, "find --history", command)
+    expect find.exit_code == 0 and find.stderr == "" and other.exit_code == 0
+    everything = ["hw/", "hw/art/", "hw/art/cat", "hw/art/dog", "hw/essay", "notes"]
+    expect found_rows(find) == everything.map(path => "kept /here/{path}")
+      or found_rows(find) == ["{status} /here/hw/", "kept /here/notes"]
   })
 }

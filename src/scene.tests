@@ -21,6 +21,15 @@ pub const anns_homework: [(Str, [u8])] = [
   ("hw/notes", "notes"),
 ]
 
+// A smaller one, for tests that are run many times, and what `tree` shows of it.
+pub const art_homework: [(Str, [u8])] = [
+  ("hw/essay", "1"),
+  ("hw/art/cat", "2"),
+  ("hw/art/dog", "3"),
+]
+
+pub const art_homework_files: List<Text> = ["hw/art/cat=2", "hw/art/dog=3", "hw/essay=1"]
+
 with Process = FakeProcess.new()
 
 // Runs the commands that follow as that user. The test has to have a FakeProcess.
@@ -124,6 +133,11 @@ pub fn tree(folder: Path) -> List<Text> {
     files = io.walk(folder, _ => true).filter(found => found.stat.kind is :file)
     files.map(file => "{file.name}={io.read_text(file.path)}")
   })
+}
+
+// The contents of every file that's still in the basket, other than its own records.
+pub fn left_in_basket() -> List<Text> {
+  tree("/basket/items").filter(file => file.contains("/item") or file.contains("/doomed"))
 }
 
 // Returns all that a copy has to keep of `top` and of each thing below it, as in
