@@ -1,6 +1,6 @@
-// The command line.
+// The command line. The tests of each command are in scenes/.
 import server/scenarios { run_command }
-import ./scene { expect_refusal, with_basket }
+import ./scenes/scene { expect_refusal, with_basket }
 
 test "the basket has to be named, and to exist" with scenarios {
   scenarios.run(main, autostart: false, () => {

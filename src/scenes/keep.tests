@@ -3,7 +3,7 @@ import file_details
 import io
 import unix { FakeProcess, Process }
 import server/scenarios { CommandResult, main_host, run_command, wait, write_file }
-import ./item { Record }
+import ../item { Record }
 import ./scene {
   ann, become, bo, expect_refusal, give, likeness, metadata, on_disk, promises, record_of, rows,
   throw_away, tree, with_basket,

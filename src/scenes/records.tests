@@ -1,7 +1,7 @@
 // Records that are damaged, or that an earlier version wrote.
 import json
 import server/scenarios { read_file, run_command, wait, write_file }
-import ./samples
+import ../samples
 import ./scene { expect_refusal, rows, throw_away, tree, with_basket }
 
 test "a damaged record is reported, and hides nothing else" with scenarios {

@@ -1,4 +1,4 @@
-// A --to path that ends in a slash is for a folder.
+// A path that ends in a slash is for a folder.
 import file_details
 import io
 import system

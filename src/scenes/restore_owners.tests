@@ -1,4 +1,5 @@
-// A patron can write anything in their own entries. Staff then restore things as root.
+// Whose folders a restore may add to. A patron can write anything in their own entries, and staff
+// then restore things as root.
 import file_details
 import io
 import server/scenarios { read_file, run_command }

@@ -3,7 +3,7 @@ import file_details
 import io
 import server/scenarios { CommandResult, main_host, read_file, run_command, wait }
 import ./scene { expect_refusal, metadata, on_disk, rows, throw_away, with_basket }
-import ./sessions
+import ../sessions
 
 test "nothing is purged within its own grace period, however much room is needed" with scenarios {
   with_basket([("short", "1"), ("usual", "2")], () => {

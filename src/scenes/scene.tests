@@ -6,8 +6,8 @@ import system
 import time
 import unix { FakeProcess, FileIdentity, FileInfo, Metadata, Process }
 import server/scenarios { CommandResult, main_host, read_file, run_command, wait, write_file }
-import ./item { Record }
-import ./main
+import ../item { Record }
+import ../main
 
 // The accounts of two patrons. Staff are root.
 pub const ann = 1001

@@ -3,7 +3,7 @@ import file_details
 import json
 import tasks
 import server/scenarios { main_host, read_file, run_command, wait, write_file }
-import ./item { Record }
+import ../item { Record }
 import ./pausing { at_each_operation }
 import ./scene { on_disk, rows, throw_away, with_basket }
 

@@ -3,7 +3,7 @@ import file_details
 import io
 import system
 import server/scenarios { CommandResult, run_command, wait }
-import ./history { Event, History, Spot }
+import ../history { Event, History, Spot }
 import ./scene { ids_with, on_disk, throw_away, tree, with_dated_basket }
 
 // The model's /hw is /hw on the machine too.

@@ -2,7 +2,7 @@
 import io
 import tasks
 import server/scenarios { CommandResult, power_loss, run_command, wait }
-import ./item { Record }
+import ../item { Record }
 import ./pausing { at_each_operation, overlap }
 import ./scene {
   ann, give, metadata, on_disk, promises, record_of, rows, throw_away, tree, with_basket,
