@@ -66,12 +66,33 @@ rebuild or a purge is cut off, run it again to finish it. NOTES.md has the finer
   pipe, something that you can't read, or on some file systems, a new one that got an old one's
   inode can pass for it. A piece then counts as always having been made, and neither a rebuild nor a
   purge says that a renamed folder lacks a piece.
+- `init` opens a folder named items or ended to everyone, even if it was there already and private.
+- A basket that's inside a discarded folder is purged with it, whatever its own items were promised.
+- An item whose record is damaged can't be restored, and is never purged. Commands name it and exit
+  with 1 until its folder is removed from the basket's items/. **That folder holds the only copy of
+  the file,** under the name `item`, so move that out first.
+- A path through a link is looked up as the link is now. If the link's folder has gone, nothing is
+  found, and if it leads somewhere new, you get what came from there. Use the path that `list`
+  shows.
+- If you throw away the folder that you're in, relative paths then lead into the basket, and are
+  refused or find nothing. Leave that folder first.
 - Earlier versions can't read today's records, so update every copy of the program together.
 
 **Restoring**
 - The basket only sees a file when it's thrown away, so a piece has its last contents. One that an
   editor replaced after the chosen time is left out as "not there yet", with exit code 0. One that
   was moved in later, even by `--to`, counts from when it was made.
+- Restoring a piece before its folder makes a new folder of that name, which blocks the old one.
+  Restore that with `--to`, and join the two by hand.
+- If a path was once restored, and its folder was thrown away later, `restore --at` for an earlier
+  time may only say that it "was restored before". It doesn't name the folder that holds it, or that
+  folder's purge, and may make a new folder for other pieces, which blocks the old one. Try `find`.
+- If cleanup throws a folder away during its rebuild, the remaining pieces go into a second folder
+  of that name, and the exit code is 0.
+- Two rebuilds of one folder at once, to different places, can split it between them. The one with
+  `--to` still exits with 0, since a piece that's back at its origin counts as done.
+- If a subfolder was renamed inside the rebuilt folder, its pieces come back in a second one with
+  the old name, and there's no warning.
 - A folder that was emptied for the next patron, and not replaced, is still the same folder. A new
   one also counts as a piece's own once the piece has been restored into it and thrown away again.
 - A folder that you made again by hand, or got from `copy` or a backup, counts as somebody's new
@@ -85,8 +106,19 @@ rebuild or a purge is cut off, run it again to finish it. NOTES.md has the finer
 **Copying**
 - `copy` doesn't warn of a newer file that was purged as an item of its own. `restore` names that
   loss.
+- Nor does it mention a folder's purged pieces, so the copy of an incomplete folder looks whole.
+- A copied folder loses its default access list, which is the one that new files inherit.
+- A copy can take far more room than its row says. Hard links become separate files, and a sparse
+  file with scattered contents grows.
+- Copying a sparse file takes about a second for each GiB of its full length, however little it
+  holds. A folder that's thousands deep is slow to copy too.
 
 **Purging and keeping**
+- Keeping a folder doesn't keep the pieces that were thrown away separately, and `keep` doesn't
+  mention them. Keep the whole session.
+- A grace period can't be shortened, even if it was mistyped.
+- A purge deletes items before it forgets old records, so it may delete some, or say that it's
+  short, when forgetting would have made the room.
 - Once a purge has forgotten a record, a rebuild no longer reports that piece as lost, or knows that
   it was in the basket, or which folders it was in then.
 
