@@ -1,53 +1,57 @@
 # Notes
+There are no open questions. README.md has the commands and the limits.
 
 ## Rules that must always hold
-1. What I threw away comes back whole or is purged. It's never both, and never a part of it, even if
-   the purger runs at the same moment or the power fails.
-2. Restoring never overwrites anything of mine.
+The first four hold even if commands run at the same moment, are cut off or lose power. README.md's
+limits give the known exceptions.
+1. What I threw away comes back whole or is purged. It's never both, and never a part of it. A copy
+   appears whole or not at all.
+2. Restoring and copying never overwrite anything.
 3. My essay.txt never gets the origin of somebody else's essay.txt, and nothing is in the basket
    without a record of where it came from.
-4. Nothing is purged before the time that I was promised, by `put` or by any `keep`.
+4. Nothing is purged before a time that `put` or `keep` has printed for it.
 5. A rebuilt folder gets the pieces that were in it at the time I chose, and no others.
-6. I'm told about everything that can no longer be recovered.
+6. I'm told about everything that can no longer be recovered, and about each piece that a rebuild
+   leaves out as too new or renamed.
 7. Another patron can't use the basket to put files in my folders.
 8. A rebuild never puts my pieces in somebody's new folder, unless `--to` says so.
-9. A rebuild names each piece that it leaves out as too new or renamed.
-10. A folder that's made again lets in nobody whom it kept out.
-11. A copy appears whole or not at all, and overwrites nothing, even if the purger runs or the power
-    fails.
-12. Finding and copying never change an item.
-13. Neither `find` nor `copy` shows or gives me anything from outside my own items, unless I'm root.
-14. A patron never gains a file that they couldn't read.
-15. Keeping an item changes nothing else about it, so a rebuild comes out as it would have.
-16. If `keep` meets a purge or a restore, or is cut off, the item is still whole or gone, and every
-    line that `keep` printed is true.
-17. A purge deletes only what the basket put there.
+9. A folder that's made again lets in nobody whom it kept out.
+10. Finding and copying never change an item, and keeping changes only its grace period.
+11. Unless I'm root, I can only see, restore, copy, keep or purge the items that I threw away. A
+    patron never gains a file that they couldn't read.
+12. A purge deletes only what the basket put there.
 
-## Other rules
-- A discarded folder is never merged into a new one of its name. `--to` rebuilds it under another.
-- No file is moved out of a discarded folder, and asking `restore` for it names the folder and
-  suggests `copy`, unless that path was restored before. So if a piece was restored into a new
-  folder that was then thrown away whole, a rebuild of the old folder says that it's missing but not
-  where it went, and a purge of the new one doesn't name the old.
-- An item belongs to the account that threw it away. Only that account and root can see, restore,
-  copy, keep or purge it.
-- Items from a session that's still going are purged too, but last.
-- There's no defence against a hostile patron beyond rules 7, 13 and 14. They can choose any grace
+## Accounts
+- An item whose entry others can write in is no account's, so it only comes back with `--to`.
+- There's no defence against a hostile patron beyond rules 7 and 11. They can choose any grace
   period, end anyone's session, forge a size that makes `purge --free` stop early, or hold up root's
   commands for 45 s with a file lease. By locking their own item's files, they can stop its purge,
-  and hold up its `keep` or restore for as long as they like.
-- A piece belongs at a time if it had been made by then, hadn't been thrown away before then, and no
-  other piece was thrown away from its place, or with the folder above it, in between.
-- A piece doesn't belong at a time when it was in the basket, alone or inside its folder. One that
-  was restored and thrown away again belongs whenever it did before, even if it went into a new
-  folder.
-- Files and folders are told apart by inode and creation time. A link's modification time stands in
-  for that. Where there's none, as for a pipe, a file that you can't read or some file systems, a
-  piece counts as always having been made, and a new one that got an old one's inode is taken for
-  it.
-- The basket only sees a file when it's thrown away. So a piece has its last contents, one that was
-  moved in from elsewhere, even by `--to`, counts from when it was made, and one that an editor
-  replaced after the chosen time is left out.
+  and hold up its `keep` or restore for as long as they like. A forged record can make a rebuild
+  leave out other pieces, which `restore-item` still gets.
+
+## Paths, times and records
+- A link is thrown away as a link, and a restore follows none on the way to an origin. For `list`,
+  `restore`, `find` and `copy`, with their options, a link to a folder means the folder if it's
+  typed with a final slash.
+- If `--to` ends in a slash and the thing isn't a folder, `restore`, `restore-item` and `copy`
+  refuse. A link to a folder isn't one.
+- A path with control characters or bytes that aren't UTF-8 is printed with U+FFFD in their place.
+- `--at` is in local time unless it has an offset. A time that the clocks skip or repeat needs one.
+- A grace period goes by the machine's clock, and is rounded up to a whole second. The times when a
+  piece was made and restored are the disk's, which can be a few milliseconds early. A link counts
+  as made when it was last modified.
+- An item's size is the disk space that it took when it was thrown away, without what couldn't be
+  read. A file with several hard links counts for its share.
+- A record is damaged if it can't be read, has the wrong shape or is deeper than any real path.
+  `list`, `find`, `copy`, `restore` and `purge` name it. So does `keep`, with its id or with any
+  `--session`.
+- A folder is a basket if it has ended/ and items/, and items/ is sticky or has an item's record.
+
+## Which pieces a rebuild brings back
+- A piece belongs at a time if it had been made by then, wasn't in the basket then, alone or inside
+  its folder, and no other piece was thrown away from its place, or with the folder above it,
+  between then and its own put. One that was restored and thrown away again belongs whenever it did
+  before, even if it went into a new folder.
 - Each piece in the basket that wasn't there yet gets a "not there yet" row, oldest first, just
   before the count. That doesn't change the exit code, and `restore-item` still brings it back.
 - Pieces don't follow a folder that's renamed or moved. A rebuild names each item from outside its
@@ -56,57 +60,44 @@
   renamed", and one that's purged is named as lost. Either makes the exit code 1. Its folders are
   its pieces, those inside the pieces that have come back, and those at or below its path that a
   piece was thrown out of.
-- The times when a piece was made and restored are the disk's, which can be a few milliseconds
-  early.
-- A patron's forged record can make a rebuild leave out other pieces. `restore-item` still gets
-  them.
+- A discarded folder comes back whole, and is never merged into a new one of its name. If it has a
+  newer file under a piece's name, the piece stays in the basket.
+- Asking `restore` for a file inside a discarded folder names the folder and suggests `copy`, unless
+  that path was restored before. A piece that was restored before, and is now neither at its origin
+  nor under `--to`, is named with exit code 1, even if an editor has only replaced it. If it went
+  into a new folder that was then thrown away whole, a rebuild of the old folder doesn't say where
+  it went, and a purge of the new one doesn't name the old.
 - Without `--at` or `--from`, `restore` and `copy` name the last purged folder from above the path,
   if it was thrown away after what they chose, and exit with 1. They still give what they chose.
   With `--session`, only that session's folders count, and none does once a purge has forgotten it.
-- `copy` doesn't warn of a newer file that was purged as an item of its own. `restore` names that
-  loss.
-- A folder comes back with all that it held when it was thrown away. If that has a newer file under
-  a piece's name, the piece stays in the basket.
-- A rebuild names each piece that was restored before and is now neither at its origin nor under
-  `--to`, and exits with 1. That includes one that an editor has replaced since.
+
+## Which folders a piece goes into
 - A restore that's refused leaves the item in the basket, and a refused folder keeps its pieces
   there too. An empty folder or a broken link counts as a name that's taken.
 - Without `--to`, a rebuild puts a piece, or makes a folder for it, only in a folder that it was
   once thrown out of, at any depth, or in one that a restore made in that one's place. If anything
-  else is there, the piece stays as "left with its folder", `--to` is suggested, and the exit code
-  is 1. `restore-item` and a `restore` of the piece's own path use whatever folder is there.
+  else is there, `--to` is suggested and the exit code is 1. `restore-item` and a `restore` of the
+  piece's own path use whatever folder is there.
 - Only the folder that's added to counts. So if hw has been replaced, `restore hw/art` goes into the
   new hw if art is in the basket as an item of its own, and art's pieces follow it.
 - A folder that's made again stands in for just one: the one that its first piece was in at the
   chosen time. A piece from another folder of that name stays in the basket, even in the same
   rebuild.
-- Missing folders above a piece are made again, always open to their owner. Root gives them their
-  old owners, or gives them to the patron if the piece is a patron's. A patron's own restore keeps
-  each group that they're in. Folders above a `--to` path have to exist.
-- Such a folder gives nobody more than it did when any of the pieces that come back was thrown away,
-  at any put since the chosen time. So a later restore can close it further, also one of a forged
-  record. One that asks for nothing stricter than the folder was made with leaves it alone.
+- Such a folder is always open to its owner. Root gives it its old owner, or gives it to the patron
+  if the piece is a patron's. A patron's own restore keeps each group that they're in. Folders above
+  a `--to` path are never made.
+- It gives nobody more than it did when any of the pieces that come back was thrown away, at any put
+  since the chosen time. So a later restore can close it further, also one of a forged record. One
+  that asks for nothing stricter than the folder was made with leaves it alone.
 - Only its owner gets any rights if it had an access list, even a default one, or has another owner
   now, or has another group and the old group's rights weren't everyone's. The same goes if the put
   couldn't read the folder, or was by a version that didn't look for lists.
-- A folder that's made again doesn't get its access lists back, so its owner has to share it again.
 - Neither such a folder nor a copy inherits the basket's access lists.
-- A link is thrown away as a link, and a restore follows none on the way to an origin. For `list`,
-  `restore`, `find` and `copy`, with their options, a link to a folder means the folder if it's
-  typed with a final slash.
-- If `--to` ends in a slash and the thing isn't a folder, `restore`, `restore-item` and `copy`
-  refuse. A link to a folder isn't one.
-- When root restores a patron's item, it only goes into a folder that the patron owns, or into the
-  folder above `--to` if that's root's. Nothing goes back into a folder that a third account has
-  taken over. `restore-item --to` overrides both.
-- An item whose entry others can write in is no account's, so it only comes back with `--to`.
-- `--at` is in local time unless it has an offset. A time that the clocks skip or repeat needs one.
-- A grace period goes by the machine's clock, and is rounded up to a whole second.
-- A session's name is for one session only: it counts as ended until a purge forgets that, once it
-  has no items and ended over `--forget-after` ago. An item with no session is purged as late as one
-  from a session that's still going.
-- An item's size is the disk space that it took when it was thrown away, without what couldn't be
-  read. A file with several hard links counts for its share.
+
+## Purging
+- Items from a session that's still going are purged too, but last, and so are those with no
+  session. A session's name counts as ended until a purge forgets that, once it has no items and
+  ended longer ago than `--forget-after`.
 - A purge calls a folder in the basket incomplete if a purged item was ever thrown out of that very
   folder, under any name, at any depth. It doesn't for a folder that was moved into it afterward,
   but a rebuild names that loss.
@@ -115,18 +106,14 @@
 - `purge` exits with 1 if it can't free as much as was asked. `--until-available` looks at the disk
   before each item, and takes no more once that shows the room, so runs that overlap may each take
   one too many. `--free`, a dry run and the total that's printed go by the sizes in the records.
-- The record of a restored or purged item takes about 8 KiB until a purge forgets it, 90 days later.
-  After that, a rebuild no longer reports that piece as lost, or knows that it was in the basket. A
-  purged folder isn't forgotten while a piece of it is in the basket, and nor is the item that a
-  folder was made again for. A patron's purge only knows of that patron's pieces.
-- A folder is a basket if it has ended/ and items/, and items/ is sticky or has an item's record.
-  `init` makes it one. A purge passes in silence over anything else that's put in those, and doesn't
-  forget an entry that has such a thing in it. It goes by names, kinds and sizes, so it does take an
-  empty file in ended/, or an exact imitation of an entry or an unfinished copy.
-- An item whose record is damaged is never purged. `list`, `find`, `copy`, `restore` and `purge`
-  name it and exit with 1 until someone removes its folder from the basket's items/, which holds the
-  only copy of the file. So does `keep`, with its id or with any `--session`.
-- A path with control characters or bytes that aren't UTF-8 is printed with U+FFFD in their place.
+- The record of a restored or purged item takes about 8 KiB until it's forgotten. A purged folder
+  isn't forgotten while a piece of it is in the basket, and nor is the item that a folder was made
+  again for. A patron's purge only knows of that patron's pieces.
+- What a killed copy left is freed first by the next purge of that account's or root's, unless
+  that's a dry run. It isn't named, and doesn't count toward `--free` or the total.
+- A purge passes in silence over anything else that's put in items/ or ended/, and doesn't forget an
+  entry that has such a thing in it. It goes by names, kinds and sizes, so it does take an empty
+  file in ended/, or an exact imitation of an entry or an unfinished copy.
 
 ## Finding and copying
 - `find` ignores case by Unicode's full folding, so `strasse` finds `Straße`. Accents count, and so
@@ -139,16 +126,15 @@
   is named as unreadable. Reading an item can update its access times.
 - `copy` never guesses. If an item may have the path but can't be looked into, it's named, and
   nothing is copied until `--from` or `--session` rules it out. One whose record is damaged is only
-  named.
-- A purged item may have had a path if it came from that path, or is a folder from above it.
+  named. If no item has the path, it names each purged one that came from there, or is a folder from
+  above it.
 - A copy has the original's contents, modification times, modes and own access lists, but no default
   list, no set-user-ID or set-group-ID bit and no other attributes.
 - Root's copy of a patron's item is that patron's, and what they already owned keeps its group.
-  Anything else in it, and each folder on the way, has to be open to everyone. An item that's no
-  account's keeps its owners, and all of it has to be open. A patron's own copy keeps each group
-  that they're in.
-- So root's copy refuses a file that the patron could only read through a group or an access list,
-  since the basket doesn't know a patron's groups. The patron can still copy it themselves.
+  Anything else in it, and each folder on the way, has to be open to everyone, since the basket
+  doesn't know a patron's groups. The patron can still copy it themselves, and their own copy keeps
+  each group that they're in. An item that's no account's keeps its owners, and all of it has to be
+  open.
 - For whose folders a copy may go into, the folder that held the thing inside its item counts as the
   one that it came from. `copy` makes no missing folder.
 - Every pipe, socket, device and unreadable part is named, and any of them refuses the whole copy.
@@ -159,15 +145,12 @@
   instant after that, the copy counts as having come first, and goes with it.
 - Only root can move a read-only folder. So a patron's copy of one can be written by its owner until
   just after it appears, and stays so if it's cut off then.
-- What a killed copy left is freed first by the next purge of that account's or root's, unless
-  that's a dry run. It doesn't count toward `--free` or the total.
 
 ## Keeping
-- `keep` never shortens a grace period. If the item already has a later time, that stands and is
-  printed, and the exit code is 0. So a hold that was made too long can't be taken back.
-- Another patron's id is unknown, and so is one that a purge has forgotten. A word that can't be an
-  id is a wrong command line, as for `restore-item`. An id that's given twice gets two lines.
-- Keeping a folder doesn't keep the pieces that were thrown away separately.
+- If an item already has a later time, `keep` prints that and exits with 0. An id that's given twice
+  gets two lines.
+- Another patron's id is unknown, and so is one that a purge has forgotten. For `keep` and
+  `restore-item`, a word that can't be an id is a wrong command line.
 - A `keep` and a restore of one item take turns. `keep` also waits for a purger that's deciding
   whether to take the item, but not while it's deleted. A purge passes over an item that's being
   kept.
