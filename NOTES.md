@@ -17,8 +17,9 @@ limits give the known exceptions.
 8. A rebuild never puts my pieces in somebody's new folder, unless `--to` says so.
 9. A folder that's made again lets in nobody whom it kept out.
 10. Finding and copying never change an item, and keeping changes only its grace period.
-11. Unless I'm root, I can only see, restore, copy, keep or purge the items that I threw away. A
-    patron never gains a file that they couldn't read.
+11. Unless I'm root, I can only see, restore, copy, keep or purge the items that I threw away, and
+    `find` and `copy` give me nothing from outside them. A patron never gains a file that they
+    couldn't read.
 12. A purge deletes only what the basket put there.
 
 ## Accounts
@@ -147,8 +148,8 @@ limits give the known exceptions.
   just after it appears, and stays so if it's cut off then.
 
 ## Keeping
-- If an item already has a later time, `keep` prints that and exits with 0. An id that's given twice
-  gets two lines.
+- An item that already has a later time counts as kept, so the exit code is 0. An id that's given
+  twice gets two lines.
 - Another patron's id is unknown, and so is one that a purge has forgotten. For `keep` and
   `restore-item`, a word that can't be an id is a wrong command line.
 - A `keep` and a restore of one item take turns. `keep` also waits for a purger that's deciding

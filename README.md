@@ -100,8 +100,8 @@ rebuild or a purge is cut off, run it again to finish it. NOTES.md has the finer
   earlier version made in place of one that hadn't been purged. Use `--to`.
 - A patron's rebuild doesn't know a folder that was made again for another account's item. Staff's
   does.
-- A folder that's made again doesn't get its access lists back. It's closed to all but its owner,
-  who has to share it again.
+- A folder that's made again doesn't get its access lists back. If it had any, it's closed to all
+  but its owner, who has to share it again.
 
 **Copying**
 - `copy` doesn't warn of a newer file that was purged as an item of its own. `restore` names that
