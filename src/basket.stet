@@ -25,8 +25,8 @@ import io
 import json
 import unix { FileControl, Process }
 import ./access
-import ./inspect
 import ./identity { Identity }
+import ./inspect
 import ./item { Account, Id, Item, Mode, Parent, Record, State }
 import ./location { Location }
 import ./places

@@ -14,8 +14,8 @@ import ./discard { Grace, Terms }
 import ./display
 import ./folders
 import ./homes { Homes, Past }
-import ./inspect
 import ./identity { Identity }
+import ./inspect
 import ./item { Id, Item, Session, State }
 import ./keeping
 import ./location { Location }

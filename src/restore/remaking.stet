@@ -68,7 +68,6 @@ fn Restorer.remake(edit self, trip: Trip, folder: Location) -> Bool {
 // It's made like the folder that the piece last left, and stands in for the one that the piece was
 // in at the chosen time.
 fn Trip.blueprint(self, folder: Location) -> Blueprint? {
-  if not @route.to.covers(folder) { return none }
   depth = try @route.recorded_depth(folder.depth())
   like = @piece.record.parent_at(depth)
   Blueprint {
